@@ -1,0 +1,80 @@
+// A real well, as the driller's notes record it.
+import ./length { Depth, Height, Position, metres, parse_metres }
+
+pub type Material = clay | sand | rock
+
+// A layer begins where the one above it ends, so a well's layers can't overlap or leave a hole.
+pub data Layer { material: Material, bottom: Depth }
+
+pub type Layers = List<Layer>
+  where it.size > 0 and every at in 0..it.size { top_of(it, at) < it[at].bottom },
+    "each layer must end below the one above it"
+
+// The depth to water in each season, if it was measured.
+pub data Water { wet: Depth? = none, dry: Depth? = none }
+
+pub data Well {
+  name: Text,
+  position: Position,
+  ground: Height,
+  layers: Layers,
+  water: Water = Water {},
+  // The depth of the pump's intake, if the well has a pump.
+  intake: Depth? = none,
+} where water.is_in_order(), "the dry season level can't be above the wet season level"
+
+pub fn Water.is_in_order(self) -> Bool {
+  if @wet is some(wet) and @dry is some(dry) { wet <= dry } else { true }
+}
+
+// The depth at which a layer begins. For the one after the last, that's the bottom of the hole.
+pub fn top_of(layers: [Layer], at: Size) -> Depth {
+  require at <= layers.size
+
+  if at == 0 { 0 } else { layers[at - 1].bottom }
+}
+
+pub fn Well.depth(self) -> Depth { top_of(@layers, @layers.size) }
+
+pub type LayersError =
+  | empty
+  | unknown_material(Text)
+  | bad_depth(Material)
+  | not_deeper(Layer, above: Depth)
+
+pub fn LayersError.message(self) -> Text {
+  match self {
+    :empty => "List the layers from the top, as in: clay 4.5, sand 12, rock 30"
+    :unknown_material(word) => "\"{word}\" isn't clay, sand or rock."
+    :bad_depth(material) =>
+      "After {material.name}, give the depth in metres at which it ends, and then a comma."
+    :not_deeper(layer, above) => "The {layer.material.name} can't end at {metres(layer.bottom)} m, as it begins at {metres(above)} m."
+  }
+}
+
+// Reads each layer's material and the depth at which it ends, as in "clay 4.5, sand 12, rock 30".
+pub fn parse_layers(text: Str) -> Layers {
+  var layers = List<Layer>()
+  for entry in text.split(',') {
+    if entry.is_blank() { continue }
+    layer = parse_layer(entry.trim())
+    above = top_of(layers, layers.size)
+    if layer.bottom <= above { fail LayersError.not_deeper(layer, above) }
+    layers.push(layer)
+  }
+
+  if layers.is_empty() { fail LayersError.empty }
+  layers
+}
+
+fn parse_layer(entry: Str) -> Layer {
+  (word, rest) = entry.cut(' ')
+  material = Material.from_name(word.lower_ascii()) else fail LayersError.unknown_material(word)
+  centimetres = parse_metres(rest else "") else fail LayersError.bad_depth(material)
+  bottom = Depth.of(centimetres) else fail LayersError.bad_depth(material)
+  Layer { material, bottom }
+}
+
+pub fn format_layers(layers: [Layer]) -> Text {
+  layers.map(layer => "{layer.material.name} {metres(layer.bottom)}").join(", ")
+}

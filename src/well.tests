@@ -1,0 +1,22 @@
+test "layers are read as a driller lists them" {
+  expect parse_layers("Clay 4.5,sand  12 m, ROCK 30.25, ") == [
+    Layer { material: :clay, bottom: 450 },
+    Layer { material: :sand, bottom: 1200 },
+    Layer { material: :rock, bottom: 3025 },
+  ]
+}
+
+test "notes that make no sense are refused" {
+  expect parse_layers(each("", " , ")) fails :empty
+  expect parse_layers("clay 4, mud 9") fails :unknown_material("mud")
+  expect parse_layers("clay 4,5") fails :unknown_material("5")
+  expect parse_layers(each("sand", "sand -1", "sand 4 rock 9", "sand 1.234")) fails :bad_depth(
+    :sand
+  )
+  expect parse_layers("sand 0") fails :not_deeper(_, 0)
+  expect parse_layers(each("clay 9, sand 4", "clay 9, sand 9")) fails :not_deeper(_, 900)
+}
+
+test "layers read back as they were written" (layers: Layers) {
+  expect parse_layers(format_layers(layers)) == layers
+}
