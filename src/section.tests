@@ -1,0 +1,86 @@
+import ./samples { Sketch, build, pair, well_at }
+
+fn links_of(section: Section, gap: Size) -> List<(Size, Size)> {
+  section.sites[gap].links.map(link => (link.left, link.right))
+}
+
+fn linked_pair() -> Section {
+  pair("clay 4, sand 9, rock 20", "clay 2, sand 12, rock 15", [(0, 0), (1, 1), (2, 2)])
+}
+
+test "wells stand in order along the line, and no two share a spot" {
+  var section = pair("clay 1", "clay 1")
+  expect section.add(well_at(-5, "sand 1")) == 0
+  expect section.add(well_at(100, "sand 1")) fails PositionTaken { name: "W100" }
+  expect section.sites.map(site => site.well.name) == ["W-5", "W0", "W100"]
+}
+
+test "a link that would cross another is refused" {
+  var section = pair("clay 4, sand 9", "sand 3, clay 8", [(0, 1)])
+  expect section.link(0, Link { left: 1, right: 0 }) fails :crosses(Link { left: 0, right: 1 })
+  section.unlink(0, Link { left: 0, right: 1 })
+  section.link(0, Link { left: 1, right: 0 })
+  expect links_of(section, 0) == [(1, 0)]
+}
+
+test "clay can't be the same layer as sand" {
+  expect pair("clay 4", "sand 3", [(0, 0)]) fails :different_materials
+}
+
+test "one layer can split in two" {
+  expect links_of(pair("sand 9", "sand 3, clay 5, sand 9", [(0, 0), (0, 2)]), 0).size == 2
+}
+
+test "wells that stop being neighbors lose their links" {
+  var section = linked_pair()
+  _ = section.add(well_at(200, "clay 3"))
+  expect section.link_count() == 3
+  _ = section.add(well_at(50, "clay 3"))
+  expect section.link_count() == 0
+
+  section = linked_pair()
+  section.remove(each(0, 1))
+  expect section.link_count() == 0
+}
+
+test "correcting depths or a position keeps the links" {
+  var section = linked_pair()
+  expect section.correct(0, well_at(10, "clay 5, sand 8, rock 21")) == 0
+  expect section.correct(1, well_at(90, "clay 1, sand 2, rock 3")) == 1
+  expect links_of(section, 0) == [(0, 0), (1, 1), (2, 2)]
+}
+
+test "links follow their layers when layers are added or taken out" {
+  var section = linked_pair()
+  _ = section.correct(0, well_at(0, "sand 1, clay 4, sand 9, rock 20"))
+  expect links_of(section, 0) == [(1, 0), (2, 1), (3, 2)]
+  _ = section.correct(1, well_at(100, "sand 12, rock 15"))
+  expect links_of(section, 0) == [(2, 0), (3, 1)]
+}
+
+test "a well that moves past its neighbor loses its links" {
+  var section = linked_pair()
+  expect section.correct(0, well_at(150, "clay 4, sand 9, rock 20")) == 1
+  expect section.link_count() == 0
+}
+
+test "a well can't be moved onto another" {
+  var section = linked_pair()
+  expect section.correct(0, well_at(100, "clay 4")) fails PositionTaken { .. }
+  expect section == linked_pair()
+}
+
+test "a correction changes only that well" (sketches: List<Sketch>, new: Sketch) {
+  before = build(sketches)
+  for at, site in before.sites {
+    var section = copy before
+    _ = section.correct(at, site.well)
+    expect section == before
+
+    well = Well { ..new.well(), position: site.well.position }
+    _ = section.correct(at, well)
+    for other, each_site in section.sites {
+      expect each_site.well == if other == at { well } else { before.sites[other].well }
+    }
+  }
+}
