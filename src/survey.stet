@@ -1,0 +1,61 @@
+// The mechanic's work on one line of wells, and the trial well that he slides along it.
+import ./forecast { Forecast }
+import ./length { Position }
+import ./pump { Pipework, Verdict }
+import ./section { Section }
+
+pub data Survey { section: Section = Section.new(), pipework: Pipework = Pipework {} }
+
+// `pipes` is a number that the mechanic wants to try. Without it, he gets as many as are needed.
+pub data Trial { position: Position = 0, pipes: Size? = none }
+
+pub data Pump { pipes: Size, intake: Int, verdict: Verdict }
+
+pub data Outlook {
+  found: Forecast,
+  // This is none if the dry season level is unknown.
+  pipes_needed: Size?,
+  pump: Pump?,
+}
+
+// Returns none beyond the outermost wells.
+pub fn Survey.outlook(self, trial: Trial) -> Outlook? {
+  claim (result is none) == (forecast.at(@section, trial.position) is none)
+  claim if result is some(outlook) { outlook.found == forecast.at(@section, trial.position) }
+  claim if result is some(outlook) and outlook.found.water.dry is some(level) {
+    outlook.pipes_needed is some(needed)
+      and needed * @pipework.pipe_length >= level + @pipework.margin
+      and outlook.pump is some(fitted)
+      and fitted.pipes == (trial.pipes else needed)
+      and fitted.intake == fitted.pipes * @pipework.pipe_length
+      and (fitted.verdict == :above_water) == (fitted.intake < level)
+  }
+
+  found = try forecast.at(@section, trial.position)
+  pipes_needed = found.water.dry.map(level => @pipework.pipes_needed(level))
+  fitted = (trial.pipes else pipes_needed).map(pipes => {
+    intake = pipes * @pipework.pipe_length
+    Pump { pipes, intake, verdict: @pipework.judge(intake, found.water.dry) }
+  })
+
+  Outlook { found, pipes_needed, pump: fitted }
+}
+
+// The place in the line of each real well whose intake is above the dry season level.
+pub fn Survey.flagged_wells(self) -> List<Size> {
+  claim every at in 0..@section.sites.size {
+    well = @section.sites[at].well
+    result.has(at)
+      == (well.intake is some(intake) and well.water.dry is some(level) and intake < level)
+  }
+
+  var flagged = List<Size>()
+  for at, site in @section.sites {
+    if site.well.intake is some(intake)
+        and @pipework.judge(intake, site.well.water.dry) is :above_water {
+      flagged.push(at)
+    }
+  }
+
+  flagged
+}
