@@ -1,11 +1,91 @@
 // What the screen shows, and what each key does.
 import extra/term_ui as ui
+import extra/tui { Run }
 import ./app { App }
+import ./palette
+import ./panel
+import ./slide
+
+const one_metre = 100
 
 // This runs again after every key or timer, so change the state only inside a handler, such as
 // `if ui.is_pressed(…)` or `if ui.every(…)`.
-pub fn show(edit _app: App) {
-  ui.label("Between the Boreholes")
-  if ui.is_pressed(:char('q'), help: "quit") { ui.quit() }
-  ui.key_help()
+pub fn show(edit app: App) {
+  ui.intercept_keys(_ => {
+    app.notice.clear()
+    false
+  })
+
+  // Nothing is drawn over the top row, so the flag can be seen whatever else is going on.
+  if intake_flag(app) is some(flag) {
+    ui.label(flag, style: palette.alarm)
+  } else {
+    ui.label("Between the Boreholes", style: palette.strong)
+  }
+
+  if app.survey.section.sites.is_empty() { welcome(edit app) } else { browse(edit app) }
+}
+
+// Names each pump whose intake is above the dry season level, wherever it is on the line.
+fn intake_flag(app: App) -> Text? {
+  var names = app.survey.flagged_wells().map(at => copy app.survey.section.sites[at].well.name)
+  if app.outlook()?.pump?.verdict == :above_water { names.insert(0, "trial well") }
+  if names.is_empty() { return none }
+  "! {names.size.with_noun("INTAKE", "INTAKES")} ABOVE DRY SEASON WATER: {names.join(", ")}"
+}
+
+fn welcome(edit app: App) {
+  ui.column(height: :fill, gap: 1, padding: (2, 1), () => {
+    ui.text("There are no wells yet.")
+    ui.text(
+      "Add two or more from the drillers' notes, link the layers that you believe are the same, and then slide a trial well between them."
+    )
+  })
+
+  footer(app, [("x", "try an example village"), ("q", "quit")])
+  if ui.is_pressed(:char('x')) { app.load_example() }
+  if ui.is_pressed(:char('q')) { ui.quit() }
+}
+
+fn browse(edit app: App) {
+  ui.row(height: :fill, () => {
+    ui.spacer()
+    panel.show(edit app)
+  })
+
+  footer(app, [
+    ("←→", "slide"),
+    (",.", "by 1 m"),
+    ("Tab", "next well"),
+    ("↑↓", "layer"),
+    ("+-", "try pipes"),
+    ("n", "as needed"),
+    ("q", "quit"),
+  ])
+
+  step = slide.usual_step(app.survey.section)
+  if ui.is_pressed(:left) { app.slide(:left, step) }
+  if ui.is_pressed(:right) { app.slide(:right, step) }
+  if ui.is_pressed(:char(',')) { app.slide(:left, one_metre) }
+  if ui.is_pressed(:char('.')) { app.slide(:right, one_metre) }
+  if ui.is_pressed(:tab, mods: :shift) { app.jump_to_well(:left) }
+  if ui.is_pressed(:tab) { app.jump_to_well(:right) }
+  if ui.is_pressed(:char('+')) or ui.is_pressed(:char('=')) { app.try_more_pipes(1) }
+  if ui.is_pressed(:char('-')) { app.try_more_pipes(-1) }
+  if ui.is_pressed(:char('n')) { app.trial.pipes = none }
+  if ui.is_pressed(:char('q')) { ui.quit() }
+}
+
+// Shows the notice, and then each key and what it does.
+fn footer(app: App, keys: [(Str, Str)]) {
+  if not app.notice.is_empty() { ui.text(app.notice, style: palette.caution) }
+
+  // A no-break space keeps each key on the same row as its words.
+  var runs = List<Run>()
+  for (key, action) in keys {
+    runs.push(Run { text: key, style: palette.strong })
+    runs.push(Run { text: "\u{a0}{action.replace(" ", "\u{a0}")}  ", style: palette.muted })
+  }
+
+  ui.styled_text(runs)
 }

@@ -1,0 +1,34 @@
+// Runs the view with no terminal, for other modules' tests.
+import extra/term_ui as ui
+import extra/tui { Frame }
+import ./app { App }
+import ./survey { Survey }
+import ./view
+
+pub const up = "\x1b[A"
+pub const down = "\x1b[B"
+pub const right = "\x1b[C"
+pub const left = "\x1b[D"
+pub const back_tab = "\x1b[Z"
+pub const escape = "\x1b"
+
+pub data Driver { app: App, session: ui.Session }
+
+pub fn Driver.new(survey: Survey = Survey {}, size: (Int, Int) = (80, 24)) -> Driver {
+  Driver { app: App.new(survey), session: ui.Session.new(size) }
+}
+
+pub fn Driver.frame(edit self) -> Frame {
+  @session.render((edit provider) => with ui.View = edit provider { view.show(edit @app) })
+}
+
+// Types the keys, and returns the text on the screen, with each run of spaces made into one.
+pub fn Driver.press(edit self, keys: Str) -> Text {
+  @session.send_keys(keys, uses_alt: false)
+  @frame()
+    .text()
+    .replace("\u{a0}", " ")
+    .lines()
+    .map(line => line.words().list().join(" "))
+    .join("\n")
+}

@@ -1,0 +1,34 @@
+// The colors and textures. Each material has its own texture, so the picture can be read without
+// color.
+import extra/tui { Color, Style }
+import ./forecast { Taper }
+import ./well { Material }
+
+pub const alarm = Style { color: :rgb(255, 255, 255), background: :rgb(200, 20, 20), bold: true }
+pub const caution = Style { color: :yellow }
+pub const fine = Style { color: :green }
+pub const strong = Style { bold: true }
+pub const muted = Style { dim: true }
+
+pub table texture(material: Material) -> Str {
+  :clay => "-"
+  :sand => "·"
+  :rock => "+"
+}
+
+// Layers that taper are shaded differently, so that two of one material can be told apart.
+pub table shade(material: Material, taper: Taper?) -> Color {
+  :clay | none            => :rgb(175, 110, 70)
+  :clay | some(:to_right) => :rgb(205, 140, 100)
+  :clay | some(:to_left)  => :rgb(145, 85, 55)
+  :sand | none            => :rgb(228, 200, 125)
+  :sand | some(:to_right) => :rgb(248, 228, 170)
+  :sand | some(:to_left)  => :rgb(200, 170, 90)
+  :rock | none            => :rgb(135, 138, 145)
+  :rock | some(:to_right) => :rgb(168, 170, 178)
+  :rock | some(:to_left)  => :rgb(108, 110, 118)
+}
+
+pub fn ground_style(material: Material, taper: Taper?) -> Style {
+  Style { color: :rgb(85, 70, 60), background: shade(material, taper) }
+}

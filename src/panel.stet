@@ -1,0 +1,108 @@
+// The exact figures for the spot where the trial well stands.
+import extra/term_ui as ui
+import extra/tui { Run }
+import ./app { App }
+import ./forecast { Stratum }
+import ./length { Depth, metres }
+import ./palette
+import ./pump { Pipework, Verdict }
+import ./survey { Outlook }
+
+pub const width = 32
+
+pub fn show(edit app: App) {
+  well = app.selected_well().map(at => copy app.survey.section.sites[at].well)
+  title = if well is some(real) { real.name } else { "Trial well" }
+  ui.panel(title, width: :fixed(width), height: :fill, () => {
+    figure(
+      if well is none { "Expected at" } else { "Recorded at" },
+      "{metres(app.trial.position)} m",
+    )
+    outlook = app.outlook() else return ui.text(
+      "\nNothing is predicted beyond the outermost wells.",
+      style: palette.caution,
+    )
+
+    found = outlook.found
+    figure("Ground height", "{metres(found.ground)} m")
+    figure("Wet season water", level_text(found.water.wet))
+    figure("Dry season water", level_text(found.water.dry))
+
+    pipework = app.survey.pipework
+    needed = if outlook.pipes_needed is some(count) {
+      "{count} × {metres(pipework.pipe_length)} m"
+    } else {
+      "unknown"
+    }
+
+    figure("Pipes needed", needed)
+    if well?.intake is some(intake) {
+      show_intake(
+        "Recorded intake",
+        intake,
+        pipework.judge(intake, found.water.dry),
+        outlook,
+        pipework,
+      )
+    }
+
+    if outlook.pump is some(fitted) and (well is none or app.trial.pipes is not none) {
+      title_of_intake = "Intake, {fitted.pipes.with_noun("pipe", "pipes")}"
+      show_intake(title_of_intake, fitted.intake, fitted.verdict, outlook, pipework)
+    }
+
+    ui.separator()
+    app.layer = ui.list("layers", found.strata.size, app.layer, takes_focus: false, index => {
+      stratum_row(found.strata[index])
+    })
+
+    ui.label("Unknown below {metres(found.known_depth())} m", style: palette.muted)
+  })
+}
+
+fn figure(name: Str, value: Str) {
+  ui.row(gap: 1, () => {
+    ui.label(name, width: :fill)
+    ui.label(value, style: palette.strong)
+  })
+}
+
+fn level_text(level: Depth?) -> Text {
+  if level is some(depth) { "{metres(depth)} m down" } else { "unknown" }
+}
+
+fn show_intake(name: Str, intake: Int, verdict: Verdict, outlook: Outlook, pipework: Pipework) {
+  figure(name, "{metres(intake)} m down")
+  match verdict {
+    :above_water => ui.text("! ABOVE DRY SEASON WATER", style: palette.alarm)
+    :level_unknown => ui.text("? Can't tell if it runs dry", style: palette.caution)
+    :within_margin =>
+      ui.text("? Less than {metres(pipework.margin)} m under water", style: palette.caution)
+    :safe => ui.text("Under water all year", style: palette.fine)
+  }
+
+  if intake > outlook.found.known_depth() {
+    ui.text("? Below the known layers", style: palette.caution)
+  }
+}
+
+// `note` follows the depths.
+pub fn layer_row(stratum: Stratum, note: Str) {
+  swatch = palette.texture(stratum.material).repeat(2)
+  depths = "{metres(stratum.top)}–{metres(stratum.bottom)} m"
+  ui.styled_text(
+    [
+      Run { text: swatch, style: palette.ground_style(stratum.material, stratum.taper) },
+      Run { text: " {stratum.material.name} {depths} {note}" },
+    ],
+    wraps: false,
+  )
+}
+
+fn stratum_row(stratum: Stratum) {
+  layer_row(stratum, match stratum.taper {
+    none => ""
+    some(:to_left) => "◂ thins"
+    some(:to_right) => "thins ▸"
+  })
+}

@@ -1,0 +1,23 @@
+import ./example
+import ./samples { pair, well_at }
+
+test "the step is a round part of the line" {
+  expect usual_step(example.village()) == 1000
+  expect usual_step(pair("clay 1", "clay 1")) == 200
+  expect usual_step(Section.new()) == 1
+}
+
+test "sliding stops at each real well" {
+  var section = pair("clay 1", "clay 1")
+  _ = section.add(well_at(33, "clay 1"))
+  expect slide(section, 3000, :right, 1000) == 3300 and slide(section, 3300, :right, 1000) == 4000
+  expect slide(section, 4000, :left, 1000) == 3300 and slide(section, 3300, :left, 1000) == 3000
+}
+
+test "sliding goes one step past the end, and comes straight back" {
+  section = pair("clay 1", "clay 1")
+  expect slide(section, 0, :left, 200) == -200 and slide(section, -200, :left, 200) == -200
+  expect slide(section, 10_000, :right, 200) == 10_200
+  expect slide(section, 900_000, :left, 200) == 10_000
+  expect slide(Section.new(), 0, :right, 1) == 0
+}
