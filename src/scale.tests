@@ -1,0 +1,41 @@
+test "wells are spaced to scale" {
+  expect Columns.fit([0, 100, 400], 49, 0).wells.map(well => well.column) == [4, 14, 44]
+}
+
+test "close wells are moved apart, and a lone well is in the middle" {
+  expect Columns.fit([0, 1, 90_000], 49, 0).wells.map(well => well.column) == [4, 12, 44]
+  expect Columns.fit([70], 49, 0).wells[0].column == 24
+}
+
+test "each well has three columns of its own, and the focus is in sight" (
+  spots: List<Position>,
+  focus: Position,
+  extra: u8,
+) {
+  var positions = spots.sorted()
+  positions.dedup()
+  if positions.is_empty() { return }
+
+  width = 10 + Int(extra)
+  columns = Columns.fit(positions, width, focus)
+  expect 0 <= columns.column_of(focus) < width
+  expect columns.position_at(columns.wells[0].column - 2) is none
+  expect columns.position_at(columns.wells[positions.size - 1].column + 2) is none
+  for at, well in columns.wells {
+    for side in -1..=1 {
+      expect columns.position_at(well.column + side) == positions[at]
+    }
+
+    expect ((columns.column_of(focus) - well.column).abs() <= 1) == (focus == well.position)
+  }
+}
+
+test "rows have round heights" {
+  expect Rows.fit(11_200, 7400, 18) == Rows { top: 11_250, step: 250, count: 18 }
+}
+
+test "the rows cover the highest and the lowest point" (lowest: i32, range: u32, extra: u8) {
+  highest = Int(lowest) + Int(range)
+  rows = Rows.fit(highest, lowest, 2 + Int(extra))
+  expect rows.row_of(highest) == 0 and rows.row_of(lowest) < rows.count
+}
