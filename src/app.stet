@@ -10,6 +10,8 @@ pub data App {
   trial: Trial = Trial {},
   // The selected layer among those that the trial well meets.
   layer: Size = 0,
+  // Whether the picture is enlarged around the selected layer.
+  is_zoomed: Bool = false,
   // What came of the last key.
   notice: Text = "",
 }
@@ -22,6 +24,10 @@ pub fn App.new(take survey: Survey) -> App {
 pub fn App.outlook(self) -> Outlook? { @survey.outlook(@trial) }
 
 pub fn App.selected_well(self) -> Size? { @survey.section.well_at(@trial.position) }
+
+// At a real well, the trial well's pump would only confuse, unless the mechanic has asked to try
+// one.
+pub fn App.shows_trial_pump(self) -> Bool { @selected_well() is none or @trial.pipes is not none }
 
 pub fn App.load_example(edit self) {
   @survey.section = example.village()

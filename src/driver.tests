@@ -15,7 +15,7 @@ pub const escape = "\x1b"
 pub data Driver { app: App, session: ui.Session }
 
 pub fn Driver.new(survey: Survey = Survey {}, size: (Int, Int) = (80, 24)) -> Driver {
-  Driver { app: App.new(survey), session: ui.Session.new(size) }
+  Driver { app: App.new(survey), session: ui.Session.new(size, view.theme) }
 }
 
 pub fn Driver.frame(edit self) -> Frame {

@@ -1,6 +1,6 @@
 // The colors and textures. Each material has its own texture, so the picture can be read without
 // color.
-import extra/tui { Color, Style }
+import extra/tui { Color, Run, Style }
 import ./forecast { Taper }
 import ./well { Material }
 
@@ -9,6 +9,22 @@ pub const caution = Style { color: :yellow }
 pub const fine = Style { color: :green }
 pub const strong = Style { bold: true }
 pub const muted = Style { dim: true }
+
+pub const wet_line = "~"
+pub const dry_line = "="
+
+// The inside of a real well.
+pub const empty_bore = Color.rgb(45, 45, 50)
+pub const seasonal_water = Color.rgb(90, 160, 225)
+pub const lasting_water = Color.rgb(20, 70, 190)
+pub const pipe = Color.rgb(255, 255, 255)
+pub const intake = Style { color: pipe, background: lasting_water }
+
+// The color of a symbol that's drawn over the ground, or over the terminal's own background.
+pub table Ink | on_ground: Color | on_nothing: Color {
+  water       | :rgb(0, 40, 210) | :rgb(90, 160, 225)
+  trial       | :rgb(0, 0, 0)    | :yellow
+}
 
 pub table texture(material: Material) -> Str {
   :clay => "-"
@@ -31,4 +47,8 @@ pub table shade(material: Material, taper: Taper?) -> Color {
 
 pub fn ground_style(material: Material, taper: Taper?) -> Style {
   Style { color: :rgb(85, 70, 60), background: shade(material, taper) }
+}
+
+pub fn swatch(material: Material, taper: Taper?) -> Run {
+  Run { text: texture(material).repeat(2), style: ground_style(material, taper) }
 }

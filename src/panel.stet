@@ -46,7 +46,7 @@ pub fn show(edit app: App) {
       )
     }
 
-    if outlook.pump is some(fitted) and (well is none or app.trial.pipes is not none) {
+    if outlook.pump is some(fitted) and app.shows_trial_pump() {
       title_of_intake = "Intake, {fitted.pipes.with_noun("pipe", "pipes")}"
       show_intake(title_of_intake, fitted.intake, fitted.verdict, outlook, pipework)
     }
@@ -88,11 +88,10 @@ fn show_intake(name: Str, intake: Int, verdict: Verdict, outlook: Outlook, pipew
 
 // `note` follows the depths.
 pub fn layer_row(stratum: Stratum, note: Str) {
-  swatch = palette.texture(stratum.material).repeat(2)
   depths = "{metres(stratum.top)}–{metres(stratum.bottom)} m"
   ui.styled_text(
     [
-      Run { text: swatch, style: palette.ground_style(stratum.material, stratum.taper) },
+      palette.swatch(stratum.material, stratum.taper),
       Run { text: " {stratum.material.name} {depths} {note}" },
     ],
     wraps: false,

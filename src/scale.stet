@@ -79,12 +79,11 @@ pub fn Rows.fit(highest: Int, lowest: Int, count: Size) -> Rows {
   Rows { top: highest.ceil_div(step) * step, step, count }
 }
 
-// The next of 1, 2, … 10, 15, 20, … 50, 60, … 100, 150 and so on.
+// The next of 1, 2, … 20, 25, … 100, 110, … 200, 250 and so on.
 fn round_step(length: Size) -> Size {
   var power = 1
   while length > power * 100 { power *= 10 }
-  if length <= 10 { return length }
-  length.round_up(if length <= power * 50 { power * 5 } else { power * 10 })
+  length.round_up(if length <= power * 20 { power } else { power * 5 })
 }
 
 pub fn Rows.top_of(self, row: Int) -> Int { @top - row * @step }

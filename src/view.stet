@@ -1,12 +1,18 @@
 // What the screen shows, and what each key does.
 import extra/term_ui as ui
-import extra/tui { Run }
+import extra/tui { Run, Style }
 import ./app { App }
+import ./cell
 import ./palette
 import ./panel
+import ./picture
 import ./slide
+import ./well { Material }
 
 const one_metre = 100
+
+// The usual reversed selection would spoil a layer's swatch.
+pub const theme = ui.Theme { selection: Style { bold: true, underline: true } }
 
 // This runs again after every key or timer, so change the state only inside a handler, such as
 // `if ui.is_pressed(…)` or `if ui.every(…)`.
@@ -49,15 +55,17 @@ fn welcome(edit app: App) {
 
 fn browse(edit app: App) {
   ui.row(height: :fill, () => {
-    ui.spacer()
+    ui.canvas((edit frame) => picture.draw(edit frame, app))
     panel.show(edit app)
   })
 
+  show_legend()
   footer(app, [
     ("←→", "slide"),
     (",.", "by 1 m"),
     ("Tab", "next well"),
     ("↑↓", "layer"),
+    ("z", if app.is_zoomed { "zoom out" } else { "zoom" }),
     ("+-", "try pipes"),
     ("n", "as needed"),
     ("q", "quit"),
@@ -72,8 +80,26 @@ fn browse(edit app: App) {
   if ui.is_pressed(:tab) { app.jump_to_well(:right) }
   if ui.is_pressed(:char('+')) or ui.is_pressed(:char('=')) { app.try_more_pipes(1) }
   if ui.is_pressed(:char('-')) { app.try_more_pipes(-1) }
+  if ui.is_pressed(:char('z')) { app.is_zoomed = not app.is_zoomed }
   if ui.is_pressed(:char('n')) { app.trial.pipes = none }
   if ui.is_pressed(:char('q')) { ui.quit() }
+}
+
+fn show_legend() {
+  var legend = List<Run>()
+  for material in Material.all {
+    legend.push(palette.swatch(material, none))
+    legend.push(Run { text: " {material.name}  " })
+  }
+
+  water = Style { color: palette.seasonal_water }
+  legend.push(Run {
+    text: "{palette.wet_line} wet season  {palette.dry_line} dry season  ",
+    style: water,
+  })
+
+  legend.push(Run { text: "▼ intake  {cell.thin_layers} thin layer" })
+  ui.styled_text(legend, wraps: false)
 }
 
 // Shows the notice, and then each key and what it does.

@@ -1,0 +1,216 @@
+// Draws the cross section.
+import extra/tui { Color, Frame, Style }
+import ./app { App }
+import ./cell
+import ./forecast { Forecast }
+import ./length { Depth, metres }
+import ./palette
+import ./scale { Columns, Rows }
+import ./section { Section }
+import ./well { Well }
+
+// The names and the wells' heads are above the ground, and the positions are below it.
+const rows_above = 2
+const rows_below = 1
+const min_width = 10
+
+// The part of the frame that's to the right of the axis.
+data Picture { frame: Frame, columns: Columns, rows: Rows }
+
+pub fn draw(edit frame: Frame, app: App) {
+  section = app.survey.section
+  row_count = frame.rows - rows_above - rows_below
+  if row_count < 2 { return }
+
+  (highest, lowest) = heights_shown(app)
+  rows = Rows.fit(highest, lowest, row_count)
+  axis_width = draw_axis(edit frame, rows)
+  width = frame.columns - axis_width
+  if width < min_width { return }
+
+  columns = Columns.fit(section.sites.map(site => site.well.position), width, app.trial.position)
+  var picture = Picture { frame: Frame.new((width, frame.rows)), columns, rows }
+  for column in 0..width { picture.draw_ground(section, column) }
+  picture.draw_wells(app)
+  picture.draw_trial(app)
+  picture.draw_intakes(app)
+  frame.put_frame(axis_width, 0, picture.frame)
+}
+
+// The whole section, or the selected layer with as much again above it and below it.
+fn heights_shown(app: App) -> (Int, Int) {
+  if app.is_zoomed
+      and app.outlook() is some(outlook)
+      and outlook.found.strata.get(app.layer) is some(stratum) {
+    thickness = stratum.bottom - stratum.top
+    ground = outlook.found.ground
+    return (ground - max(stratum.top - thickness, 0), ground - stratum.bottom - thickness)
+  }
+
+  wells = app.survey.section.sites.map(
+    site => (site.well.ground, site.well.ground - deepest_point(site.well))
+  )
+  (wells.map(well => well.0).max() else 0, wells.map(well => well.1).min() else 0)
+}
+
+fn deepest_point(well: Well) -> Depth {
+  max(max(well.depth(), well.intake else 0), well.water.dry else well.water.wet else 0)
+}
+
+// Labels the upper edge of every other row with its height, and returns the width that it used.
+fn draw_axis(edit frame: Frame, rows: Rows) -> Size {
+  labels = List.filled_by(rows.count.ceil_div(2), at => "{metres(rows.top_of(2 * at))}‾")
+  width = labels.map(label => label.char_count()).max() else 0
+  frame.put(0, rows_above - 1, "m ".pad_start(width), palette.muted)
+  for at, label in labels {
+    frame.put(0, rows_above + 2 * at, label.pad_start(width), palette.muted)
+  }
+
+  width
+}
+
+fn Picture.put(edit self, column: Int, row: Int, glyph: Str, style: Style) {
+  if 0 <= row < @rows.count { @frame.put(column, rows_above + row, glyph, style) }
+}
+
+// The depths of a row's upper and lower edges, where the ground has this height.
+fn Picture.depths_of(self, row: Int, ground: Int) -> (Int, Int) {
+  (ground - @rows.top_of(row), ground - @rows.top_of(row + 1))
+}
+
+// Draws a symbol and keeps the ground's color behind it.
+fn Picture.overlay(
+  edit self,
+  column: Int,
+  row: Int,
+  found: Forecast,
+  glyph: Str,
+  ink: palette.Ink,
+) {
+  (from, to) = @depths_of(row, found.ground)
+  background = cell.backdrop(found, from, to).background
+  color = if background is :usual { ink.on_nothing } else { ink.on_ground }
+  @put(column, row, glyph, Style { color, background, bold: true })
+}
+
+fn Picture.draw_ground(edit self, section: Section, column: Int) {
+  position = @columns.position_at(column) else return
+  found = forecast.at(section, position) else panic("a column's position is among the wells")
+  is_real_well = section.well_at(position) is not none
+  for row in 0..@rows.count {
+    (from, to) = @depths_of(row, found.ground)
+    shown = cell.between_depths(found, from, to, is_real_well)
+    @put(column, row, shown.glyph, shown.style)
+  }
+
+  // Nothing may cover a real well's layers, so its water is shown in its bore.
+  if is_real_well { return }
+  wet_row = found.water.wet.map(depth => @rows.row_of(found.ground - depth))
+  dry_row = found.water.dry.map(depth => @rows.row_of(found.ground - depth))
+  if dry_row is some(row) { @overlay(column, row, found, palette.dry_line, :water) }
+  if wet_row is some(row) and (wet_row != dry_row or column % 2 == 0) {
+    @overlay(column, row, found, palette.wet_line, :water)
+  }
+}
+
+fn Picture.draw_wells(edit self, app: App) {
+  flagged = app.survey.flagged_wells()
+  for at, site in app.survey.section.sites {
+    (well, column) = (site.well, @columns.wells[at].column)
+    if not 0 <= column < @frame.columns { continue }
+    @draw_bore(well, column)
+
+    style = if flagged.has(at) { palette.alarm } else { palette.strong }
+    @draw_label(at, 0, well.name, Style { ..style, underline: well.position == app.trial.position })
+    @draw_label(at, @frame.rows - 1, "{metres(well.position)} m", palette.muted)
+  }
+}
+
+// Centers the text on a well, as far as it can without running into a neighbor's or off the edge.
+fn Picture.draw_label(edit self, at: Size, row: Int, text: Str, style: Style) {
+  column = @columns.wells[at].column
+  first = if @columns.wells.get(at - 1) is some(left) {
+    max((left.column + column) / 2 + 1, 0)
+  } else {
+    0
+  }
+
+  end = if @columns.wells.get(at + 1) is some(right) {
+    min((column + right.column) / 2, @frame.columns)
+  } else {
+    @frame.columns
+  }
+
+  label = tui.truncate(text, end - first)
+  width = tui.display_width(label)
+  @frame.put((column - width / 2).clamp(first, end - width), row, label, style)
+}
+
+fn Picture.draw_bore(edit self, well: Well, column: Int) {
+  wet_row = well.water.wet.map(depth => @rows.row_of(well.ground - depth))
+  dry_row = well.water.dry.map(depth => @rows.row_of(well.ground - depth))
+  top = @rows.row_of(well.ground)
+  for row in max(top, 0)..=min(@rows.row_of(well.ground - well.depth() + 1), @rows.count) {
+    background: Color = if dry_row is some(level) and row >= level {
+      palette.lasting_water
+    } else if wet_row is some(level) and row >= level {
+      palette.seasonal_water
+    } else {
+      palette.empty_bore
+    }
+
+    has_pipe = well.intake is some(intake) and row < @rows.row_of(well.ground - intake)
+    @put(column, row, if has_pipe { "┃" } else { "│" }, Style {
+      color: if has_pipe { palette.pipe } else { background },
+      background,
+    })
+  }
+
+  if 0 <= top < @rows.count {
+    @frame.put(
+      column,
+      rows_above + top - 1,
+      if well.intake is none { "╥" } else { "┲" },
+      palette.strong,
+    )
+  }
+}
+
+fn Picture.draw_trial(edit self, app: App) {
+  column = @columns.column_of(app.trial.position)
+  outlook = app.outlook() else return @frame.put(column, rows_above - 1, "?", palette.caution)
+  @frame.put(column, rows_above - 1, "▽", palette.caution)
+  if app.selected_well() is not none { return }
+
+  found = outlook.found
+  top = @rows.row_of(found.ground)
+  intake_row = outlook.pump.map(pump => @rows.row_of(found.ground - pump.intake))
+  bottom = max(@rows.row_of(found.ground - found.known_depth() + 1), intake_row else top)
+  for row in 0..=min(bottom, @rows.count) {
+    has_pipe = row >= top and intake_row is some(end) and row < end
+    @overlay(column, row, found, if has_pipe { "┃" } else { "┊" }, :trial)
+  }
+}
+
+// These come last, so that nothing covers a flag.
+fn Picture.draw_intakes(edit self, app: App) {
+  if app.outlook() is some(outlook) and outlook.pump is some(pump) and app.shows_trial_pump() {
+    column = @columns.column_of(app.trial.position)
+    @draw_intake(column, outlook.found.ground - pump.intake, pump.verdict is :above_water)
+  }
+
+  flagged = app.survey.flagged_wells()
+  for at, site in app.survey.section.sites {
+    intake = site.well.intake else continue
+    @draw_intake(@columns.wells[at].column, site.well.ground - intake, flagged.has(at))
+  }
+}
+
+fn Picture.draw_intake(edit self, column: Int, height: Int, is_flagged: Bool) {
+  row = @rows.row_of(height)
+  if is_flagged {
+    @put(column, row, "!", palette.alarm)
+  } else {
+    @put(column, row, "▼", palette.intake)
+  }
+}
