@@ -1,0 +1,130 @@
+// Forms: what each one asks, and how the answers are checked.
+import unicode
+import ./length { Depth, Height, Position, metres, parse_metres }
+import ./pump { PipeLength, Pipework }
+import ./well { Water, Well, format_layers, parse_layers }
+
+pub table Field | label: Str         | hint: Str {
+  well_name     | "Name"             | "as in School"
+  position      | "Position"         | "metres along the line"
+  ground        | "Ground height"    | "metres above sea level, or any fixed mark"
+  layers        | "Layers"           | "where each ends, as in clay 4.5, sand 12, rock 30"
+  wet           | "Wet season water" | "metres down, or blank if unknown"
+  dry           | "Dry season water" | "metres down, or blank if unknown"
+  intake        | "Pump intake"      | "metres down, or blank if there's no pump"
+  pipe_length   | "Length of a pipe" | "metres"
+  margin        | "Intake margin"    | "metres below the dry season water"
+}
+
+pub data Answer { field: Field, text: Text = "" }
+
+pub type Purpose = new_well | correct_well(Size) | go_to | pipework
+
+pub data Form { purpose: Purpose, title: Text, answers: List<Answer> }
+
+pub data Mistake { field: Field, message: Text }
+
+pub fn Form.new_well(position: Position?) -> Form {
+  answers: List<Answer> = [
+    Answer { field: :well_name },
+    Answer { field: :position, text: metres_or_blank(position) },
+    Answer { field: :ground },
+    Answer { field: :layers },
+    Answer { field: :wet },
+    Answer { field: :dry },
+    Answer { field: :intake },
+  ]
+  Form { purpose: :new_well, title: "Add a well", answers }
+}
+
+pub fn Form.correct_well(at: Size, well: Well) -> Form {
+  answers: List<Answer> = [
+    Answer { field: :well_name, text: well.name },
+    Answer { field: :position, text: metres(well.position) },
+    Answer { field: :ground, text: metres(well.ground) },
+    Answer { field: :layers, text: format_layers(well.layers) },
+    Answer { field: :wet, text: metres_or_blank(well.water.wet) },
+    Answer { field: :dry, text: metres_or_blank(well.water.dry) },
+    Answer { field: :intake, text: metres_or_blank(well.intake) },
+  ]
+  Form { purpose: :correct_well(at), title: "Edit {well.name}", answers }
+}
+
+pub fn Form.go_to() -> Form {
+  Form { purpose: :go_to, title: "Move the trial well", answers: [Answer { field: :position }] }
+}
+
+pub fn Form.for_pipework(pipework: Pipework) -> Form {
+  answers: List<Answer> = [
+    Answer { field: :pipe_length, text: metres(pipework.pipe_length) },
+    Answer { field: :margin, text: metres(pipework.margin) },
+  ]
+  Form { purpose: :pipework, title: "Pipes", answers }
+}
+
+fn metres_or_blank(centimetres: Int?) -> Text {
+  if centimetres is some(length) { metres(length) } else { "" }
+}
+
+pub fn Form.read_well(self) -> Well {
+  name = unicode.trim(@text(:well_name))
+  if name.is_empty() {
+    fail Mistake { field: :well_name, message: "Give the well a name." }
+  }
+
+  position = @read_position()
+  ground = Height.of(@read_length(:ground)) else fail out_of_range(:ground)
+  layers = parse_layers(@text(:layers)) catch e {
+    fail Mistake { field: :layers, message: e.message() }
+  }
+
+  water = Water { wet: @read_optional_depth(:wet), dry: @read_optional_depth(:dry) }
+  if not water.is_in_order() {
+    fail Mistake {
+      field: :dry,
+      message: "The water can't be nearer the ground in the dry season than in the wet.",
+    }
+  }
+
+  Well { name, position, ground, layers, water, intake: @read_optional_depth(:intake) }
+}
+
+pub fn Form.read_position(self) -> Position {
+  Position.of(@read_length(:position)) else fail out_of_range(:position)
+}
+
+pub fn Form.read_pipework(self) -> Pipework {
+  pipe_length = PipeLength.of(@read_depth(:pipe_length))
+    else fail Mistake { field: :pipe_length, message: "A pipe must be longer than 0 m." }
+  Pipework { pipe_length, margin: @read_depth(:margin) }
+}
+
+fn Form.text(self, field: Field) -> Str {
+  answer =
+    @answers.first_where(each => each.field == field) else panic("the form asks for this field")
+  answer.text
+}
+
+fn Form.read_length(self, field: Field) -> Int {
+  parse_metres(@text(field)) else fail Mistake {
+    field,
+    message: "{field.label} needs a number of metres with at most two decimals, as in 12.5",
+  }
+}
+
+fn Form.read_depth(self, field: Field) -> Depth {
+  length = @read_length(field)
+  if length < 0 {
+    fail Mistake { field, message: "{field.label} can't be less than 0." }
+  }
+
+  Depth.of(length) else fail out_of_range(field)
+}
+
+fn Form.read_optional_depth(self, field: Field) -> Depth? {
+  if @text(field).is_blank() { none } else { @read_depth(field) }
+}
+
+fn out_of_range(field: Field) -> Mistake {
+  Mistake { field, message: "{field.label} is far too large for a well." }
+}
