@@ -1,11 +1,21 @@
 // The state of the interface, and what the mechanic can do to it. This module knows nothing about
 // the screen.
 import ./example
+import ./form { Field, Form, Mistake }
+import ./section { PositionTaken }
 import ./slide { Direction }
 import ./survey { Outlook, Survey, Trial }
 
+pub type Mode = browsing | filling(Form) | confirming_removal(Size)
+
+// What undo goes back to.
+pub data Version { survey: Survey, trial: Trial }
+
 pub data App {
   survey: Survey = Survey {},
+  // The interface copies the App at every key, so these are shared.
+  history: List<Frozen<Version>> = [],
+  mode: Mode = :browsing,
   // The trial well is also the cursor: while it stands on a real well, that well is selected.
   trial: Trial = Trial {},
   // The selected layer among those that the trial well meets.
@@ -29,8 +39,20 @@ pub fn App.selected_well(self) -> Size? { @survey.section.well_at(@trial.positio
 // one.
 pub fn App.shows_trial_pump(self) -> Bool { @selected_well() is none or @trial.pipes is not none }
 
+// Every change to the survey comes through here, so that it can be undone.
+fn App.change(edit self, take survey: Survey) {
+  if survey == @survey { return }
+  @history.push(Frozen.of(Version { survey: replace(edit @survey, survey), trial: @trial }))
+}
+
+pub fn App.undo(edit self) {
+  version = @history.pop() else return @notice.add("There's nothing to undo.")
+  (@survey, @trial) = (version.survey, version.trial)
+  @notice = "Undid the last change."
+}
+
 pub fn App.load_example(edit self) {
-  @survey.section = example.village()
+  @change(Survey { ..@survey, section: example.village() })
   @trial = Trial { position: 22_000 }
 }
 
@@ -45,4 +67,70 @@ pub fn App.jump_to_well(edit self, direction: Direction) {
 pub fn App.try_more_pipes(edit self, extra: Int) {
   outlook = @outlook() else return
   @trial.pipes = max((outlook.pump?.pipes else 0) + extra, 1)
+}
+
+pub fn App.start_adding(edit self) {
+  is_spot_free = @selected_well() is none
+  @mode = :filling(Form.new_well(if is_spot_free { @trial.position } else { none }))
+}
+
+pub fn App.start_correcting(edit self) {
+  at = @selected_well() else return @notice.add("Move to a real well with Tab, to edit it.")
+  @mode = :filling(Form.correct_well(at, @survey.section.sites[at].well))
+}
+
+pub fn App.start_removing(edit self) {
+  at = @selected_well() else return @notice.add("Move to a real well with Tab, to delete it.")
+  @mode = :confirming_removal(at)
+}
+
+pub fn App.remove_well(edit self, at: Size) {
+  var survey = copy @survey
+  survey.section.remove(at)
+  @notice = "Deleted {@survey.section.sites[at].well.name}. Press u to undo."
+  @change(survey)
+  @mode = :browsing
+}
+
+// If there's a mistake, the form stays open, and this returns the field to correct.
+pub fn App.submit(edit self, form: Form) -> Field? {
+  @apply(form) catch e {
+    mistake = match e {
+      Mistake(found) => found
+      PositionTaken(taken) => Mistake {
+        field: :position,
+        message: "{taken.name} is already at that position.",
+      }
+    }
+
+    @notice = mistake.message
+    return mistake.field
+  }
+
+  @mode = :browsing
+  none
+}
+
+fn App.apply(edit self, form: Form) {
+  var survey = copy @survey, position = @trial.position
+  match form.purpose {
+    :new_well => {
+      at = survey.section.add(form.read_well())
+      position = survey.section.sites[at].well.position
+    }
+    :correct_well(before) => {
+      at = survey.section.correct(before, form.read_well())
+      position = survey.section.sites[at].well.position
+    }
+    :go_to => position = form.read_position()
+    :pipework => survey.pipework = form.read_pipework()
+  }
+
+  lost = @survey.section.link_count() - survey.section.link_count()
+  if lost > 0 {
+    @notice = "That removed {lost.with_noun("link", "links")}. Press l to link again, or u to undo."
+  }
+
+  @change(survey)
+  @trial.position = position
 }

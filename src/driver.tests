@@ -11,6 +11,8 @@ pub const right = "\x1b[C"
 pub const left = "\x1b[D"
 pub const back_tab = "\x1b[Z"
 pub const escape = "\x1b"
+pub const finish = "\x13"  // Ctrl-S
+pub const erase = "\x15"   // Ctrl-U
 
 pub data Driver { app: App, session: ui.Session }
 

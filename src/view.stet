@@ -3,6 +3,7 @@ import extra/term_ui as ui
 import extra/tui { Run, Style }
 import ./app { App }
 import ./cell
+import ./form { Answer, Form }
 import ./palette
 import ./panel
 import ./picture
@@ -29,7 +30,15 @@ pub fn show(edit app: App) {
     ui.label("Between the Boreholes", style: palette.strong)
   }
 
-  if app.survey.section.sites.is_empty() { welcome(edit app) } else { browse(edit app) }
+  match copy app.mode {
+    :browsing => if app.survey.section.sites.is_empty() {
+      welcome(edit app)
+    } else {
+      browse(edit app)
+    }
+    :filling(form) => fill_in(edit app, form)
+    :confirming_removal(at) => confirm_removal(edit app, at)
+  }
 }
 
 // Names each pump whose intake is above the dry season level, wherever it is on the line.
@@ -48,7 +57,9 @@ fn welcome(edit app: App) {
     )
   })
 
-  footer(app, [("x", "try an example village"), ("q", "quit")])
+  footer(app, [("a", "add a well"), ("x", "try an example village"), ("q", "quit")])
+  if ui.is_pressed(:char('a')) { app.start_adding() }
+  if ui.is_pressed(:char('u')) { app.undo() }
   if ui.is_pressed(:char('x')) { app.load_example() }
   if ui.is_pressed(:char('q')) { ui.quit() }
 }
@@ -62,12 +73,18 @@ fn browse(edit app: App) {
   show_legend()
   footer(app, [
     ("←→", "slide"),
-    (",.", "by 1 m"),
+    (",.", "1 m"),
     ("Tab", "next well"),
+    ("g", "go to"),
     ("↑↓", "layer"),
     ("z", if app.is_zoomed { "zoom out" } else { "zoom" }),
     ("+-", "try pipes"),
     ("n", "as needed"),
+    ("a", "add well"),
+    ("e", "edit"),
+    ("d", "delete"),
+    ("p", "pipe size"),
+    ("u", "undo"),
     ("q", "quit"),
   ])
 
@@ -82,7 +99,76 @@ fn browse(edit app: App) {
   if ui.is_pressed(:char('-')) { app.try_more_pipes(-1) }
   if ui.is_pressed(:char('z')) { app.is_zoomed = not app.is_zoomed }
   if ui.is_pressed(:char('n')) { app.trial.pipes = none }
+  if ui.is_pressed(:char('g')) { app.mode = :filling(Form.go_to()) }
+  if ui.is_pressed(:char('p')) { app.mode = :filling(Form.for_pipework(app.survey.pipework)) }
+  if ui.is_pressed(:char('a')) { app.start_adding() }
+  if ui.is_pressed(:char('e')) { app.start_correcting() }
+  if ui.is_pressed(:char('d')) { app.start_removing() }
+  if ui.is_pressed(:char('u')) { app.undo() }
   if ui.is_pressed(:char('q')) { ui.quit() }
+}
+
+fn confirm_removal(edit app: App, at: Size) {
+  ui.canvas((edit frame) => picture.draw(edit frame, app))
+  ui.text("Delete {app.survey.section.sites[at].well.name} and its links?", style: palette.caution)
+  footer(app, [("y", "delete"), ("n", "keep")])
+  if ui.is_pressed(:char('y')) { app.remove_well(at) }
+  if ui.is_pressed(:char('n')) or ui.is_pressed(:escape) { app.mode = :browsing }
+}
+
+fn fill_in(edit app: App, take form: Form) {
+  fields = form.answers.map(answer => answer.field)
+  var is_submitted = false
+  ui.panel(
+    form.title,
+    height: :fill,
+    padding: (1, 0),
+    () => ui.scroll("form", takes_focus: false, () => {
+      for at in 0..fields.size {
+        if answer_row(edit form.answers[at]) {
+          if fields.get(at + 1) is some(next) { ui.focus(next.name) } else { is_submitted = true }
+        }
+      }
+    }),
+  )
+
+  app.mode = :filling(form)
+  footer(app, [
+    ("Enter", "next, or finish"),
+    ("↑↓", "move"),
+    ("Ctrl-S", "finish"),
+    ("Esc", "cancel"),
+  ])
+  if is_submitted or ui.is_pressed(:char('s'), mods: :ctrl) {
+    if app.submit(form) is some(wrong) { ui.focus(wrong.name) }
+  }
+
+  if ui.is_pressed(:escape) { app.mode = :browsing }
+
+  // These would otherwise scroll the form.
+  focused = fields.find_where(field => ui.has_focus(field.name)) else 0
+  ui.intercept_keys(event => {
+    :key(key, :plain) = event else return false
+    if key is not :up | :down { return false }
+    ui.focus(fields[(focused + if key is :up { -1 } else { 1 }).floor_mod(fields.size)].name)
+    true
+  })
+}
+
+// Returns true when Enter is pressed.
+fn answer_row(edit answer: Answer) -> Bool {
+  field = answer.field
+  var is_entered = false
+  ui.row(gap: 1, () => {
+    style = if ui.has_focus(field.name) { theme.focus } else { Style {} }
+    ui.label(field.label, style: style, width: :fixed(17))
+    ui.column(width: :fill, () => {
+      is_entered = ui.text_input(field.name, edit answer.text)
+      ui.label(field.hint, style: palette.muted)
+    })
+  })
+
+  is_entered
 }
 
 fn show_legend() {

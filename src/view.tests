@@ -1,4 +1,4 @@
-import ./driver { Driver, back_tab, left, right }
+import ./driver { Driver, back_tab, down, erase, escape, finish, left, right, up }
 import ./example
 import ./survey { Survey }
 
@@ -47,4 +47,57 @@ test "a trial pump is flagged as soon as it's too short" {
   expect driver.press("\t\t{left}").starts_with("! 1 INTAKE ABOVE DRY SEASON WATER: School")
   expect driver.press("+".repeat(6)).contains("Below the known layers")
   expect driver.press("n").contains("Intake, 4 pipes 12 m down")
+}
+
+test "wells are typed in, and the ground between them is predicted" {
+  var driver = Driver.new()
+  expect driver.press("aTank\r\r100\rclay 4, rock 20\r3\r8\r\r").contains("Recorded at 0 m")
+  _ = driver.press("aMill\r80\r104\rsand 6, rock 30\r5\r12\r11.5\r")
+  screen = driver.press("g40\r")
+  expect screen.starts_with("! 1 INTAKE ABOVE DRY SEASON WATER: Mill")
+  expect shows(screen, [
+    "Ground height 102 m",
+    "clay 0–2 m thins ▸",
+    "sand 2–5 m ◂ thins",
+    "5 × 3 m",
+  ])
+}
+
+test "a mistake keeps the form open, at the field to correct" {
+  var driver = village()
+  expect driver.press("aMill\r140\r104\rsand 6{finish}")
+    .contains("Market is already at that position")
+  expect driver.session.focused_name() == "position"
+  expect driver.press("{erase}500{finish}").contains("Recorded at 500 m")
+}
+
+test "a correction is flagged or cleared at once, and Esc discards one" {
+  var driver = village()
+  expect driver.press("e{up}{erase}21").starts_with("! 1 INTAKE")
+  expect driver.press(escape).starts_with("! 1 INTAKE")
+  expect not driver.press("e{up}{erase}21\r").contains("ABOVE")
+  expect driver.press("e{down.repeat(5)}{erase}21.01{finish}").starts_with("! 1 INTAKE")
+}
+
+test "a well between linked wells says what it removed, and undo brings that back" {
+  var driver = village()
+  expect driver.press("{right}aNew\r\r111\rclay 9{finish}").contains("That removed 3 links")
+  expect driver.press("u").contains("Expected at 10 m")
+  expect driver.app.survey.section == example.village()
+  expect driver.press("u").contains("nothing to undo")
+}
+
+test "a well is deleted only after y" {
+  var driver = village()
+  expect driver.press("{right}d").contains("Move to a real well")
+  expect driver.press("{left}d").contains("Delete School and its links?")
+  expect driver.press("n").contains("Recorded at 0 m")
+  expect driver.press("dy\tdy\tdy\tdy").contains("no wells yet")
+  _ = driver.press("uuuu")
+  expect driver.app.survey.section == example.village()
+}
+
+test "the pipes can be another length" {
+  var driver = village()
+  expect driver.press("p{erase}1.5\r{erase}0\r").contains("Pipes needed 11 × 1.5 m")
 }
