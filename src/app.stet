@@ -2,11 +2,15 @@
 // the screen.
 import ./example
 import ./form { Field, Form, Mistake }
+import ./link { Link }
 import ./section { PositionTaken }
 import ./slide { Direction }
 import ./survey { Outlook, Survey, Trial }
 
-pub type Mode = browsing | filling(Form) | confirming_removal(Size)
+pub type Mode = browsing | filling(Form) | confirming_removal(Size) | linking(Linker)
+
+// The pair of layers that the mechanic is pointing at.
+pub data Linker { gap: Size, chosen: Link = Link { left: 0, right: 0 } }
 
 // What undo goes back to.
 pub data Version { survey: Survey, trial: Trial }
@@ -133,4 +137,47 @@ fn App.apply(edit self, form: Form) {
 
   @change(survey)
   @trial.position = position
+}
+
+// Opens the gap that the trial well is in, or else the nearest one.
+pub fn App.start_linking(edit self) {
+  sites = @survey.section.sites
+  if sites.size < 2 { return @notice.add("Add a second well first.") }
+  passed = sites.count(site => site.well.position <= @trial.position)
+  @mode = :linking(Linker { gap: (passed - 1).clamp(0, sites.size - 2) })
+  @is_zoomed = false
+}
+
+pub fn App.link_in_next_gap(edit self, linker: Linker, direction: Direction) {
+  gap = (linker.gap + direction.sign).floor_mod(@survey.section.sites.size - 1)
+  @mode = :linking(Linker { gap })
+}
+
+// Links the chosen layers and moves on to the next pair, or unlinks them if they're linked.
+pub fn App.toggle_link(edit self, linker: Linker) {
+  (gap, chosen) = (linker.gap, linker.chosen)
+  var survey = copy @survey
+  if survey.section.sites[gap].links.has(chosen) {
+    survey.section.unlink(gap, chosen)
+    @notice = "Unlinked {chosen.left + 1} ↔ {chosen.right + 1}."
+    return @change(survey)
+  }
+
+  survey.section.link(gap, chosen) catch refusal {
+    @notice = match refusal {
+      :different_materials => "Refused: those layers are of different materials."
+      :crosses(other) => "Refused: that would cross the link {other.left + 1} ↔ {other.right + 1}."
+    }
+
+    return
+  }
+
+  next = Link {
+    left: min(chosen.left + 1, survey.section.sites[gap].well.layers.size - 1),
+    right: min(chosen.right + 1, survey.section.sites[gap + 1].well.layers.size - 1),
+  }
+
+  @mode = :linking(Linker { gap, chosen: next })
+  @notice = "Linked {chosen.left + 1} ↔ {chosen.right + 1}."
+  @change(survey)
 }

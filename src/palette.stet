@@ -21,9 +21,11 @@ pub const pipe = Color.rgb(255, 255, 255)
 pub const intake = Style { color: pipe, background: lasting_water }
 
 // The color of a symbol that's drawn over the ground, or over the terminal's own background.
-pub table Ink | on_ground: Color | on_nothing: Color {
-  water       | :rgb(0, 40, 210) | :rgb(90, 160, 225)
-  trial       | :rgb(0, 0, 0)    | :yellow
+pub table Ink | on_ground: Color  | on_nothing: Color {
+  water       | :rgb(0, 40, 210)  | :rgb(90, 160, 225)
+  trial       | :rgb(0, 0, 0)     | :yellow
+  link        | :rgb(0, 0, 0)     | :usual
+  chosen      | :rgb(190, 0, 150) | :magenta
 }
 
 pub table texture(material: Material) -> Str {

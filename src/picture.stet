@@ -1,13 +1,15 @@
 // Draws the cross section.
 import extra/tui { Color, Frame, Style }
-import ./app { App }
+import ./app { App, Linker }
 import ./cell
 import ./forecast { Forecast }
-import ./length { Depth, metres }
+import ./length { Depth, Position, metres }
+import ./link { Link }
 import ./palette
 import ./scale { Columns, Rows }
 import ./section { Section }
-import ./well { Well }
+import ./survey { Outlook }
+import ./well { Well, top_of }
 
 // The names and the wells' heads are above the ground, and the positions are below it.
 const rows_above = 2
@@ -28,13 +30,28 @@ pub fn draw(edit frame: Frame, app: App) {
   width = frame.columns - axis_width
   if width < min_width { return }
 
-  columns = Columns.fit(section.sites.map(site => site.well.position), width, app.trial.position)
+  columns = Columns.fit(section.sites.map(site => site.well.position), width, focus(app))
   var picture = Picture { frame: Frame.new((width, frame.rows)), columns, rows }
   for column in 0..width { picture.draw_ground(section, column) }
   picture.draw_wells(app)
-  picture.draw_trial(app)
-  picture.draw_intakes(app)
+
+  // Links are hard to follow among the water lines, so they take their place.
+  if app.mode is :linking(linker) {
+    picture.draw_links(section, linker)
+  } else {
+    for column in 0..width { picture.draw_water(section, column) }
+    picture.draw_trial(app)
+  }
+
+  picture.draw_real_intakes(app)
   frame.put_frame(axis_width, 0, picture.frame)
+}
+
+// The spot to keep in sight if the section is wider than the screen.
+fn focus(app: App) -> Position {
+  :linking(linker) = app.mode else return app.trial.position
+  sites = app.survey.section.sites
+  (sites[linker.gap].well.position + sites[linker.gap + 1].well.position) / 2
 }
 
 // The whole section, or the selected layer with as much again above it and below it.
@@ -93,15 +110,24 @@ fn Picture.overlay(
   @put(column, row, glyph, Style { color, background, bold: true })
 }
 
-fn Picture.draw_ground(edit self, section: Section, column: Int) {
-  position = @columns.position_at(column) else return
+// What a column shows, and whether that's a real well's record.
+fn Picture.ground_at(self, section: Section, column: Int) -> (Forecast, Bool)? {
+  position = try @columns.position_at(column)
   found = forecast.at(section, position) else panic("a column's position is among the wells")
-  is_real_well = section.well_at(position) is not none
+  (found, section.well_at(position) is not none)
+}
+
+fn Picture.draw_ground(edit self, section: Section, column: Int) {
+  (found, is_real_well) = @ground_at(section, column) else return
   for row in 0..@rows.count {
     (from, to) = @depths_of(row, found.ground)
     shown = cell.between_depths(found, from, to, is_real_well)
     @put(column, row, shown.glyph, shown.style)
   }
+}
+
+fn Picture.draw_water(edit self, section: Section, column: Int) {
+  (found, is_real_well) = @ground_at(section, column) else return
 
   // Nothing may cover a real well's layers, so its water is shown in its bore.
   if is_real_well { return }
@@ -180,8 +206,13 @@ fn Picture.draw_trial(edit self, app: App) {
   column = @columns.column_of(app.trial.position)
   outlook = app.outlook() else return @frame.put(column, rows_above - 1, "?", palette.caution)
   @frame.put(column, rows_above - 1, "▽", palette.caution)
-  if app.selected_well() is not none { return }
+  if app.selected_well() is none { @draw_trial_bore(column, outlook) }
+  if outlook.pump is some(pump) and app.shows_trial_pump() {
+    @draw_intake(column, outlook.found.ground - pump.intake, pump.verdict is :above_water)
+  }
+}
 
+fn Picture.draw_trial_bore(edit self, column: Int, outlook: Outlook) {
   found = outlook.found
   top = @rows.row_of(found.ground)
   intake_row = outlook.pump.map(pump => @rows.row_of(found.ground - pump.intake))
@@ -192,13 +223,46 @@ fn Picture.draw_trial(edit self, app: App) {
   }
 }
 
-// These come last, so that nothing covers a flag.
-fn Picture.draw_intakes(edit self, app: App) {
-  if app.outlook() is some(outlook) and outlook.pump is some(pump) and app.shows_trial_pump() {
-    column = @columns.column_of(app.trial.position)
-    @draw_intake(column, outlook.found.ground - pump.intake, pump.verdict is :above_water)
+fn Picture.draw_links(edit self, section: Section, linker: Linker) {
+  for gap, site in section.sites {
+    for link in site.links { @draw_link(section, gap, link, "•", :link) }
   }
 
+  is_linked = section.sites[linker.gap].links.has(linker.chosen)
+  @draw_link(section, linker.gap, linker.chosen, if is_linked { "●" } else { "○" }, :chosen)
+}
+
+// A line from the middle of one layer to the middle of the other.
+fn Picture.draw_link(
+  edit self,
+  section: Section,
+  gap: Size,
+  link: Link,
+  glyph: Str,
+  ink: palette.Ink,
+) {
+  from = middle_height(section.sites[gap].well, link.left)
+  to = middle_height(section.sites[gap + 1].well, link.right)
+  (first, last) =
+    (@columns.wells[gap].column + scale.strip + 1, @columns.wells[gap + 1].column - scale.strip - 1)
+  for column in max(first, 0)..=min(last, @frame.columns) {
+    (found, _) = @ground_at(section, column) else panic("this column is between two wells")
+    @overlay(
+      column,
+      @rows.row_of(from + (to - from) * (column - first) / (last - first)),
+      found,
+      glyph,
+      ink,
+    )
+  }
+}
+
+fn middle_height(well: Well, layer: Size) -> Int {
+  well.ground - (top_of(well.layers, layer) + well.layers[layer].bottom) / 2
+}
+
+// These come last, so that nothing covers a flag.
+fn Picture.draw_real_intakes(edit self, app: App) {
   flagged = app.survey.flagged_wells()
   for at, site in app.survey.section.sites {
     intake = site.well.intake else continue

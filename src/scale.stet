@@ -2,7 +2,7 @@
 import ./length { Position }
 
 // A real well is drawn as its bore with a strip of its layers on each side.
-const strip = 1
+pub const strip = 1
 const min_gap_columns = 8
 const margin_columns = 4
 

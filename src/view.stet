@@ -1,9 +1,10 @@
 // What the screen shows, and what each key does.
 import extra/term_ui as ui
 import extra/tui { Run, Style }
-import ./app { App }
+import ./app { App, Linker }
 import ./cell
 import ./form { Answer, Form }
+import ./link_panel
 import ./palette
 import ./panel
 import ./picture
@@ -13,7 +14,10 @@ import ./well { Material }
 const one_metre = 100
 
 // The usual reversed selection would spoil a layer's swatch.
-pub const theme = ui.Theme { selection: Style { bold: true, underline: true } }
+pub const theme = ui.Theme {
+  selection: Style { bold: true, underline: true },
+  inactive_selection: Style { bold: true },
+}
 
 // This runs again after every key or timer, so change the state only inside a handler, such as
 // `if ui.is_pressed(…)` or `if ui.every(…)`.
@@ -38,6 +42,7 @@ pub fn show(edit app: App) {
     }
     :filling(form) => fill_in(edit app, form)
     :confirming_removal(at) => confirm_removal(edit app, at)
+    :linking(linker) => link_layers(edit app, linker)
   }
 }
 
@@ -83,6 +88,7 @@ fn browse(edit app: App) {
     ("a", "add well"),
     ("e", "edit"),
     ("d", "delete"),
+    ("l", "link"),
     ("p", "pipe size"),
     ("u", "undo"),
     ("q", "quit"),
@@ -104,8 +110,37 @@ fn browse(edit app: App) {
   if ui.is_pressed(:char('a')) { app.start_adding() }
   if ui.is_pressed(:char('e')) { app.start_correcting() }
   if ui.is_pressed(:char('d')) { app.start_removing() }
+  if ui.is_pressed(:char('l')) { app.start_linking() }
   if ui.is_pressed(:char('u')) { app.undo() }
   if ui.is_pressed(:char('q')) { ui.quit() }
+}
+
+fn link_layers(edit app: App, take linker: Linker) {
+  ui.row(height: :fill, () => {
+    ui.canvas((edit frame) => picture.draw(edit frame, app))
+    link_panel.show(app.survey.section, edit linker)
+  })
+
+  app.mode = :linking(linker)
+  is_linked = app.survey.section.sites[linker.gap].links.has(linker.chosen)
+  show_legend()
+  footer(app, [
+    ("←→", "well"),
+    ("↑↓", "layer"),
+    ("Space", if is_linked { "unlink" } else { "link" }),
+    ("Tab", "next two wells"),
+    ("Esc", "done"),
+  ])
+
+  if ui.is_pressed(:char(' ')) or ui.is_pressed(:enter) { app.toggle_link(linker) }
+  if ui.is_pressed(:escape) or ui.is_pressed(:char('l')) { app.mode = :browsing }
+
+  // Tab would otherwise move the focus.
+  ui.intercept_keys(event => {
+    :key(:tab, mods) = event else return false
+    app.link_in_next_gap(linker, if mods.has_shift { :left } else { :right })
+    true
+  })
 }
 
 fn confirm_removal(edit app: App, at: Size) {
@@ -190,7 +225,8 @@ fn show_legend() {
 
 // Shows the notice, and then each key and what it does.
 fn footer(app: App, keys: [(Str, Str)]) {
-  if not app.notice.is_empty() { ui.text(app.notice, style: palette.caution) }
+  // This row is kept even when it's blank, so that the picture doesn't jump.
+  ui.text(if app.notice.is_empty() { " " } else { app.notice }, style: palette.caution)
 
   // A no-break space keeps each key on the same row as its words.
   var runs = List<Run>()

@@ -1,5 +1,7 @@
 import ./driver { Driver, back_tab, down, erase, escape, finish, left, right, up }
 import ./example
+import ./forecast
+import ./samples { pair }
 import ./survey { Survey }
 
 fn village() -> Driver { Driver.new(Survey { section: example.village() }) }
@@ -100,4 +102,83 @@ test "a well is deleted only after y" {
 test "the pipes can be another length" {
   var driver = village()
   expect driver.press("p{erase}1.5\r{erase}0\r").contains("Pipes needed 11 × 1.5 m")
+}
+
+test "linking two layers stops them tapering, and unlinking undoes that" {
+  var driver = Driver.new(Survey { section: pair("clay 4, rock 20", "clay 8, rock 30") })
+  expect driver.press("g50\r").contains("thins")
+  expect shows(driver.press("l  "), ["Linked 2 ↔ 2", "clay 0–4 m ↔ 1", "rock 8–30 m ↔ 2", "•", "●"])
+  screen = driver.press(escape)
+  expect shows(screen, ["clay 0–6 m", "rock 6–25 m"]) and not screen.contains("thins")
+  expect driver.press("l ").contains("Unlinked 1 ↔ 1")
+  expect driver.press(escape).contains("thins")
+  expect not driver.press("u").contains("thins")
+}
+
+test "a link that's refused says why" {
+  var driver = Driver.new(Survey { section: pair("clay 4, sand 9", "sand 3, clay 8", [(0, 1)]) })
+  expect driver.press("l ").contains("Refused: those layers are of different materials")
+  expect driver.press("{down} ").contains("Refused: that would cross the link 1 ↔ 2")
+  expect driver.app.history.is_empty()
+  expect driver.press("{up}{right}{down} ").contains("Unlinked 1 ↔ 2")
+}
+
+test "Tab goes round the gaps" {
+  var driver = village()
+  expect shows(driver.press("l\t"), ["← Market", "→ Ford", "sand 5–21 m ↔ 2,4"])
+  expect shows(driver.press(back_tab.repeat(2)), ["← Ford", "→ Clinic"])
+}
+
+const some_keys: List<Text> = [
+  left,
+  right,
+  up,
+  down,
+  back_tab,
+  escape,
+  finish,
+  "\t",
+  "\r",
+  " ",
+  "a",
+  "e",
+  "d",
+  "y",
+  "l",
+  "u",
+  "x",
+  "z",
+  "+",
+  "-",
+  "n",
+  "p",
+  "g",
+  "7",
+  ".",
+  "aNew\r{erase}60\r90\rsand 2, clay 3\r1\r2\r1.99\r",
+  "e{down.repeat(3)}{erase}rock 1{finish}",
+]
+
+// Works this out from the recorded numbers, and not through the code that raises the flag.
+fn has_dry_intake(app: App) -> Bool {
+  is_trial_dry = app.trial.pipes is some(pipes)
+    and forecast.at(app.survey.section, app.trial.position)?.water.dry is some(trial_level)
+    and pipes * app.survey.pipework.pipe_length < trial_level
+  is_trial_dry or app.survey.section.sites.any(site => {
+    site.well.intake is some(intake) and site.well.water.dry is some(level) and intake < level
+  })
+}
+
+test "whatever is pressed, on any screen, a dry intake is flagged" (
+  choices: List<u8>,
+  columns: u8,
+  rows: u8,
+) {
+  var driver =
+    Driver.new(Survey { section: example.village() }, (3 + Int(columns) % 90, 1 + Int(rows) % 30))
+  for choice in choices.first_items(40) {
+    screen = driver.press(some_keys[Int(choice) % some_keys.size])
+    if driver.session.has_quit() { return }
+    expect screen.starts_with("!") == has_dry_intake(driver.app)
+  }
 }
