@@ -26,6 +26,8 @@ pub data App {
   layer: Size = 0,
   // Whether the picture is enlarged around the selected layer.
   is_zoomed: Bool = false,
+  // Why the latest change isn't in the file, if it isn't.
+  save_problem: Text? = none,
   // What came of the last key.
   notice: Text = "",
 }

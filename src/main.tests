@@ -1,21 +1,26 @@
 // These tests run the real main on a fake terminal. Time is simulated, so waiting takes no time.
 import sockets { FakeSignals }
-import system { FakeEnv, FakeLog, FakeStdin, FakeStdout }
+import system { FakeDisk, FakeEnv, FakeLog, FakeStdin, FakeStdout }
 import unix { FakeTerminal }
+import ./example
+import ./section { Section }
 
-with Env = FakeEnv.new(),
+with Env = FakeEnv { vars: Map(), arguments: ["wells.json"] },
+  Fs, Disk, FileInfo, FileControl = FakeDisk.new(),
   Log = FakeLog.new(),
   Signals = FakeSignals.new(),
   Stdin = FakeStdin { input: [], stays_open: true },
   Stdout, Console = FakeStdout.new(),
   Terminal = FakeTerminal.new()
 
+fn saved_section() -> Section { storage.open("wells.json").0.section }
+
 test "q quits, and the terminal is put back" {
   // If the q were lost, the program would rightly keep running.
   run_as_written()
   Stdin.after(2s, "q")
   expect main() == 0 and Terminal.mode is :normal
-  expect Stdout.out.contains("Boreholes")
+  expect Stdout.out.contains("Boreholes") and not Fs.files.has("wells.json")
 }
 
 test "Ctrl-C isn't a success" {
@@ -34,4 +39,37 @@ test "the terminal is put back after SIGTERM" {
 test "it says so if there's no terminal" {
   Terminal.attached = false
   expect main() == 1 and Log.lines.any(line => line.contains("can't use the terminal"))
+}
+
+test "the last change is saved, however the program ends" {
+  run_as_written()
+  ending = each("q", "\x03", "")
+  Stdin.after(1s, "x{ending}")
+  Signals.after(1010ms, :hup)
+  _ = main()
+  expect saved_section() == example.village()
+}
+
+test "a later run carries on from the file" {
+  run_as_written()
+  Stdin.after(1s, "xq")
+  expect main() == 0
+  Stdin.after(1s, "dyq")
+  expect main() == 0
+  expect saved_section().sites.map(site => site.well.name) == ["Market", "Ford", "Clinic"]
+}
+
+test "wells that can't be saved are reported at once, and printed at the end" {
+  run_as_written()
+  Fs.free_bytes = 0
+  Stdin.after(1s, "x")
+  Stdin.after(2s, "q")
+  expect main() == 1
+  expect Stdout.out.contains("SAVED:") and Stdout.out.contains(`"name": "Clinic"`)
+}
+
+test "a file that isn't a survey is left alone" {
+  run_as_written()
+  Fs.files["wells.json"] = copy "shopping list".bytes
+  expect main() == 1 and Fs.files["wells.json"] == "shopping list"
 }

@@ -1,4 +1,5 @@
 // How many pipes a pump needs, and whether its intake stays under water.
+import json { Json }
 import ./length { Depth }
 
 pub type PipeLength = Depth where it > 0
@@ -7,6 +8,11 @@ pub data Pipework {
   pipe_length: PipeLength = 300,
   // How far below the dry season level to set the intake, since pumping lowers the water.
   margin: Depth = 300,
+}
+
+pub Pipework is Json {
+  pipe_length as "pipe_length_cm"
+  margin as "margin_cm"
 }
 
 pub fn Pipework.pipes_needed(self, dry_level: Depth) -> Size {

@@ -1,5 +1,6 @@
 // The line of wells and the links between them: everything that the mechanic has said about the
 // ground.
+import json { Json }
 import ./length { Position }
 import ./link { Link, none_cross }
 import ./well { Layer, Well }
@@ -9,6 +10,7 @@ pub data Site { well: Well, links: List<Link> = [] }
 
 // The gap numbered n lies between sites n and n + 1.
 pub type Section { pub readonly sites: List<Site> = [] }
+  // allow(slow-guard): even a thousand wells are checked in a moment, once, as the file is read.
   claim every later in 0..@sites.size {
     every earlier in 0..later { @sites[earlier].well.position < @sites[later].well.position }
   },
@@ -20,6 +22,8 @@ pub type Section { pub readonly sites: List<Site> = [] }
   },
     "a link must join two layers of one material in neighboring wells"
   claim every site in @sites { none_cross(site.links) }, "links must not cross"
+
+pub Section is Json
 
 pub data PositionTaken { name: Text }
 

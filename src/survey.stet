@@ -1,10 +1,13 @@
 // The mechanic's work on one line of wells, and the trial well that he slides along it.
+import json { Json }
 import ./forecast { Forecast }
 import ./length { Position }
 import ./pump { Pipework, Verdict }
 import ./section { Section }
 
 pub data Survey { section: Section = Section.new(), pipework: Pipework = Pipework {} }
+
+pub Survey is Json { is_saved = true }
 
 // `pipes` is a number that the mechanic wants to try. Without it, he gets as many as are needed.
 pub data Trial { position: Position = 0, pipes: Size? = none }

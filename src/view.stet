@@ -34,6 +34,8 @@ pub fn show(edit app: App) {
     ui.label("Between the Boreholes", style: palette.strong)
   }
 
+  if app.save_problem is some(problem) { ui.text("NOT SAVED: {problem}", style: palette.alarm) }
+
   match copy app.mode {
     :browsing => if app.survey.section.sites.is_empty() {
       welcome(edit app)

@@ -1,4 +1,5 @@
 // A real well, as the driller's notes record it.
+import json { Json }
 import ./length { Depth, Height, Position, metres, parse_metres }
 
 pub type Material = clay | sand | rock
@@ -22,6 +23,19 @@ pub data Well {
   // The depth of the pump's intake, if the well has a pump.
   intake: Depth? = none,
 } where water.is_in_order(), "the dry season level can't be above the wet season level"
+
+pub Layer is Json { bottom as "bottom_cm" }
+
+pub Water is Json {
+  wet as "wet_cm"
+  dry as "dry_cm"
+}
+
+pub Well is Json {
+  position as "position_cm"
+  ground as "ground_cm"
+  intake as "intake_cm"
+}
 
 pub fn Water.is_in_order(self) -> Bool {
   if @wet is some(wet) and @dry is some(dry) { wet <= dry } else { true }

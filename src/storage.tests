@@ -1,0 +1,65 @@
+import sim
+import system { FakeDisk, FakeLog }
+import tasks
+import ./example
+import ./pump { Pipework }
+import ./samples { Sketch, build }
+
+with Fs, Disk, FileInfo, FileControl = FakeDisk.new(), Log = FakeLog.new()
+
+const file: Path = "wells.json"
+
+fn village(margin: Int) -> Survey {
+  Survey { section: example.village(), pipework: Pipework { margin } }
+}
+
+test "a survey reads back as it was saved" (sketches: List<Sketch>, pipework: Pipework) {
+  survey = Survey { section: build(sketches), pipework }
+  expect json.decode_saved<Survey>(to_json(survey)) == survey
+}
+
+test "a file that breaks a rule is refused" {
+  good = json.encode(village(300))
+  (part, damaged): (Str, Str) = each(
+    // This links the ford's upper sand across the link between the clays below it.
+    (`{"left":0,"right":0},{"left":3,"right":1}`, `{"left":2,"right":0},{"left":1,"right":1}`),
+    (`{"left":2,"right":2}`, `{"left":2,"right":3}`),
+    (`{"left":2,"right":2}`, `{"left":2,"right":1}`),
+    (`"position_cm":14000`, `"position_cm":0`),
+    (`"bottom_cm":1750`, `"bottom_cm":900`),
+    (`"dry_cm":1650`, `"dry_cm":999`),
+    (`"intake_cm"`, `"intake"`),
+    (`"pipe_length_cm":300`, `"pipe_length_cm":0`),
+  )
+  expect good.contains(part)
+  io.save(file, good.replace(part, damaged))
+  expect open(file) fails json.Error { .. }
+}
+
+test "of two copies that save at once, one wins and the other is told" {
+  io.save(file, to_json(village(0)))
+  opened = open(file).1
+  outcomes = tasks.map([1, 2], margin => {
+    var storage = copy opened
+    storage.save(file, village(margin)) catch ChangedElsewhere(_) { return false }
+    true
+  })
+
+  expect outcomes.count(is_saved => is_saved) == 1
+  expect open(file).0 == village(if outcomes[0] { 1 } else { 2 })
+}
+
+test "a failing disk never damages the file, and saving works again afterward" {
+  io.save(file, to_json(village(0)))
+  var storage = open(file).1
+  for margin in 1..=2 {
+    simulate(() => storage.save(file, village(margin)) catch io.Error(_) {})
+    found = open(file).0
+    expect found == village(found.pipework.margin)
+    if storage.holds(village(margin)) { expect found == village(margin) }
+  }
+
+  storage.save(file, village(3))
+  Disk.restart(Sim.below(9))
+  expect open(file).0 == village(3)
+}
