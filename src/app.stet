@@ -62,7 +62,11 @@ pub fn App.load_example(edit self) {
   @trial = Trial { position: 22_000 }
 }
 
-pub fn App.slide(edit self, direction: Direction, step: Size) {
+pub fn App.slide(edit self, direction: Direction) {
+  @slide_by(direction, slide.usual_step(@survey.section, @trial.position, direction))
+}
+
+pub fn App.slide_by(edit self, direction: Direction, step: Size) {
   @trial.position = slide.slide(@survey.section, @trial.position, direction, step)
 }
 

@@ -37,13 +37,7 @@ pub fn show(edit app: App) {
 
     figure("Pipes needed", needed)
     if well?.intake is some(intake) {
-      show_intake(
-        "Recorded intake",
-        intake,
-        pipework.judge(intake, found.water.dry),
-        outlook,
-        pipework,
-      )
+      show_intake("Recorded intake", intake, pipework.judge(intake, found.water), outlook, pipework)
     }
 
     if outlook.pump is some(fitted) and app.shows_trial_pump() {

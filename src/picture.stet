@@ -6,6 +6,7 @@ import ./forecast { Forecast }
 import ./length { Depth, Position, metres }
 import ./link { Link }
 import ./palette
+import ./pump { Verdict }
 import ./scale { Columns, Rows }
 import ./section { Section }
 import ./survey { Outlook }
@@ -16,8 +17,12 @@ const rows_above = 2
 const rows_below = 1
 const min_width = 10
 
-// The part of the frame that's to the right of the axis.
-data Picture { frame: Frame, columns: Columns, rows: Rows }
+// What one column shows.
+data Spot { found: Forecast, is_real_well: Bool }
+
+// The part of the frame that's to the right of the axis. Columns beyond the outermost wells have no
+// spot.
+data Picture { frame: Frame, columns: Columns, rows: Rows, spots: List<Spot?> }
 
 pub fn draw(edit frame: Frame, app: App) {
   section = app.survey.section
@@ -31,15 +36,19 @@ pub fn draw(edit frame: Frame, app: App) {
   if width < min_width { return }
 
   columns = Columns.fit(section.sites.map(site => site.well.position), width, focus(app))
-  var picture = Picture { frame: Frame.new((width, frame.rows)), columns, rows }
-  for column in 0..width { picture.draw_ground(section, column) }
+  spots = List.filled_by(
+    width,
+    column => columns.position_at(column).map(position => spot_at(section, position)),
+  )
+  var picture = Picture { frame: Frame.new((width, frame.rows)), columns, rows, spots }
+  for column in 0..width { picture.draw_ground(column) }
   picture.draw_wells(app)
 
   // Links are hard to follow among the water lines, so they take their place.
   if app.mode is :linking(linker) {
     picture.draw_links(section, linker)
   } else {
-    for column in 0..width { picture.draw_water(section, column) }
+    for column in 0..width { picture.draw_water(column) }
     picture.draw_trial(app)
   }
 
@@ -47,7 +56,12 @@ pub fn draw(edit frame: Frame, app: App) {
   frame.put_frame(axis_width, 0, picture.frame)
 }
 
-// The spot to keep in sight if the section is wider than the screen.
+fn spot_at(section: Section, position: Position) -> Spot {
+  found = forecast.at(section, position) else panic("a column's position is among the wells")
+  Spot { found, is_real_well: section.well_at(position) is not none }
+}
+
+// The position to keep in sight if the section is wider than the screen.
 fn focus(app: App) -> Position {
   :linking(linker) = app.mode else return app.trial.position
   sites = app.survey.section.sites
@@ -96,29 +110,16 @@ fn Picture.depths_of(self, row: Int, ground: Int) -> (Int, Int) {
 }
 
 // Draws a symbol and keeps the ground's color behind it.
-fn Picture.overlay(
-  edit self,
-  column: Int,
-  row: Int,
-  found: Forecast,
-  glyph: Str,
-  ink: palette.Ink,
-) {
+fn Picture.overlay(edit self, column: Int, row: Int, glyph: Str, ink: palette.Ink) {
+  found = @spots[column]?.found else panic("symbols are only drawn among the wells")
   (from, to) = @depths_of(row, found.ground)
   background = cell.backdrop(found, from, to).background
   color = if background is :usual { ink.on_nothing } else { ink.on_ground }
   @put(column, row, glyph, Style { color, background, bold: true })
 }
 
-// What a column shows, and whether that's a real well's record.
-fn Picture.ground_at(self, section: Section, column: Int) -> (Forecast, Bool)? {
-  position = try @columns.position_at(column)
-  found = forecast.at(section, position) else panic("a column's position is among the wells")
-  (found, section.well_at(position) is not none)
-}
-
-fn Picture.draw_ground(edit self, section: Section, column: Int) {
-  (found, is_real_well) = @ground_at(section, column) else return
+fn Picture.draw_ground(edit self, column: Int) {
+  Spot { found, is_real_well } = copy @spots[column] else return
   for row in 0..@rows.count {
     (from, to) = @depths_of(row, found.ground)
     shown = cell.between_depths(found, from, to, is_real_well)
@@ -126,16 +127,16 @@ fn Picture.draw_ground(edit self, section: Section, column: Int) {
   }
 }
 
-fn Picture.draw_water(edit self, section: Section, column: Int) {
-  (found, is_real_well) = @ground_at(section, column) else return
+fn Picture.draw_water(edit self, column: Int) {
+  Spot { found, is_real_well } = @spots[column] else return
 
   // Nothing may cover a real well's layers, so its water is shown in its bore.
   if is_real_well { return }
   wet_row = found.water.wet.map(depth => @rows.row_of(found.ground - depth))
   dry_row = found.water.dry.map(depth => @rows.row_of(found.ground - depth))
-  if dry_row is some(row) { @overlay(column, row, found, palette.dry_line, :water) }
+  if dry_row is some(row) { @overlay(column, row, palette.dry_line, :water) }
   if wet_row is some(row) and (wet_row != dry_row or column % 2 == 0) {
-    @overlay(column, row, found, palette.wet_line, :water)
+    @overlay(column, row, palette.wet_line, :water)
   }
 }
 
@@ -192,13 +193,9 @@ fn Picture.draw_bore(edit self, well: Well, column: Int) {
     })
   }
 
+  head = if well.intake is none { "╥" } else { "┲" }
   if 0 <= top < @rows.count {
-    @frame.put(
-      column,
-      rows_above + top - 1,
-      if well.intake is none { "╥" } else { "┲" },
-      palette.strong,
-    )
+    @frame.put(column, rows_above + top - 1, head, palette.strong)
   }
 }
 
@@ -208,7 +205,7 @@ fn Picture.draw_trial(edit self, app: App) {
   @frame.put(column, rows_above - 1, "▽", palette.caution)
   if app.selected_well() is none { @draw_trial_bore(column, outlook) }
   if outlook.pump is some(pump) and app.shows_trial_pump() {
-    @draw_intake(column, outlook.found.ground - pump.intake, pump.verdict is :above_water)
+    @draw_intake(column, outlook.found.ground - pump.intake, pump.verdict)
   }
 }
 
@@ -219,7 +216,7 @@ fn Picture.draw_trial_bore(edit self, column: Int, outlook: Outlook) {
   bottom = max(@rows.row_of(found.ground - found.known_depth() + 1), intake_row else top)
   for row in 0..=min(bottom, @rows.count) {
     has_pipe = row >= top and intake_row is some(end) and row < end
-    @overlay(column, row, found, if has_pipe { "┃" } else { "┊" }, :trial)
+    @overlay(column, row, if has_pipe { "┃" } else { "┊" }, :trial)
   }
 }
 
@@ -243,17 +240,11 @@ fn Picture.draw_link(
 ) {
   from = middle_height(section.sites[gap].well, link.left)
   to = middle_height(section.sites[gap + 1].well, link.right)
-  (first, last) =
-    (@columns.wells[gap].column + scale.strip + 1, @columns.wells[gap + 1].column - scale.strip - 1)
-  for column in max(first, 0)..=min(last, @frame.columns) {
-    (found, _) = @ground_at(section, column) else panic("this column is between two wells")
-    @overlay(
-      column,
-      @rows.row_of(from + (to - from) * (column - first) / (last - first)),
-      found,
-      glyph,
-      ink,
-    )
+  first = @columns.wells[gap].column + scale.strip + 1
+  last = @columns.wells[gap + 1].column - scale.strip - 1
+  for column in max(first, 0)..=min(last, @frame.columns - 1) {
+    height = from + (to - from) * (column - first) / (last - first)
+    @overlay(column, @rows.row_of(height), glyph, ink)
   }
 }
 
@@ -263,18 +254,18 @@ fn middle_height(well: Well, layer: Size) -> Int {
 
 // These come last, so that nothing covers a flag.
 fn Picture.draw_real_intakes(edit self, app: App) {
-  flagged = app.survey.flagged_wells()
   for at, site in app.survey.section.sites {
     intake = site.well.intake else continue
-    @draw_intake(@columns.wells[at].column, site.well.ground - intake, flagged.has(at))
+    verdict = app.survey.pipework.judge(intake, site.well.water)
+    @draw_intake(@columns.wells[at].column, site.well.ground - intake, verdict)
   }
 }
 
-fn Picture.draw_intake(edit self, column: Int, height: Int, is_flagged: Bool) {
+fn Picture.draw_intake(edit self, column: Int, height: Int, verdict: Verdict) {
   row = @rows.row_of(height)
-  if is_flagged {
-    @put(column, row, "!", palette.alarm)
-  } else {
-    @put(column, row, "▼", palette.intake)
+  match verdict {
+    :above_water => @put(column, row, "!", palette.alarm)
+    :level_unknown => @put(column, row, "?", palette.caution)
+    :within_margin | :safe => @put(column, row, "▼", palette.intake)
   }
 }

@@ -1,6 +1,7 @@
 // How many pipes a pump needs, and whether its intake stays under water.
 import json { Json }
 import ./length { Depth }
+import ./well { Water }
 
 pub type PipeLength = Depth where it > 0
 
@@ -18,19 +19,25 @@ pub Pipework is Json {
 pub fn Pipework.pipes_needed(self, dry_level: Depth) -> Size {
   claim result >= 1 and result * @pipe_length >= dry_level + @margin
   claim result == 1 or (result - 1) * @pipe_length < dry_level + @margin
-  claim @judge(result * @pipe_length, dry_level) == :safe
+  claim @judge(result * @pipe_length, Water { dry: dry_level }) == :safe
 
   max((dry_level + @margin).ceil_div(@pipe_length), 1)
 }
 
 pub type Verdict = above_water | level_unknown | within_margin | safe
 
-pub fn Pipework.judge(self, intake: Int, dry_level: Depth?) -> Verdict {
-  claim (result == :above_water) == (dry_level is some(level) and intake < level)
-  claim (result == :safe) == (dry_level is some(level) and intake >= level + @margin)
-  claim (result == :level_unknown) == (dry_level is none)
+// The water is never higher in the dry season, so an intake above the wet season level is above the
+// dry one too, even if nobody has measured that.
+pub spec fn is_left_dry(intake: Int, water: Water) -> Bool {
+  (water.dry is some(dry) and intake < dry) or (water.wet is some(wet) and intake < wet)
+}
 
-  level = dry_level else return :level_unknown
+pub fn Pipework.judge(self, intake: Int, water: Water) -> Verdict {
+  claim (result == :above_water) == is_left_dry(intake, water)
+  claim if result == :safe { water.dry is some(level) and intake >= level + @margin }
+
+  if water.wet is some(wet) and intake < wet { return :above_water }
+  level = water.dry else return :level_unknown
   if intake < level { return :above_water }
   if intake < level + @margin { :within_margin } else { :safe }
 }
@@ -42,8 +49,13 @@ test "a part of a pipe counts as a whole one" {
 }
 
 test "an intake is judged to the centimetre" {
-  expect Pipework {}.judge(1199, 1200) == :above_water
-  expect Pipework {}.judge(each(1200, 1499), 1200) == :within_margin
-  expect Pipework {}.judge(1500, 1200) == :safe
-  expect Pipework {}.judge(9000, none) == :level_unknown
+  expect Pipework {}.judge(1199, Water { dry: 1200 }) == :above_water
+  expect Pipework {}.judge(each(1200, 1499), Water { dry: 1200 }) == :within_margin
+  expect Pipework {}.judge(1500, Water { dry: 1200 }) == :safe
+  expect Pipework {}.judge(9000, Water {}) == :level_unknown
+}
+
+test "an intake above the wet season level is flagged without a dry season level" {
+  expect Pipework {}.judge(599, Water { wet: 600 }) == :above_water
+  expect Pipework {}.judge(600, Water { wet: 600 }) == :level_unknown
 }

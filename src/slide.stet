@@ -7,16 +7,23 @@ pub table Direction | sign: Int {
   right             | 1
 }
 
-// About how many presses of an arrow key cross the whole section.
-const steps_across = 40
+// The fewest presses of an arrow key that cross the whole line, and that cross one gap.
+const steps_across_line = 40
+const steps_across_gap = 5
 
-// A round distance that suits the length of the line.
-pub fn usual_step(section: Section) -> Size {
-  length =
-    (section.sites.last()?.well.position else 0) - (section.sites.first()?.well.position else 0)
+// A round distance that suits the length of the line, and the gap that lies ahead.
+pub fn usual_step(section: Section, from: Position, direction: Direction) -> Size {
+  positions = section.sites.map(site => site.well.position)
+  var longest = ((positions.last() else 0) - (positions.first() else 0)) / steps_across_line
+  for gap in 0..positions.size - 1 {
+    (start, end) = (positions[gap], positions[gap + 1])
+    is_ahead = if direction is :right { start <= from < end } else { start < from <= end }
+    if is_ahead { longest = min(longest, (end - start) / steps_across_gap) }
+  }
+
   var power = 1
-  while power * 10 <= length / steps_across { power *= 10 }
-  power * ([5, 2][..].first_where(digit => power * digit <= length / steps_across) else 1)
+  while power * 10 <= longest { power *= 10 }
+  power * ([5, 2][..].first_where(digit => power * digit <= longest) else 1)
 }
 
 pub fn next_well(section: Section, from: Position, direction: Direction) -> Position? {

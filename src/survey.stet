@@ -31,14 +31,17 @@ pub fn Survey.outlook(self, trial: Trial) -> Outlook? {
       and outlook.pump is some(fitted)
       and fitted.pipes == (trial.pipes else needed)
       and fitted.intake == fitted.pipes * @pipework.pipe_length
-      and (fitted.verdict == :above_water) == (fitted.intake < level)
+  }
+
+  claim if result is some(outlook) and outlook.pump is some(fitted) {
+    (fitted.verdict == :above_water) == pump.is_left_dry(fitted.intake, outlook.found.water)
   }
 
   found = try forecast.at(@section, trial.position)
   pipes_needed = found.water.dry.map(level => @pipework.pipes_needed(level))
   fitted = (trial.pipes else pipes_needed).map(pipes => {
     intake = pipes * @pipework.pipe_length
-    Pump { pipes, intake, verdict: @pipework.judge(intake, found.water.dry) }
+    Pump { pipes, intake, verdict: @pipework.judge(intake, found.water) }
   })
 
   Outlook { found, pipes_needed, pump: fitted }
@@ -48,14 +51,13 @@ pub fn Survey.outlook(self, trial: Trial) -> Outlook? {
 pub fn Survey.flagged_wells(self) -> List<Size> {
   claim every at in 0..@section.sites.size {
     well = @section.sites[at].well
-    result.has(at)
-      == (well.intake is some(intake) and well.water.dry is some(level) and intake < level)
+    result.has(at) == (well.intake is some(intake) and pump.is_left_dry(intake, well.water))
   }
 
   var flagged = List<Size>()
   for at, site in @section.sites {
     if site.well.intake is some(intake)
-        and @pipework.judge(intake, site.well.water.dry) is :above_water {
+        and @pipework.judge(intake, site.well.water) is :above_water {
       flagged.push(at)
     }
   }

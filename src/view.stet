@@ -8,7 +8,6 @@ import ./link_panel
 import ./palette
 import ./panel
 import ./picture
-import ./slide
 import ./well { Material }
 
 const one_metre = 100
@@ -96,11 +95,10 @@ fn browse(edit app: App) {
     ("q", "quit"),
   ])
 
-  step = slide.usual_step(app.survey.section)
-  if ui.is_pressed(:left) { app.slide(:left, step) }
-  if ui.is_pressed(:right) { app.slide(:right, step) }
-  if ui.is_pressed(:char(',')) { app.slide(:left, one_metre) }
-  if ui.is_pressed(:char('.')) { app.slide(:right, one_metre) }
+  if ui.is_pressed(:left) { app.slide(:left) }
+  if ui.is_pressed(:right) { app.slide(:right) }
+  if ui.is_pressed(:char(',')) { app.slide_by(:left, one_metre) }
+  if ui.is_pressed(:char('.')) { app.slide_by(:right, one_metre) }
   if ui.is_pressed(:tab, mods: :shift) { app.jump_to_well(:left) }
   if ui.is_pressed(:tab) { app.jump_to_well(:right) }
   if ui.is_pressed(:char('+')) or ui.is_pressed(:char('=')) { app.try_more_pipes(1) }

@@ -182,3 +182,12 @@ test "whatever is pressed, on any screen, a dry intake is flagged" (
     expect screen.starts_with("!") == has_dry_intake(driver.app)
   }
 }
+
+test "without a dry season level, a pump is doubted, or flagged if it's dry even in the wet season" {
+  var driver = Driver.new()
+  expect shows(driver.press("aTank\r\r100\rsand 20\r6\r\r9\r"), [
+    "Can't tell if it runs dry",
+    "·?·",
+  ])
+  expect driver.press("e{up}{erase}5\r").starts_with("! 1 INTAKE ABOVE DRY SEASON WATER: Tank")
+}
