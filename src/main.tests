@@ -1,6 +1,7 @@
 // These tests run the real main on a fake terminal. Time is simulated, so waiting takes no time.
 import sockets { FakeSignals }
 import system { FakeDisk, FakeEnv, FakeLog, FakeStdin, FakeStdout }
+import tasks
 import unix { FakeTerminal }
 import ./example
 import ./section { Section }
@@ -72,4 +73,23 @@ test "a file that isn't a survey is left alone" {
   run_as_written()
   Fs.files["wells.json"] = copy "shopping list".bytes
   expect main() == 1 and Fs.files["wells.json"] == "shopping list"
+}
+
+test "a save that failed is tried again" {
+  run_as_written()
+  Fs.free_bytes = 0
+  Stdin.after(1s, "x")
+  Stdin.after(10s, "q")
+  (exit_code, _) = tasks.all(
+    () => main(),
+    () => {
+      _ = tasks.sleep(2s)
+      expect not Fs.files.has("wells.json")
+      Fs.free_bytes = 1 << 20
+      _ = tasks.sleep(retry_delay)
+      expect saved_section() == example.village()
+    },
+  )
+
+  expect exit_code == 0
 }
