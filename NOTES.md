@@ -4,6 +4,7 @@
 - **How are pipes counted?** The spec gives no pipe length or intake depth. We assume 3 m pipes, counted from the ground, and an intake at least 3 m below the dry season level, since pumping lowers the water. Both can be changed.
 - **How exact can a drawing in a terminal be?** The picture rounds a boundary to an eighth of a row, so the panel beside it gives the recorded depths to the centimetre.
 - **Where does a layer that disappears end?** We taper it over the whole gap, to nothing at the next well. That includes a deep layer that the next well may just have been too shallow to reach.
+- **What about a well that dries up completely?** It has no dry season level to record. If that's left blank, its intake is marked as impossible to check. Entering the well's full depth as the level gets it flagged.
 
 ## Rules that must always hold
 1. At each real well, the drawing shows exactly the depths in the driller's notes.
@@ -12,3 +13,16 @@
 4. A pump intake above the dry season water level is always flagged.
 5. The number of pipes that I'm told to bring reaches below the dry season water level.
 6. What I've typed in is never lost without my being told.
+
+## Other rules
+- The materials are clay, sand and rock, and only layers of one material can be linked.
+- Lengths have at most two decimals. To keep the arithmetic in range, depths and heights stop at 20 km, and positions at 20,000 km. No two wells share a position.
+- Everything between two wells follows a straight line. Nothing is predicted below the line that joins their bottoms.
+- Unlinked layers lie in order of the depth of their middles, and the left well's is on top in a tie. A layer that splits is shared among its branches in proportion to their thickness.
+- A water level is predicted in a gap only if both wells record it. With no dry season level, no number of pipes is suggested.
+- An intake exactly at the dry season level isn't flagged, but gets a caution, as does any within the margin or below the known layers. One above the wet season level is flagged even if the dry season level is unknown.
+- Links join neighbors only, so a well that's added, deleted or moved past another removes the links in the gaps that it changes.
+- Editing a well's depths keeps its links. If its sequence of materials changes, only layers with the same material and bottom as before keep theirs.
+- Wells are drawn to scale, except that close ones are moved apart. A line that's too long for the screen scrolls.
+- The trial well's position, the pipes being tried and the undo history aren't saved.
+- A file that can't be read, or that something else has changed since it was opened, is never overwritten. A failed save is shown on the screen and tried again. If it still fails at the end, the wells are printed as JSON, and the exit code is 1.
