@@ -27,7 +27,9 @@ pub fn Survey.outlook(self, trial: Trial) -> Outlook? {
   claim if result is some(outlook) { outlook.found == forecast.at(@section, trial.position) }
   claim if result is some(outlook) and outlook.found.water.dry is some(level) {
     outlook.pipes_needed is some(needed)
+      and needed >= 1
       and needed * @pipework.pipe_length >= level + @pipework.margin
+      and (needed == 1 or (needed - 1) * @pipework.pipe_length < level + @pipework.margin)
       and outlook.pump is some(fitted)
       and fitted.pipes == (trial.pipes else needed)
       and fitted.intake == fitted.pipes * @pipework.pipe_length
