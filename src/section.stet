@@ -37,6 +37,21 @@ pub fn Section.well_at(self, position: Position) -> Size? {
 
 pub fn Section.link_count(self) -> Int { @sites.sum(site => site.links.size) }
 
+// The same sites, except that the gap before this place in the line has no links.
+spec fn opened_before(sites: [Site], at: Int) -> [Site] {
+  if not 0 < at <= sites.size { return sites }
+  sites.with_item_at(at - 1, Site { well: sites[at - 1].well })
+}
+
+spec fn wells_of(sites: [Site]) -> [Well] { sites.map(site => site.well) }
+
+// Nothing differs but the links in this gap.
+pub spec fn differs_only_in_gap(before: [Site], after: [Site], gap: Int) -> Bool {
+  after.size == before.size and every at in 0..before.size {
+    after[at].well == before[at].well and (at == gap or after[at].links == before[at].links)
+  }
+}
+
 // Returns the new well's place in the line. If it stands between two wells, those are no longer
 // neighbors, so their links to each other go.
 pub fn Section.add(edit self, take well: Well) -> Size {
@@ -46,6 +61,10 @@ pub fn Section.add(edit self, take well: Well) -> Size {
     result < @sites.size
       and @sites.size == (old @sites).size + 1
       and @sites[result].well == old well
+  }
+
+  claim if succeeds {
+    @sites[result].links.is_empty() and @sites.without(result) == opened_before(old @sites, result)
   }
 
   if @well_at(well.position) is some(other) { fail PositionTaken { name: @sites[other].well.name } }
@@ -58,6 +77,7 @@ pub fn Section.add(edit self, take well: Well) -> Size {
 pub fn Section.remove(edit self, at: Size) {
   require at < @sites.size
   claim @sites.size == (old @sites).size - 1
+  claim @sites == opened_before(old @sites, at).without(at)
 
   if at > 0 { @sites[at - 1].links.clear() }
   _ = @sites.remove(at)
@@ -71,7 +91,7 @@ pub fn Section.link(edit self, gap: Size, link: Link) {
   spec before = (old @sites)[gap].links
   claim fails == (left.material != right.material or before.any(other => link.crosses(other)))
   claim if fails { identical(self, old self) }
-  claim @sites.size == (old @sites).size
+  claim differs_only_in_gap(old @sites, @sites, gap)
   claim if succeeds {
     @sites[gap].links == if before.has(link) { before } else { before + [link] }
   }
@@ -89,6 +109,12 @@ pub fn Section.link(edit self, gap: Size, link: Link) {
 
 pub fn Section.unlink(edit self, gap: Size, link: Link) {
   require gap < @sites.size
+  claim differs_only_in_gap(old @sites, @sites, gap)
+
+  // The other branches of a layer that splits stay linked.
+  claim every other: Link {
+    @sites[gap].links.has(other) == (other != link and (old @sites)[gap].links.has(other))
+  }
 
   @sites[gap].links.retain(other => other != link)
 }
@@ -97,7 +123,22 @@ pub fn Section.unlink(edit self, gap: Size, link: Link) {
 // keeps the links of each layer that can still be recognized.
 pub fn Section.correct(edit self, at: Size, well: Well) -> Size {
   require at < @sites.size
+  claim fails == any other in 0..(old @sites).size {
+    other != at and (old @sites)[other].well.position == well.position
+  }
+
   claim if fails { identical(self, old self) }
+  claim if succeeds {
+    result < @sites.size
+      and @sites[result].well == well
+      and wells_of(@sites).without(result) == wells_of(old @sites).without(at)
+  }
+
+  claim if succeeds and result == at {
+    every gap in 0..@sites.size {
+      gap == at - 1 or gap == at or @sites[gap].links == (old @sites)[gap].links
+    }
+  }
 
   var corrected = copy self
   corrected.remove(at)
@@ -122,6 +163,8 @@ pub fn Section.correct(edit self, at: Size, well: Well) -> Size {
 }
 
 fn Section.restore_link(edit self, gap: Size, link: Link) {
+  claim differs_only_in_gap(old @sites, @sites, gap)
+
   @link(gap, link) catch _ { panic("a correction keeps the layers' order and materials") }
 }
 

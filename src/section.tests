@@ -1,3 +1,4 @@
+import ./example
 import ./samples { Sketch, build, pair, well_at }
 
 fn links_of(section: Section, gap: Size) -> List<(Size, Size)> {
@@ -31,6 +32,16 @@ test "one layer can split in two" {
   expect links_of(pair("sand 9", "sand 3, clay 5, sand 9", [(0, 0), (0, 2)]), 0).size == 2
 }
 
+test "unlinking one branch of a split layer keeps the other" {
+  var section = pair("sand 9", "sand 3, clay 5, sand 9", [(0, 0), (0, 2)])
+  section.unlink(0, Link { left: 0, right: 0 })
+  expect links_of(section, 0) == [(0, 2)]
+
+  section = pair("sand 3, clay 5, sand 9", "sand 9", [(0, 0), (2, 0)])
+  section.unlink(0, Link { left: 2, right: 0 })
+  expect links_of(section, 0) == [(0, 0)]
+}
+
 test "wells that stop being neighbors lose their links" {
   var section = linked_pair()
   _ = section.add(well_at(200, "clay 3"))
@@ -58,10 +69,24 @@ test "links follow their layers when layers are added or taken out" {
   expect links_of(section, 0) == [(2, 0), (3, 1)]
 }
 
+test "a layer that may not be the same one after a correction loses its links" {
+  var section = linked_pair()
+  _ = section.correct(0, well_at(0, "clay 4, sand 10, clay 12, rock 20"))
+  expect links_of(section, 0) == [(0, 0), (3, 2)]
+  _ = section.correct(1, well_at(100, "sand 2, sand 12, rock 15"))
+  expect links_of(section, 0) == [(3, 2)]
+}
+
 test "a well that moves past its neighbor loses its links" {
   var section = linked_pair()
   expect section.correct(0, well_at(150, "clay 4, sand 9, rock 20")) == 1
   expect section.link_count() == 0
+}
+
+test "a well that moves past its neighbor leaves the links in other gaps" {
+  var section = example.village()
+  expect section.correct(0, well_at(200, "clay 4")) == 1
+  expect section.sites.map(site => site.links.size) == [0, 0, 3, 0]
 }
 
 test "a well can't be moved onto another" {
