@@ -39,7 +39,12 @@ pub fn at(section: Section, position: Position) -> Forecast? {
     left = section.sites[gap].well
     right = section.sites[gap + 1].well
     if left.position < position < right.position {
-      result is some(found) and follows_dry_levels(found.water.dry, left, right, position)
+      way = Way { done: position - left.position, whole: right.position - left.position }
+      bands = fill.bands(left.layers, right.layers, section.sites[gap].links)
+      result is some(found)
+        and follows_wells(found, left, right, way)
+        and follows_bands(found.strata, bands, way)
+        and has_no_holes(found.strata)
     }
   }
 
@@ -50,16 +55,55 @@ pub fn at(section: Section, position: Position) -> Forecast? {
 
   left = section.sites[next - 1]
   bands = fill.bands(left.well.layers, right.layers, left.links)
-  between(left.well, right, bands, position)
+  way = Way { done: position - left.well.position, whole: right.position - left.well.position }
+  between(left.well, right, bands, way)
 }
 
-// The level is on the straight line between the two wells' levels, or less than a centimetre
-// deeper. It's unknown if either well's is.
-spec fn follows_dry_levels(dry: Depth?, left: Well, right: Well, position: Int) -> Bool {
-  (some(from), some(to)) = (left.water.dry, right.water.dry) else return dry is none
-  width = right.position - left.position
-  line = from * (right.position - position) + to * (position - left.position)
-  dry is some(depth) and line <= depth * width < line + width
+// The ground, the water and the end of what's known all run straight from one well to the other.
+spec fn follows_wells(found: Forecast, left: Well, right: Well, way: Way) -> Bool {
+  way.is_on_line(found.ground, left.ground, right.ground)
+    and way.is_level(found.water.wet, left.water.wet, right.water.wet)
+    and way.is_level(found.water.dry, left.water.dry, right.water.dry)
+    and way.is_on_line(
+      depth_after(found.strata, found.strata.size),
+      left.layers[left.layers.size - 1].bottom,
+      right.layers[right.layers.size - 1].bottom,
+    )
+}
+
+// Each stratum comes from a band, and each band that's a centimetre thick here gives a stratum.
+spec fn follows_bands(strata: [Stratum], bands: [Band], way: Way) -> Bool {
+  (every stratum in strata {
+    any band in bands { is_cut_from(stratum, band, way) }
+  })
+    and every band in bands {
+      is_too_thin(band, way) or any stratum in strata { is_cut_from(stratum, band, way) }
+    }
+}
+
+// The stratum is the part of this band that a hole goes through.
+spec fn is_cut_from(stratum: Stratum, band: Band, way: Way) -> Bool {
+  stratum.material == band.material
+    and way.is_on_line(stratum.top, band.left.top, band.right.top)
+    and way.is_on_line(stratum.bottom, band.left.bottom, band.right.bottom)
+    and (stratum.taper == :to_right) == (band.source is :left_only(_))
+    and (stratum.taper == :to_left) == (band.source is :right_only(_))
+}
+
+spec fn is_too_thin(band: Band, way: Way) -> Bool {
+  way.line(band.left.bottom, band.right.bottom) - way.line(band.left.top, band.right.top)
+    < way.whole
+}
+
+// From the ground down, each stratum begins where the one above it ends, and has some thickness.
+spec fn has_no_holes(strata: [Stratum]) -> Bool {
+  every at in 0..strata.size {
+    strata[at].top == depth_after(strata, at) and strata[at].top < strata[at].bottom
+  }
+}
+
+spec fn depth_after(strata: [Stratum], count: Int) -> Int {
+  if 0 < count <= strata.size { strata[count - 1].bottom } else { 0 }
 }
 
 fn recorded(well: Well) -> Forecast {
@@ -72,22 +116,44 @@ fn recorded(well: Well) -> Forecast {
   Forecast { ground: well.ground, strata, water: well.water }
 }
 
-fn between(left: Well, right: Well, bands: [Band], position: Position) -> Forecast {
-  way = Way { done: position - left.position, whole: right.position - left.position }
-  strata = bands.map(band => Stratum {
-    material: band.material,
-    top: way.nearest(band.left.top, band.right.top),
-    bottom: way.nearest(band.left.bottom, band.right.bottom),
-    taper: taper_of(band),
-  })
+fn between(left: Well, right: Well, bands: [Band], way: Way) -> Forecast {
+  proved require fill.is_stacked(bands, left.depth(), right.depth())
+  claim follows_wells(result, left, right, way)
+  claim follows_bands(result.strata, bands, way)
+  claim has_no_holes(result.strata)
+
+  var strata = List<Stratum>()
+  for at, band in bands {
+    invariant has_no_holes(strata) and follows_bands(strata, bands[..at], way)
+    invariant if bands[..at].last() is some(above) {
+      depth_after(strata, strata.size) == way.nearest(above.left.bottom, above.right.bottom)
+    } else {
+      strata.is_empty()
+    }
+
+    stratum = cut(band, way)
+    if stratum.top < stratum.bottom { strata.push(stratum) }
+  }
 
   Forecast {
     ground: way.nearest(left.ground, right.ground),
-    strata: strata.filter(stratum => stratum.top < stratum.bottom),
+    strata,
     water: Water {
       wet: way.level(left.water.wet, right.water.wet),
       dry: way.level(left.water.dry, right.water.dry),
     },
+  }
+}
+
+fn cut(band: Band, way: Way) -> Stratum {
+  claim is_cut_from(result, band, way)
+  claim result.top < result.bottom or (result.top == result.bottom and is_too_thin(band, way))
+
+  Stratum {
+    material: band.material,
+    top: way.nearest(band.left.top, band.right.top),
+    bottom: way.nearest(band.left.bottom, band.right.bottom),
+    taper: taper_of(band),
   }
 }
 
@@ -102,13 +168,31 @@ fn taper_of(band: Band) -> Taper? {
 // How far a spot is on the way from one well to the next.
 type Way { done: Size, whole: Size } where 0 < done < whole
 
+// The straight line from one well's value to the other's, times `whole` so that it's exact.
+spec fn Way.line(self, from: Int, to: Int) -> Int { from * @whole + (to - from) * @done }
+
+// The value is within half a centimetre of that line.
+spec fn Way.is_on_line(self, value: Int, from: Int, to: Int) -> Bool {
+  -@whole <= 2 * (value * @whole - @line(from, to)) <= @whole
+}
+
+// The level is on that line, or less than a centimetre deeper. It's unknown if either well's is.
+spec fn Way.is_level(self, level: Depth?, left: Depth?, right: Depth?) -> Bool {
+  (some(from), some(to)) = (left, right) else return level is none
+  level is some(depth) and @line(from, to) <= depth * @whole < @line(from, to) + @whole
+}
+
 fn Way.weighted_sum(self, from: Int, to: Int) -> Int { from * (@whole - @done) + to * @done }
 
 fn Way.nearest(self, from: Int, to: Int) -> Int {
+  claim @is_on_line(result, from, to)
+
   (@weighted_sum(from, to) + @whole / 2).floor_div(@whole)
 }
 
 // A water level is rounded to the deeper side, so that rounding never hides a dry intake.
 fn Way.level(self, from: Depth?, to: Depth?) -> Depth? {
+  claim @is_level(result, from, to)
+
   @weighted_sum(try from, try to).ceil_div(@whole)
 }
