@@ -1,7 +1,7 @@
 # Notes
 
 ## Open questions
-- **How are pipes counted?** The spec gives no pipe length or intake depth. We assume 3 m pipes, counted from the ground, and an intake at least 3 m below the dry season level, since pumping lowers the water. Both can be changed.
+- **How are pipes counted?** The spec gives no pipe length or intake depth. We assume 3 m pipes, counted from the ground, and an intake at least 3 m below the dry season level, since pumping lowers the water. Both can be changed. A margin of 0 still means below the level, so pipes that would end exactly at it get one more.
 - **How exact can a drawing in a terminal be?** The picture rounds a boundary to an eighth of a row, so the panel beside it gives the recorded depths to the centimetre.
 - **Where does a layer that disappears end?** We taper it over the whole gap, to nothing at the next well. That includes a deep layer that the next well may just have been too shallow to reach.
 - **What about a well that dries up completely?** It has no dry season level to record. If that's left blank, its intake is marked as impossible to check. Entering the well's full depth as the level gets it flagged.

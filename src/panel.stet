@@ -70,6 +70,8 @@ fn show_intake(name: Str, intake: Int, verdict: Verdict, outlook: Outlook, pipew
   match verdict {
     :above_water => ui.text("! ABOVE DRY SEASON WATER", style: palette.alarm)
     :level_unknown => ui.text("? Can't tell if it runs dry", style: palette.caution)
+    :within_margin if pipework.margin == 0 =>
+      ui.text("? At the dry season level", style: palette.caution)
     :within_margin =>
       ui.text("? Less than {metres(pipework.margin)} m under water", style: palette.caution)
     :safe => ui.text("Under water all year", style: palette.fine)

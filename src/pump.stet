@@ -16,12 +16,22 @@ pub Pipework is Json {
   margin as "margin_cm"
 }
 
+// An intake at this depth reaches the margin, and is under water even if the margin is 0.
+pub spec fn Pipework.is_deep_enough(self, intake: Int, dry_level: Int) -> Bool {
+  intake >= dry_level + @margin and intake > dry_level
+}
+
+fn Pipework.safe_depth(self, dry_level: Depth) -> Size { dry_level + max(@margin, 1) }
+
 pub fn Pipework.pipes_needed(self, dry_level: Depth) -> Size {
-  claim result >= 1 and result * @pipe_length >= dry_level + @margin
-  claim result == 1 or (result - 1) * @pipe_length < dry_level + @margin
+  claim result >= 1 and @is_deep_enough(result * @pipe_length, dry_level)
+  claim not @is_deep_enough((result - 1) * @pipe_length, dry_level)
   claim @judge(result * @pipe_length, Water { dry: dry_level }) == :safe
 
-  max((dry_level + @margin).ceil_div(@pipe_length), 1)
+  // Whatever the settings, the pump doesn't draw air.
+  claim result * @pipe_length > dry_level
+
+  @safe_depth(dry_level).ceil_div(@pipe_length)
 }
 
 pub type Verdict = above_water | level_unknown | within_margin | safe
@@ -34,18 +44,26 @@ pub spec fn is_left_dry(intake: Int, water: Water) -> Bool {
 
 pub fn Pipework.judge(self, intake: Int, water: Water) -> Verdict {
   claim (result == :above_water) == is_left_dry(intake, water)
-  claim if result == :safe { water.dry is some(level) and intake >= level + @margin }
+  claim if result == :safe { water.dry is some(level) and @is_deep_enough(intake, level) }
+  claim (result == :level_unknown) == (water.dry is none and not is_left_dry(intake, water))
 
   if water.wet is some(wet) and intake < wet { return :above_water }
   level = water.dry else return :level_unknown
   if intake < level { return :above_water }
-  if intake < level + @margin { :within_margin } else { :safe }
+  if intake < @safe_depth(level) { :within_margin } else { :safe }
 }
 
 test "a part of a pipe counts as a whole one" {
   expect Pipework {}.pipes_needed(1200) == 5
   expect Pipework {}.pipes_needed(1201) == 6
   expect Pipework { margin: 0 }.pipes_needed(0) == 1
+}
+
+test "with no margin, the pipes still go below the water" {
+  expect Pipework { margin: 0 }.pipes_needed(1199) == 4
+  expect Pipework { margin: 0 }.pipes_needed(1200) == 5
+  expect Pipework { margin: 0 }.judge(1200, Water { dry: 1200 }) == :within_margin
+  expect Pipework { margin: 0 }.judge(1201, Water { dry: 1200 }) == :safe
 }
 
 test "an intake is judged to the centimetre" {

@@ -28,15 +28,22 @@ pub fn Survey.outlook(self, trial: Trial) -> Outlook? {
   claim if result is some(outlook) and outlook.found.water.dry is some(level) {
     outlook.pipes_needed is some(needed)
       and needed >= 1
-      and needed * @pipework.pipe_length >= level + @pipework.margin
-      and (needed == 1 or (needed - 1) * @pipework.pipe_length < level + @pipework.margin)
+      and needed * @pipework.pipe_length > level
+      and @pipework.is_deep_enough(needed * @pipework.pipe_length, level)
+      and not @pipework.is_deep_enough((needed - 1) * @pipework.pipe_length, level)
       and outlook.pump is some(fitted)
       and fitted.pipes == (trial.pipes else needed)
-      and fitted.intake == fitted.pipes * @pipework.pipe_length
+  }
+
+  // With no dry season level, nothing is suggested, but he can still try a number of pipes.
+  claim if result is some(outlook) and outlook.found.water.dry is none {
+    outlook.pipes_needed is none and outlook.pump?.pipes == trial.pipes
   }
 
   claim if result is some(outlook) and outlook.pump is some(fitted) {
-    (fitted.verdict == :above_water) == pump.is_left_dry(fitted.intake, outlook.found.water)
+    fitted.intake == fitted.pipes * @pipework.pipe_length
+      and fitted.verdict == @pipework.judge(fitted.intake, outlook.found.water)
+      and (fitted.verdict == :above_water) == pump.is_left_dry(fitted.intake, outlook.found.water)
   }
 
   found = try forecast.at(@section, trial.position)

@@ -101,7 +101,10 @@ test "a well is deleted only after y" {
 
 test "the pipes can be another length" {
   var driver = village()
-  expect driver.press("p{erase}1.5\r{erase}0\r").contains("Pipes needed 11 × 1.5 m")
+
+  // Eleven would end exactly at the school's dry season level, and not below it.
+  expect driver.press("p{erase}1.5\r{erase}0\r").contains("Pipes needed 12 × 1.5 m")
+  expect driver.press("-").contains("? At the dry season level")
 }
 
 test "linking two layers stops them tapering, and unlinking undoes that" {
