@@ -1,6 +1,6 @@
 // Runs the view with no terminal, for other modules' tests.
 import extra/term_ui as ui
-import extra/tui { Frame }
+import extra/tui { Frame, Style }
 import ./app { App }
 import ./survey { Survey }
 import ./view
@@ -33,4 +33,10 @@ pub fn Driver.press(edit self, keys: Str) -> Text {
     .lines()
     .map(line => line.words().list().join(" "))
     .join("\n")
+}
+
+// The style in which these words are on the screen, or none if they aren't.
+pub fn Driver.style_of(edit self, words: Str) -> Style? {
+  runs = @frame().runs().flat_map(row => row)
+  runs.first_where(run => run.text.contains(words))?.style
 }

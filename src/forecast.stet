@@ -48,6 +48,8 @@ pub fn at(section: Section, position: Position) -> Forecast? {
     }
   }
 
+  claim if result is some(found) { found.water.is_in_order() }
+
   next = try section.sites.find_where(site => site.well.position >= position)
   right = section.sites[next].well
   if right.position == position { return recorded(right) }
@@ -121,6 +123,7 @@ fn between(left: Well, right: Well, bands: [Band], way: Way) -> Forecast {
   claim follows_wells(result, left, right, way)
   claim follows_bands(result.strata, bands, way)
   claim has_no_holes(result.strata)
+  claim result.water.is_in_order()
 
   var strata = List<Stratum>()
   for at, band in bands {
@@ -135,13 +138,13 @@ fn between(left: Well, right: Well, bands: [Band], way: Way) -> Forecast {
     if stratum.top < stratum.bottom { strata.push(stratum) }
   }
 
+  // The last band ends at the bottom of both wells.
+  prove way.is_on_line(depth_after(strata, strata.size), left.depth(), right.depth())
+
   Forecast {
     ground: way.nearest(left.ground, right.ground),
     strata,
-    water: Water {
-      wet: way.level(left.water.wet, right.water.wet),
-      dry: way.level(left.water.dry, right.water.dry),
-    },
+    water: way.water(left.water, right.water),
   }
 }
 
@@ -195,4 +198,10 @@ fn Way.level(self, from: Depth?, to: Depth?) -> Depth? {
   claim @is_level(result, from, to)
 
   @weighted_sum(try from, try to).ceil_div(@whole)
+}
+
+fn Way.water(self, from: Water, to: Water) -> Water {
+  claim if from.is_in_order() and to.is_in_order() { result.is_in_order() }
+
+  Water { wet: @level(from.wet, to.wet), dry: @level(from.dry, to.dry) }
 }

@@ -20,6 +20,18 @@ pub fn pair(left: Str, right: Str, links: [(Size, Size)] = []) -> Section {
 
 pub type Thickness = Int where 1 <= it <= 5000
 
+// Wells 100 m apart, named W0, W100 and so on, with the same water and each with its own intake.
+pub fn pumps(water: Water, intakes: [Depth?]) -> Section {
+  var section = Section.new()
+  for at, intake in intakes {
+    _ = section.add(Well { ..well_at(at * 100, "sand 30"), water, intake })
+  }
+
+  section
+}
+
+pub type Season = wet | dry
+
 // What a generated well and its links are made from. A generated Section seldom has any links.
 pub data Sketch {
   position: Position,
@@ -27,6 +39,7 @@ pub data Sketch {
   first: (Material, Thickness),
   rest: List<(Material, Thickness)>,
   water: (u16, u16)?,
+  unmeasured: Season?,
   intake: u16?,
   links: List<(u8, u8)>,
 }
@@ -37,14 +50,14 @@ pub fn Sketch.well(self) -> Well {
     layers.push(Layer { material, bottom: layers[layers.size - 1].bottom + thickness })
   }
 
-  water = if @water is some((wet, fall)) {
-    Water { wet: Depth(wet), dry: Int(wet) + fall }
-  } else {
-    Water {}
+  var water = Water {}
+  if @water is some((wet, fall)) {
+    if @unmeasured != :wet { water.wet = Depth(wet) }
+    if @unmeasured != :dry { water.dry = Int(wet) + fall }
   }
 
   intake: Depth? = if @intake is some(depth) { Depth(depth) } else { none }
-  Well { name: "Well", position: @position, ground: @ground, layers, water, intake }
+  Well { name: "W{@position}", position: @position, ground: @ground, layers, water, intake }
 }
 
 // Adds every well and link that the section accepts.

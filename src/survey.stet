@@ -4,6 +4,7 @@ import ./forecast { Forecast }
 import ./length { Position }
 import ./pump { Pipework, Verdict }
 import ./section { Section }
+import ./well { Well }
 
 pub data Survey { section: Section = Section.new(), pipework: Pipework = Pipework {} }
 
@@ -46,6 +47,10 @@ pub fn Survey.outlook(self, trial: Trial) -> Outlook? {
       and (fitted.verdict == :above_water) == pump.is_left_dry(fitted.intake, outlook.found.water)
   }
 
+  claim if result is some(outlook) and outlook.pump is some(fitted) and trial.pipes is none {
+    fitted.verdict == :safe
+  }
+
   found = try forecast.at(@section, trial.position)
   pipes_needed = found.water.dry.map(level => @pipework.pipes_needed(level))
   fitted = (trial.pipes else pipes_needed).map(pipes => {
@@ -56,12 +61,14 @@ pub fn Survey.outlook(self, trial: Trial) -> Outlook? {
   Outlook { found, pipes_needed, pump: fitted }
 }
 
+pub spec fn has_dry_intake(well: Well) -> Bool {
+  well.intake is some(intake) and pump.is_left_dry(intake, well.water)
+}
+
 // The place in the line of each real well whose intake is above the dry season level.
 pub fn Survey.flagged_wells(self) -> List<Size> {
-  claim every at in 0..@section.sites.size {
-    well = @section.sites[at].well
-    result.has(at) == (well.intake is some(intake) and pump.is_left_dry(intake, well.water))
-  }
+  claim result
+    == range_list(0, @section.sites.size).filter(at => has_dry_intake(@section.sites[at].well))
 
   var flagged = List<Size>()
   for at, site in @section.sites {
@@ -72,4 +79,19 @@ pub fn Survey.flagged_wells(self) -> List<Size> {
   }
 
   flagged
+}
+
+// The name of each pump whose intake is above the dry season level, wherever it is on the line.
+pub fn Survey.flagged_names(self, trial: Trial) -> List<Text> {
+  spec wells = range_list(0, @section.sites.size)
+    .filter(at => has_dry_intake(@section.sites[at].well))
+    .map(at => @section.sites[at].well.name)
+  spec is_trial_dry = trial.pipes is some(pipes)
+    and forecast.at(@section, trial.position) is some(found)
+    and pump.is_left_dry(pipes * @pipework.pipe_length, found.water)
+  claim result == if is_trial_dry { ["trial well"] + wells } else { wells }
+
+  var names = @flagged_wells().map(at => copy @section.sites[at].well.name)
+  if @outlook(trial)?.pump?.verdict == :above_water { names.insert(0, "trial well") }
+  names
 }

@@ -47,10 +47,9 @@ pub fn show(edit app: App) {
   }
 }
 
-// Names each pump whose intake is above the dry season level, wherever it is on the line.
+// The count comes first, since a narrow screen cuts off the names.
 fn intake_flag(app: App) -> Text? {
-  var names = app.survey.flagged_wells().map(at => copy app.survey.section.sites[at].well.name)
-  if app.outlook()?.pump?.verdict == :above_water { names.insert(0, "trial well") }
+  names = app.survey.flagged_names(app.trial)
   if names.is_empty() { return none }
   "! {names.size.with_noun("INTAKE", "INTAKES")} ABOVE DRY SEASON WATER: {names.join(", ")}"
 }

@@ -1,8 +1,11 @@
 import ./driver { Driver, back_tab, down, erase, escape, finish, left, right, up }
 import ./example
 import ./forecast
-import ./samples { pair }
-import ./survey { Survey }
+import ./length { Depth }
+import ./pump { Pipework }
+import ./samples { Sketch, build, pair, pumps }
+import ./survey { Survey, Trial }
+import ./well { Water }
 
 fn village() -> Driver { Driver.new(Survey { section: example.village() }) }
 
@@ -162,15 +165,25 @@ const some_keys: List<Text> = [
   "e{down.repeat(3)}{erase}rock 1{finish}",
 ]
 
-// Works this out from the recorded numbers, and not through the code that raises the flag.
-fn has_dry_intake(app: App) -> Bool {
-  is_trial_dry = app.trial.pipes is some(pipes)
-    and forecast.at(app.survey.section, app.trial.position)?.water.dry is some(trial_level)
-    and pipes * app.survey.pipework.pipe_length < trial_level
-  is_trial_dry or app.survey.section.sites.any(site => {
-    site.well.intake is some(intake) and site.well.water.dry is some(level) and intake < level
-  })
+// Works these out from the recorded numbers, and not through the code that raises the flag.
+fn dry_pumps(app: App) -> List<Text> {
+  var names = List<Text>()
+  if app.trial.pipes is some(pipes)
+      and forecast.at(app.survey.section, app.trial.position) is some(found)
+      and runs_dry(pipes * app.survey.pipework.pipe_length, found.water) {
+    names.push("trial well")
+  }
+
+  for site in app.survey.section.sites {
+    if site.well.intake is some(intake) and runs_dry(intake, site.well.water) {
+      names.push(site.well.name)
+    }
+  }
+
+  names
 }
+
+fn runs_dry(intake: Int, water: Water) -> Bool { intake < (water.dry else water.wet else 0) }
 
 test "whatever is pressed, on any screen, a dry intake is flagged" (
   choices: List<u8>,
@@ -182,7 +195,7 @@ test "whatever is pressed, on any screen, a dry intake is flagged" (
   for choice in choices.first_items(40) {
     screen = driver.press(some_keys[Int(choice) % some_keys.size])
     if driver.session.has_quit() { return }
-    expect screen.starts_with("!") == has_dry_intake(driver.app)
+    expect screen.starts_with("!") == not dry_pumps(driver.app).is_empty()
   }
 }
 
@@ -193,4 +206,92 @@ test "without a dry season level, a pump is doubted, or flagged if it's dry even
     "·?·",
   ])
   expect driver.press("e{up}{erase}5\r").starts_with("! 1 INTAKE ABOVE DRY SEASON WATER: Tank")
+}
+
+fn top_row(edit driver: Driver, keys: Str) -> Text { driver.press(keys).cut('\n').0 }
+
+test "the red line counts and names every pump that runs dry, whatever else is on the screen" {
+  section = pumps(Water { dry: 1200 }, [1199, 1200, none, 0, 900])
+  var driver = Driver.new(Survey { section })
+  expect top_row(edit driver, "") == "! 3 INTAKES ABOVE DRY SEASON WATER: W0, W300, W400"
+  expect top_row(edit driver, "--{each("", "a", "e", "d", "l", "g", "p", "z")}")
+    == "! 4 INTAKES ABOVE DRY SEASON WATER: trial well, W0, W300, W400"
+  expect driver.style_of("4 INTAKES") == palette.alarm
+}
+
+test "the red line names the pumps that run dry in any section" (
+  sketches: List<Sketch>,
+  tenths: u8,
+  pipes: u8?,
+) {
+  section = build(sketches)
+  (some(first), some(last)) = (section.sites.first(), section.sites.last()) else return
+  length = last.well.position - first.well.position
+  var driver = Driver.new(Survey { section }, (200, 8))
+  driver.app.trial = Trial {
+    position: first.well.position + length * (tenths % 11) / 10,
+    pipes: pipes.map(count => Size(count) + 1),
+  }
+
+  names = dry_pumps(driver.app)
+  (heading, listed) = top_row(edit driver, "").cut(':')
+  expect listed == if names.is_empty() { none } else { " {names.join(", ")}" }
+  expect heading.starts_with("! {names.size} INTAKE") == not names.is_empty()
+}
+
+// What the panel says under an intake.
+table Remark | words: Str                    | style: Style {
+  dry        | "! ABOVE DRY SEASON WATER"    | palette.alarm
+  unknown    | "? Can't tell if it runs dry" | palette.caution
+  shallow    | "? Less than 3 m under water" | palette.caution
+  fine       | "Under water all year"        | palette.fine
+}
+
+test "the panel and the red line agree on each intake, at a real well or the trial well" {
+  (water, intake, remark): (Water, Depth, Remark) = each(
+    (Water { wet: 600, dry: 1200 }, 599, Remark.dry),
+    (Water { wet: 600, dry: 1200 }, 1199, Remark.dry),
+    (Water { wet: 600, dry: 1200 }, 1200, Remark.shallow),
+    (Water { wet: 600, dry: 1200 }, 1499, Remark.shallow),
+    (Water { wet: 600, dry: 1200 }, 1500, Remark.fine),
+    (Water { dry: 1200 }, 1199, Remark.dry),
+    (Water { dry: 1200 }, 1500, Remark.fine),
+    (Water { wet: 600 }, 599, Remark.dry),
+    (Water { wet: 600 }, 600, Remark.unknown),
+    (Water {}, 1, Remark.unknown),
+  )
+
+  // With pipes of a centimetre, the trial pump can be at any depth.
+  (name, recorded, trial): (Str, Depth?, Trial) = each(
+    ("W0", some(intake), Trial {}),
+    ("trial well", none, Trial { position: 0, pipes: Size(intake) }),
+    ("trial well", none, Trial { position: 5000, pipes: Size(intake) }),
+  )
+  section = pumps(water, [recorded, none])
+  var driver = Driver.new(Survey { section, pipework: Pipework { pipe_length: 1 } })
+  driver.app.trial = trial
+  for other in Remark.all {
+    expect driver.style_of(other.words) == if other == remark { other.style } else { none }
+  }
+
+  expect top_row(edit driver, "")
+    == if remark is :dry {
+      "! 1 INTAKE ABOVE DRY SEASON WATER: {name}"
+    } else {
+      "Between the Boreholes"
+    }
+}
+
+test "a real pump and a trial one in the same well each get their own remark" {
+  var driver = village()
+  rows = driver.press("+").lines()
+  recorded = rows.find_where(row => row.contains("Recorded intake 15 m down")) else 0
+  expect rows[recorded + 1].contains(Remark.dry.words)
+  expect rows[recorded + 2].contains("Intake, 8 pipes 24 m down")
+  expect rows[recorded + 3].contains(Remark.fine.words)
+}
+
+test "the pipes needed don't change with the pipes being tried" {
+  var driver = village()
+  expect shows(driver.press("g70\r---"), ["Pipes needed 6 × 3 m", "Intake, 3 pipes 9 m down"])
 }
