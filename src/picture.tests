@@ -1,12 +1,19 @@
 import ./example
 import ./length { Position }
-import ./samples { Sketch, build, pair }
+import ./samples { Sketch, build, pair, well_at }
 import ./survey { Survey }
 import ./well { Material }
 
 data Shown { glyph: Char, style: Style }
 
-data Drawing { cells: List<List<Shown>>, rows: Rows, well_columns: List<Int>, text: Text }
+// `cells` leaves out the axis, and the rows of labels above and below the ground.
+data Drawing {
+  cells: List<List<Shown>>,
+  axis: List<Text>,
+  rows: Rows,
+  well_columns: List<Int>,
+  text: Text,
+}
 
 fn drawing(app: App, size: (Int, Int)) -> Drawing {
   var frame = Frame.new(size)
@@ -19,15 +26,31 @@ fn drawing(app: App, size: (Int, Int)) -> Drawing {
   positions = app.survey.section.sites.map(site => site.well.position)
   columns = Columns.fit(positions, size.0 - axis_width, app.trial.position)
 
-  var cells = List<List<Shown>>()
+  var cells = List<List<Shown>>(), axis = List<Text>()
   for runs in frame.runs()[rows_above..][..rows.count] {
     var row =
       runs.flat_map(run => run.text.char_list().map(glyph => Shown { glyph, style: run.style }))
     row.grow_to(size.0, Shown { glyph: ' ', style: Style {} })
     cells.push(row.split_off(axis_width))
+    axis.push(row.map(shown => "{shown.glyph}").join("").trim())
   }
 
-  Drawing { cells, rows, well_columns: columns.wells.map(well => well.column), text: frame.text() }
+  well_columns = columns.wells.map(well => well.column)
+  Drawing { cells, axis, rows, well_columns, text: frame.text() }
+}
+
+// The height of a row's upper edge. `check_axis` makes sure that the screen says the same.
+fn Drawing.height(self, row: Int) -> Int { @rows.top - row * @rows.step }
+
+// The depths of a row's upper and lower edges.
+fn Drawing.depths(self, row: Int, ground: Int) -> (Int, Int) {
+  (ground - @height(row), ground - @height(row + 1))
+}
+
+fn check_axis(drawn: Drawing) {
+  for row, label in drawn.axis {
+    expect label == if row % 2 == 0 { "{metres(drawn.height(row))}‾" } else { "" }
+  }
 }
 
 // The material that the eye sees in one eighth of a cell, counted from the top.
@@ -59,13 +82,33 @@ fn check_cell(shown: Shown, well: Well, from: Int, step: Int) {
   }
 }
 
-fn check_wells(app: App, size: (Int, Int)) {
-  drawn = drawing(app, size)
-  for at, site in app.survey.section.sites {
+// A row has water or a pipe in it if any of its depths does. The intake is checked separately.
+fn check_bore(shown: Shown, well: Well, from: Int, to: Int) {
+  if shown.glyph is '!' | '?' | '▼' { return }
+  if to <= 0 or from >= well.depth() {
+    expect shown.style.background == :usual and shown.glyph is not '│' | '┃'
+    return
+  }
+
+  expect shown.glyph == if well.intake is some(intake) and to <= intake { '┃' } else { '│' }
+  expect shown.style.background
+    == if well.water.dry is some(dry) and dry < to {
+      palette.lasting_water
+    } else if well.water.wet is some(wet) and wet < to {
+      palette.seasonal_water
+    } else {
+      palette.empty_bore
+    }
+}
+
+fn check_wells(drawn: Drawing, section: Section) {
+  for at, site in section.sites {
+    column = drawn.well_columns[at]
     for row, cells in drawn.cells {
+      (from, to) = drawn.depths(row, site.well.ground)
+      if cells.get(column) is some(shown) { check_bore(shown, site.well, from, to) }
       for side in [-1, 1] {
-        shown = cells.get(drawn.well_columns[at] + side) else continue
-        check_cell(shown, site.well, site.well.ground - drawn.rows.top_of(row), drawn.rows.step)
+        if cells.get(column + side) is some(shown) { check_cell(shown, site.well, from, to - from) }
       }
     }
   }
@@ -80,11 +123,29 @@ fn check_wells(app: App, size: (Int, Int)) {
   }
 }
 
+// Unless it's zoomed, no part of a well is off the top or the bottom.
+fn check_whole_wells(drawn: Drawing, section: Section) {
+  for site in section.sites {
+    well = site.well
+    expect drawn.height(0) >= well.ground
+    for depth in [well.depth(), well.intake else 0, well.water.wet else 0, well.water.dry else 0] {
+      expect drawn.height(drawn.cells.size) < well.ground - depth
+    }
+  }
+}
+
+fn check_drawing(app: App, size: (Int, Int)) {
+  (drawn, section) = (drawing(app, size), app.survey.section)
+  check_axis(drawn)
+  check_wells(drawn, section)
+  if not app.is_zoomed { check_whole_wells(drawn, section) }
+}
+
 test "the example is drawn as its notes say, wherever the trial well is" {
   var app = App.new(Survey { section: example.village() })
   app.trial.position = each(-500, 0, 1, 13_999, 22_000, 42_001)
   app.is_zoomed = each(false, true)
-  check_wells(app, each((48, 20), (30, 6), (150, 60)))
+  check_drawing(app, each((48, 20), (30, 6), (150, 60)))
 }
 
 test "any section is drawn as its notes say" (
@@ -99,7 +160,42 @@ test "any section is drawn as its notes say" (
 
   var app = App { ..App.new(Survey { section }), is_zoomed, layer: Size(layer % 3) }
   app.trial.position = position
-  check_wells(app, (25 + Int(size.0) % 50, 5 + Int(size.1) % 20))
+  check_drawing(app, (25 + Int(size.0) % 50, 5 + Int(size.1) % 20))
+}
+
+test "a depth can be read from the axis" {
+  var section = Section.new()
+  _ = section.add(Well { ..well_at(0, "clay 2, sand 3.5, rock 5.75"), ground: 1000 })
+  var frame = Frame.new((14, 10))
+  draw(edit frame, App.new(Survey { section }))
+  expect frame.text().lines() == [
+    "       W0",
+    " m      ▽",
+    "10‾    -│-",
+    "       -│-",
+    " 8‾    ·│·",
+    "       ▄│▄",
+    " 6‾    +│+",
+    "       ▂│▂",
+    " 4‾",
+    "       0 m",
+  ]
+}
+
+test "each well's name and position are written at its bore" {
+  drawn = drawing(App.new(Survey { section: example.village() }), (100, 20))
+  lines = drawn.text.lines()
+  axis_width = 100 - drawn.cells[0].size
+  for at, (name, position) in [
+    ("School", "0 m"),
+    ("Market", "140 m"),
+    ("Ford", "300 m"),
+    ("Clinic", "420 m"),
+  ] {
+    column = axis_width + drawn.well_columns[at]
+    expect lines[0].find_bytes(name) == column - name.size / 2
+    expect lines[19].find_bytes(position) == column - position.size / 2
+  }
 }
 
 test "a layer that's too thin to draw is marked, and zooming shows it" {

@@ -73,6 +73,8 @@ pub data Rows { top: Int, step: Size, count: Size } where step > 0
 // Chooses round numbers for `count` rows that cover these heights.
 pub fn Rows.fit(highest: Int, lowest: Int, count: Size) -> Rows {
   require count >= 2, highest >= lowest
+  claim result.count == count
+  claim result.top >= highest and result.top - count * result.step < lowest
 
   // Rounding the top up can use most of a row.
   step = round_step((highest - lowest + 1).ceil_div(count - 1))
@@ -89,4 +91,8 @@ fn round_step(length: Size) -> Size {
 pub fn Rows.top_of(self, row: Int) -> Int { @top - row * @step }
 
 // The row that holds this height, which may be off the picture.
-pub fn Rows.row_of(self, height: Int) -> Int { (@top - height).floor_div(@step) }
+pub fn Rows.row_of(self, height: Int) -> Int {
+  claim @top - (result + 1) * @step < height <= @top - result * @step
+
+  (@top - height).floor_div(@step)
+}
