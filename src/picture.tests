@@ -2,7 +2,7 @@ import ./example
 import ./length { Position }
 import ./samples { Sketch, build, pair, well_at }
 import ./survey { Survey }
-import ./well { Material }
+import ./well { Material, Water }
 
 data Shown { glyph: Char, style: Style }
 
@@ -53,10 +53,14 @@ fn check_axis(drawn: Drawing) {
   }
 }
 
-// The material that the eye sees in one eighth of a cell, counted from the top.
-fn Shown.material(self, eighth: Int) -> Material? {
+// The color that the eye sees in one eighth of a cell, counted from the top.
+fn Shown.color(self, eighth: Int) -> Color {
   filled = "▁▂▃▄▅▆▇".char_list().find(@glyph).map(at => at + 1) else 0
-  color = if (eighth >= 8 - filled) != @style.reverse { @style.color } else { @style.background }
+  if (eighth >= 8 - filled) != @style.reverse { @style.color } else { @style.background }
+}
+
+fn Shown.material(self, eighth: Int) -> Material? {
+  color = @color(eighth)
   at = try Material.all.find_where(material => palette.shade(material, none) == color)
   Material.all[at]
 }
@@ -134,10 +138,71 @@ fn check_whole_wells(drawn: Drawing, section: Section) {
   }
 }
 
+// The color of the ground at a depth that's given in eighths of a centimetre.
+fn color_at(found: Forecast, depth: Int) -> Color {
+  stratum =
+    found.strata.first_where(each => each.top * 8 <= depth < each.bottom * 8) else return :usual
+  palette.shade(stratum.material, stratum.taper)
+}
+
+fn check_ground(shown: Shown, found: Forecast, from: Int, to: Int) {
+  edges = ([0] + found.strata.map(stratum => Int(stratum.bottom))).filter(edge => from < edge < to)
+  tops = [from] + edges
+  thickness = List.filled_by(tops.size, at => (edges.get(at) else to) - tops[at])
+  colors = List.filled_by(8, eighth => shown.color(eighth))
+
+  // Nothing is shown that isn't there, and whatever fills most of the cell is shown.
+  expect colors.all(color => tops.any(top => color_at(found, top * 8) == color))
+  if thickness.find_where(each => each * 2 > to - from) is some(most) {
+    expect colors.count(color => color == color_at(found, tops[most] * 8)) >= 4
+  }
+
+  // If one boundary has the cell to itself, it's at the nearest eighth.
+  if edges.size > 1 or shown.glyph is '~' | '=' | '┊' | '┃' { return }
+  for eighth, color in colors {
+    middle = from * 8 + eighth * (to - from) + (to - from) / 2
+    expect color == color_at(found, middle) or color == color_at(found, middle - 1)
+  }
+}
+
+// Where both levels are in one row, its columns show them by turns.
+fn check_water(shown: Shown, water: Water, from: Int, to: Int) {
+  has_wet = water.wet is some(wet) and from <= wet < to
+  has_dry = water.dry is some(dry) and from <= dry < to
+  expect (shown.glyph is '~' | '=') == (has_wet or has_dry)
+  expect (has_wet or shown.glyph != '~') and (has_dry or shown.glyph != '=')
+}
+
+// The columns of a gap go evenly from one well's strip to the other's.
+fn check_gaps(drawn: Drawing, section: Section) {
+  for gap in 0..section.sites.size - 1 {
+    (left, right) = (section.sites[gap].well.position, section.sites[gap + 1].well.position)
+    (first, last) = (drawn.well_columns[gap] + 1, drawn.well_columns[gap + 1] - 1)
+    for column in max(first + 1, 0)..min(last, drawn.cells[0].size) {
+      position = left + (right - left) * (column - first) / (last - first)
+      found = forecast.at(section, position) else panic("there's no forecast at {position}")
+      for row, cells in drawn.cells {
+        (shown, (from, to)) = (cells[column], drawn.depths(row, found.ground))
+        if shown.glyph is '!' | '?' | '▼' { continue }
+        if shown.glyph is '┊' | '┃' {
+          check_ground(shown, found, from, to)
+        } else if position == left {
+          // In a gap that has more columns than centimetres, the first few are still the well's.
+          check_cell(shown, section.sites[gap].well, from, to - from)
+        } else {
+          check_ground(shown, found, from, to)
+          check_water(shown, found.water, from, to)
+        }
+      }
+    }
+  }
+}
+
 fn check_drawing(app: App, size: (Int, Int)) {
   (drawn, section) = (drawing(app, size), app.survey.section)
   check_axis(drawn)
   check_wells(drawn, section)
+  check_gaps(drawn, section)
   if not app.is_zoomed { check_whole_wells(drawn, section) }
 }
 
@@ -161,6 +226,13 @@ test "any section is drawn as its notes say" (
   var app = App { ..App.new(Survey { section }), is_zoomed, layer: Size(layer % 3) }
   app.trial.position = position
   check_drawing(app, (25 + Int(size.0) % 50, 5 + Int(size.1) % 20))
+}
+
+test "wells a centimetre apart are each drawn as their notes say" {
+  var section = Section.new()
+  _ = section.add(Well { ..well_at(0, "rock 0.01"), ground: 1 })
+  _ = section.add(Well { ..well_at(0, "clay 0.02, sand 0.07, clay 0.11, rock 0.15"), position: 1 })
+  check_drawing(App.new(Survey { section }), (25, 5))
 }
 
 test "a depth can be read from the axis" {
