@@ -20,6 +20,8 @@ const min_width = 10
 // What one column shows.
 data Spot { found: Forecast, is_real_well: Bool }
 
+data Intake { column: Int, height: Int, verdict: Verdict }
+
 // The part of the frame that's to the right of the axis. Columns beyond the outermost wells have no
 // spot.
 data Picture { frame: Frame, columns: Columns, rows: Rows, spots: List<Spot?> }
@@ -52,7 +54,7 @@ pub fn draw(edit frame: Frame, app: App) {
     picture.draw_trial(app)
   }
 
-  picture.draw_real_intakes(app)
+  picture.draw_intakes(app)
   frame.put_frame(axis_width, 0, picture.frame)
 }
 
@@ -204,9 +206,6 @@ fn Picture.draw_trial(edit self, app: App) {
   outlook = app.outlook() else return @frame.put(column, rows_above - 1, "?", palette.caution)
   @frame.put(column, rows_above - 1, "▽", palette.caution)
   if app.selected_well() is none { @draw_trial_bore(column, outlook) }
-  if outlook.pump is some(pump) and app.shows_trial_pump() {
-    @draw_intake(column, outlook.found.ground - pump.intake, pump.verdict)
-  }
 }
 
 fn Picture.draw_trial_bore(edit self, column: Int, outlook: Outlook) {
@@ -252,20 +251,37 @@ fn middle_height(well: Well, layer: Size) -> Int {
   well.ground - (top_of(well.layers, layer) + well.layers[layer].bottom) / 2
 }
 
-// These come last, so that nothing covers a flag.
-fn Picture.draw_real_intakes(edit self, app: App) {
-  for at, site in app.survey.section.sites {
-    intake = site.well.intake else continue
-    verdict = app.survey.pipework.judge(intake, site.well.water)
-    @draw_intake(@columns.wells[at].column, site.well.ground - intake, verdict)
+// The trial well isn't drawn while layers are being linked.
+fn intakes(app: App, columns: Columns) -> List<Intake> {
+  var found = List<Intake>()
+  if app.mode is not :linking(_)
+      and app.shows_trial_pump()
+      and app.outlook() is some(outlook)
+      and outlook.pump is some(pump) {
+    column = columns.column_of(app.trial.position)
+    found.push(Intake { column, height: outlook.found.ground - pump.intake, verdict: pump.verdict })
   }
+
+  for at, site in app.survey.section.sites {
+    depth = site.well.intake else continue
+    found.push(Intake {
+      column: columns.wells[at].column,
+      height: site.well.ground - depth,
+      verdict: app.survey.pipework.judge(depth, site.well.water),
+    })
+  }
+
+  found
 }
 
-fn Picture.draw_intake(edit self, column: Int, height: Int, verdict: Verdict) {
-  row = @rows.row_of(height)
-  match verdict {
-    :above_water => @put(column, row, "!", palette.alarm)
-    :level_unknown => @put(column, row, "?", palette.caution)
-    :within_margin | :safe => @put(column, row, "▼", palette.intake)
+// These come last, and the flagged ones last of all, so that nothing covers a flag.
+fn Picture.draw_intakes(edit self, app: App) {
+  for intake in intakes(app, @columns).sorted_by(each => each.verdict is :above_water) {
+    (column, row) = (intake.column, @rows.row_of(intake.height))
+    match intake.verdict {
+      :above_water => @put(column, row, "!", palette.alarm)
+      :level_unknown => @put(column, row, "?", palette.caution)
+      :within_margin | :safe => @put(column, row, "▼", palette.intake)
+    }
   }
 }

@@ -1,7 +1,7 @@
 import ./example
 import ./length { Position }
-import ./samples { Sketch, build, pair, well_at }
-import ./survey { Survey }
+import ./samples { Sketch, build, pair, pumps, well_at }
+import ./survey { Survey, Trial }
 import ./well { Material, Water }
 
 data Shown { glyph: Char, style: Style }
@@ -12,6 +12,7 @@ data Drawing {
   axis: List<Text>,
   rows: Rows,
   well_columns: List<Int>,
+  trial_column: Int,
   text: Text,
 }
 
@@ -36,7 +37,8 @@ fn drawing(app: App, size: (Int, Int)) -> Drawing {
   }
 
   well_columns = columns.wells.map(well => well.column)
-  Drawing { cells, axis, rows, well_columns, text: frame.text() }
+  trial_column = columns.column_of(app.trial.position)
+  Drawing { cells, axis, rows, well_columns, trial_column, text: frame.text() }
 }
 
 // The height of a row's upper edge. `check_axis` makes sure that the screen says the same.
@@ -198,17 +200,56 @@ fn check_gaps(drawn: Drawing, section: Section) {
   }
 }
 
+data Marker { column: Int, height: Int, glyph: Char }
+
+fn marker(column: Int, ground: Int, intake: Int, water: Water) -> Marker {
+  is_dry = intake < (water.dry else water.wet else 0)
+  glyph = if is_dry { '!' } else if water.dry is none { '?' } else { '▼' }
+  Marker { column, height: ground - intake, glyph }
+}
+
+// Every intake is at its height, there are no others, and nothing covers one that's flagged.
+fn check_intakes(drawn: Drawing, app: App) {
+  var markers = List<Marker>()
+  for at, site in app.survey.section.sites {
+    intake = site.well.intake else continue
+    markers.push(marker(drawn.well_columns[at], site.well.ground, intake, site.well.water))
+  }
+
+  is_at_well = app.survey.section.sites.any(site => site.well.position == app.trial.position)
+  if app.outlook() is some(outlook)
+      and outlook.pump is some(pump)
+      and (app.trial.pipes is not none or not is_at_well) {
+    markers.push(marker(drawn.trial_column, outlook.found.ground, pump.intake, outlook.found.water))
+  }
+
+  for row, cells in drawn.cells {
+    in_row = markers.filter(each => drawn.height(row + 1) < each.height <= drawn.height(row))
+    for column, shown in cells {
+      glyphs = in_row.filter(each => each.column == column).map(each => each.glyph)
+      expect (shown.glyph == '!' and shown.style == palette.alarm) == glyphs.has('!')
+      expect if shown.glyph is '!' | '?' | '▼' {
+        glyphs.has(shown.glyph)
+      } else {
+        glyphs.is_empty()
+      }
+    }
+  }
+}
+
 fn check_drawing(app: App, size: (Int, Int)) {
   (drawn, section) = (drawing(app, size), app.survey.section)
   check_axis(drawn)
   check_wells(drawn, section)
   check_gaps(drawn, section)
+  check_intakes(drawn, app)
   if not app.is_zoomed { check_whole_wells(drawn, section) }
 }
 
 test "the example is drawn as its notes say, wherever the trial well is" {
   var app = App.new(Survey { section: example.village() })
   app.trial.position = each(-500, 0, 1, 13_999, 22_000, 42_001)
+  app.trial.pipes = each(none, some(4))
   app.is_zoomed = each(false, true)
   check_drawing(app, each((48, 20), (30, 6), (150, 60)))
 }
@@ -216,6 +257,7 @@ test "the example is drawn as its notes say, wherever the trial well is" {
 test "any section is drawn as its notes say" (
   sketches: List<Sketch>,
   position: Position,
+  pipes: u8?,
   is_zoomed: Bool,
   layer: u8,
   size: (u8, u8),
@@ -224,8 +266,30 @@ test "any section is drawn as its notes say" (
   if section.sites.is_empty() { return }
 
   var app = App { ..App.new(Survey { section }), is_zoomed, layer: Size(layer % 3) }
-  app.trial.position = position
+  app.trial = Trial { position, pipes: pipes.map(count => Size(count) + 1) }
   check_drawing(app, (25 + Int(size.0) % 50, 5 + Int(size.1) % 20))
+}
+
+test "the trial well's intake is flagged, doubted or safe, as a real one is" {
+  (water, pipes, glyph): (Water, Size, Str) = each(
+    (Water { wet: 600, dry: 1200 }, 3, "!"),
+    (Water { wet: 600, dry: 1200 }, 4, "▼"),
+    (Water { wet: 600 }, 1, "!"),
+    (Water { wet: 600 }, 2, "?"),
+  )
+  var app = App.new(Survey { section: pumps(water, [none, none]) })
+  app.trial = Trial { position: each(0, 5000), pipes }
+  expect drawing(app, (48, 20)).text.count(glyph) == 1
+  check_drawing(app, (48, 20))
+}
+
+test "where a real intake and a trial one share a cell, the flag is on top" {
+  // Four pipes reach 12 m.
+  (dry, recorded): (Depth, Depth) = each((1205, 1210), (1195, 1190))
+  var app = App.new(Survey { section: pumps(Water { dry }, [recorded]) })
+  app.trial.pipes = 4
+  text = drawing(app, (48, 8)).text
+  expect text.contains("!") and not text.contains("▼")
 }
 
 test "wells a centimetre apart are each drawn as their notes say" {
