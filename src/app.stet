@@ -3,7 +3,7 @@
 import ./example
 import ./form { Field, Form, Mistake }
 import ./link { Link }
-import ./section { PositionTaken }
+import ./section { PositionTaken, differs_only_in_gap }
 import ./slide { Direction }
 import ./survey { Outlook, Survey, Trial }
 
@@ -45,19 +45,37 @@ pub fn App.selected_well(self) -> Size? { @survey.section.well_at(@trial.positio
 // one.
 pub fn App.shows_trial_pump(self) -> Bool { @selected_well() is none or @trial.pipes is not none }
 
+// Either nothing has changed, or one undo would bring the survey and its history back.
+spec fn can_undo(before: App, after: App) -> Bool {
+  if after.survey == before.survey { return after.history == before.history }
+  after.history.size == before.history.size + 1
+    and after.history[..before.history.size] == before.history
+    and after.history[before.history.size].survey == before.survey
+}
+
 // Every change to the survey comes through here, so that it can be undone.
 fn App.change(edit self, take survey: Survey) {
+  claim @survey == old survey and can_undo(old self, self)
+
   if survey == @survey { return }
   @history.push(Frozen.of(Version { survey: replace(edit @survey, survey), trial: @trial }))
 }
 
 pub fn App.undo(edit self) {
+  claim if (old @history).last() is some(latest) {
+    @survey == latest.survey and @history == (old @history)[..(old @history).size - 1]
+  } else {
+    @survey == old @survey
+  }
+
   version = @history.pop() else return @notice.add("There's nothing to undo.")
   (@survey, @trial) = (version.survey, version.trial)
   @notice = "Undid the last change."
 }
 
 pub fn App.load_example(edit self) {
+  claim can_undo(old self, self)
+
   @change(Survey { ..@survey, section: example.village() })
   @trial = Trial { position: 22_000 }
 }
@@ -95,6 +113,8 @@ pub fn App.start_removing(edit self) {
 }
 
 pub fn App.remove_well(edit self, at: Size) {
+  claim can_undo(old self, self)
+
   var survey = copy @survey
   survey.section.remove(at)
   @notice = "Deleted {@survey.section.sites[at].well.name}. Press u to undo."
@@ -104,6 +124,12 @@ pub fn App.remove_well(edit self, at: Size) {
 
 // If there's a mistake, the form stays open, and this returns the field to correct.
 pub fn App.submit(edit self, form: Form) -> Field? {
+  claim can_undo(old self, self)
+  claim if result is not none { @survey == old @survey and @mode == old @mode }
+  claim if @survey.section.link_count() < (old @survey).section.link_count() {
+    not @notice.is_empty()
+  }
+
   @apply(form) catch e {
     mistake = match e {
       Mistake(found) => found
@@ -161,6 +187,19 @@ pub fn App.link_in_next_gap(edit self, linker: Linker, direction: Direction) {
 
 // Links the chosen layers and moves on to the next pair, or unlinks them if they're linked.
 pub fn App.toggle_link(edit self, linker: Linker) {
+  spec before = (old @survey).section.sites
+  claim can_undo(old self, self)
+  claim differs_only_in_gap(before, @survey.section.sites, linker.gap)
+
+  // A link that's in the way isn't removed to make room.
+  claim every other in before[linker.gap].links {
+    other == linker.chosen or @survey.section.sites[linker.gap].links.has(other)
+  }
+
+  claim if before[linker.gap].links.any(other => linker.chosen.crosses(other)) {
+    @survey == old @survey
+  }
+
   (gap, chosen) = (linker.gap, linker.chosen)
   var survey = copy @survey
   if survey.section.sites[gap].links.has(chosen) {

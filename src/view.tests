@@ -129,6 +129,12 @@ test "a link that's refused says why" {
   expect driver.press("{up}{right}{down} ").contains("Unlinked 1 ↔ 2")
 }
 
+test "unlinking one branch of a split layer leaves the other" {
+  var driver = village()
+  expect shows(driver.press("l\t{down}{right}{down} "), ["Unlinked 2 ↔ 2", "sand 5–21 m ↔ 4"])
+  expect driver.app.survey.section.link_count() == example.village().link_count() - 1
+}
+
 test "Tab goes round the gaps" {
   var driver = village()
   expect shows(driver.press("l\t"), ["← Market", "→ Ford", "sand 5–21 m ↔ 2,4"])
@@ -294,4 +300,60 @@ test "a real pump and a trial one in the same well each get their own remark" {
 test "the pipes needed don't change with the pipes being tried" {
   var driver = village()
   expect shows(driver.press("g70\r---"), ["Pipes needed 6 × 3 m", "Intake, 3 pipes 9 m down"])
+}
+
+// Goes to a real well, from wherever the trial well is.
+const onto_well = "\t{back_tab}"
+
+// Each change that can be made, and Tab to choose where. A change is made by the last key.
+table Edit  | keys: Text {
+  next_well | "\t"
+  add       | "aNew\r{erase}200\r90\rsand 2, clay 3{finish}"
+  rename    | "{onto_well}es{finish}"
+  relayer   | "{onto_well}e{down.repeat(3)}{erase}rock 1, sand 21{finish}"
+  move      | "{onto_well}e{down}{erase}350{finish}"
+  delete    | "{onto_well}dy"
+  toggle    | "l "
+  branch    | "l{down}{right}{down} "
+  pipework  | "p1{finish}"
+}
+
+fn count_links(survey: Survey) -> Int { survey.section.sites.flat_map(site => site.links).size }
+
+test "whatever is edited, what's lost is announced, and undo brings each version back" (
+  edits: List<Edit>,
+) {
+  var driver = village(), versions = List<Survey>()
+  for step in edits.first_items(12) {
+    before = copy driver.app.survey
+    screen = driver.press(step.keys)
+    _ = driver.press(escape)
+    after = copy driver.app.survey
+    if after != before { versions.push(before) }
+
+    gone = before.section.sites.filter(site => {
+      not after.section.sites.any(kept => kept.well == site.well)
+    })
+
+    lost = count_links(before) - count_links(after)
+    match step {
+      :delete => expect gone.size == 1 and screen.contains("Deleted {gone[0].well.name}.")
+      :toggle | :branch =>
+        expect gone.is_empty() and lost <= 1 and screen.contains("Unlinked") == (lost == 1)
+      else => {
+        expect gone.size <= if step is :rename | :relayer | :move { 1 } else { 0 }
+        expect after.section.sites.size >= before.section.sites.size
+        expect screen.contains("That removed {lost} link") == (lost > 0)
+      }
+    }
+
+    if after.section.sites.is_empty() { break }
+  }
+
+  for _, version in reverse versions {
+    _ = driver.press("u")
+    expect driver.app.survey == version
+  }
+
+  expect driver.press("u").contains("nothing to undo")
 }
