@@ -62,6 +62,16 @@ pub fn Form.for_pipework(pipework: Pipework) -> Form {
   Form { purpose: :pipework, title: "Pipes", answers }
 }
 
+// The title, and then a line for each answer that isn't blank.
+pub fn Form.as_typed(self) -> Text {
+  var text = copy @title
+  for answer in @answers {
+    if not answer.text.is_blank() { text.add("\n  {answer.field.label}: {answer.text}") }
+  }
+
+  text
+}
+
 fn metres_or_blank(centimetres: Int?) -> Text {
   if centimetres is some(length) { metres(length) } else { "" }
 }

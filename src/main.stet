@@ -67,7 +67,7 @@ fn main() -> u8 {
   }
 
   var state = State { app: App.new(survey), storage: opened }
-  exit_code: u8 = run_on_screen(edit state, path) catch e {
+  var exit_code: u8 = run_on_screen(edit state, path) catch e {
     io.report(1, "boreholes: can't use the terminal: {e}")
   }
 
@@ -75,8 +75,13 @@ fn main() -> u8 {
   if not state.is_saved() {
     state.storage.save(path, state.app.survey) catch e {
       Console.print(storage.to_json(state.app.survey))
-      return io.report(1, "boreholes: can't save the wells, so they're printed above: {e}")
+      exit_code = io.report(1, "boreholes: can't save the wells, so they're printed above: {e}")
     }
+  }
+
+  // Ctrl-C or a signal can end the program while a form is open.
+  if state.app.mode is :filling(form) and form.purpose is not :go_to {
+    io.print_error("boreholes: this form wasn't finished, so it isn't saved:\n{form.as_typed()}")
   }
 
   exit_code

@@ -2,7 +2,7 @@
 import sockets { FakeSignals }
 import system { FakeDisk, FakeEnv, FakeLog, FakeStdin, FakeStdout }
 import tasks
-import unix { FakeTerminal }
+import unix { FakeStderr, FakeTerminal }
 import ./example
 import ./section { Section }
 
@@ -10,6 +10,7 @@ with Env = FakeEnv { vars: Map(), arguments: ["wells.json"] },
   Fs, Disk, FileInfo, FileControl = FakeDisk.new(),
   Log = FakeLog.new(),
   Signals = FakeSignals.new(),
+  Stderr = FakeStderr {},
   Stdin = FakeStdin { input: [], stays_open: true },
   Stdout, Console = FakeStdout.new(),
   Terminal = FakeTerminal.new()
@@ -92,4 +93,22 @@ test "a save that failed is tried again" {
   )
 
   expect exit_code == 0
+}
+
+test "what's typed in a form that's cut short is printed" {
+  run_as_written()
+  Stdin.after(1s, "aTank\r\r100\rclay 4, rock 2{each("\x03", "")}")
+  Signals.after(2s, :term)
+  _ = main()
+  expect Stderr.bytes.ends_with(
+    "isn't saved:\nAdd a well\n  Name: Tank\n  Position: 0\n  Ground height: 100\n  Layers: clay 4, rock 2\n"
+  )
+  expect not Fs.files.has("wells.json")
+}
+
+test "nothing is printed of a form that was finished or canceled" {
+  run_as_written()
+  Stdin.after(1s, "aTank\r\r100\rclay 4{each("\x13", "\x1b")}")
+  Stdin.after(2s, "\x03")
+  expect main() == 130 and Stderr.bytes.is_empty()
 }
