@@ -21,6 +21,9 @@ const time_to_stop = 5s
 const save_delay = 100ms
 const retry_delay = 3s
 
+// Nothing gets around storage's check that the file is still the one that was opened.
+claim never uses files except [storage.open, storage.Storage.save]
+
 type State { app: App, storage: Storage }
 
 fn State.is_saved(self) -> Bool { @storage.holds(@app.survey) }

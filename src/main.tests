@@ -5,6 +5,7 @@ import tasks
 import unix { FakeStderr, FakeTerminal }
 import ./example
 import ./section { Section }
+import ./survey { Survey }
 
 with Env = FakeEnv { vars: Map(), arguments: ["wells.json"] },
   Fs, Disk, FileInfo, FileControl = FakeDisk.new(),
@@ -111,4 +112,37 @@ test "nothing is printed of a form that was finished or canceled" {
   Stdin.after(1s, "aTank\r\r100\rclay 4{each("\x13", "\x1b")}")
   Stdin.after(2s, "\x03")
   expect main() == 130 and Stderr.bytes.is_empty()
+}
+
+test "a change is saved as it's made, without waiting for the end" {
+  run_as_written()
+  Stdin.after(1s, "x")
+  Stdin.after(10s, "q")
+  (exit_code, _) = tasks.all(
+    () => main(),
+    () => {
+      _ = tasks.sleep(1500ms)
+      expect saved_section() == example.village()
+    },
+  )
+
+  expect exit_code == 0 and not Stdout.out.contains("SAVED:")
+}
+
+test "a file that something else has written is left alone, and the wells are printed" {
+  run_as_written()
+  if each(false, true) { io.save("wells.json", storage.to_json(Survey {})) }
+  Stdin.after(2s, "x")
+  Stdin.after(10s, "q")
+  (exit_code, _) = tasks.all(
+    () => main(),
+    () => {
+      _ = tasks.sleep(1s)
+      io.save("wells.json", "shopping list")
+    },
+  )
+
+  expect exit_code == 1 and Fs.files["wells.json"] == "shopping list"
+  expect Log.lines.any(line => line.contains("something else has changed the file"))
+  expect Stdout.out.ends_with(storage.to_json(Survey { section: example.village() }) + "\n")
 }

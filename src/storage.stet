@@ -20,6 +20,8 @@ pub ChangedElsewhere is Shown {
 
 // A missing file is an empty survey. It isn't created until there's something to save.
 pub fn open(path: Path) -> (Survey, Storage) {
+  claim never uses files except [files.read]
+
   contents = io.read(path) catch io.Error { reason: :missing, .. } {
     return (Survey {}, Storage { saved: Survey {}, known_contents: [] })
   }
@@ -34,6 +36,14 @@ pub fn Storage.holds(self, survey: Survey) -> Bool { @saved == survey }
 
 // Never overwrites what another program, or another copy of this one, has written.
 pub fn Storage.save(edit self, path: Path, survey: Survey) {
+  // Work counts as saved only once it has been written, and to this file.
+  claim if succeeds { @saved == survey } else { @saved is none }
+  claim if succeeds {
+    any io.update(written, _, _, _) returned _ { written == path }
+  }
+
+  claim never uses files except [io.update]
+
   contents = to_json(survey).into_bytes()
   @known_contents.push_unique(contents)
   @saved = none

@@ -357,3 +357,11 @@ test "whatever is edited, what's lost is announced, and undo brings each version
 
   expect driver.press("u").contains("nothing to undo")
 }
+
+test "a failed save is shown whatever else is on the screen" {
+  var driver = village()
+  driver.app.save_problem = "the disk is full"
+  expect driver.press(each("", "a", "d", "l", "dy\tdy\tdy\tdy")).lines()[1]
+    == "NOT SAVED: the disk is full"
+  expect driver.style_of("NOT SAVED") == palette.alarm
+}
