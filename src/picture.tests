@@ -25,7 +25,7 @@ fn drawing(app: App, size: (Int, Int)) -> Drawing {
   var scratch = Frame.new(size)
   axis_width = draw_axis(edit scratch, rows)
   positions = app.survey.section.sites.map(site => site.well.position)
-  columns = Columns.fit(positions, size.0 - axis_width, app.trial.position)
+  columns = Columns.fit(positions, size.0 - axis_width, focus(app))
 
   var cells = List<List<Shown>>(), axis = List<Text>()
   for runs in frame.runs()[rows_above..][..rows.count] {
@@ -217,7 +217,8 @@ fn check_intakes(drawn: Drawing, app: App) {
   }
 
   is_at_well = app.survey.section.sites.any(site => site.well.position == app.trial.position)
-  if app.outlook() is some(outlook)
+  if app.mode is :browsing
+      and app.outlook() is some(outlook)
       and outlook.pump is some(pump)
       and (app.trial.pipes is not none or not is_at_well) {
     markers.push(marker(drawn.trial_column, outlook.found.ground, pump.intake, outlook.found.water))
@@ -237,12 +238,52 @@ fn check_intakes(drawn: Drawing, app: App) {
   }
 }
 
+// A trial well between real ones has a pipe down to its intake, and is dotted through the rest.
+fn check_trial_bore(drawn: Drawing, app: App) {
+  outlook = app.outlook() else return
+  if app.selected_well() is not none { return }
+  intake = outlook.pump?.intake else 0
+  for row, cells in drawn.cells {
+    (from, to) = drawn.depths(row, outlook.found.ground)
+    glyph = cells[drawn.trial_column].glyph
+    expect (glyph == '┃') == (0 < to <= intake)
+    if intake < from < outlook.found.known_depth() { expect glyph == '┊' }
+  }
+}
+
+// Next to each well, there's a dot at the middle of each linked or chosen layer, and nowhere else.
+fn check_links(drawn: Drawing, section: Section, linker: Linker) {
+  for gap in 0..section.sites.size - 1 {
+    var links = copy section.sites[gap].links
+    if gap == linker.gap { links.push(linker.chosen) }
+    (left, right) = (section.sites[gap].well, section.sites[gap + 1].well)
+    check_dots(drawn, drawn.well_columns[gap] + 2, left, links.map(link => link.left))
+    check_dots(drawn, drawn.well_columns[gap + 1] - 2, right, links.map(link => link.right))
+  }
+}
+
+fn check_dots(drawn: Drawing, column: Int, well: Well, layers: [Size]) {
+  middles =
+    layers.map(at => ((well.layers.get(at - 1)?.bottom else 0) + well.layers[at].bottom) / 2)
+  for row, cells in drawn.cells {
+    shown = cells.get(column) else return
+    (from, to) = drawn.depths(row, well.ground)
+    expect (shown.glyph is '•' | '●' | '○') == middles.any(middle => from <= middle < to)
+  }
+}
+
 fn check_drawing(app: App, size: (Int, Int)) {
   (drawn, section) = (drawing(app, size), app.survey.section)
   check_axis(drawn)
   check_wells(drawn, section)
-  check_gaps(drawn, section)
   check_intakes(drawn, app)
+  if app.mode is :linking(linker) {
+    check_links(drawn, section, linker)
+  } else {
+    check_gaps(drawn, section)
+    check_trial_bore(drawn, app)
+  }
+
   if not app.is_zoomed { check_whole_wells(drawn, section) }
 }
 
@@ -267,6 +308,20 @@ test "any section is drawn as its notes say" (
 
   var app = App { ..App.new(Survey { section }), is_zoomed, layer: Size(layer % 3) }
   app.trial = Trial { position, pipes: pipes.map(count => Size(count) + 1) }
+  check_drawing(app, (25 + Int(size.0) % 50, 5 + Int(size.1) % 20))
+}
+
+test "the example's links are drawn between their layers" {
+  var app = App.new(Survey { section: example.village() })
+  app.mode = :linking(Linker { gap: each(0..3), chosen: Link { left: 2, right: 0 } })
+  check_drawing(app, each((48, 20), (30, 6), (150, 60)))
+}
+
+test "any section's links are drawn between their layers" (sketches: List<Sketch>, size: (u8, u8)) {
+  var app = App.new(Survey { section: build(sketches) })
+  if app.survey.section.sites.size < 2 { return }
+
+  app.start_linking()
   check_drawing(app, (25 + Int(size.0) % 50, 5 + Int(size.1) % 20))
 }
 
@@ -332,6 +387,13 @@ test "each well's name and position are written at its bore" {
     expect lines[0].find_bytes(name) == column - name.size / 2
     expect lines[19].find_bytes(position) == column - position.size / 2
   }
+}
+
+test "only a well whose pump runs dry has its name in red" {
+  var frame = Frame.new((48, 20))
+  draw(edit frame, App.new(Survey { section: pumps(Water { dry: 900 }, [900, 899, none]) }))
+  flagged = frame.runs()[0].filter(run => run.style.background == palette.alarm.background)
+  expect flagged.map(run => run.text) == ["W100"]
 }
 
 test "a layer that's too thin to draw is marked, and zooming shows it" {

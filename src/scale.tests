@@ -21,6 +21,12 @@ test "each well has three columns of its own, and the focus is in sight" (
   expect 0 <= columns.column_of(focus) < width
   expect columns.position_at(columns.wells[0].column - 2) is none
   expect columns.position_at(columns.wells[positions.size - 1].column + 2) is none
+  if positions[0] < focus < positions[positions.size - 1] {
+    column = columns.column_of(focus)
+    expect columns.position_at(column - 1) is some(before) and before <= focus
+    expect columns.position_at(column + 1) is some(after) and after >= focus
+  }
+
   for at, well in columns.wells {
     for side in -1..=1 {
       expect columns.position_at(well.column + side) == positions[at]

@@ -365,3 +365,8 @@ test "a failed save is shown whatever else is on the screen" {
     == "NOT SAVED: the disk is full"
   expect driver.style_of("NOT SAVED") == palette.alarm
 }
+
+test "the legend says what the picture's symbols mean" {
+  var driver = village()
+  expect driver.press("").contains("-- clay ·· sand ++ rock ~ wet season = dry season ▼ intake")
+}
