@@ -28,6 +28,11 @@ test "a link holds however far apart its layers are in depth" {
   expect outline(section) == [(:clay, 0, 50), (:sand, 2, 60), (:rock, 9, 60)]
 }
 
+test "a layer that splits in three is shared among all of its branches" {
+  expect outline(pair("sand 12", "sand 1, sand 3, sand 6", [(0, 0), (0, 1), (0, 2)]))
+    == [(:sand, 2, 1), (:sand, 6, 3), (:sand, 12, 6)]
+}
+
 test "a layer splits around a wedge, in proportion to its branches" {
   expect outline(pair("sand 12", "sand 2, clay 5, sand 9", [(0, 0), (0, 2)]))
     == [(:sand, 4, 2), (:clay, 4, 5), (:sand, 12, 9)]

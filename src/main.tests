@@ -3,6 +3,7 @@ import sockets { FakeSignals }
 import system { FakeDisk, FakeEnv, FakeLog, FakeStdin, FakeStdout }
 import tasks
 import unix { FakeStderr, FakeTerminal }
+import extra/tui
 import ./example
 import ./section { Section }
 import ./survey { Survey }
@@ -17,6 +18,12 @@ with Env = FakeEnv { vars: Map(), arguments: ["wells.json"] },
   Terminal = FakeTerminal.new()
 
 fn saved_section() -> Section { storage.open("wells.json").0.section }
+
+fn screen_text() -> Text {
+  var screen = tui.Pane.new(80, 24, 0)
+  _ = screen.push(Stdout.out)
+  screen.frame(0).text()
+}
 
 test "q quits, and the terminal is put back" {
   // If the q were lost, the program would rightly keep running.
@@ -88,8 +95,9 @@ test "a save that failed is tried again" {
       _ = tasks.sleep(2s)
       expect not Fs.files.has("wells.json")
       Fs.free_bytes = 1 << 20
+      expect screen_text().contains("NOT SAVED")
       _ = tasks.sleep(retry_delay)
-      expect saved_section() == example.village()
+      expect saved_section() == example.village() and not screen_text().contains("NOT SAVED")
     },
   )
 

@@ -1,7 +1,8 @@
 import ./driver { Driver, back_tab, down, erase, escape, finish, left, right, up }
 import ./example
 import ./forecast
-import ./length { Depth }
+import ./length { Depth, metres }
+import ./link { Link }
 import ./pump { Pipework }
 import ./samples { Sketch, build, pair, pumps }
 import ./survey { Survey, Trial }
@@ -369,4 +370,51 @@ test "a failed save is shown whatever else is on the screen" {
 test "the legend says what the picture's symbols mean" {
   var driver = village()
   expect driver.press("").contains("-- clay ·· sand ++ rock ~ wet season = dry season ▼ intake")
+}
+
+test "with no water levels, the panel makes up neither a level nor a number of pipes" {
+  var driver = Driver.new(Survey { section: pumps(Water {}, [none, none]) })
+  screen = driver.press(each("", "g50\r"))
+  expect shows(screen, [
+    "Wet season water unknown",
+    "Dry season water unknown",
+    "Pipes needed unknown",
+  ])
+}
+
+test "an intake gets a caution as soon as it's below the known layers" {
+  intake: Depth = each(3000, 3001)
+  var driver = Driver.new(Survey { section: pumps(Water { dry: 900 }, [intake]) })
+  expect driver.press("").contains("Below the known layers") == (intake > 3000)
+}
+
+test "the panel lists every layer of any real well as its notes do" (sketch: Sketch) {
+  well = sketch.well()
+  var driver = Driver.new(Survey { section: build([sketch]) }, (32, 50))
+  screen = driver.press("")
+  var top = 0
+  for layer in well.layers {
+    expect screen.contains(" {layer.material.name} {metres(top)}–{metres(layer.bottom)} m")
+    top = layer.bottom
+  }
+
+  expect shows(screen, ["Ground height {metres(well.ground)} m", "Unknown below {metres(top)} m"])
+}
+
+test "a thin layer can be selected and zoomed in on" {
+  var driver = Driver.new(Survey { section: pair("clay 20.01, sand 20.03, rock 90", "rock 90") })
+  expect driver.press("").contains("≡│≡")
+  expect driver.press("{down}z").contains("·│·")
+  expect driver.press("z").contains("≡│≡")
+}
+
+test "the arrows choose a layer in either well" {
+  var driver = village()
+  _ = driver.press("l{right}{down}{left}{down}{down}")
+  expect driver.app.mode == :linking(Linker { gap: 0, chosen: Link { left: 2, right: 1 } })
+}
+
+test "loading the example keeps the pipes that were typed in" {
+  var driver = Driver.new(Survey { pipework: Pipework { pipe_length: 150 } })
+  expect driver.press("x").contains("× 1.5 m")
 }
