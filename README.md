@@ -26,14 +26,34 @@ Press `x` for an example village, or `a` to add your own first well. Every chang
 A red line at the top names the pumps whose intakes are above the dry season water. In the picture, such an intake is a red `!`, and one that can't be checked is a `?`.
 
 ## What's proved
+The proofs cover the figures, up to where they're handed to the screen or the file. Most are about calls that finish, so they don't rule out a panic.
+
+**The ground**
 - At a real well, the forecast is exactly that well's record. The bands that fill a gap meet both wells' layers exactly, with no hole or overlap. Every link gets a band, and only layers with no link taper.
-- No two links cross, even in a file that was edited by hand. A link is refused just when it would cross another or join different materials, and then nothing changes.
+- Between two wells, each predicted layer is cut from one of those bands, with its material, its taper and its depths to the nearest centimetre. The layers leave no hole from the ground down to the line between the wells' bottoms, and only a band that's under a centimetre thick there can be left out.
+- The ground height is the straight line between the two wells', to the nearest centimetre. So is each season's water level, but rounded to the deeper centimetre, and unknown if either well's is.
 - There's a forecast at every position from the first well to the last, and at no other.
-- Between two wells, the dry season level is the straight line between theirs, rounded to the deeper centimetre.
-- Every intake above the dry season level is found, at a real well or at the trial well.
-- The pipes needed are the fewest, and at least one, that reach the margin below the dry season level.
+
+**Links and edits**
+- No two links cross. A link is refused just when it would cross another or join different materials, and then nothing changes.
+- Linking and unlinking change only that one link. Adding or deleting a well changes no other well, and removes only the links in the gaps that it changes.
+- Editing a well changes no other well. If it keeps its place in the line, only the links on either side of it can change.
+- A form that's refused changes nothing, and one that leaves fewer links leaves a notice.
+- A change that's made by a form, a deletion, a link or loading the example keeps the version before it, and undo brings back the latest one that was kept.
+
+**Pumps**
+- The list of names for the red line has every pump whose intake is above the dry season level or the wet one, at a real well or at the trial well, and no others.
+- The pipes needed are the fewest that reach the margin below the dry season level. They end below that level even if the margin is 0. With no dry season level, no number is given.
+
+**Saving**
+- A save counts as made only if writing the file succeeded. No code but the opening and the saving touches a file.
 
 ## What's only tested
-Putting all of that on the screen is only tested: the picture is compared cell by cell with the notes of generated wells, and the red line is checked after random keys on screens of many sizes. So are the layers' depths, the ground height and the wet season level between wells, the forms, which links an edit keeps, undo and saving. Saving is tried on a failing disk, and by two copies at once.
+- **The picture** is compared cell by cell with generated wells: the height axis, each well's layers, bore and water, the ground and the water between wells, every intake, the ends of the links, and the blank beyond the outermost wells.
+- **The red line and the panel.** Their words and colors are checked for each kind of water record, and the red line also after random keys on screens of many sizes. A narrow screen cuts off its names, and a short one cuts off the bottom of the panel.
+- **The bands:** the order of layers that have no link, and how a layer that splits is shared among its branches.
+- **Editing:** reading the forms, which of a well's own links an edit keeps, what a move past another well does to the links, what the notices say, and that each key runs the right command.
+- **Saving:** that the file reads back as it was saved, that each change is saved or else reported, that a file which something else has changed is left alone, and that a form which is cut short is printed. It's tried on a failing disk, and by two copies at once.
 
-That each layer ends below the one above it, and that the dry season level isn't above the wet one, is checked at run time whenever a well is typed in or read.
+## What's checked at run time
+Whenever a well is typed in or read, each layer must end below the one above it, and the dry season level can't be above the wet one. A file, which may have been edited by hand, is also refused if its wells are out of order, or its links cross or don't join two layers of one material.
