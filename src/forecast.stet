@@ -127,6 +127,7 @@ fn between(left: Well, right: Well, bands: [Band], way: Way) -> Forecast {
 
   var strata = List<Stratum>()
   for at, band in bands {
+    // The strata so far are cut from the bands so far, and end where the last of those does.
     invariant has_no_holes(strata) and follows_bands(strata, bands[..at], way)
     invariant if bands[..at].last() is some(above) {
       depth_after(strata, strata.size) == way.nearest(above.left.bottom, above.right.bottom)
