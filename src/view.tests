@@ -388,6 +388,16 @@ test "an intake gets a caution as soon as it's below the known layers" {
   expect driver.press("").contains("Below the known layers") == (intake > 3000)
 }
 
+const too_long = "? Longer than the known layers"
+
+test "pipes that wouldn't fit in a real well get a caution" {
+  // The well is 30 m deep. A level of 30 m is how one that dries up is recorded.
+  (dry, pipes): (Depth, Int) = each((2700, 10), (2701, 11), (3000, 11))
+  var driver = Driver.new(Survey { section: pumps(Water { dry }, [none]) })
+  expect driver.press("").contains("Pipes needed {pipes} × 3 m")
+  expect driver.style_of(too_long) == if pipes > 10 { palette.caution } else { none }
+}
+
 test "the panel lists every layer of any real well as its notes do" (sketch: Sketch) {
   well = sketch.well()
   var driver = Driver.new(Survey { section: build([sketch]) }, (32, 50))
