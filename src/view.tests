@@ -5,6 +5,7 @@ import ./length { Depth, metres }
 import ./link { Link }
 import ./pump { Pipework }
 import ./samples { Sketch, build, pair, pumps }
+import ./section { Section }
 import ./survey { Survey, Trial }
 import ./well { Water }
 
@@ -226,20 +227,23 @@ test "the red line counts and names every pump that runs dry, whatever else is o
   expect driver.style_of("4 INTAKES") == palette.alarm
 }
 
+// A trial well at one of the outermost wells, or some tenths of the way between them.
+fn trial_along(section: Section, tenths: u8, pipes: u8?) -> Trial? {
+  (first, last) = ((try section.sites.first()).well, (try section.sites.last()).well)
+  Trial {
+    position: first.position + (last.position - first.position) * (tenths % 11) / 10,
+    pipes: pipes.map(count => Size(count) + 1),
+  }
+}
+
 test "the red line names the pumps that run dry in any section" (
   sketches: List<Sketch>,
   tenths: u8,
   pipes: u8?,
 ) {
   section = build(sketches)
-  (some(first), some(last)) = (section.sites.first(), section.sites.last()) else return
-  length = last.well.position - first.well.position
   var driver = Driver.new(Survey { section }, (200, 8))
-  driver.app.trial = Trial {
-    position: first.well.position + length * (tenths % 11) / 10,
-    pipes: pipes.map(count => Size(count) + 1),
-  }
-
+  driver.app.trial = trial_along(section, tenths, pipes) else return
   names = dry_pumps(driver.app)
   (heading, listed) = top_row(edit driver, "").cut(':')
   expect listed == if names.is_empty() { none } else { " {names.join(", ")}" }
@@ -396,6 +400,38 @@ test "pipes that wouldn't fit in a real well get a caution" {
   var driver = Driver.new(Survey { section: pumps(Water { dry }, [none]) })
   expect driver.press("").contains("Pipes needed {pipes} × 3 m")
   expect driver.style_of(too_long) == if pipes > 10 { palette.caution } else { none }
+}
+
+// The metres that are written after these words in a row of the screen, in centimetres.
+fn length_after(row: Str, words: Str) -> Int? {
+  rest = try row.cut_text(words).1
+  length.parse_metres(rest.cut_text(" m").0)
+}
+
+// This reads only the screen, as the mechanic does.
+test "any pipes or intake in the panel get a caution just when they go below what's known" (
+  sketches: List<Sketch>,
+  tenths: u8,
+  pipes: u8?,
+  pipework: Pipework,
+) {
+  section = build(sketches)
+  var driver = Driver.new(Survey { section, pipework }, (32, 50))
+  driver.app.trial = trial_along(section, tenths, pipes) else return
+  rows = driver.press("").lines()
+  known = rows.filter_map(row => length_after(row, "Unknown below "))[0]
+  for at, row in rows {
+    if length_after(row, "× ") is some(pipe_length) {
+      count = row.words().filter_map(word => word.to_int())[0]
+      expect rows[at + 1].contains(too_long) == (count * pipe_length > known)
+    }
+
+    if row.contains("Intake,") or row.contains("Recorded int") {
+      depth = row.words().filter_map(word => length.parse_metres(word)).last() else 0
+      remarks = rows[at + 1..].split_where(below => below.contains("m down")).first() else []
+      expect remarks.any(remark => remark.contains("Below the known layers")) == (depth > known)
+    }
+  }
 }
 
 test "the panel lists every layer of any real well as its notes do" (sketch: Sketch) {
