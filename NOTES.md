@@ -21,6 +21,7 @@
 - Unlinked layers lie in order of the depth of their middles, and the left well's is on top in a tie. A layer that splits is shared among its branches in proportion to their thickness.
 - A water level is predicted in a gap only if both wells record it. With no dry season level, no number of pipes is suggested.
 - An intake exactly at the dry season level isn't flagged, but gets a caution, as does any within the margin or below the known layers. One above the wet season level is flagged even if the dry season level is unknown.
+- The pipes needed get a caution if they would end below the known layers. At a real well, that means that they may not fit in the hole.
 - Links join neighbors only, so a well that's added, deleted or moved past another removes the links in the gaps that it changes.
 - Editing a well's depths keeps its links. If its sequence of materials changes, only layers with the same material and bottom as before keep theirs.
 - Wells are drawn to scale, except that close ones are moved apart. A line that's too long for the screen scrolls.

@@ -29,13 +29,7 @@ pub fn show(edit app: App) {
     figure("Dry season water", level_text(found.water.dry))
 
     pipework = app.survey.pipework
-    needed = if outlook.pipes_needed is some(count) {
-      "{count} × {metres(pipework.pipe_length)} m"
-    } else {
-      "unknown"
-    }
-
-    figure("Pipes needed", needed)
+    show_pipes_needed(outlook, pipework)
     if well?.intake is some(intake) {
       show_intake("Recorded intake", intake, pipework.judge(intake, found.water), outlook, pipework)
     }
@@ -63,6 +57,14 @@ fn figure(name: Str, value: Str) {
 
 fn level_text(level: Depth?) -> Text {
   if level is some(depth) { "{metres(depth)} m down" } else { "unknown" }
+}
+
+fn show_pipes_needed(outlook: Outlook, pipework: Pipework) {
+  count = outlook.pipes_needed else return figure("Pipes needed", "unknown")
+  figure("Pipes needed", "{count} × {metres(pipework.pipe_length)} m")
+  if count * pipework.pipe_length > outlook.found.known_depth() {
+    ui.text("? Longer than the known layers", style: palette.caution)
+  }
 }
 
 fn show_intake(name: Str, intake: Int, verdict: Verdict, outlook: Outlook, pipework: Pipework) {
