@@ -7,6 +7,11 @@ test "close wells are moved apart, and a lone well is in the middle" {
   expect Columns.fit([70], 49, 0).wells[0].column == 24
 }
 
+test "a far well is drawn far from a cluster of close ones" {
+  expect Columns.fit([0, 2000, 4000, 90_000], 43, 0).wells.map(well => well.column)
+    == [4, 12, 20, 38]
+}
+
 test "each well has three columns of its own, and the focus is in sight" (
   spots: List<Position>,
   focus: Position,
