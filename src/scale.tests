@@ -12,6 +12,31 @@ test "a far well is drawn far from a cluster of close ones" {
     == [4, 12, 20, 38]
 }
 
+test "the wells fill the width, and each gap is to scale unless that would be too narrow" (
+  spots: List<Position>,
+  extra: u8,
+) {
+  positions = Set.of(spots).keys().sorted()
+  count = positions.size - 1
+  if count < 1 { return }
+
+  // The screen is wide enough that it needn't scroll.
+  room = count * min_gap_columns + Int(extra)
+  wells = Columns.fit(positions, room + 1 + 2 * margin_columns, 0).wells
+  lengths = List.filled_by(count, at => positions[at + 1] - positions[at])
+  widths = List.filled_by(count, at => wells[at + 1].column - wells[at].column)
+
+  // Rounding takes less than a column from each gap.
+  expect room - count < widths.sum() <= room
+  for at, width in widths {
+    expect width >= min_gap_columns
+    if width == min_gap_columns { continue }
+    for other in 0..count {
+      expect width * lengths[other] < (widths[other] + 1) * lengths[at]
+    }
+  }
+}
+
 test "each well has three columns of its own, and the focus is in sight" (
   spots: List<Position>,
   focus: Position,
