@@ -24,7 +24,7 @@
 - The pipes needed get a caution if they would end below the known layers. At a real well, that means that they may not fit in the hole.
 - Links join neighbors only, so a well that's added, deleted or moved past another removes the links in the gaps that it changes.
 - Editing a well's depths keeps its links. If its sequence of materials changes, only layers with the same material and bottom as before keep theirs.
-- Wells are drawn to scale, except that close ones are moved apart. A line that's too long for the screen scrolls.
+- Wells are drawn to scale, except that close ones are moved apart. If there are too many for the screen, as six are at 80 columns, they're evenly spaced and the picture scrolls.
 - The trial well's position, the pipes being tried and the undo history aren't saved.
 - If Ctrl-C or a signal ends the program while a form for a well or the pipes is open, its answers aren't saved, and are printed on standard error. Esc discards them without a word.
 - A file that can't be read, or that something else has changed since it was opened, is never overwritten. A failed save is shown on the screen and tried again. If it still fails at the end, the wells are printed as JSON, and the exit code is 1.

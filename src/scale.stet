@@ -31,7 +31,10 @@ pub fn Columns.fit(positions: [Position], width: Size, focus: Position) -> Colum
 fn gap_widths(positions: [Position], room: Int) -> List<Int> {
   count = positions.size - 1
   length = positions[count] - positions[0]
-  for columns in reverse count * min_gap_columns..=room {
+  narrowest = List.filled(count, min_gap_columns)
+  if narrowest.sum() >= room { return narrowest }
+
+  for columns in reverse 1..=room {
     widths = List.filled_by(
       count,
       at => max((positions[at + 1] - positions[at]) * columns / length, min_gap_columns),
@@ -39,7 +42,7 @@ fn gap_widths(positions: [Position], room: Int) -> List<Int> {
     if widths.sum() <= room { return widths }
   }
 
-  List.filled(count, min_gap_columns)
+  narrowest
 }
 
 // Returns none beyond the outermost wells.
