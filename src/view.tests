@@ -447,6 +447,15 @@ test "the panel lists every layer of any real well as its notes do" (sketch: Ske
   expect shows(screen, ["Ground height {metres(well.ground)} m", "Unknown below {metres(top)} m"])
 }
 
+test "a deep layer's row still shows its links, and which way it thins" {
+  deep = "clay 112.25, sand 118.75, clay 120.25, sand 130"
+  var driver = Driver.new(Survey { section: pair(deep, deep, [(0, 0), (1, 1), (1, 3)]) })
+  expect driver.press("l").contains("↔ 2,4")
+
+  driver = Driver.new(Survey { section: pair(deep, "clay 112.25", [(0, 0)]) })
+  expect driver.press("g1\r").count("thins ▸") == 3
+}
+
 test "a thin layer can be selected and zoomed in on" {
   var driver = Driver.new(Survey { section: pair("clay 20.01, sand 20.03, rock 90", "rock 90") })
   expect driver.press("").contains("≡│≡")
