@@ -456,6 +456,39 @@ test "a deep layer's row still shows its links, and which way it thins" {
   expect driver.press("g1\r").count("thins ▸") == 3
 }
 
+// Leaves out spaces and the panel's sides, so that it doesn't matter where a row wraps.
+fn run_together(text: Str) -> Text { text.replace("│", "").words().list().join("") }
+
+test "nothing is cut from any layer's row in either panel" (sketches: List<Sketch>, tenths: u8) {
+  section = build(sketches.first_items(2))
+  [first, second] = section.sites else return
+
+  // The screen is too narrow for a picture, and tall enough that no list scrolls.
+  var driver = Driver.new(Survey { section }, (32, 90))
+  driver.app.trial = trial_along(section, tenths, none) else return
+  found = forecast.at(section, driver.app.trial.position) else panic("it's among the wells")
+  browsing = run_together(driver.press(""))
+  for stratum in found.strata {
+    note = match stratum.taper {
+      none => ""
+      some(:to_left) => "◂thins"
+      some(:to_right) => "thins▸"
+    }
+
+    expect browsing.contains("{metres(stratum.top)}–{metres(stratum.bottom)}m{note}")
+  }
+
+  linking = run_together(driver.press("l"))
+  mirrored = first.links.map(link => Link { left: link.right, right: link.left })
+  for (layers, links) in [(first.well.layers, first.links), (second.well.layers, mirrored)] {
+    for at, layer in layers {
+      others = links.filter(link => link.left == at).map(link => link.right + 1).sorted()
+      note = if others.is_empty() { "" } else { "↔{others.map(other => "{other}").join(",")}" }
+      expect linking.contains("–{metres(layer.bottom)}m{note}")
+    }
+  }
+}
+
 test "a thin layer can be selected and zoomed in on" {
   var driver = Driver.new(Survey { section: pair("clay 20.01, sand 20.03, rock 90", "rock 90") })
   expect driver.press("").contains("≡│≡")
