@@ -29,21 +29,19 @@ fn layer_list(side: Direction, well: Well, links: [Link], selected: Size) -> Siz
   ui.list(side.name, well.layers.size, selected, at => {
     layer = well.layers[at]
     depths = "{metres(top_of(well.layers, at))}–{metres(layer.bottom)} m"
-    ui.styled_text(
-      [
-        Run { text: "{if at == selected { "▸" } else { " " }}{at + 1} " },
-        palette.swatch(layer.material, none),
-        Run { text: " {layer.material.name} {depths}{partners(side, at, links)}" },
-      ],
-      wraps: false,
-    )
+    ui.styled_text([
+      Run { text: "{if at == selected { "▸" } else { " " }}{at + 1} " },
+      palette.swatch(layer.material, none),
+      Run { text: " {layer.material.name} {depths}{partners(side, at, links)}" },
+    ])
   })
 }
 
-// The numbers of the other well's layers that this one is linked to.
+// The numbers of the other well's layers that this one is linked to. If the row wraps, a no-break
+// space keeps them with their arrow.
 fn partners(side: Direction, at: Size, links: [Link]) -> Text {
   ends =
     links.map(link => if side is :left { (link.left, link.right) } else { (link.right, link.left) })
   others = ends.filter(end => end.0 == at).sorted().map(end => "{end.1 + 1}")
-  if others.is_empty() { "" } else { " ↔ {others.join(",")}" }
+  if others.is_empty() { "" } else { " ↔\u{a0}{others.join(",")}" }
 }

@@ -84,22 +84,17 @@ fn show_intake(name: Str, intake: Int, verdict: Verdict, outlook: Outlook, pipew
   }
 }
 
-// `note` follows the depths.
-pub fn layer_row(stratum: Stratum, note: Str) {
-  depths = "{metres(stratum.top)}–{metres(stratum.bottom)} m"
-  ui.styled_text(
-    [
-      palette.swatch(stratum.material, stratum.taper),
-      Run { text: " {stratum.material.name} {depths} {note}" },
-    ],
-    wraps: false,
-  )
-}
-
+// Deep layers' rows wrap, and a no-break space keeps the note in one piece.
 fn stratum_row(stratum: Stratum) {
-  layer_row(stratum, match stratum.taper {
+  depths = "{metres(stratum.top)}–{metres(stratum.bottom)} m"
+  note = match stratum.taper {
     none => ""
-    some(:to_left) => "◂ thins"
-    some(:to_right) => "thins ▸"
-  })
+    some(:to_left) => " ◂\u{a0}thins"
+    some(:to_right) => " thins\u{a0}▸"
+  }
+
+  ui.styled_text([
+    palette.swatch(stratum.material, stratum.taper),
+    Run { text: " {stratum.material.name} {depths}{note}" },
+  ])
 }
