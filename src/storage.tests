@@ -25,6 +25,7 @@ test "a file that breaks a rule is refused" {
     (`{"left":0,"right":0},{"left":3,"right":1}`, `{"left":2,"right":0},{"left":1,"right":1}`),
     (`{"left":2,"right":2}`, `{"left":2,"right":3}`),
     (`{"left":2,"right":2}`, `{"left":2,"right":1}`),
+    (`{"left":1,"right":3}`, `{"left":1,"right":3},{"left":1,"right":3}`),
     (`"position_cm":14000`, `"position_cm":0`),
     (`"bottom_cm":1750`, `"bottom_cm":900`),
     (`"dry_cm":1650`, `"dry_cm":999`),
