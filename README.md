@@ -35,7 +35,7 @@ The proofs cover the figures, up to where they're handed to the screen or the fi
 - There's a forecast at every position from the first well to the last, and at no other.
 
 **Links and edits**
-- No two links cross. A link is refused just when it would cross another or join different materials, and then nothing changes.
+- No two links cross, and none is counted twice. A link is refused just when it would cross another or join different materials, and then nothing changes.
 - Linking and unlinking change only that one link. Adding or deleting a well changes no other well, and removes only the links in the gaps that it changes.
 - Editing a well changes no other well. If it keeps its place in the line, only the links on either side of it can change.
 - A form that's refused changes nothing, and one that leaves fewer links leaves a notice.
@@ -56,4 +56,4 @@ The proofs cover the figures, up to where they're handed to the screen or the fi
 - **Saving:** that the file reads back as it was saved, that each change is saved or else reported, that a file which something else has changed is left alone, and that a form which is cut short is printed. It's tried on a failing disk, and by two copies at once.
 
 ## What's checked at run time
-Whenever a well is typed in or read, each layer must end below the one above it, and the dry season level can't be above the wet one. A file, which may have been edited by hand, is also refused if its wells are out of order, or its links cross or don't join two layers of one material.
+Whenever a well is typed in or read, each layer must end below the one above it, and the dry season level can't be above the wet one. A file, which may have been edited by hand, is also refused if its wells are out of order, or its links cross, repeat or don't join two layers of one material.

@@ -20,3 +20,9 @@ pub fn Link.fits(self, left: [Layer], right: [Layer]) -> Bool {
 pub fn none_cross(links: [Link]) -> Bool {
   links.all(one => links.all(other => not one.crosses(other)))
 }
+
+pub fn none_repeat(links: [Link]) -> Bool {
+  every later in 0..links.size {
+    every earlier in 0..later { links[earlier] != links[later] }
+  }
+}

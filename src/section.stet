@@ -2,7 +2,7 @@
 // ground.
 import json { Json }
 import ./length { Position }
-import ./link { Link, none_cross }
+import ./link { Link, none_cross, none_repeat }
 import ./well { Layer, Well }
 
 // A well, and its links to the next well along the line.
@@ -22,6 +22,7 @@ pub type Section { pub readonly sites: List<Site> = [] }
   },
     "a link must join two layers of one material in neighboring wells"
   claim every site in @sites { none_cross(site.links) }, "links must not cross"
+  claim every site in @sites { none_repeat(site.links) }, "a link must be listed only once"
 
 pub Section is Json
 
