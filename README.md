@@ -43,14 +43,14 @@ The proofs cover the figures, up to where they're handed to the screen or the fi
 
 **Pumps**
 - The list of names for the red line has every pump whose intake is above the dry season level or the wet one, at a real well or at the trial well, and no others.
-- The pipes needed are the fewest that reach the margin below the dry season level. They end below that level even if the margin is 0. With no dry season level, no number is given.
+- The pipes needed are the fewest that reach the margin below the dry season level. They end below that level even if the margin is 0. With no dry season level, no number is given. They may be longer than the well is deep, and the caution for that is only tested.
 
 **Saving**
 - A save counts as made only if writing the file succeeded. No code but the opening and the saving touches a file.
 
 ## What's only tested
-- **The picture** is compared cell by cell with generated wells: the height axis, each well's layers, bore and water, the ground and the water between wells, every intake, the ends of the links, and the blank beyond the outermost wells.
-- **The red line and the panel.** Their words and colors are checked for each kind of water record, and the red line also after random keys on screens of many sizes. A narrow screen cuts off its names, and a short one cuts off the bottom of the panel.
+- **The picture** is compared cell by cell with generated wells: the height axis, each well's layers, bore and water, the ground and the water between wells, every intake, the ends of the links, and the blank beyond the outermost wells. The spacing of the wells is checked on generated lines.
+- **The red line and the panel.** Their words and colors are checked for each kind of water record, and the red line also after random keys on screens of many sizes. Each layer's row, and the cautions for pipes and intakes that go below the known layers, are checked on generated wells. The red line cuts off names that don't fit, and a screen of under 24 rows may cut off the bottom of the panel.
 - **The bands:** the order of layers that have no link, and how a layer that splits is shared among its branches.
 - **Editing:** reading the forms, which of a well's own links an edit keeps, what a move past another well does to the links, what the notices say, and that each key runs the right command.
 - **Saving:** that the file reads back as it was saved, that each change is saved or else reported, that a file which something else has changed is left alone, and that a form which is cut short is printed. It's tried on a failing disk, and by two copies at once.
