@@ -506,3 +506,20 @@ test "loading the example keeps the pipes that were typed in" {
   var driver = Driver.new(Survey { pipework: Pipework { pipe_length: 150 } })
   expect driver.press("x").contains("× 1.5 m")
 }
+
+// The keys that add a well, on level ground.
+fn add_well(name: Str, position: Str, layers: Str, wet: Str, dry: Str, intake: Str) -> Text {
+  "a{name}\r{erase}{position}\r100\r{layers}\r{wet}\r{dry}\r{intake}\r"
+}
+
+fn add_pond(intake: Str = "12") -> Text {
+  add_well("Pond", "0", "clay 4, sand 12", "6", "Dry", intake)
+}
+
+test "a well that dries up has its pump flagged, and gets no number of pipes" {
+  var driver = Driver.new()
+  screen = driver.press(add_pond(intake: each("12", "15")))
+  expect screen.starts_with("! 1 INTAKE ABOVE DRY SEASON WATER: Pond\n")
+  expect shows(screen, ["Dry season water dries up", "Pipes needed unknown", Remark.dry.words])
+  expect driver.press("e").contains("Dry season water dry ")
+}
