@@ -4,7 +4,7 @@ import ./forecast
 import ./length { Depth, metres }
 import ./link { Link }
 import ./pump { Pipework }
-import ./samples { Sketch, build, pair, pumps }
+import ./samples { Sketch, Thickness, build, pair, pumps }
 import ./section { Section }
 import ./survey { Survey, Trial }
 import ./well { Water }
@@ -522,4 +522,70 @@ test "a well that dries up has its pump flagged, and gets no number of pipes" {
   expect screen.starts_with("! 1 INTAKE ABOVE DRY SEASON WATER: Pond\n")
   expect shows(screen, ["Dry season water dries up", "Pipes needed unknown", Remark.dry.words])
   expect driver.press("e").contains("Dry season water dry ")
+}
+
+type DryAnswer = blank | dry | level(u16)
+
+// A well of one layer, as it's typed in. It has no wet season level.
+data Typed { depth: Thickness, dry: DryAnswer, intake: u16? }
+
+fn Typed.keys(self, name: Str, position: Str) -> Text {
+  dry = match @dry {
+    :blank => ""
+    :dry => "dry"
+    :level(depth) => metres(depth)
+  }
+
+  intake = @intake.map(depth => metres(depth)) else ""
+  add_well(name, position, "sand {metres(@depth)}", "", dry, intake)
+}
+
+// The intakes that are flagged in the picture, which is below the top row and left of the panel.
+fn count_flags(edit driver: Driver) -> Int {
+  runs = driver.frame().runs()[1..].flat_map(row => row)
+  runs.count(run => run.text == "!" and run.style == palette.alarm)
+}
+
+test "at any well that dries up, every intake is flagged and no pipes are suggested" (
+  depth: Thickness,
+  intake: u16?,
+  other: Typed,
+  is_left: Bool,
+  pipes: u8?,
+) {
+  var driver = Driver.new()
+  _ = driver.press(other.keys("Other", if is_left { "-100" } else { "100" }))
+  others_flags = count_flags(edit driver)
+  _ = driver.press(Typed { depth, dry: :dry, intake }.keys("Pond", "0"))
+  driver.app.trial.pipes = pipes.map(count => Size(count) + 1)
+  screen = driver.press("")
+  expect shows(screen, ["Dry season water dries up", "Pipes needed unknown"])
+
+  intakes = [intake is not none, pipes is not none][..].count(is_there => is_there)
+  expect screen.count(Remark.dry.words) == intakes
+  expect top_row(edit driver, "").contains("Pond") == (intake is not none)
+  expect top_row(edit driver, "").contains("trial well") == (pipes is not none)
+
+  // Two intakes in one well may share a cell.
+  expect min(intakes, 1) <= count_flags(edit driver) - others_flags <= intakes
+}
+
+test "beside any well that dries up, no pipes are suggested or called enough" (
+  depth: Thickness,
+  other: Typed,
+  is_left: Bool,
+  distance: Thickness,
+  pipes: u8?,
+) {
+  var driver = Driver.new()
+  _ = driver.press(other.keys("Other", if is_left { "-50.01" } else { "50.01" }))
+  _ = driver.press(Typed { depth, dry: :dry, intake: none }.keys("Pond", "0"))
+  driver.app.trial = Trial {
+    position: if is_left { -distance } else { distance },
+    pipes: pipes.map(count => Size(count) + 1),
+  }
+
+  screen = driver.press("")
+  expect shows(screen, ["Trial well", "Pipes needed unknown"])
+  expect not screen.lower_ascii().contains("under water")
 }
