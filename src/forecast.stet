@@ -1,8 +1,9 @@
 // What a well at any spot on the line would probably meet.
 import ./fill { Band }
 import ./length { Depth, Height, Position }
+import ./levels { DryLevel, Levels }
 import ./section { Section, Site }
-import ./well { Material, Water, Well, top_of }
+import ./well { Material, Well, top_of }
 
 // The direction in which a layer thins to nothing.
 pub type Taper = to_left | to_right
@@ -11,13 +12,14 @@ pub type Taper = to_left | to_right
 pub data Stratum { material: Material, top: Depth, bottom: Depth, taper: Taper? = none }
 
 // Nothing is known of the ground below the last stratum.
-pub data Forecast { ground: Height, strata: List<Stratum>, water: Water }
+pub data Forecast { ground: Height, strata: List<Stratum>, water: Levels }
 
 pub fn Forecast.known_depth(self) -> Depth { @strata.last()?.bottom else 0 }
 
 spec fn matches_notes(found: Forecast, well: Well) -> Bool {
   found.ground == well.ground
-    and found.water == well.water
+    and found.water.wet == well.water.wet
+    and found.water.dry.exact() == well.water.dry
     and found.strata.size == well.layers.size
     and every at in 0..well.layers.size {
       found.strata[at].material == well.layers[at].material
@@ -65,7 +67,7 @@ pub fn at(section: Section, position: Position) -> Forecast? {
 spec fn follows_wells(found: Forecast, left: Well, right: Well, way: Way) -> Bool {
   way.is_on_line(found.ground, left.ground, right.ground)
     and way.is_level(found.water.wet, left.water.wet, right.water.wet)
-    and way.is_level(found.water.dry, left.water.dry, right.water.dry)
+    and way.is_level(found.water.dry.exact(), left.water.dry, right.water.dry)
     and way.is_on_line(
       depth_after(found.strata, found.strata.size),
       left.layers[left.layers.size - 1].bottom,
@@ -115,7 +117,7 @@ fn recorded(well: Well) -> Forecast {
     bottom: well.layers[index].bottom,
   })
 
-  Forecast { ground: well.ground, strata, water: well.water }
+  Forecast { ground: well.ground, strata, water: well.water.levels() }
 }
 
 fn between(left: Well, right: Well, bands: [Band], way: Way) -> Forecast {
@@ -142,11 +144,7 @@ fn between(left: Well, right: Well, bands: [Band], way: Way) -> Forecast {
   // The last band ends at the bottom of both wells.
   prove way.is_on_line(depth_after(strata, strata.size), left.depth(), right.depth())
 
-  Forecast {
-    ground: way.nearest(left.ground, right.ground),
-    strata,
-    water: way.water(left.water, right.water),
-  }
+  Forecast { ground: way.nearest(left.ground, right.ground), strata, water: way.water(left, right) }
 }
 
 fn cut(band: Band, way: Way) -> Stratum {
@@ -201,8 +199,12 @@ fn Way.level(self, from: Depth?, to: Depth?) -> Depth? {
   @weighted_sum(try from, try to).ceil_div(@whole)
 }
 
-fn Way.water(self, from: Water, to: Water) -> Water {
-  claim if from.is_in_order() and to.is_in_order() { result.is_in_order() }
+fn Way.water(self, left: Well, right: Well) -> Levels {
+  claim result.is_in_order()
 
-  Water { wet: @level(from.wet, to.wet), dry: @level(from.dry, to.dry) }
+  Levels { wet: @level(left.water.wet, right.water.wet), dry: @dry_level(left, right) }
+}
+
+fn Way.dry_level(self, left: Well, right: Well) -> DryLevel {
+  :at(@level(left.water.dry, right.water.dry) else return :unknown)
 }

@@ -1,5 +1,6 @@
 import ./length { max_depth, max_position }
 import ./samples { Sketch, build, pair, well_at }
+import ./well { Water }
 
 fn found_at(section: Section, position: Position) -> Forecast {
   at(section, position) else panic("there's no forecast at {position}")
@@ -47,8 +48,8 @@ test "the ground and the water slope between wells" {
 
   _ = section.add(Well { ..well_at(200, "sand 30"), water: Water { wet: 600 } })
   expect found_at(section, 3000).ground == 0
-  expect found_at(section, 3000).water == Water { wet: 400, dry: 1001 }
-  expect found_at(section, 9001).water == Water { wet: 600, dry: none }
+  expect found_at(section, 3000).water == Levels { wet: 400, dry: :at(1001) }
+  expect found_at(section, 9001).water == Levels { wet: 600, dry: :unknown }
 }
 
 test "the largest numbers don't overflow" {
@@ -65,7 +66,7 @@ test "the largest numbers don't overflow" {
   found = found_at(section, max_position - 1)
   expect found.ground == max_depth
     and found.known_depth() == max_depth
-    and found.water.dry == max_depth
+    and found.water.dry == :at(max_depth)
 }
 
 // However the layers are linked, the amount of each material changes evenly across a gap.

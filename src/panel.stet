@@ -26,7 +26,7 @@ pub fn show(edit app: App) {
     found = outlook.found
     figure("Ground height", "{metres(found.ground)} m")
     figure("Wet season water", level_text(found.water.wet))
-    figure("Dry season water", level_text(found.water.dry))
+    figure("Dry season water", level_text(found.water.dry.exact()))
 
     pipework = app.survey.pipework
     show_pipes_needed(outlook, pipework)

@@ -135,7 +135,7 @@ fn Picture.draw_water(edit self, column: Int) {
   // Nothing may cover a real well's layers, so its water is shown in its bore.
   if is_real_well { return }
   wet_row = found.water.wet.map(depth => @rows.row_of(found.ground - depth))
-  dry_row = found.water.dry.map(depth => @rows.row_of(found.ground - depth))
+  dry_row = found.water.dry.exact().map(depth => @rows.row_of(found.ground - depth))
   if dry_row is some(row) { @overlay(column, row, palette.dry_line, :water) }
   if wet_row is some(row) and (wet_row != dry_row or column % 2 == 0) {
     @overlay(column, row, palette.wet_line, :water)
@@ -267,7 +267,7 @@ fn intakes(app: App, columns: Columns) -> List<Intake> {
     found.push(Intake {
       column: columns.wells[at].column,
       height: site.well.ground - depth,
-      verdict: app.survey.pipework.judge(depth, site.well.water),
+      verdict: app.survey.pipework.judge(depth, site.well.water.levels()),
     })
   }
 

@@ -1,5 +1,6 @@
 import ./example
 import ./length { Position }
+import ./levels { Levels }
 import ./samples { Sketch, build, pair, pumps, well_at }
 import ./survey { Survey, Trial }
 import ./well { Material, Water }
@@ -168,9 +169,9 @@ fn check_ground(shown: Shown, found: Forecast, from: Int, to: Int) {
 }
 
 // Where both levels are in one row, its columns show them by turns.
-fn check_water(shown: Shown, water: Water, from: Int, to: Int) {
+fn check_water(shown: Shown, water: Levels, from: Int, to: Int) {
   has_wet = water.wet is some(wet) and from <= wet < to
-  has_dry = water.dry is some(dry) and from <= dry < to
+  has_dry = water.dry is :at(dry) and from <= dry < to
   expect (shown.glyph is '~' | '=') == (has_wet or has_dry)
   expect (has_wet or shown.glyph != '~') and (has_dry or shown.glyph != '=')
 }
@@ -202,9 +203,12 @@ fn check_gaps(drawn: Drawing, section: Section) {
 
 data Marker { column: Int, height: Int, glyph: Char }
 
-fn marker(column: Int, ground: Int, intake: Int, water: Water) -> Marker {
-  is_dry = intake < (water.dry else water.wet else 0)
-  glyph = if is_dry { '!' } else if water.dry is none { '?' } else { '▼' }
+fn marker(column: Int, ground: Int, intake: Int, water: Levels) -> Marker {
+  glyph = match water.dry {
+    :unknown => if intake < (water.wet else 0) { '!' } else { '?' }
+    :at(level) => if intake < level { '!' } else { '▼' }
+  }
+
   Marker { column, height: ground - intake, glyph }
 }
 
@@ -213,7 +217,7 @@ fn check_intakes(drawn: Drawing, app: App) {
   var markers = List<Marker>()
   for at, site in app.survey.section.sites {
     intake = site.well.intake else continue
-    markers.push(marker(drawn.well_columns[at], site.well.ground, intake, site.well.water))
+    markers.push(marker(drawn.well_columns[at], site.well.ground, intake, site.well.water.levels()))
   }
 
   is_at_well = app.survey.section.sites.any(site => site.well.position == app.trial.position)

@@ -1,7 +1,7 @@
 // How many pipes a pump needs, and whether its intake stays under water.
 import json { Json }
 import ./length { Depth }
-import ./well { Water }
+import ./levels { Levels }
 
 pub type PipeLength = Depth where it > 0
 
@@ -26,7 +26,7 @@ fn Pipework.safe_depth(self, dry_level: Depth) -> Size { dry_level + max(@margin
 pub fn Pipework.pipes_needed(self, dry_level: Depth) -> Size {
   claim result >= 1 and @is_deep_enough(result * @pipe_length, dry_level)
   claim not @is_deep_enough((result - 1) * @pipe_length, dry_level)
-  claim @judge(result * @pipe_length, Water { dry: dry_level }) == :safe
+  claim @judge(result * @pipe_length, Levels { dry: :at(dry_level) }) == :safe
 
   // Whatever the settings, the pump doesn't draw air.
   claim result * @pipe_length > dry_level
@@ -38,17 +38,17 @@ pub type Verdict = above_water | level_unknown | within_margin | safe
 
 // The water is never higher in the dry season, so an intake above the wet season level is above the
 // dry one too, even if nobody has measured that.
-pub spec fn is_left_dry(intake: Int, water: Water) -> Bool {
-  (water.dry is some(dry) and intake < dry) or (water.wet is some(wet) and intake < wet)
+pub spec fn is_left_dry(intake: Int, water: Levels) -> Bool {
+  (water.dry is :at(dry) and intake < dry) or (water.wet is some(wet) and intake < wet)
 }
 
-pub fn Pipework.judge(self, intake: Int, water: Water) -> Verdict {
+pub fn Pipework.judge(self, intake: Int, water: Levels) -> Verdict {
   claim (result == :above_water) == is_left_dry(intake, water)
-  claim if result == :safe { water.dry is some(level) and @is_deep_enough(intake, level) }
-  claim (result == :level_unknown) == (water.dry is none and not is_left_dry(intake, water))
+  claim if result == :safe { water.dry is :at(level) and @is_deep_enough(intake, level) }
+  claim (result == :level_unknown) == (water.dry is :unknown and not is_left_dry(intake, water))
 
   if water.wet is some(wet) and intake < wet { return :above_water }
-  level = water.dry else return :level_unknown
+  :at(level) = water.dry else return :level_unknown
   if intake < level { return :above_water }
   if intake < @safe_depth(level) { :within_margin } else { :safe }
 }
@@ -62,18 +62,18 @@ test "a part of a pipe counts as a whole one" {
 test "with no margin, the pipes still go below the water" {
   expect Pipework { margin: 0 }.pipes_needed(1199) == 4
   expect Pipework { margin: 0 }.pipes_needed(1200) == 5
-  expect Pipework { margin: 0 }.judge(1200, Water { dry: 1200 }) == :within_margin
-  expect Pipework { margin: 0 }.judge(1201, Water { dry: 1200 }) == :safe
+  expect Pipework { margin: 0 }.judge(1200, Levels { dry: :at(1200) }) == :within_margin
+  expect Pipework { margin: 0 }.judge(1201, Levels { dry: :at(1200) }) == :safe
 }
 
 test "an intake is judged to the centimetre" {
-  expect Pipework {}.judge(1199, Water { dry: 1200 }) == :above_water
-  expect Pipework {}.judge(each(1200, 1499), Water { dry: 1200 }) == :within_margin
-  expect Pipework {}.judge(1500, Water { dry: 1200 }) == :safe
-  expect Pipework {}.judge(9000, Water {}) == :level_unknown
+  expect Pipework {}.judge(1199, Levels { dry: :at(1200) }) == :above_water
+  expect Pipework {}.judge(each(1200, 1499), Levels { dry: :at(1200) }) == :within_margin
+  expect Pipework {}.judge(1500, Levels { dry: :at(1200) }) == :safe
+  expect Pipework {}.judge(9000, Levels {}) == :level_unknown
 }
 
 test "an intake above the wet season level is flagged without a dry season level" {
-  expect Pipework {}.judge(599, Water { wet: 600 }) == :above_water
-  expect Pipework {}.judge(600, Water { wet: 600 }) == :level_unknown
+  expect Pipework {}.judge(599, Levels { wet: 600 }) == :above_water
+  expect Pipework {}.judge(600, Levels { wet: 600 }) == :level_unknown
 }

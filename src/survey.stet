@@ -26,7 +26,7 @@ pub data Outlook {
 pub fn Survey.outlook(self, trial: Trial) -> Outlook? {
   claim (result is none) == (forecast.at(@section, trial.position) is none)
   claim if result is some(outlook) { outlook.found == forecast.at(@section, trial.position) }
-  claim if result is some(outlook) and outlook.found.water.dry is some(level) {
+  claim if result is some(outlook) and outlook.found.water.dry is :at(level) {
     outlook.pipes_needed is some(needed)
       and needed >= 1
       and needed * @pipework.pipe_length > level
@@ -37,7 +37,7 @@ pub fn Survey.outlook(self, trial: Trial) -> Outlook? {
   }
 
   // With no dry season level, nothing is suggested, but he can still try a number of pipes.
-  claim if result is some(outlook) and outlook.found.water.dry is none {
+  claim if result is some(outlook) and outlook.found.water.dry is not :at(_) {
     outlook.pipes_needed is none and outlook.pump?.pipes == trial.pipes
   }
 
@@ -52,7 +52,7 @@ pub fn Survey.outlook(self, trial: Trial) -> Outlook? {
   }
 
   found = try forecast.at(@section, trial.position)
-  pipes_needed = found.water.dry.map(level => @pipework.pipes_needed(level))
+  pipes_needed = found.water.dry.exact().map(level => @pipework.pipes_needed(level))
   fitted = (trial.pipes else pipes_needed).map(pipes => {
     intake = pipes * @pipework.pipe_length
     Pump { pipes, intake, verdict: @pipework.judge(intake, found.water) }
@@ -62,7 +62,7 @@ pub fn Survey.outlook(self, trial: Trial) -> Outlook? {
 }
 
 pub spec fn has_dry_intake(well: Well) -> Bool {
-  well.intake is some(intake) and pump.is_left_dry(intake, well.water)
+  well.intake is some(intake) and pump.is_left_dry(intake, well.water.levels())
 }
 
 // The place in the line of each real well whose intake is above the dry season level.
@@ -73,7 +73,7 @@ pub fn Survey.flagged_wells(self) -> List<Size> {
   var flagged = List<Size>()
   for at, site in @section.sites {
     if site.well.intake is some(intake)
-        and @pipework.judge(intake, site.well.water) is :above_water {
+        and @pipework.judge(intake, site.well.water.levels()) is :above_water {
       flagged.push(at)
     }
   }

@@ -2,6 +2,7 @@ import ./driver { Driver, back_tab, down, erase, escape, finish, left, right, up
 import ./example
 import ./forecast
 import ./length { Depth, metres }
+import ./levels { Levels }
 import ./link { Link }
 import ./pump { Pipework }
 import ./samples { Sketch, Thickness, build, pair, pumps }
@@ -183,7 +184,7 @@ fn dry_pumps(app: App) -> List<Text> {
   }
 
   for site in app.survey.section.sites {
-    if site.well.intake is some(intake) and runs_dry(intake, site.well.water) {
+    if site.well.intake is some(intake) and runs_dry(intake, site.well.water.levels()) {
       names.push(site.well.name)
     }
   }
@@ -191,7 +192,12 @@ fn dry_pumps(app: App) -> List<Text> {
   names
 }
 
-fn runs_dry(intake: Int, water: Water) -> Bool { intake < (water.dry else water.wet else 0) }
+fn runs_dry(intake: Int, water: Levels) -> Bool {
+  match water.dry {
+    :unknown => intake < (water.wet else 0)
+    :at(level) => intake < level
+  }
+}
 
 test "whatever is pressed, on any screen, a dry intake is flagged" (
   choices: List<u8>,

@@ -1,6 +1,7 @@
 // A real well, as the driller's notes record it.
 import json { Json }
 import ./length { Depth, Height, Position, metres, parse_metres }
+import ./levels { DryLevel, Levels }
 
 pub type Material = clay | sand | rock
 
@@ -39,6 +40,11 @@ pub Well is Json {
 
 pub fn Water.is_in_order(self) -> Bool {
   if @wet is some(wet) and @dry is some(dry) { wet <= dry } else { true }
+}
+
+pub fn Water.levels(self) -> Levels {
+  dry: DryLevel = if @dry is some(depth) { :at(depth) } else { :unknown }
+  Levels { wet: @wet, dry }
 }
 
 // The depth at which a layer begins. For the one after the last, that's the bottom of the hole.
