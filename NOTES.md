@@ -4,7 +4,6 @@
 - **How are pipes counted?** The spec gives no pipe length or intake depth. We assume 3 m pipes, counted from the ground, and an intake at least 3 m below the dry season level, since pumping lowers the water. Both can be changed. A margin of 0 still means below the level, so pipes that would end exactly at it get one more.
 - **How exact can a drawing in a terminal be?** The picture rounds a boundary to an eighth of a row, so the panel beside it gives the recorded depths to the centimetre.
 - **Where does a layer that disappears end?** We taper it over the whole gap, to nothing at the next well. That includes a deep layer that the next well may just have been too shallow to reach.
-- **What about a well that dries up completely?** It has no dry season level to record. If that's left blank, its intake is marked as impossible to check. Entering the well's full depth as the level gets it flagged, unless the intake is at the very bottom. But the real level is deeper, so the levels predicted beside it are then too shallow, and the pipes too few. The alternative is an answer of "dries up", which would always be flagged, and predict no level.
 - **Should a water level or an intake below the last layer be refused?** It may be a slip, or the notes may stop short of the bottom. We accept it, and predict from it. An intake there gets a caution, but may also be called "Under water all year".
 - **Should Esc ask before it discards a form, and should there be a redo?** Esc drops what's typed without a word, which is an exception to rule 6. One `u` too many removes a well from the file for good, and says only "Undid the last change."
 - **Should the red line grow to name every pump?** It has one row, so at 80 columns it counts them all but names only the first few. On a line that scrolls, the rest have to be found with Tab.
@@ -17,18 +16,22 @@
 4. A pump intake above the dry season water level is always flagged.
 5. The number of pipes that I'm told to bring reaches below the dry season water level.
 6. What I've typed in is never lost without my being told.
+7. A pump in a well that dries up is always flagged.
+8. No number of pipes is given at a well that dries up, or in a gap beside it.
 
 ## Other rules
 - The materials are clay, sand and rock, and only layers of one material can be linked.
 - Lengths have at most two decimals. To keep the arithmetic in range, depths and heights stop at 20 km, and positions at 20,000 km. No two wells share a position.
 - Everything between two wells follows a straight line. No layer is predicted below the line that joins their bottoms.
 - Unlinked layers lie in order of the depth of their middles, and the left well's is on top in a tie. A layer that splits is shared among its branches in proportion to their thickness.
+- A well that dries up has its dry season level somewhere below its last layer, so its wet season level can't be below that layer. A level that equals the well's depth is just a number.
 - A water level is predicted in a gap only if both wells record it. With no dry season level, no number of pipes is suggested.
 - An intake exactly at the dry season level isn't flagged, but gets a caution, as does any within the margin or below the known layers. One above the wet season level is flagged even if the dry season level is unknown.
 - The pipes needed get a caution if they would end below the known layers. At a real well, that means that they may not fit in the hole.
 - Links join neighbors only, so a well that's added, deleted or moved past another removes the links in the gaps that it changes.
 - Editing a well's depths keeps its links. If its sequence of materials changes, only layers with the same material and bottom as before keep theirs.
 - Wells are drawn to scale, except that close ones are moved apart. If there are too many for the screen, as six are at 80 columns, they're evenly spaced and the picture scrolls.
+- Unless it's zoomed, the picture goes deep enough to show every flagged intake, even a tried one far below a well that dries up.
 - The trial well's position, the pipes being tried and the undo history aren't saved.
 - If Ctrl-C or a signal ends the program while a form for a well or the pipes is open, its answers aren't saved, and are printed on standard error. Esc discards them without a word, and they're lost if the terminal itself is closed.
 - A file that can't be read, or that something else has changed since it was opened, is never overwritten. A failed save is shown on the screen and tried again. If it still fails at the end, the wells are printed as JSON, and the exit code is 1.

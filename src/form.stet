@@ -10,11 +10,14 @@ pub table Field | label: Str         | hint: Str {
   ground        | "Ground height"    | "metres above sea level, or any fixed mark"
   layers        | "Layers"           | "where each ends, as in clay 4.5, sand 12, rock 30"
   wet           | "Wet season water" | "metres down, or blank if unknown"
-  dry           | "Dry season water" | "metres down, or blank if unknown"
+  dry           | "Dry season water" | "metres down, dry if it dries up, or blank if unknown"
   intake        | "Pump intake"      | "metres down, or blank if there's no pump"
   pipe_length   | "Length of a pipe" | "metres"
   margin        | "Intake margin"    | "metres below the dry season water"
 }
+
+// The dry season answer for a well that dries up.
+const dry_word = "dry"
 
 pub data Answer { field: Field, text: Text = "" }
 
@@ -44,7 +47,7 @@ pub fn Form.correct_well(at: Size, well: Well) -> Form {
     Answer { field: :ground, text: metres(well.ground) },
     Answer { field: :layers, text: format_layers(well.layers) },
     Answer { field: :wet, text: metres_or_blank(well.water.wet) },
-    Answer { field: :dry, text: metres_or_blank(well.water.dry) },
+    Answer { field: :dry, text: dry_answer(well.water) },
     Answer { field: :intake, text: metres_or_blank(well.intake) },
   ]
   Form { purpose: :correct_well(at), title: "Edit {well.name}", answers }
@@ -76,6 +79,10 @@ fn metres_or_blank(centimetres: Int?) -> Text {
   if centimetres is some(length) { metres(length) } else { "" }
 }
 
+fn dry_answer(water: Water) -> Text {
+  if water.dries_up { dry_word } else { metres_or_blank(water.dry) }
+}
+
 pub fn Form.read_well(self) -> Well {
   name = unicode.trim(@text(:well_name))
   if name.is_empty() {
@@ -88,7 +95,7 @@ pub fn Form.read_well(self) -> Well {
     fail Mistake { field: :layers, message: e.message() }
   }
 
-  water = Water { wet: @read_optional_depth(:wet), dry: @read_optional_depth(:dry) }
+  water = @read_water()
   if not water.is_in_order() {
     fail Mistake {
       field: :dry,
@@ -96,7 +103,20 @@ pub fn Form.read_well(self) -> Well {
     }
   }
 
+  if not water.fits(layers) {
+    fail Mistake {
+      field: :dry,
+      message: "A well that dries up can't have its wet season water below its last layer.",
+    }
+  }
+
   Well { name, position, ground, layers, water, intake: @read_optional_depth(:intake) }
+}
+
+fn Form.read_water(self) -> Water {
+  wet = @read_optional_depth(:wet)
+  if @text(:dry).trim().equals_no_case_ascii(dry_word) { return Water { wet, dries_up: true } }
+  Water { wet, dry: @read_optional_depth(:dry) }
 }
 
 pub fn Form.read_position(self) -> Position {

@@ -23,7 +23,9 @@ test "a mistake is pinned on its field" {
     (Field.ground, "-20001"),
     (Field.layers, "clay 9, sand 4"),
     (Field.wet, "-1"),
+    (Field.wet, "dry"),
     (Field.dry, "9.99"),
+    (Field.dry, "dry 12"),
     (Field.intake, "1.234"),
     (Field.intake, "20001"),
   )
@@ -41,4 +43,9 @@ test "a pipe has some length" {
   expect form.read_pipework() == Pipework {}
   form.answers[0].text = "0"
   expect form.read_pipework() fails Mistake { field: :pipe_length, .. }
+}
+
+test "dry, in any letter case, says that the well dries up" {
+  well = school_with(:dry, each("dry", "Dry", " DRY ")).read_well()
+  expect well.water == Water { wet: 1000, dries_up: true }
 }

@@ -1,7 +1,7 @@
 // What's known of the water at one spot, whether that's at a real well or between two.
 import ./length { Depth }
 
-pub type DryLevel = unknown | at(Depth)
+pub type DryLevel = unknown | at(Depth) | dries_up
 
 pub data Levels { wet: Depth? = none, dry: DryLevel = :unknown }
 

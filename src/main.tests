@@ -25,6 +25,21 @@ fn screen_text() -> Text {
   screen.frame(0).text()
 }
 
+// Runs the program, and returns what it shows before it's told to quit.
+fn screen_at_start() -> Text {
+  Stdin.after(2s, "q")
+  (exit_code, screen) = tasks.all(
+    () => main(),
+    () => {
+      _ = tasks.sleep(1s)
+      screen_text()
+    },
+  )
+
+  expect exit_code == 0
+  screen
+}
+
 test "q quits, and the terminal is put back" {
   // If the q were lost, the program would rightly keep running.
   run_as_written()
@@ -153,4 +168,25 @@ test "a file that something else has written is left alone, and the wells are pr
   expect exit_code == 1 and Fs.files["wells.json"] == "shopping list"
   expect Log.lines.any(line => line.contains("something else has changed the file"))
   expect Stdout.out.ends_with(storage.to_json(Survey { section: example.village() }) + "\n")
+}
+
+test "a well that dries up is still flagged when the file is opened again" {
+  run_as_written()
+  Stdin.after(1s, "aPond\r\r100\rclay 4, sand 12\r6\rDry\r12\rq")
+  expect main() == 0
+  screen = screen_at_start()
+  expect screen.starts_with("! 1 INTAKE ABOVE DRY SEASON WATER: Pond")
+  expect screen.contains("dries up") and not screen.contains("×")
+}
+
+test "in a file from before wells could dry up, a level at the bottom stays a number" {
+  run_as_written()
+  io.save(
+    "wells.json",
+    `{"section":{"sites":[{"well":{"name":"Pond","position_cm":0,"ground_cm":10000,"layers":[{"material":"sand","bottom_cm":1200}],"water":{"wet_cm":600,"dry_cm":1200}},"links":[]}]},"pipework":{"pipe_length_cm":300,"margin_cm":300}}`,
+  )
+  before = copy Fs.files["wells.json"]
+  screen = screen_at_start()
+  expect screen.contains("12 m down") and screen.contains("5 × 3 m")
+  expect Fs.files["wells.json"] == before
 }

@@ -4,6 +4,7 @@ import extra/tui { Run }
 import ./app { App }
 import ./forecast { Stratum }
 import ./length { Depth, metres }
+import ./levels { DryLevel }
 import ./palette
 import ./pump { Pipework, Verdict }
 import ./survey { Outlook }
@@ -26,7 +27,7 @@ pub fn show(edit app: App) {
     found = outlook.found
     figure("Ground height", "{metres(found.ground)} m")
     figure("Wet season water", level_text(found.water.wet))
-    figure("Dry season water", level_text(found.water.dry.exact()))
+    figure("Dry season water", dry_level_text(found.water.dry))
 
     pipework = app.survey.pipework
     show_pipes_needed(outlook, pipework)
@@ -57,6 +58,13 @@ fn figure(name: Str, value: Str) {
 
 fn level_text(level: Depth?) -> Text {
   if level is some(depth) { "{metres(depth)} m down" } else { "unknown" }
+}
+
+fn dry_level_text(level: DryLevel) -> Text {
+  match level {
+    :unknown | :at(_) => level_text(level.exact())
+    :dries_up => "dries up"
+  }
 }
 
 fn show_pipes_needed(outlook: Outlook, pipework: Pipework) {

@@ -70,7 +70,7 @@ fn focus(app: App) -> Position {
   (sites[linker.gap].well.position + sites[linker.gap + 1].well.position) / 2
 }
 
-// The whole section, or the selected layer with as much again above it and below it.
+// The whole section and every flag, or the selected layer with as much again above it and below it.
 fn heights_shown(app: App) -> (Int, Int) {
   if app.is_zoomed
       and app.outlook() is some(outlook)
@@ -83,7 +83,11 @@ fn heights_shown(app: App) -> (Int, Int) {
   wells = app.survey.section.sites.map(
     site => (site.well.ground, site.well.ground - deepest_point(site.well))
   )
-  (wells.map(well => well.0).max() else 0, wells.map(well => well.1).min() else 0)
+  var lowest = wells.map(well => well.1).min() else 0
+
+  // In a well that dries up, the pipes being tried are flagged however far down they go.
+  if trial_intake(app) is some((height, :above_water)) { lowest = min(lowest, height) }
+  (wells.map(well => well.0).max() else 0, lowest)
 }
 
 fn deepest_point(well: Well) -> Depth {
@@ -251,15 +255,18 @@ fn middle_height(well: Well, layer: Size) -> Int {
   well.ground - (top_of(well.layers, layer) + well.layers[layer].bottom) / 2
 }
 
-// The trial well isn't drawn while layers are being linked.
+// Its height and its verdict. The trial well isn't drawn while layers are being linked.
+fn trial_intake(app: App) -> (Int, Verdict)? {
+  if app.mode is :linking(_) or not app.shows_trial_pump() { return none }
+  outlook = try app.outlook()
+  pump = try outlook.pump
+  (outlook.found.ground - pump.intake, pump.verdict)
+}
+
 fn intakes(app: App, columns: Columns) -> List<Intake> {
   var found = List<Intake>()
-  if app.mode is not :linking(_)
-      and app.shows_trial_pump()
-      and app.outlook() is some(outlook)
-      and outlook.pump is some(pump) {
-    column = columns.column_of(app.trial.position)
-    found.push(Intake { column, height: outlook.found.ground - pump.intake, verdict: pump.verdict })
+  if trial_intake(app) is some((height, verdict)) {
+    found.push(Intake { column: columns.column_of(app.trial.position), height, verdict })
   }
 
   for at, site in app.survey.section.sites {

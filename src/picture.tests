@@ -206,13 +206,15 @@ data Marker { column: Int, height: Int, glyph: Char }
 fn marker(column: Int, ground: Int, intake: Int, water: Levels) -> Marker {
   glyph = match water.dry {
     :unknown => if intake < (water.wet else 0) { '!' } else { '?' }
+    :dries_up => '!'
     :at(level) => if intake < level { '!' } else { '▼' }
   }
 
   Marker { column, height: ground - intake, glyph }
 }
 
-// Every intake is at its height, there are no others, and nothing covers one that's flagged.
+// Every intake is at its height, and there are no others. One that's flagged isn't covered, and
+// only zooming can put it off the picture.
 fn check_intakes(drawn: Drawing, app: App) {
   var markers = List<Marker>()
   for at, site in app.survey.section.sites {
@@ -226,6 +228,10 @@ fn check_intakes(drawn: Drawing, app: App) {
       and outlook.pump is some(pump)
       and (app.trial.pipes is not none or not is_at_well) {
     markers.push(marker(drawn.trial_column, outlook.found.ground, pump.intake, outlook.found.water))
+  }
+
+  if not app.is_zoomed {
+    expect markers.all(each => each.glyph != '!' or each.height > drawn.height(drawn.cells.size))
   }
 
   for row, cells in drawn.cells {

@@ -39,7 +39,9 @@ pub type Verdict = above_water | level_unknown | within_margin | safe
 // The water is never higher in the dry season, so an intake above the wet season level is above the
 // dry one too, even if nobody has measured that.
 pub spec fn is_left_dry(intake: Int, water: Levels) -> Bool {
-  (water.dry is :at(dry) and intake < dry) or (water.wet is some(wet) and intake < wet)
+  water.dry is :dries_up
+    or (water.dry is :at(dry) and intake < dry)
+    or (water.wet is some(wet) and intake < wet)
 }
 
 pub fn Pipework.judge(self, intake: Int, water: Levels) -> Verdict {
@@ -48,9 +50,12 @@ pub fn Pipework.judge(self, intake: Int, water: Levels) -> Verdict {
   claim (result == :level_unknown) == (water.dry is :unknown and not is_left_dry(intake, water))
 
   if water.wet is some(wet) and intake < wet { return :above_water }
-  :at(level) = water.dry else return :level_unknown
-  if intake < level { return :above_water }
-  if intake < @safe_depth(level) { :within_margin } else { :safe }
+  match water.dry {
+    :unknown => :level_unknown
+    :dries_up => :above_water
+    :at(level) if intake < level => :above_water
+    :at(level) => if intake < @safe_depth(level) { :within_margin } else { :safe }
+  }
 }
 
 test "a part of a pipe counts as a whole one" {

@@ -40,6 +40,8 @@ pub data Sketch {
   rest: List<(Material, Thickness)>,
   water: (u16, u16)?,
   unmeasured: Season?,
+  // Whether that's why it has no dry season level, if it has none.
+  dries_up: Bool,
   intake: u16?,
   links: List<(u8, u8)>,
 }
@@ -54,6 +56,11 @@ pub fn Sketch.well(self) -> Well {
   if @water is some((wet, fall)) {
     if @unmeasured != :wet { water.wet = Depth(wet) }
     if @unmeasured != :dry { water.dry = Int(wet) + fall }
+  }
+
+  if @dries_up and water.dry is none {
+    bottom = layers[layers.size - 1].bottom
+    water = Water { wet: water.wet.map(wet => min(wet, bottom)), dries_up: true }
   }
 
   intake: Depth? = if @intake is some(depth) { Depth(depth) } else { none }

@@ -29,6 +29,8 @@ test "a file that breaks a rule is refused" {
     (`"position_cm":14000`, `"position_cm":0`),
     (`"bottom_cm":1750`, `"bottom_cm":900`),
     (`"dry_cm":1650`, `"dry_cm":999`),
+    (`"dry_cm":1650,"dries_up":false`, `"dry_cm":1650,"dries_up":true`),
+    (`"wet_cm":1000,"dry_cm":1650,"dries_up":false`, `"wet_cm":3601,"dries_up":true`),
     (`"intake_cm"`, `"intake"`),
     (`"pipe_length_cm":300`, `"pipe_length_cm":0`),
   )

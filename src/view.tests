@@ -195,6 +195,7 @@ fn dry_pumps(app: App) -> List<Text> {
 fn runs_dry(intake: Int, water: Levels) -> Bool {
   match water.dry {
     :unknown => intake < (water.wet else 0)
+    :dries_up => true
     :at(level) => intake < level
   }
 }
@@ -401,7 +402,7 @@ test "an intake gets a caution as soon as it's below the known layers" {
 const too_long = "? Longer than the known layers"
 
 test "pipes that wouldn't fit in a real well get a caution" {
-  // The well is 30 m deep. A level of 30 m is how one that dries up is recorded.
+  // The well is 30 m deep. A level of 30 m is a level like any other.
   (dry, pipes): (Depth, Int) = each((2700, 10), (2701, 11), (3000, 11))
   var driver = Driver.new(Survey { section: pumps(Water { dry }, [none]) })
   expect driver.press("").contains("Pipes needed {pipes} × 3 m")
@@ -527,7 +528,21 @@ test "a well that dries up has its pump flagged, and gets no number of pipes" {
   screen = driver.press(add_pond(intake: each("12", "15")))
   expect screen.starts_with("! 1 INTAKE ABOVE DRY SEASON WATER: Pond\n")
   expect shows(screen, ["Dry season water dries up", "Pipes needed unknown", Remark.dry.words])
-  expect driver.press("e").contains("Dry season water dry ")
+  expect count_flags(edit driver) == 1
+  expect shows(driver.press("e"), ["Dry season water dry ", "dry if it dries up"])
+}
+
+test "a well can't dry up if its wet season level is below its last layer" {
+  var driver = Driver.new()
+  _ = driver.press(add_pond())
+  pond = copy driver.app.survey
+  expect shows(driver.press("e{down.repeat(4)}{erase}12.01{finish}"), [
+    "Edit Pond",
+    "can't have its wet season water below its last layer",
+  ])
+  expect shows(driver.press("{up}{erase}dry{finish}"), ["Edit Pond", "Wet season water needs a"])
+  expect driver.app.survey == pond
+  expect shows(driver.press("{erase}12{finish}"), ["Wet season water 12 m down", "dries up"])
 }
 
 type DryAnswer = blank | dry | level(u16)

@@ -13,7 +13,12 @@ pub type Layers = List<Layer>
     "each layer must end below the one above it"
 
 // The depth to water in each season, if it was measured.
-pub data Water { wet: Depth? = none, dry: Depth? = none }
+pub data Water {
+  wet: Depth? = none,
+  dry: Depth? = none,
+  // The dry season level is somewhere below the end of the last layer.
+  dries_up: Bool = false,
+} where not dries_up or dry is none, "a well that dries up has no dry season level"
 
 pub data Well {
   name: Text,
@@ -23,7 +28,9 @@ pub data Well {
   water: Water = Water {},
   // The depth of the pump's intake, if the well has a pump.
   intake: Depth? = none,
-} where water.is_in_order(), "the dry season level can't be above the wet season level"
+}
+  where water.is_in_order(), "the dry season level can't be above the wet season level",
+    water.fits(layers), "a well that dries up can't have its wet season level below its layers"
 
 pub Layer is Json { bottom as "bottom_cm" }
 
@@ -42,7 +49,13 @@ pub fn Water.is_in_order(self) -> Bool {
   if @wet is some(wet) and @dry is some(dry) { wet <= dry } else { true }
 }
 
+// A well can only dry up if it holds water in the wet season.
+pub fn Water.fits(self, layers: [Layer]) -> Bool {
+  not @dries_up or (@wet else 0) <= top_of(layers, layers.size)
+}
+
 pub fn Water.levels(self) -> Levels {
+  if @dries_up { return Levels { wet: @wet, dry: :dries_up } }
   dry: DryLevel = if @dry is some(depth) { :at(depth) } else { :unknown }
   Levels { wet: @wet, dry }
 }
