@@ -25,7 +25,8 @@
 - Everything between two wells follows a straight line. No layer is predicted below the line that joins their bottoms.
 - Unlinked layers lie in order of the depth of their middles, and the left well's is on top in a tie. A layer that splits is shared among its branches in proportion to their thickness.
 - A well that dries up has its dry season level somewhere below its last layer, so its wet season level can't be below that layer. A level that equals the well's depth is just a number.
-- A water level is predicted in a gap only if both wells record it. With no dry season level, no number of pipes is suggested.
+- In a gap beside a well that dries up, the dry season water is "over" a figure, and has no line in the picture. The figure follows the straight line from that well's bottom to the other's dry season level, or to its bottom if it dries up too. A tried intake at or above it is flagged, and a deeper one can't be checked.
+- A water level is predicted in a gap only if neither well leaves it blank. With no dry season level, no number of pipes is suggested.
 - An intake exactly at the dry season level isn't flagged, but gets a caution, as does any within the margin or below the known layers. One above the wet season level is flagged even if the dry season level is unknown.
 - The pipes needed get a caution if they would end below the known layers. At a real well, that means that they may not fit in the hole.
 - Links join neighbors only, so a well that's added, deleted or moved past another removes the links in the gaps that it changes.

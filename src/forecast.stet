@@ -68,7 +68,7 @@ pub fn at(section: Section, position: Position) -> Forecast? {
 spec fn follows_wells(found: Forecast, left: Well, right: Well, way: Way) -> Bool {
   way.is_on_line(found.ground, left.ground, right.ground)
     and way.is_level(found.water.wet, left.water.wet, right.water.wet)
-    and way.is_level(found.water.dry.exact(), left.water.dry, right.water.dry)
+    and way.is_dry_level(found.water.dry, left, right)
     and way.is_on_line(
       depth_after(found.strata, found.strata.size),
       left.layers[left.layers.size - 1].bottom,
@@ -185,6 +185,19 @@ spec fn Way.is_level(self, level: Depth?, left: Depth?, right: Depth?) -> Bool {
   level is some(depth) and @line(from, to) <= depth * @whole < @line(from, to) + @whole
 }
 
+// Beside a well that dries up, its bottom stands in for its level, and the line is only a bound.
+spec fn Way.is_dry_level(self, level: DryLevel, left: Well, right: Well) -> Bool {
+  from = if left.water.dries_up { left.layers.last()?.bottom } else { left.water.dry }
+  to = if right.water.dries_up { right.layers.last()?.bottom } else { right.water.dry }
+  is_bound = left.water.dries_up or right.water.dries_up
+  match level {
+    :unknown => @is_level(none, from, to)
+    :at(depth) => @is_level(depth, from, to) and not is_bound
+    :over(depth) => @is_level(depth, from, to) and is_bound
+    :dries_up => false
+  }
+}
+
 fn Way.weighted_sum(self, from: Int, to: Int) -> Int { from * (@whole - @done) + to * @done }
 
 fn Way.nearest(self, from: Int, to: Int) -> Int {
@@ -207,5 +220,6 @@ fn Way.water(self, left: Well, right: Well) -> Levels {
 }
 
 fn Way.dry_level(self, left: Well, right: Well) -> DryLevel {
-  :at(@level(left.water.dry, right.water.dry) else return :unknown)
+  depth = @level(left.least_dry_level(), right.least_dry_level()) else return :unknown
+  if left.water.dries_up or right.water.dries_up { :over(depth) } else { :at(depth) }
 }

@@ -52,6 +52,17 @@ test "the ground and the water slope between wells" {
   expect found_at(section, 9001).water == Levels { wet: 600, dry: :unknown }
 }
 
+test "beside a well that dries up, the water's least depth is rounded to the deeper side" {
+  var section = Section.new()
+  _ = section.add(Well { ..well_at(0, "sand 12"), water: Water { dries_up: true } })
+  _ = section.add(Well { ..well_at(90, "sand 30"), water: Water { dry: 1201 } })
+  _ = section.add(Well { ..well_at(-90, "sand 30"), water: Water { dry: 300 } })
+  expect found_at(section, 1).water.dry == :over(1201)
+  expect found_at(section, -3001).water.dry == :over(900)
+  expect found_at(section, 0).water.dry == :dries_up
+  expect found_at(section, 9000).water.dry == :at(1201)
+}
+
 test "the largest numbers don't overflow" {
   var section = Section.new()
   for side in [-1, 1] {

@@ -63,6 +63,7 @@ fn level_text(level: Depth?) -> Text {
 fn dry_level_text(level: DryLevel) -> Text {
   match level {
     :unknown | :at(_) => level_text(level.exact())
+    :over(least) => "over {metres(least)} m"
     :dries_up => "dries up"
   }
 }

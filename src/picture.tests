@@ -207,6 +207,7 @@ fn marker(column: Int, ground: Int, intake: Int, water: Levels) -> Marker {
   glyph = match water.dry {
     :unknown => if intake < (water.wet else 0) { '!' } else { '?' }
     :dries_up => '!'
+    :over(least) => if intake <= least { '!' } else { '?' }
     :at(level) => if intake < level { '!' } else { '▼' }
   }
 
@@ -345,6 +346,20 @@ test "the trial well's intake is flagged, doubted or safe, as a real one is" {
   var app = App.new(Survey { section: pumps(water, [none, none]) })
   app.trial = Trial { position: each(0, 5000), pipes }
   expect drawing(app, (48, 20)).text.count(glyph) == 1
+  check_drawing(app, (48, 20))
+}
+
+test "beside a well that dries up, there's a wet season line and no dry one" {
+  var section = pumps(Water { wet: 600, dry: 1200 }, [none, none])
+  _ = section.correct(0, Well {
+    ..section.sites[0].well,
+    water: Water { wet: 600, dries_up: true },
+  })
+
+  var app = App.new(Survey { section })
+  app.trial = Trial { position: each(0, 5000), pipes: each(7, 8, 40) }
+  text = drawing(app, (48, 20)).text
+  expect text.contains(palette.wet_line) and not text.contains(palette.dry_line)
   check_drawing(app, (48, 20))
 }
 

@@ -41,18 +41,20 @@ pub type Verdict = above_water | level_unknown | within_margin | safe
 pub spec fn is_left_dry(intake: Int, water: Levels) -> Bool {
   water.dry is :dries_up
     or (water.dry is :at(dry) and intake < dry)
+    or (water.dry is :over(least) and intake <= least)
     or (water.wet is some(wet) and intake < wet)
 }
 
 pub fn Pipework.judge(self, intake: Int, water: Levels) -> Verdict {
   claim (result == :above_water) == is_left_dry(intake, water)
   claim if result == :safe { water.dry is :at(level) and @is_deep_enough(intake, level) }
-  claim (result == :level_unknown) == (water.dry is :unknown and not is_left_dry(intake, water))
+  claim (result == :level_unknown) == (water.dry is not :at(_) and not is_left_dry(intake, water))
 
   if water.wet is some(wet) and intake < wet { return :above_water }
   match water.dry {
     :unknown => :level_unknown
     :dries_up => :above_water
+    :over(least) => if intake <= least { :above_water } else { :level_unknown }
     :at(level) if intake < level => :above_water
     :at(level) => if intake < @safe_depth(level) { :within_margin } else { :safe }
   }
@@ -81,4 +83,9 @@ test "an intake is judged to the centimetre" {
 test "an intake above the wet season level is flagged without a dry season level" {
   expect Pipework {}.judge(599, Levels { wet: 600 }) == :above_water
   expect Pipework {}.judge(600, Levels { wet: 600 }) == :level_unknown
+}
+
+test "an intake at or above the water's least depth is flagged, and none is safe" {
+  expect Pipework {}.judge(each(1699, 1700), Levels { dry: :over(1700) }) == :above_water
+  expect Pipework {}.judge(each(1701, 9000), Levels { dry: :over(1700) }) == :level_unknown
 }

@@ -17,7 +17,7 @@ pub data Pump { pipes: Size, intake: Int, verdict: Verdict }
 
 pub data Outlook {
   found: Forecast,
-  // This is none if the dry season level is unknown.
+  // This is none unless the dry season level is known exactly.
   pipes_needed: Size?,
   pump: Pump?,
 }

@@ -196,6 +196,7 @@ fn runs_dry(intake: Int, water: Levels) -> Bool {
   match water.dry {
     :unknown => intake < (water.wet else 0)
     :dries_up => true
+    :over(least) => intake <= least
     :at(level) => intake < level
   }
 }
@@ -543,6 +544,37 @@ test "a well can't dry up if its wet season level is below its last layer" {
   expect shows(driver.press("{up}{erase}dry{finish}"), ["Edit Pond", "Wet season water needs a"])
   expect driver.app.survey == pond
   expect shows(driver.press("{erase}12{finish}"), ["Wet season water 12 m down", "dries up"])
+}
+
+fn add_deep() -> Text {
+  add_well("Deep", "200", "clay 4, sand 14, rock 40", "8", "22", "27")
+}
+
+test "beside a well that dries up, the panel gives the water's least depth" {
+  var driver = Driver.new()
+  var screen = driver.press(add_pond() + add_deep())
+  expect shows(screen, ["Pipes needed 9 × 3 m", Remark.fine.words])
+  expect shows(driver.press("g100\r"), [
+    "Wet season water 7 m down",
+    "Dry season water over 17 m",
+    "Pipes needed unknown",
+  ])
+
+  screen = driver.press("+++++")
+  expect screen.starts_with("! 2 INTAKES ABOVE DRY SEASON WATER: trial well, Pond\n")
+  expect shows(screen, ["Intake, 5 pipes", Remark.dry.words])
+  expect shows(driver.press("+"), ["! 1 INTAKE", "Intake, 6 pipes", Remark.unknown.words])
+  expect shows(driver.press("g120\r"), ["over 18 m", "! 2 INTAKES", Remark.dry.words])
+  expect shows(driver.press("+"), ["! 1 INTAKE", "Intake, 7 pipes", Remark.unknown.words])
+}
+
+test "the least depth runs to the other well's bottom if it dries up, and is unknown if it's blank" {
+  var driver = Driver.new()
+  _ = driver.press(add_pond() + add_deep())
+  expect driver.press("e{up}{up}{erase}dry{finish}g100\r").contains("Dry season water over 26 m")
+  expect driver.press("\te{up}{up}{erase}{finish}g100\r").contains("Dry season water unknown")
+  expect shows(driver.press("++"), ["! 2 INTAKES", "Intake, 2 pipes", Remark.dry.words])
+  expect shows(driver.press("+"), ["! 1 INTAKE", "Intake, 3 pipes", Remark.unknown.words])
 }
 
 type DryAnswer = blank | dry | level(u16)

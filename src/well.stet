@@ -69,6 +69,11 @@ pub fn top_of(layers: [Layer], at: Size) -> Depth {
 
 pub fn Well.depth(self) -> Depth { top_of(@layers, @layers.size) }
 
+// The dry season water is at least this far down.
+pub fn Well.least_dry_level(self) -> Depth? {
+  if @water.dries_up { @depth() } else { @water.dry }
+}
+
 pub type LayersError =
   | empty
   | unknown_material(Text)
