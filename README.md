@@ -31,7 +31,7 @@ The proofs cover the figures, up to where they're handed to the screen or the fi
 **The ground**
 - At a real well, the forecast is exactly that well's record. The bands that fill a gap meet both wells' layers exactly, with no hole or overlap. Every link gets a band, and only layers with no link taper.
 - Between two wells, each predicted layer is cut from one of those bands, with its material, its taper and its depths to the nearest centimetre. The layers leave no hole from the ground down to the line between the wells' bottoms, and only a band that's under a centimetre thick there can be left out.
-- The ground height is the straight line between the two wells', to the nearest centimetre. So is each season's water level, but rounded to the deeper centimetre, and unknown if either well's is.
+- The ground height is the straight line between the two wells', to the nearest centimetre. So is each season's water level, but rounded to the deeper centimetre, and unknown if either well's is blank. Beside a well that dries up, the line starts from that well's bottom, and only says that the water is over that depth.
 - There's a forecast at every position from the first well to the last, and at no other.
 
 **Links and edits**
@@ -42,7 +42,8 @@ The proofs cover the figures, up to where they're handed to the screen or the fi
 - A change that's made by a form, a deletion, a link or loading the example keeps the version before it, and undo brings back the latest one that was kept.
 
 **Pumps**
-- The list of names for the red line has every pump whose intake is above the dry season level or the wet one, at a real well or at the trial well, and no others.
+- The list of names for the red line has every pump whose intake is above the dry season level or the wet one, at a real well or at the trial well, and no others. That includes every pump in a well that dries up, and one beside it that's at or above the "over" figure.
+- At a well that dries up, or in a gap beside it, no number of pipes is given, and no intake is judged to be under water.
 - The pipes needed are the fewest that reach the margin below the dry season level. They end below that level even if the margin is 0. With no dry season level, no number is given. They may be longer than the well is deep, and the caution for that is only tested.
 
 **Saving**
@@ -56,4 +57,4 @@ The proofs cover the figures, up to where they're handed to the screen or the fi
 - **Saving:** that the file reads back as it was saved, that each change is saved or else reported, that a file which something else has changed is left alone, and that a form which is cut short is printed. It's tried on a failing disk, and by two copies at once.
 
 ## What's checked at run time
-Whenever a well is typed in or read, each layer must end below the one above it, and the dry season level can't be above the wet one. A file, which may have been edited by hand, is also refused if its wells are out of order, or its links cross, repeat or don't join two layers of one material.
+Whenever a well is typed in or read, each layer must end below the one above it, the dry season level can't be above the wet one, and a well that dries up can't have a dry season level, or a wet one below its last layer. A file, which may have been edited by hand, is also refused if its wells are out of order, or its links cross, repeat or don't join two layers of one material.

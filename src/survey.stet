@@ -51,6 +51,24 @@ pub fn Survey.outlook(self, trial: Trial) -> Outlook? {
     fitted.verdict == :safe
   }
 
+  // Nobody knows how far the water falls at a well that dries up, or in a gap beside it.
+  claim every site in @section.sites {
+    if site.well.water.dries_up and site.well.position == trial.position {
+      result is some(outlook)
+        and suggests_nothing(outlook)
+        and outlook.pump?.verdict == if trial.pipes is none { none } else { Verdict.above_water }
+    }
+  }
+
+  claim every gap in 0..@section.sites.size - 1 {
+    left = @section.sites[gap].well
+    right = @section.sites[gap + 1].well
+    if left.position < trial.position < right.position
+        and (left.water.dries_up or right.water.dries_up) {
+      result is some(outlook) and suggests_nothing(outlook)
+    }
+  }
+
   found = try forecast.at(@section, trial.position)
   pipes_needed = found.water.dry.exact().map(level => @pipework.pipes_needed(level))
   fitted = (trial.pipes else pipes_needed).map(pipes => {
@@ -61,6 +79,10 @@ pub fn Survey.outlook(self, trial: Trial) -> Outlook? {
   Outlook { found, pipes_needed, pump: fitted }
 }
 
+spec fn suggests_nothing(outlook: Outlook) -> Bool {
+  outlook.pipes_needed is none and outlook.pump?.verdict is not some(:safe | :within_margin)
+}
+
 pub spec fn has_dry_intake(well: Well) -> Bool {
   well.intake is some(intake) and pump.is_left_dry(intake, well.water.levels())
 }
@@ -69,6 +91,11 @@ pub spec fn has_dry_intake(well: Well) -> Bool {
 pub fn Survey.flagged_wells(self) -> List<Size> {
   claim result
     == range_list(0, @section.sites.size).filter(at => has_dry_intake(@section.sites[at].well))
+
+  claim every at in 0..@section.sites.size {
+    well = @section.sites[at].well
+    if well.water.dries_up and well.intake is not none { result.has(at) }
+  }
 
   var flagged = List<Size>()
   for at, site in @section.sites {
