@@ -642,3 +642,15 @@ test "beside any well that dries up, no pipes are suggested or called enough" (
   expect shows(screen, ["Trial well", "Pipes needed unknown"])
   expect not screen.lower_ascii().contains("under water")
 }
+
+const discard_question = "Discard what you typed?"
+
+test "Esc asks before it discards what was typed in a form" {
+  var driver = village()
+  expect not driver.press("a{escape}").contains("Add a well")
+  expect driver.press("aMill{escape}").contains(discard_question)
+  screen = driver.press(each("n", escape))
+  expect screen.contains("Name Mill") and not screen.contains(discard_question)
+  expect driver.press("{escape}y").contains("Recorded at 0 m")
+  expect driver.app.survey == village().app.survey
+}
