@@ -654,3 +654,55 @@ test "Esc asks before it discards what was typed in a form" {
   expect driver.press("{escape}y").contains("Recorded at 0 m")
   expect driver.app.survey == village().app.survey
 }
+
+// Keys that change a form's answers or move around in it, and never finish it.
+table FormKey | keys: Text {
+  digit       | "7"
+  yes         | "y"
+  space       | " "
+  backspace   | "\x7f"
+  erase_all   | erase
+  previous    | up
+  next        | "\t"
+  back        | left
+}
+
+fn type_all(typed: [FormKey]) -> Text { typed.first_items(12).map(key => copy key.keys).join("") }
+
+fn answers_of(app: App) -> List<Answer> {
+  :filling(form) = app.mode else panic("a form is open")
+  form.answers
+}
+
+test "Esc closes any form at once just if nothing would be lost, and otherwise only y does" (
+  typed: List<FormKey>,
+) {
+  opener = each("a", "e", "p", "g")
+  var driver = village()
+  _ = driver.press(opener)
+  opened_with = answers_of(driver.app)
+  _ = driver.press(type_all(typed))
+
+  // A position to go to isn't part of the mechanic's work.
+  is_work = opener != "g" and answers_of(driver.app) != opened_with
+  expect driver.press(escape).contains(discard_question) == is_work
+  expect (driver.app.mode is :browsing) == not is_work
+  _ = driver.press("y")
+  expect driver.app.mode is :browsing and driver.app.survey == village().app.survey
+}
+
+test "any form that's kept goes on as if Esc hadn't been pressed" (
+  before: List<FormKey>,
+  meanwhile: List<FormKey>,
+  after: List<FormKey>,
+) {
+  start = each("a", "e", "p") + type_all(before) + "!"
+  stray = type_all(meanwhile.filter(key => key != :yes)) + "\r{finish}\x1b[200~yes\x1b[201~"
+  var asked = village(), unasked = village()
+  screen = unasked.press(start)
+  _ = asked.press(start + escape)
+  expect asked.press(stray).contains(discard_question)
+  expect asked.press(each("n", escape)) == screen
+  expect asked.press(type_all(after) + "!") == unasked.press(type_all(after) + "!")
+  expect asked.app == unasked.app
+}
