@@ -7,7 +7,12 @@ import ./section { PositionTaken, differs_only_in_gap }
 import ./slide { Direction }
 import ./survey { Outlook, Survey, Trial }
 
-pub type Mode = browsing | filling(Form) | confirming_removal(Size) | linking(Linker)
+pub type Mode =
+  | browsing
+  | filling(Form)
+  | confirming_discard(Form)
+  | confirming_removal(Size)
+  | linking(Linker)
 
 // The pair of layers that the mechanic is pointing at.
 pub data Linker { gap: Size, chosen: Link = Link { left: 0, right: 0 } }
@@ -120,6 +125,12 @@ pub fn App.remove_well(edit self, at: Size) {
   @notice = "Deleted {@survey.section.sites[at].well.name}. Press u to undo."
   @change(survey)
   @mode = :browsing
+}
+
+// Asks first, if that would lose something that was typed for a well or the pipes.
+pub fn App.cancel(edit self, form: Form) {
+  is_changed = form.purpose is not :go_to and form.answers != form.opened_with
+  @mode = if is_changed { :confirming_discard(form) } else { :browsing }
 }
 
 // If there's a mistake, the form stays open, and this returns the field to correct.

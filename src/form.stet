@@ -23,9 +23,13 @@ pub data Answer { field: Field, text: Text = "" }
 
 pub type Purpose = new_well | correct_well(Size) | go_to | pipework
 
-pub data Form { purpose: Purpose, title: Text, answers: List<Answer> }
+pub data Form { purpose: Purpose, title: Text, answers: List<Answer>, opened_with: List<Answer> }
 
 pub data Mistake { field: Field, message: Text }
+
+fn Form.open(purpose: Purpose, title: Str, answers: [Answer]) -> Form {
+  Form { purpose, title, answers, opened_with: answers }
+}
 
 pub fn Form.new_well(position: Position?) -> Form {
   answers: List<Answer> = [
@@ -37,7 +41,7 @@ pub fn Form.new_well(position: Position?) -> Form {
     Answer { field: :dry },
     Answer { field: :intake },
   ]
-  Form { purpose: :new_well, title: "Add a well", answers }
+  Form.open(:new_well, "Add a well", answers)
 }
 
 pub fn Form.correct_well(at: Size, well: Well) -> Form {
@@ -50,11 +54,11 @@ pub fn Form.correct_well(at: Size, well: Well) -> Form {
     Answer { field: :dry, text: dry_answer(well.water) },
     Answer { field: :intake, text: metres_or_blank(well.intake) },
   ]
-  Form { purpose: :correct_well(at), title: "Edit {well.name}", answers }
+  Form.open(:correct_well(at), "Edit {well.name}", answers)
 }
 
 pub fn Form.go_to() -> Form {
-  Form { purpose: :go_to, title: "Move the trial well", answers: [Answer { field: :position }] }
+  Form.open(:go_to, "Move the trial well", [Answer { field: :position }])
 }
 
 pub fn Form.for_pipework(pipework: Pipework) -> Form {
@@ -62,7 +66,7 @@ pub fn Form.for_pipework(pipework: Pipework) -> Form {
     Answer { field: :pipe_length, text: metres(pipework.pipe_length) },
     Answer { field: :margin, text: metres(pipework.margin) },
   ]
-  Form { purpose: :pipework, title: "Pipes", answers }
+  Form.open(:pipework, "Pipes", answers)
 }
 
 // The title, and then a line for each answer that isn't blank.

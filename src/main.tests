@@ -121,18 +121,23 @@ test "a save that failed is tried again" {
 
 test "what's typed in a form that's cut short is printed" {
   run_as_written()
-  Stdin.after(1s, "aTank\r\r100\rclay 4, rock 2{each("\x03", "")}")
-  Signals.after(2s, :term)
+  Stdin.after(1s, "aTank\r\r100\rclay 4, rock 2{each("", "\x1b")}")  // Esc only asks.
+  is_ctrl_c = each(true, false)
+  if is_ctrl_c { Stdin.after(1500ms, "\x03") }
+  Signals.after(10s, :term)
   _ = main()
+  expect (Signals.exit_signal is none) == is_ctrl_c
   expect Stderr.bytes.ends_with(
     "isn't saved:\nAdd a well\n  Name: Tank\n  Position: 0\n  Ground height: 100\n  Layers: clay 4, rock 2\n"
   )
   expect not Fs.files.has("wells.json")
 }
 
-test "nothing is printed of a form that was finished or canceled" {
+test "nothing is printed of a form that was finished or discarded" {
   run_as_written()
-  Stdin.after(1s, "aTank\r\r100\rclay 4{each("\x13", "\x1b")}")
+  (first, second) = each(("\x13", "n"), ("\x1b", "y"))
+  Stdin.after(1s, "aTank\r\r100\rclay 4{first}")
+  Stdin.after(1500ms, second)
   Stdin.after(2s, "\x03")
   expect main() == 130 and Stderr.bytes.is_empty()
 }

@@ -42,6 +42,7 @@ pub fn show(edit app: App) {
       browse(edit app)
     }
     :filling(form) => fill_in(edit app, form)
+    :confirming_discard(form) => confirm_discard(edit app, form)
     :confirming_removal(at) => confirm_removal(edit app, at)
     :linking(linker) => link_layers(edit app, linker)
   }
@@ -150,7 +151,51 @@ fn confirm_removal(edit app: App, at: Size) {
   if ui.is_pressed(:char('n')) or ui.is_pressed(:escape) { app.mode = :browsing }
 }
 
+// The form stays on the screen, so that it keeps its focus and its cursor, but it gets no keys.
+fn confirm_discard(edit app: App, take form: Form) {
+  _ = form_panel(edit form)
+  ui.text("Discard what you typed?", style: palette.caution)
+  footer(app, [("y", "discard"), ("n", "keep")])
+  ui.intercept_keys(event => {
+    match event {
+      :key(:char('y'), :plain) => app.mode = :browsing
+      :key(:char('n') | :escape, :plain) => app.mode = :filling(form)
+      :key(:char('c' | 'z' | 'l'), :ctrl) => return false  // These quit, suspend and redraw.
+      else => {}
+    }
+
+    true
+  })
+}
+
 fn fill_in(edit app: App, take form: Form) {
+  is_submitted = form_panel(edit form)
+  app.mode = :filling(form)
+  footer(app, [
+    ("Enter", "next, or finish"),
+    ("↑↓", "move"),
+    ("Ctrl-S", "finish"),
+    ("Esc", "cancel"),
+  ])
+  if is_submitted or ui.is_pressed(:char('s'), mods: :ctrl) {
+    if app.submit(form) is some(wrong) { ui.focus(wrong.name) }
+  }
+
+  if ui.is_pressed(:escape) { app.cancel(form) }
+
+  // These would otherwise scroll the form.
+  fields = form.answers.map(answer => answer.field)
+  focused = fields.find_where(field => ui.has_focus(field.name)) else 0
+  ui.intercept_keys(event => {
+    :key(key, :plain) = event else return false
+    if key is not :up | :down { return false }
+    ui.focus(fields[(focused + if key is :up { -1 } else { 1 }).floor_mod(fields.size)].name)
+    true
+  })
+}
+
+// Returns true when Enter is pressed in the last field.
+fn form_panel(edit form: Form) -> Bool {
   fields = form.answers.map(answer => answer.field)
   var is_submitted = false
   ui.panel(
@@ -166,27 +211,7 @@ fn fill_in(edit app: App, take form: Form) {
     }),
   )
 
-  app.mode = :filling(form)
-  footer(app, [
-    ("Enter", "next, or finish"),
-    ("↑↓", "move"),
-    ("Ctrl-S", "finish"),
-    ("Esc", "cancel"),
-  ])
-  if is_submitted or ui.is_pressed(:char('s'), mods: :ctrl) {
-    if app.submit(form) is some(wrong) { ui.focus(wrong.name) }
-  }
-
-  if ui.is_pressed(:escape) { app.mode = :browsing }
-
-  // These would otherwise scroll the form.
-  focused = fields.find_where(field => ui.has_focus(field.name)) else 0
-  ui.intercept_keys(event => {
-    :key(key, :plain) = event else return false
-    if key is not :up | :down { return false }
-    ui.focus(fields[(focused + if key is :up { -1 } else { 1 }).floor_mod(fields.size)].name)
-    true
-  })
+  is_submitted
 }
 
 // Returns true when Enter is pressed.

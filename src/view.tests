@@ -79,10 +79,11 @@ test "a mistake keeps the form open, at the field to correct" {
   expect driver.press("{erase}500{finish}").contains("Recorded at 500 m")
 }
 
-test "a correction is flagged or cleared at once, and Esc discards one" {
+test "a correction is flagged or cleared at once, and Esc and y discard one" {
   var driver = village()
   expect driver.press("e{up}{erase}21").starts_with("! 1 INTAKE")
   expect driver.press(escape).starts_with("! 1 INTAKE")
+  expect driver.press("y").starts_with("! 1 INTAKE")
   expect not driver.press("e{up}{erase}21\r").contains("ABOVE")
   expect driver.press("e{down.repeat(5)}{erase}21.01{finish}").starts_with("! 1 INTAKE")
 }
@@ -230,7 +231,7 @@ test "the red line counts and names every pump that runs dry, whatever else is o
   section = pumps(Water { dry: 1200 }, [1199, 1200, none, 0, 900])
   var driver = Driver.new(Survey { section })
   expect top_row(edit driver, "") == "! 3 INTAKES ABOVE DRY SEASON WATER: W0, W300, W400"
-  expect top_row(edit driver, "--{each("", "a", "e", "d", "l", "g", "p", "z")}")
+  expect top_row(edit driver, "--{each("", "a", "e", "e7{escape}", "d", "l", "g", "p", "z")}")
     == "! 4 INTAKES ABOVE DRY SEASON WATER: trial well, W0, W300, W400"
   expect driver.style_of("4 INTAKES") == palette.alarm
 }
@@ -340,7 +341,7 @@ test "whatever is edited, what's lost is announced, and undo brings each version
   for step in edits.first_items(12) {
     before = copy driver.app.survey
     screen = driver.press(step.keys)
-    _ = driver.press(escape)
+    _ = driver.press("{escape}y")  // This leaves linking, or a form that was refused.
     after = copy driver.app.survey
     if after != before { versions.push(before) }
 
