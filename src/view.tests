@@ -707,3 +707,30 @@ test "any form that's kept goes on as if Esc hadn't been pressed" (
   expect asked.press(type_all(after) + "!") == unasked.press(type_all(after) + "!")
   expect asked.app == unasked.app
 }
+
+test "r brings back what u undid, until there's a new change" {
+  var driver = Driver.new()
+  _ = driver.press(add_pond())
+  pond = copy driver.app.survey
+  _ = driver.press(add_deep())
+  both = copy driver.app.survey
+  _ = driver.press("l {escape}")
+  linked = copy driver.app.survey
+  expect linked.section.link_count() == 1
+
+  expect shows(driver.press("uu"), ["Press r to redo", "r redo"]) and driver.app.survey == pond
+  expect driver.press("r").contains("Deep") and driver.app.survey == both
+  expect driver.press("r").contains("Redid") and driver.app.survey == linked
+  expect driver.press("r").contains("nothing to redo") and driver.app.survey == linked
+
+  expect driver.press("ul{right}{down}{down} ").contains("Refused")
+  expect driver.press("{escape}r").contains("Redid") and driver.app.survey == linked
+  expect driver.press("up{erase}2{finish}r").contains("nothing to redo")
+  expect driver.app.survey == Survey { ..both, pipework: Pipework { pipe_length: 200 } }
+}
+
+test "r brings back the only well" {
+  var driver = Driver.new()
+  expect shows(driver.press("{add_pond()}u"), ["no wells yet", "r redo"])
+  expect driver.press("r").starts_with("! 1 INTAKE ABOVE DRY SEASON WATER: Pond")
+}
