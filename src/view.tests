@@ -734,3 +734,52 @@ test "r brings back the only well" {
   expect shows(driver.press("{add_pond()}u"), ["no wells yet", "r redo"])
   expect driver.press("r").starts_with("! 1 INTAKE ABOVE DRY SEASON WATER: Pond")
 }
+
+// Keys that get as far as a form or a question, and change nothing.
+table Idle  | keys: Text {
+  refused   | "aNew{finish}{escape}y"
+  discarded | "p1{escape}y"
+  unchanged | "p{finish}"
+  kept      | "{onto_well}dn"
+  moved     | "g70\r+"
+}
+
+type Step = make(Edit) | idle(Idle) | undo | redo
+
+test "undo and redo move along one line of versions, which only a change cuts short" (
+  steps: List<Step>,
+) {
+  var driver = village(), at = 0
+  var versions: List<Survey> = [copy driver.app.survey]
+  for step in steps.first_items(16) {
+    match step {
+      :make(change) => {
+        _ = driver.press("{change.keys}{escape}y")
+        if driver.app.survey != versions[at] {
+          at += 1
+          versions.truncate(at)
+          versions.push(driver.app.survey)
+        }
+      }
+      :idle(keys) => _ = driver.press(keys.keys)
+      :undo => {
+        expect driver.press("u").contains("nothing to undo") == (at == 0)
+        at = max(at - 1, 0)
+      }
+      :redo => {
+        expect driver.press("r").contains("nothing to redo") == (at == versions.size - 1)
+        at = min(at + 1, versions.size - 1)
+      }
+    }
+
+    expect driver.app.survey == versions[at]
+    if driver.app.survey.section.sites.is_empty() { break }
+  }
+
+  // However far back he goes, every version can be reached again.
+  _ = driver.press("u".repeat(at))
+  for version in versions {
+    expect driver.app.survey == version
+    _ = driver.press("r")
+  }
+}
