@@ -5,7 +5,6 @@
 - **How exact can a drawing in a terminal be?** The picture rounds a boundary to an eighth of a row, so the panel beside it gives the recorded depths to the centimetre.
 - **Where does a layer that disappears end?** We taper it over the whole gap, to nothing at the next well. That includes a deep layer that the next well may just have been too shallow to reach.
 - **Should a water level or an intake below the last layer be refused?** It may be a slip, or the notes may stop short of the bottom. We accept it, and predict from it. An intake there gets a caution, but may also be called "Under water all year".
-- **Should there be a redo?** One `u` too many removes a well from the file for good, and says only "Undid the last change."
 - **Should the red line grow to name every pump?** It has one row, so at 80 columns it counts them all but names only the first few. On a line that scrolls, the rest have to be found with Tab.
 - **Should the picture show where two layers of one material meet?** In a real well, `sand 5, sand 12` is drawn as one stretch of sand, and only the panel gives the 5 m.
 
@@ -18,6 +17,7 @@
 6. What I've typed in is never lost without my being told.
 7. A pump in a well that dries up is always flagged.
 8. No number of pipes is given at a well that dries up, or in a gap beside it.
+9. Undo and then redo leaves my wells, links and pipe settings exactly as they were.
 
 ## Other rules
 - The materials are clay, sand and rock, and only layers of one material can be linked.
@@ -33,7 +33,8 @@
 - Editing a well's depths keeps its links. If its sequence of materials changes, only layers with the same material and bottom as before keep theirs.
 - Wells are drawn to scale, except that close ones are moved apart. If there are too many for the screen, as six are at 80 columns, they're evenly spaced and the picture scrolls.
 - Unless it's zoomed, the picture goes deep enough to show every flagged intake, even a tried one far below a well that dries up.
-- The trial well's position, the pipes being tried and the undo history aren't saved.
+- A new change ends what can be redone. One that's refused or discarded doesn't, and nor does a form that's finished with nothing changed. Undo and redo also put the trial well back where it was.
+- The trial well's position, the pipes being tried and what can be undone or redone aren't saved.
 - Esc asks before it closes a form for a well or the pipes whose answers differ from those it opened with. `y` discards them, `n` or Esc returns to the form as it was, and other keys do nothing. Any other form closes at once.
 - If Ctrl-C or a signal ends the program while a form for a well or the pipes is open, even during that question, its answers aren't saved, and are printed on standard error. They're lost if the terminal itself is closed.
 - A file that can't be read, or that something else has changed since it was opened, is never overwritten. A failed save is shown on the screen and tried again. If it still fails at the end, the wells are printed as JSON, and the exit code is 1.

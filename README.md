@@ -22,7 +22,7 @@ Press `x` for an example village, or `a` to add your own first well. Every chang
 | Esc | Leave a form. If you've changed a well's or the pipes' answers, it asks first |
 | `l` | Link layers |
 | `p` | Set the length of a pipe, and how far under water an intake should be |
-| `u` and `q` | Undo, and quit |
+| `u` `r` and `q` | Undo, redo what was undone, and quit |
 
 A red line at the top names the pumps whose intakes are above the dry season water. In the picture, such an intake is a red `!`, and one that can't be checked is a `?`.
 
@@ -41,6 +41,7 @@ The proofs cover the figures, up to where they're handed to the screen or the fi
 - Editing a well changes no other well. If it keeps its place in the line, only the links on either side of it can change.
 - A form that's refused changes nothing, and one that leaves fewer links leaves a notice.
 - A change that's made by a form, a deletion, a link or loading the example keeps the version before it, and undo brings back the latest one that was kept.
+- Redo brings back the version that the latest undo replaced, so undo and then redo leaves the wells, links and pipe settings as they were. A change ends what can be redone, and a form or a link that changes nothing doesn't.
 
 **Pumps**
 - The list of names for the red line has every pump whose intake is above the dry season level or the wet one, at a real well or at the trial well, and no others. That includes every pump in a well that dries up, and one beside it that's at or above the "over" figure.

@@ -17,13 +17,14 @@ pub type Mode =
 // The pair of layers that the mechanic is pointing at.
 pub data Linker { gap: Size, chosen: Link = Link { left: 0, right: 0 } }
 
-// What undo goes back to.
+// What undo or redo brings back.
 pub data Version { survey: Survey, trial: Trial }
 
 pub data App {
   survey: Survey = Survey {},
   // The interface copies the App at every key, so these are shared.
   history: List<Frozen<Version>> = [],
+  undone: List<Frozen<Version>> = [],
   mode: Mode = :browsing,
   // The trial well is also the cursor: while it stands on a real well, that well is selected.
   trial: Trial = Trial {},
@@ -50,12 +51,14 @@ pub fn App.selected_well(self) -> Size? { @survey.section.well_at(@trial.positio
 // one.
 pub fn App.shows_trial_pump(self) -> Bool { @selected_well() is none or @trial.pipes is not none }
 
-// Either nothing has changed, or one undo would bring the survey and its history back.
+// Either nothing has changed, or one undo would bring the survey and its history back, and there's
+// nothing left to redo.
 spec fn can_undo(before: App, after: App) -> Bool {
-  if after.survey == before.survey { return after.history == before.history }
-  after.history.size == before.history.size + 1
-    and after.history[..before.history.size] == before.history
-    and after.history[before.history.size].survey == before.survey
+  if after.survey == before.survey {
+    return after.history == before.history and after.undone == before.undone
+  }
+
+  has_gained(before.history, after.history, before.survey) and after.undone.is_empty()
 }
 
 // Every change to the survey comes through here, so that it can be undone.
@@ -63,19 +66,63 @@ fn App.change(edit self, take survey: Survey) {
   claim @survey == old survey and can_undo(old self, self)
 
   if survey == @survey { return }
-  @history.push(Frozen.of(Version { survey: replace(edit @survey, survey), trial: @trial }))
+  @history.push(@switch_to(Version { survey, trial: @trial }))
+  @undone.clear()
+}
+
+// Returns the version that it replaces.
+fn App.switch_to(edit self, take version: Version) -> Frozen<Version> {
+  Frozen.of(Version {
+    survey: replace(edit @survey, version.survey),
+    trial: replace(edit @trial, version.trial),
+  })
+}
+
+// The list is one longer, and this survey is its latest.
+spec fn has_gained(before: [Frozen<Version>], after: [Frozen<Version>], survey: Survey) -> Bool {
+  after.size == before.size + 1
+    and after[..before.size] == before
+    and after[before.size].survey == survey
 }
 
 pub fn App.undo(edit self) {
   claim if (old @history).last() is some(latest) {
-    @survey == latest.survey and @history == (old @history)[..(old @history).size - 1]
+    @survey == latest.survey
+      and @history == (old @history)[..(old @history).size - 1]
+      and has_gained(old @undone, @undone, old @survey)
   } else {
-    @survey == old @survey
+    @survey == old @survey and @history.is_empty() and @undone == old @undone
   }
 
   version = @history.pop() else return @notice.add("There's nothing to undo.")
-  (@survey, @trial) = (version.survey, version.trial)
-  @notice = "Undid the last change."
+  @undone.push(@switch_to(version))
+  @notice = "Undid the last change. Press r to redo it."
+}
+
+pub fn App.redo(edit self) {
+  claim if (old @undone).last() is some(latest) {
+    @survey == latest.survey
+      and @undone == (old @undone)[..(old @undone).size - 1]
+      and has_gained(old @history, @history, old @survey)
+  } else {
+    @survey == old @survey and @undone.is_empty() and @history == old @history
+  }
+
+  version = @undone.pop() else return @notice.add("There's nothing to redo.")
+  @history.push(@switch_to(version))
+  @notice = "Redid the change."
+}
+
+// This is only here to be proved. Undo and then redo leaves the wells, links and pipes as they
+// were.
+pub fn redo_reverses_undo(before: App) -> Bool {
+  require not before.history.is_empty()
+  claim result
+
+  var app = copy before
+  app.undo()
+  app.redo()
+  app.survey == before.survey
 }
 
 pub fn App.load_example(edit self) {

@@ -84,6 +84,23 @@ test "a later run carries on from the file" {
   expect saved_section().sites.map(site => site.well.name) == ["Market", "Ford", "Clinic"]
 }
 
+test "a redo is saved, and what could be redone isn't" {
+  run_as_written()
+  Stdin.after(1s, "xdyuu")
+  Stdin.after(2s, "r")
+  Stdin.after(10s, "q")
+  _ = tasks.all(
+    () => main(),
+    () => {
+      _ = tasks.sleep(2500ms)
+      expect saved_section() == example.village()
+    },
+  )
+
+  Stdin.after(1s, "rq")
+  expect main() == 0 and saved_section() == example.village()
+}
+
 test "wells that can't be saved are reported at once, and printed at the end" {
   run_as_written()
   Fs.free_bytes = 0

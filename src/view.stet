@@ -63,9 +63,16 @@ fn welcome(edit app: App) {
     )
   })
 
-  footer(app, [("a", "add a well"), ("x", "try an example village"), ("q", "quit")])
+  footer(app, [
+    ("a", "add a well"),
+    ("x", "try an example village"),
+    ("u", "undo"),
+    ("r", "redo"),
+    ("q", "quit"),
+  ])
   if ui.is_pressed(:char('a')) { app.start_adding() }
   if ui.is_pressed(:char('u')) { app.undo() }
+  if ui.is_pressed(:char('r')) { app.redo() }
   if ui.is_pressed(:char('x')) { app.load_example() }
   if ui.is_pressed(:char('q')) { ui.quit() }
 }
@@ -86,12 +93,13 @@ fn browse(edit app: App) {
     ("z", if app.is_zoomed { "zoom out" } else { "zoom" }),
     ("+-", "try pipes"),
     ("n", "as needed"),
-    ("a", "add well"),
+    ("a", "add"),
     ("e", "edit"),
     ("d", "delete"),
     ("l", "link"),
-    ("p", "pipe size"),
+    ("p", "pipes"),
     ("u", "undo"),
+    ("r", "redo"),
     ("q", "quit"),
   ])
 
@@ -112,6 +120,7 @@ fn browse(edit app: App) {
   if ui.is_pressed(:char('d')) { app.start_removing() }
   if ui.is_pressed(:char('l')) { app.start_linking() }
   if ui.is_pressed(:char('u')) { app.undo() }
+  if ui.is_pressed(:char('r')) { app.redo() }
   if ui.is_pressed(:char('q')) { ui.quit() }
 }
 

@@ -162,6 +162,7 @@ const some_keys: List<Text> = [
   "y",
   "l",
   "u",
+  "r",
   "x",
   "z",
   "+",
@@ -378,6 +379,12 @@ test "a failed save is shown whatever else is on the screen" {
   expect driver.press(each("", "a", "d", "l", "dy\tdy\tdy\tdy")).lines()[1]
     == "NOT SAVED: the disk is full"
   expect driver.style_of("NOT SAVED") == palette.alarm
+}
+
+test "the list of keys takes two rows of 80 columns" {
+  var driver = village()
+  rows = driver.press(each("", "z")).lines()
+  expect rows[22].starts_with("←→ slide") and rows[23].ends_with("u undo r redo q quit")
 }
 
 test "the legend says what the picture's symbols mean" {
