@@ -790,3 +790,15 @@ test "undo and redo move along one line of versions, which only a change cuts sh
     _ = driver.press("r")
   }
 }
+
+const too_deep = "? Below the known layers"
+
+test "an intake below the last layer isn't said to be under water all year" {
+  var driver = Driver.new()
+  screen = driver.press(add_well("Short", "0", "clay 4, sand 10", "6", "8", "40"))
+  expect shows(screen, ["Recorded intake 40 m down", too_deep])
+  expect not screen.contains(Remark.fine.words)
+
+  corrected = driver.press("e{down.repeat(4)}{erase}2\r{erase}4\r{erase}10\r")
+  expect corrected.contains(Remark.fine.words) and not corrected.contains("?")
+}
