@@ -424,6 +424,23 @@ fn length_after(row: Str, words: Str) -> Int? {
   length.parse_metres(rest.cut_text(" m").0)
 }
 
+fn depth_in(row: Str) -> Int? {
+  row.words().filter_map(word => length.parse_metres(word)).last()
+}
+
+// The depth of each intake in the panel, and what's said under it.
+fn intakes_in(rows: [Str]) -> List<(Int, Text)> {
+  var found = List<(Int, Text)>()
+  for at, row in rows {
+    if row.contains("Intake,") or row.contains("Recorded int") {
+      remarks = rows[at + 1..].split_where(below => below.contains("m down")).first() else []
+      found.push((depth_in(row) else 0, remarks.join("\n")))
+    }
+  }
+
+  found
+}
+
 // This reads only the screen, as the mechanic does.
 test "any pipes or intake in the panel get a caution just when they go below what's known" (
   sketches: List<Sketch>,
@@ -441,13 +458,9 @@ test "any pipes or intake in the panel get a caution just when they go below wha
       count = row.words().filter_map(word => word.to_int())[0]
       expect rows[at + 1].contains(too_long) == (count * pipe_length > known)
     }
-
-    if row.contains("Intake,") or row.contains("Recorded int") {
-      depth = row.words().filter_map(word => length.parse_metres(word)).last() else 0
-      remarks = rows[at + 1..].split_where(below => below.contains("m down")).first() else []
-      expect remarks.any(remark => remark.contains("Below the known layers")) == (depth > known)
-    }
   }
+
+  for (depth, remarks) in intakes_in(rows) { expect remarks.contains(too_deep) == (depth > known) }
 }
 
 test "the panel lists every layer of any real well as its notes do" (sketch: Sketch) {
@@ -801,4 +814,27 @@ test "an intake below the last layer isn't said to be under water all year" {
 
   corrected = driver.press("e{down.repeat(4)}{erase}2\r{erase}4\r{erase}10\r")
   expect corrected.contains(Remark.fine.words) and not corrected.contains("?")
+}
+
+// This reads only the screen, as the mechanic does.
+test "any intake is called under water all year just when it's deep enough and in known ground" (
+  sketches: List<Sketch>,
+  tenths: u8,
+  pipes: u8?,
+) {
+  section = build(sketches)
+  var driver = Driver.new(Survey { section }, (32, 50))
+  driver.app.trial = trial_along(section, tenths, pipes) else return
+  rows = driver.press("").lines()
+  known = rows.filter_map(row => length_after(row, "Unknown below "))[0]
+  dry_row = rows.first_where(row => row.contains("Dry season")) else panic("it's always shown")
+  dry = if dry_row.contains("m down") { depth_in(dry_row) } else { none }
+  for (depth, remarks) in intakes_in(rows) {
+    is_deep_enough = dry is some(level) and depth >= level + 300
+    expect remarks.contains(Remark.fine.words) == (is_deep_enough and depth <= known)
+
+    // Whatever else is wrong with it is still said.
+    warnings = [Remark.dry, Remark.unknown, Remark.shallow]
+    expect warnings[..].any(warning => remarks.contains(warning.words)) == not is_deep_enough
+  }
 }
