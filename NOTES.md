@@ -4,7 +4,6 @@
 - **How are pipes counted?** The spec gives no pipe length or intake depth. We assume 3 m pipes, counted from the ground, and an intake at least 3 m below the dry season level, since pumping lowers the water. Both can be changed. A margin of 0 still means below the level, so pipes that would end exactly at it get one more.
 - **How exact can a drawing in a terminal be?** The picture rounds a boundary to an eighth of a row, so the panel beside it gives the recorded depths to the centimetre.
 - **Where does a layer that disappears end?** We taper it over the whole gap, to nothing at the next well. That includes a deep layer that the next well may just have been too shallow to reach.
-- **Should a water level or an intake below the last layer be refused?** It may be a slip, or the notes may stop short of the bottom. We accept it, and predict from it. An intake there gets a caution, but may also be called "Under water all year".
 - **Should the red line grow to name every pump?** It has one row, so at 80 columns it counts them all but names only the first few. On a line that scrolls, the rest have to be found with Tab.
 - **Should the picture show where two layers of one material meet?** In a real well, `sand 5, sand 12` is drawn as one stretch of sand, and only the panel gives the 5 m.
 
@@ -28,6 +27,7 @@
 - In a gap beside a well that dries up, the dry season water is "over" a figure, and has no line in the picture. The figure follows the straight line from that well's bottom to the other's dry season level, or to its bottom if it dries up too. A tried intake at or above it is flagged, and a deeper one can't be checked.
 - A water level is predicted in a gap only if neither well leaves it blank. With no dry season level, no number of pipes is suggested.
 - An intake exactly at the dry season level isn't flagged, but gets a caution, as does any within the margin or below the known layers. One above the wet season level is flagged even if the dry season level is unknown.
+- A water level or an intake below the last layer is accepted, since notes can stop short. But an intake below the known layers, whether recorded, tried or suggested, is never called "Under water all year". It keeps any flag or other caution.
 - The pipes needed get a caution if they would end below the known layers. At a real well, that means that they may not fit in the hole.
 - Links join neighbors only, so a well that's added, deleted or moved past another removes the links in the gaps that it changes.
 - Editing a well's depths keeps its links. If its sequence of materials changes, only layers with the same material and bottom as before keep theirs.
