@@ -1,11 +1,7 @@
 # Notes
 
 ## Open questions
-- **How are pipes counted?** The spec gives no pipe length or intake depth. We assume 3 m pipes, counted from the ground, and an intake at least 3 m below the dry season level, since pumping lowers the water. Both can be changed. A margin of 0 still means below the level, so pipes that would end exactly at it get one more.
-- **How exact can a drawing in a terminal be?** The picture rounds a boundary to an eighth of a row, so the panel beside it gives the recorded depths to the centimetre.
-- **Where does a layer that disappears end?** We taper it over the whole gap, to nothing at the next well. That includes a deep layer that the next well may just have been too shallow to reach.
-- **Should the red line grow to name every pump?** It has one row, so at 80 columns it counts them all but names only the first few. On a line that scrolls, the rest have to be found with Tab.
-- **Should the picture show where two layers of one material meet?** In a real well, `sand 5, sand 12` is drawn as one stretch of sand, and only the panel gives the 5 m.
+None.
 
 ## Rules that must always hold
 1. At each real well, the drawing shows exactly the depths in the driller's notes.
@@ -21,16 +17,19 @@
 ## Other rules
 - The materials are clay, sand and rock, and only layers of one material can be linked.
 - Lengths have at most two decimals. To keep the arithmetic in range, depths and heights stop at 20 km, and positions at 20,000 km. No two wells share a position.
-- Everything between two wells follows a straight line. No layer is predicted below the line that joins their bottoms.
+- Everything between two wells follows a straight line. A layer with no link tapers over the whole gap, even a deep one that the next well may have been too shallow to reach. No layer is predicted below the line that joins their bottoms.
 - Unlinked layers lie in order of the depth of their middles, and the left well's is on top in a tie. A layer that splits is shared among its branches in proportion to their thickness.
 - A well that dries up has its dry season level somewhere below its last layer, so its wet season level can't be below that layer. A level that equals the well's depth is just a number.
 - In a gap beside a well that dries up, the dry season water is "over" a figure, and has no line in the picture. The figure follows the straight line from that well's bottom to the other's dry season level, or to its bottom if it dries up too. A tried intake at or above it is flagged, and a deeper one can't be checked.
 - A water level is predicted in a gap only if neither well leaves it blank. With no dry season level, no number of pipes is suggested.
+- Pipes are 3 m long and are counted from the ground, and an intake should be 3 m below the dry season level, unless I change those. A margin of 0 still means below the level, so pipes that would end exactly at it get one more.
 - An intake exactly at the dry season level isn't flagged, but gets a caution, as does any within the margin or below the known layers. One above the wet season level is flagged even if the dry season level is unknown.
 - A water level or an intake below the last layer is accepted, since notes can stop short. But an intake below the known layers, whether recorded, tried or suggested, is never called "Under water all year". It keeps any flag or other caution.
 - The pipes needed get a caution if they would end below the known layers. At a real well, that means that they may not fit in the hole.
 - Links join neighbors only, so a well that's added, deleted or moved past another removes the links in the gaps that it changes.
 - Editing a well's depths keeps its links. If its sequence of materials changes, only layers with the same material and bottom as before keep theirs.
+- The red line has one row. It counts every flagged pump, and names those that fit.
+- The picture rounds a boundary to an eighth of a row, and draws two touching layers of one material as one stretch. The panel gives the exact depths.
 - Wells are drawn to scale, except that close ones are moved apart. If there are too many for the screen, as six are at 80 columns, they're evenly spaced and the picture scrolls.
 - Unless it's zoomed, the picture goes deep enough to show every flagged intake, even a tried one far below a well that dries up.
 - A new change ends what can be redone. One that's refused or discarded doesn't, and nor does a form that's finished with nothing changed. Undo and redo also put the trial well back where it was.
