@@ -41,7 +41,7 @@ The proofs cover the figures, up to where they're handed to the screen or the fi
 - Editing a well changes no other well. If it keeps its place in the line, only the links on either side of it can change.
 - A form that's refused changes nothing, and one that leaves fewer links leaves a notice.
 - A change that's made by a form, a deletion, a link or loading the example keeps the version before it, and undo brings back the latest one that was kept.
-- Redo brings back the version that the latest undo replaced, so undo and then redo leaves the wells, links and pipe settings as they were. A change ends what can be redone, and a form or a link that changes nothing doesn't.
+- Redo brings back the version that the latest undo replaced, so undo and then redo leaves the wells, links and pipe settings as they were. A change ends what can be redone, and a form or a link that's refused doesn't.
 
 **Pumps**
 - The list of names for the red line has every pump whose intake is above the dry season level or the wet one, at a real well or at the trial well, and no others. That includes every pump in a well that dries up, and one beside it that's at or above the "over" figure.
@@ -55,7 +55,7 @@ The proofs cover the figures, up to where they're handed to the screen or the fi
 - **The picture** is compared cell by cell with generated wells: the height axis, each well's layers, bore and water, the ground and the water between wells, every intake, the ends of the links, and the blank beyond the outermost wells. The spacing of the wells is checked on generated lines.
 - **The red line and the panel.** Their words and colors are checked for each kind of water record, and the red line also after random keys on screens of many sizes. Each layer's row, the cautions for pipes and intakes that go below the known layers, and that no such intake is called "Under water all year", are checked on generated wells. The red line cuts off names that don't fit, and a screen of under 24 rows may cut off the bottom of the panel.
 - **The bands:** the order of layers that have no link, and how a layer that splits is shared among its branches.
-- **Editing:** reading the forms, which of a well's own links an edit keeps, what a move past another well does to the links, what the notices say, when Esc asks and that it keeps the form, and that each key runs the right command.
+- **Editing:** reading the forms, which of a well's own links an edit keeps, what a move past another well does to the links, what the notices say, when Esc asks, that `n` keeps the form, that discarding one leaves what can be redone, and that each key runs the right command.
 - **Saving:** that the file reads back as it was saved, that each change is saved or else reported, that a file which something else has changed is left alone, and that a form which is cut short is printed. It's tried on a failing disk, and by two copies at once.
 
 ## What's checked at run time

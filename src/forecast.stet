@@ -21,6 +21,7 @@ spec fn matches_notes(found: Forecast, well: Well) -> Bool {
     and found.water.wet == well.water.wet
     and found.water.dry.exact() == well.water.dry
     and (found.water.dry is :dries_up) == well.water.dries_up
+    and found.water.dry is not :over(_)
     and found.strata.size == well.layers.size
     and every at in 0..well.layers.size {
       found.strata[at].material == well.layers[at].material
