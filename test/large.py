@@ -25,7 +25,7 @@ def survey(well_count, layer_count):
             "position_cm": n * 10_000,
             "ground_cm": n * 37 % 900,
             "layers": layers,
-            "water": {"wet_cm": 300, "dry_cm": 900},
+            "water": {"wet_cm": 300, "dries_up": True} if n == 1 else {"wet_cm": 300, "dry_cm": 900},
             "intake_cm": 800 if n == well_count - 1 else 1500,
         }
         links = [{"left": k, "right": k} for k in range(layer_count) if k % 4 != 3]
@@ -62,14 +62,15 @@ for well_count, layer_count in [(1000, 30), (3, 500)]:
     with open("wells.json", "w") as file:
         json.dump(survey(well_count, layer_count), file)
 
-    # Slide, zoom, unlink the first layers, and delete the third well.
+    # Slide, zoom, unlink the first layers, delete the third well, and undo and redo both.
     start = time.monotonic()
-    drawn = run(b"\x1b[Czzl l\t\tdyq")
+    drawn = run(b"\x1b[Czzl l\t\tdyuurrq")
     print(f"{well_count} wells of {layer_count} layers: {time.monotonic() - start:.2f} s")
 
-    # The last well is flagged even when it's far off the screen.
-    assert b"INTAKE" in drawn and f"W{well_count - 1}".encode() in drawn
+    # The well that dries up is flagged, and so is the last, even when it's far off the screen.
+    assert f"2 INTAKES ABOVE DRY SEASON WATER: W1, W{well_count - 1}".encode() in drawn
     with open("wells.json") as file:
         sites = json.load(file)["section"]["sites"]
     assert [site["well"]["name"] for site in sites] == [f"W{n}" for n in range(well_count) if n != 2]
+    assert sites[1]["well"]["water"]["dries_up"]
     assert sites[0]["links"][0] == {"left": 1, "right": 1}
