@@ -94,13 +94,19 @@ fn deepest_point(well: Well) -> Depth {
   max(max(well.depth(), well.intake else 0), well.water.dry else well.water.wet else 0)
 }
 
-// Labels the upper edge of every other row with its height, and returns the width that it used.
+// Labels each upper edge that's at a round height, and returns the width that it used.
 fn draw_axis(edit frame: Frame, rows: Rows) -> Size {
-  labels = List.filled_by(rows.count.ceil_div(2), at => "{metres(rows.top_of(2 * at))}‾")
+  labels = List.filled_by(rows.count, row => if rows.has_label(row) {
+    "{metres(rows.top_of(row))}‾"
+  } else {
+    ""
+  })
+
   width = labels.map(label => label.char_count()).max() else 0
   frame.put(0, rows_above - 1, "m ".pad_start(width), palette.muted)
-  for at, label in labels {
-    frame.put(0, rows_above + 2 * at, label.pad_start(width), palette.muted)
+  for row, label in labels {
+    if label.is_empty() { continue }
+    frame.put(0, rows_above + row, label.pad_start(width), palette.muted)
   }
 
   width

@@ -43,7 +43,7 @@ fn drawing(app: App, size: (Int, Int)) -> Drawing {
 }
 
 // The height of a row's upper edge. `check_axis` makes sure that the screen says the same.
-fn Drawing.height(self, row: Int) -> Int { @rows.top - row * @rows.step }
+fn Drawing.height(self, row: Int) -> Int { @rows.top_of(row) }
 
 // The depths of a row's upper and lower edges.
 fn Drawing.depths(self, row: Int, ground: Int) -> (Int, Int) {
@@ -51,8 +51,29 @@ fn Drawing.depths(self, row: Int, ground: Int) -> (Int, Int) {
 }
 
 fn check_axis(drawn: Drawing) {
+  var heights = List<Int>()
   for row, label in drawn.axis {
-    expect label == if row % 2 == 0 { "{metres(drawn.height(row))}‾" } else { "" }
+    if label.is_empty() { continue }
+    expect label == "{metres(drawn.height(row))}‾"
+    heights.push(drawn.height(row))
+  }
+
+  expect heights.size >= if drawn.axis.size >= 4 { 2 } else { 1 }
+  [first, second, ..] = heights else return
+
+  // The labels are the multiples of a round length, and none is missing.
+  interval = first - second
+  expect "{interval}".trim_chars("0") is "1" | "2" | "5" and first % interval == 0
+  expect heights == List.filled_by(heights.size, at => first - at * interval)
+  expect drawn.height(0) < first + interval
+  expect drawn.height(drawn.axis.size - 1) > first - heights.size * interval
+
+  // The rows are evenly spaced, to well within an eighth of one.
+  first_row = drawn.rows.row_of(first)
+  apart = drawn.rows.row_of(second) - first_row
+  for row in 0..=drawn.axis.size {
+    expect ((first - drawn.height(row)) * apart - (row - first_row) * interval).abs() * 16
+      < interval
   }
 }
 
@@ -398,6 +419,12 @@ test "a depth can be read from the axis" {
   ]
 }
 
+test "the example's axis has round heights on a screen of any height" {
+  drawn = drawing(App.new(Survey { section: example.village() }), (80, each(5..60)))
+  check_axis(drawn)
+  expect drawn.axis.all(label => not label.contains("."))
+}
+
 test "each well's name and position are written at its bore" {
   drawn = drawing(App.new(Survey { section: example.village() }), (100, 20))
   lines = drawn.text.lines()
@@ -435,8 +462,10 @@ test "the water lines and the intakes are at their heights" {
   (school, market) = (drawn.well_columns[0], drawn.well_columns[1])
   expect drawn.cells[drawn.rows.row_of(11_200 - 1500)][school].glyph == '!'
   expect drawn.cells[drawn.rows.row_of(10_750 - 1800)][market].glyph == '▼'
-  expect drawn.cells[drawn.rows.row_of(10_750 - 650)][market - 2].glyph == '~'
-  expect drawn.cells[drawn.rows.row_of(10_750 - 1300)][market - 2].glyph == '='
+
+  // In the column beside the market, both levels have risen by 3 cm toward the school's.
+  expect drawn.cells[drawn.rows.row_of(10_750 - 650 + 3)][market - 2].glyph == '~'
+  expect drawn.cells[drawn.rows.row_of(10_750 - 1300 + 3)][market - 2].glyph == '='
 
   // Halfway falls between two columns, and the trial well takes the one on the right.
   expect drawn.cells[drawn.rows.row_of(10_975 - 1800)][(school + market + 1) / 2].glyph == '▼'

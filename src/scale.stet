@@ -70,32 +70,72 @@ pub fn Columns.column_of(self, position: Position) -> Int {
     + (position - left.position) * free_columns / (right.position - left.position)
 }
 
-// `top` is the height of the first row's upper edge, and `step` is the height of each row.
-pub data Rows { top: Int, step: Size, count: Size } where step > 0
+// The rows' edges are numbered upward from a height of 0, and `top_edge` is the first row's upper
+// one.
+pub data Rows { top_edge: Int, ruler: Ruler, count: Size }
 
-// Chooses round numbers for `count` rows that cover these heights.
+// Every so many rows, an edge is at a multiple of `interval`, and gets a label.
+pub data Ruler { interval: Size, rows: Size } where 0 < rows <= interval
+
+// From the thinnest rows to the thickest. They repeat with intervals that are ten times as long.
+const rulers: List<Ruler> = [
+  Ruler { interval: 2, rows: 2 },
+  Ruler { interval: 5, rows: 4 },
+  Ruler { interval: 5, rows: 3 },
+  Ruler { interval: 10, rows: 5 },
+  Ruler { interval: 5, rows: 2 },
+  Ruler { interval: 10, rows: 3 },
+  Ruler { interval: 20, rows: 5 },
+  Ruler { interval: 10, rows: 2 },
+  Ruler { interval: 20, rows: 3 },
+  Ruler { interval: 50, rows: 6 },
+]
+
+// An edge is rounded to a centimetre, which would make thin rows visibly uneven.
+fn Ruler.is_even(self) -> Bool { @interval % @rows == 0 or @interval >= 100 }
+
+fn Ruler.edge_at_or_above(self, height: Int) -> Int { (height * @rows).ceil_div(@interval) }
+
+// The thinnest `count` rows that cover these heights, and have two labels if there's room for two.
 pub fn Rows.fit(highest: Int, lowest: Int, count: Size) -> Rows {
   require count >= 2, highest >= lowest
   claim result.count == count
-  claim result.top >= highest and result.top - count * result.step < lowest
+  claim result.edge(0) >= highest and result.edge(count) < lowest
 
-  // Rounding the top up can use most of a row.
-  step = round_step((highest - lowest + 1).ceil_div(count - 1))
-  Rows { top: highest.ceil_div(step) * step, step, count }
-}
-
-// The next of 1, 2, … 20, 25, … 100, 110, … 200, 250 and so on.
-fn round_step(length: Size) -> Size {
   var power = 1
-  while length > power * 100 { power *= 10 }
-  length.round_up(if length <= power * 20 { power } else { power * 5 })
+  loop {
+    for base in rulers {
+      ruler = Ruler { ..base, interval: base.interval * power }
+      if not ruler.is_even() or ruler.rows > max(count / 2, 2) { continue }
+      rows = Rows { top_edge: ruler.edge_at_or_above(highest), ruler, count }
+      if rows.top_of(count) < lowest { return rows }
+    }
+
+    power *= 10
+  }
 }
 
-pub fn Rows.top_of(self, row: Int) -> Int { @top - row * @step }
+// The height of a row's upper edge, for any row at all.
+spec fn Rows.edge(self, row: Int) -> Int {
+  ((@top_edge - row) * @ruler.interval).floor_div(@ruler.rows)
+}
+
+pub fn Rows.top_of(self, row: Int) -> Int {
+  claim result == @edge(row)
+
+  ((@top_edge - row) * @ruler.interval).floor_div(@ruler.rows)
+}
+
+// Whether the row's upper edge is at a round height.
+pub fn Rows.has_label(self, row: Int) -> Bool {
+  claim if result { @edge(row) % @ruler.interval == 0 }
+
+  (@top_edge - row) % @ruler.rows == 0
+}
 
 // The row that holds this height, which may be off the picture.
 pub fn Rows.row_of(self, height: Int) -> Int {
-  claim @top - (result + 1) * @step < height <= @top - result * @step
+  claim @edge(result + 1) < height <= @edge(result)
 
-  (@top - height).floor_div(@step)
+  @top_edge - @ruler.edge_at_or_above(height)
 }

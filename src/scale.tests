@@ -67,11 +67,19 @@ test "each well has three columns of its own, and the focus is in sight" (
 }
 
 test "rows have round heights" {
-  expect Rows.fit(11_200, 7400, 18) == Rows { top: 11_250, step: 250, count: 18 }
+  rows = Rows.fit(11_200, 7400, 18)
+  expect rows.top_of(0) == 11_250 and rows.top_of(18) == 11_250 - 18 * 250
+  expect not rows.has_label(0) and rows.has_label(1)
 }
 
 test "the rows cover the highest and the lowest point" (lowest: i32, range: u32, extra: u8) {
   highest = Int(lowest) + Int(range)
   rows = Rows.fit(highest, lowest, 2 + Int(extra))
   expect rows.row_of(highest) == 0 and rows.row_of(lowest) < rows.count
+}
+
+test "round labels leave most of the rows for the ground" (lowest: i32, range: u32, extra: u8) {
+  (count, height) = (12 + Int(extra), Int(range) + 10_000)
+  rows = Rows.fit(Int(lowest) + height, lowest, count)
+  expect 3 * (rows.top_of(0) - rows.top_of(count - 1)) <= 4 * height + 3
 }
