@@ -9,6 +9,8 @@ pub data Cell { glyph: Str, style: Style }
 const blocks: [Str; 8] = [" ", "▁", "▂", "▃", "▄", "▅", "▆", "▇"]
 pub const thin_layers = "≡"
 
+pub fn Cell.shows_boundary(self) -> Bool { blocks[1..].has(@glyph) }
+
 // Part of a cell's height. It has no stratum in the open air, or below what's known.
 data Slice { stratum: Stratum?, thickness: Int }
 

@@ -17,6 +17,9 @@ const rows_above = 2
 const rows_below = 1
 const min_width = 10
 
+// A water line gives way to a boundary for this many columns in a row, and then takes a cell.
+const max_water_break = 3
+
 // What one column shows.
 data Spot { found: Forecast, is_real_well: Bool }
 
@@ -50,7 +53,7 @@ pub fn draw(edit frame: Frame, app: App) {
   if app.mode is :linking(linker) {
     picture.draw_links(section, linker)
   } else {
-    for column in 0..width { picture.draw_water(column) }
+    picture.draw_water()
     picture.draw_trial(app)
   }
 
@@ -139,17 +142,40 @@ fn Picture.draw_ground(edit self, column: Int) {
   }
 }
 
-fn Picture.draw_water(edit self, column: Int) {
-  Spot { found, is_real_well } = @spots[column] else return
+fn Picture.draw_water(edit self) {
+  // For how many columns each line hasn't been drawn.
+  var wet_break = 0, dry_break = 0
+  for column in 0..@frame.columns {
+    Spot { found, is_real_well } = copy @spots[column] else continue
 
-  // Nothing may cover a real well's layers, so its water is shown in its bore.
-  if is_real_well { return }
-  wet_row = found.water.wet.map(depth => @rows.row_of(found.ground - depth))
-  dry_row = found.water.dry.exact().map(depth => @rows.row_of(found.ground - depth))
-  if dry_row is some(row) { @overlay(column, row, palette.dry_line, :water) }
-  if wet_row is some(row) and (wet_row != dry_row or column % 2 == 0) {
-    @overlay(column, row, palette.wet_line, :water)
+    // Nothing may cover a real well's layers, so its water is shown in its bore.
+    if is_real_well {
+      (wet_break, dry_break) = (0, 0)
+      continue
+    }
+
+    var wet_row = @water_row(found, found.water.wet, wet_break)
+    var dry_row = @water_row(found, found.water.dry.exact(), dry_break)
+
+    // Lines that share a row take turns.
+    if wet_row == dry_row {
+      if wet_break > dry_break { dry_row = none } else { wet_row = none }
+    }
+
+    if wet_row is some(row) { @overlay(column, row, palette.wet_line, :water) }
+    if dry_row is some(row) { @overlay(column, row, palette.dry_line, :water) }
+    wet_break = if wet_row is none { wet_break + 1 } else { 0 }
+    dry_break = if dry_row is none { dry_break + 1 } else { 0 }
   }
+}
+
+// Returns none if the level is unknown, or if its line gives way to a boundary here.
+fn Picture.water_row(self, found: Forecast, level: Depth?, break_so_far: Int) -> Int? {
+  depth = try level
+  row = @rows.row_of(found.ground - depth)
+  (from, to) = @depths_of(row, found.ground)
+  is_boundary = cell.between_depths(found, from, to, false).shows_boundary()
+  if is_boundary and break_so_far < max_water_break { none } else { row }
 }
 
 fn Picture.draw_wells(edit self, app: App) {

@@ -189,12 +189,34 @@ fn check_ground(shown: Shown, found: Forecast, from: Int, to: Int) {
   }
 }
 
-// Where both levels are in one row, its columns show them by turns.
+// A water symbol is only ever at its level. One is left out only where a boundary is shown instead.
 fn check_water(shown: Shown, water: Levels, from: Int, to: Int) {
   has_wet = water.wet is some(wet) and from <= wet < to
   has_dry = water.dry is :at(dry) and from <= dry < to
-  expect (shown.glyph is '~' | '=') == (has_wet or has_dry)
+  expect (shown.glyph is '~' | '=') == ((has_wet or has_dry) and not shown.is_boundary())
   expect (has_wet or shown.glyph != '~') and (has_dry or shown.glyph != '=')
+}
+
+fn Shown.is_boundary(self) -> Bool { @glyph is '▁'..='▇' }
+
+// Follows a water line across a gap. It's never lost for more than four columns, and it only takes
+// a boundary's cell after it has been missing for three.
+fn check_water_line(drawn: Drawing, glyph: Char, spots: [(Int, Forecast)]) {
+  var missing = 0
+  for (column, found) in spots {
+    level = if glyph == '~' { found.water.wet } else { found.water.dry.exact() }
+    row = drawn.rows.row_of(found.ground - (level else return))
+    shown = drawn.cells.get(row)?.get(column) else return
+    if shown.glyph is '!' | '?' | '▼' | '┊' | '┃' { return }
+
+    (from, to) = drawn.depths(row, found.ground)
+    if shown.glyph == glyph and cell.between_depths(found, from, to, false).shows_boundary() {
+      expect missing >= 3
+    }
+
+    missing = if shown.glyph == glyph { 0 } else { missing + 1 }
+    expect missing <= 4
+  }
 }
 
 // The columns of a gap go evenly from one well's strip to the other's.
@@ -202,9 +224,11 @@ fn check_gaps(drawn: Drawing, section: Section) {
   for gap in 0..section.sites.size - 1 {
     (left, right) = (section.sites[gap].well.position, section.sites[gap + 1].well.position)
     (first, last) = (drawn.well_columns[gap] + 1, drawn.well_columns[gap + 1] - 1)
+    var spots = List<(Int, Forecast)>()
     for column in max(first + 1, 0)..min(last, drawn.cells[0].size) {
       position = left + (right - left) * (column - first) / (last - first)
       found = forecast.at(section, position) else panic("there's no forecast at {position}")
+      if position != left { spots.push((column, found)) }
       for row, cells in drawn.cells {
         (shown, (from, to)) = (cells[column], drawn.depths(row, found.ground))
         if shown.glyph is '!' | '?' | '▼' { continue }
@@ -219,6 +243,8 @@ fn check_gaps(drawn: Drawing, section: Section) {
         }
       }
     }
+
+    for glyph in "~=".chars { check_water_line(drawn, glyph, spots) }
   }
 }
 
@@ -382,6 +408,22 @@ test "beside a well that dries up, there's a wet season line and no dry one" {
   text = drawing(app, (48, 20)).text
   expect text.contains(palette.wet_line) and not text.contains(palette.dry_line)
   check_drawing(app, (48, 20))
+}
+
+test "a water line that runs along a boundary is dashed, and both can be followed" {
+  (water, line): (Water, Str) = each(
+    (Water { wet: 450 }, "▄│▄▄▄▄~▄▄▄~▄▄▄~▄▄│▄"),
+    (Water { dry: 450 }, "▄│▄▄▄▄=▄▄▄=▄▄▄=▄▄│▄"),
+    (Water { wet: 440, dry: 460 }, "▄│▄▄▄▄=~▄▄=~▄▄=~▄│▄"),
+  )
+  var section = Section.new()
+  for metres in [0, 100] {
+    _ = section.add(Well { ..well_at(metres, "clay 4.5, sand 11.5"), water })
+  }
+
+  section.link(0, Link { left: 0, right: 0 })
+  section.link(0, Link { left: 1, right: 1 })
+  expect drawing(App.new(Survey { section }), (29, 15)).text.contains(line)
 }
 
 test "where a real intake and a trial one share a cell, the flag is on top" {
