@@ -2,13 +2,13 @@
 import unicode
 import ./length { Depth, Height, Position, metres, parse_metres }
 import ./pump { PipeLength, Pipework }
-import ./well { Water, Well, format_layers, parse_layers }
+import ./well { Water, Well, format_log, parse_log }
 
 pub table Field | label: Str         | hint: Str {
   well_name     | "Name"             | "as in School"
   position      | "Position"         | "metres along the line"
   ground        | "Ground height"    | "metres above sea level, or any fixed mark"
-  layers        | "Layers"           | "where each ends, as in clay 4.5, sand 12, rock 30"
+  layers        | "Layers"           | "where each ends, as in clay 3, sand 10, short (optional)"
   wet           | "Wet season water" | "metres down, or blank if unknown"
   dry           | "Dry season water" | "metres down, dry if it dries up, or blank if unknown"
   intake        | "Pump intake"      | "metres down, or blank if there's no pump"
@@ -49,7 +49,7 @@ pub fn Form.correct_well(at: Size, well: Well) -> Form {
     Answer { field: :well_name, text: well.name },
     Answer { field: :position, text: metres(well.position) },
     Answer { field: :ground, text: metres(well.ground) },
-    Answer { field: :layers, text: format_layers(well.layers) },
+    Answer { field: :layers, text: format_log(well.layers, well.is_short) },
     Answer { field: :wet, text: metres_or_blank(well.water.wet) },
     Answer { field: :dry, text: dry_answer(well.water) },
     Answer { field: :intake, text: metres_or_blank(well.intake) },
@@ -95,7 +95,7 @@ pub fn Form.read_well(self) -> Well {
 
   position = @read_position()
   ground = Height.of(@read_length(:ground)) else fail out_of_range(:ground)
-  layers = parse_layers(@text(:layers)) catch e {
+  (layers, is_short) = parse_log(@text(:layers)) catch e {
     fail Mistake { field: :layers, message: e.message() }
   }
 
@@ -114,7 +114,7 @@ pub fn Form.read_well(self) -> Well {
     }
   }
 
-  Well { name, position, ground, layers, water, intake: @read_optional_depth(:intake) }
+  Well { name, position, ground, layers, is_short, water, intake: @read_optional_depth(:intake) }
 }
 
 fn Form.read_water(self) -> Water {

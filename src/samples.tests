@@ -2,11 +2,12 @@
 import ./length { Depth, Position }
 import ./link { Link }
 import ./section { Section }
-import ./well { Layer, Material, Water, Well, parse_layers }
+import ./well { Layer, Material, Water, Well, parse_log }
 
 // A well on level ground, whose position is in metres.
-pub fn well_at(metres: Int, layers: Str) -> Well {
-  Well { name: "W{metres}", position: metres * 100, ground: 0, layers: parse_layers(layers) }
+pub fn well_at(metres: Int, log: Str) -> Well {
+  (layers, is_short) = parse_log(log)
+  Well { name: "W{metres}", position: metres * 100, ground: 0, layers, is_short }
 }
 
 // Two wells, 100 m apart.
@@ -38,6 +39,7 @@ pub data Sketch {
   ground: i16,
   first: (Material, Thickness),
   rest: List<(Material, Thickness)>,
+  is_short: Bool,
   water: (u16, u16)?,
   unmeasured: Season?,
   // Whether that's why it has no dry season level, if it has none.
@@ -64,7 +66,15 @@ pub fn Sketch.well(self) -> Well {
   }
 
   intake: Depth? = if @intake is some(depth) { Depth(depth) } else { none }
-  Well { name: "W{@position}", position: @position, ground: @ground, layers, water, intake }
+  Well {
+    name: "W{@position}",
+    position: @position,
+    ground: @ground,
+    layers,
+    is_short: @is_short,
+    water,
+    intake,
+  }
 }
 
 // Adds every well and link that the section accepts.

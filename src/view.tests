@@ -838,3 +838,21 @@ test "any intake is called under water all year just when it's deep enough and i
     expect warnings[..].any(warning => remarks.contains(warning.words)) == not is_deep_enough
   }
 }
+
+test "short is kept after a well's layers, and is refused anywhere else" {
+  var driver = Driver.new()
+  expect driver.press("a").contains("sand 10, short (optional)")
+  _ = driver.press(escape)
+  _ = driver.press(add_well("Garden", "300", "clay 3, sand 10, short", "5", "8", "12"))
+  garden = copy driver.app.survey
+  expect garden.section.sites[0].well.is_short
+  expect driver.press("e").contains("Layers clay 3, sand 10, short")
+
+  (layers, reason) = each(
+    ("short", "List the layers before short"),
+    ("clay 3, short, sand 10", "Put short after the last layer"),
+  )
+  expect shows(driver.press("{down.repeat(3)}{erase}{layers}{finish}"), ["Edit Garden", reason])
+  expect driver.press("{erase}clay 3, sand 10, SHORT{finish}").contains("Recorded at 300 m")
+  expect driver.app.survey == garden and driver.app.history.size == 1
+}

@@ -25,6 +25,8 @@ pub data Well {
   position: Position,
   ground: Height,
   layers: Layers,
+  // The hole stops short of layers that deeper wells on either side may have in common.
+  is_short: Bool = false,
   water: Water = Water {},
   // The depth of the pump's intake, if the well has a pump.
   intake: Depth? = none,
@@ -79,6 +81,8 @@ pub type LayersError =
   | unknown_material(Text)
   | bad_depth(Material)
   | not_deeper(Layer, above: Depth)
+  | short_alone
+  | short_too_early
 
 pub fn LayersError.message(self) -> Text {
   match self {
@@ -87,14 +91,31 @@ pub fn LayersError.message(self) -> Text {
     :bad_depth(material) =>
       "After {material.name}, give the depth in metres at which it ends, and then a comma."
     :not_deeper(layer, above) => "The {layer.material.name} can't end at {metres(layer.bottom)} m, as it begins at {metres(above)} m."
+    :short_alone => "List the layers before short, as in: clay 3, sand 10, short"
+    :short_too_early => "Put short after the last layer, as in: clay 3, sand 10, short"
   }
 }
+
+// The last entry in a short well's list of layers.
+const short_word = "short"
+
+// Reads a well's layers, and whether `short` follows them.
+pub fn parse_log(text: Str) -> (Layers, Bool) {
+  entries = text.split(',').filter(entry => not entry.is_blank())
+  is_short = entries.last() is some(last) and is_short_word(last)
+  if not is_short { return (parse_layers(text), false) }
+  if entries.size == 1 { fail LayersError.short_alone }
+  (parse_layers(entries[..entries.size - 1].join(",")), true)
+}
+
+fn is_short_word(entry: Str) -> Bool { entry.trim().equals_no_case_ascii(short_word) }
 
 // Reads each layer's material and the depth at which it ends, as in "clay 4.5, sand 12, rock 30".
 pub fn parse_layers(text: Str) -> Layers {
   var layers = List<Layer>()
   for entry in text.split(',') {
     if entry.is_blank() { continue }
+    if is_short_word(entry) { fail LayersError.short_too_early }
     layer = parse_layer(entry.trim())
     above = top_of(layers, layers.size)
     if layer.bottom <= above { fail LayersError.not_deeper(layer, above) }
@@ -113,6 +134,8 @@ fn parse_layer(entry: Str) -> Layer {
   Layer { material, bottom }
 }
 
-pub fn format_layers(layers: [Layer]) -> Text {
-  layers.map(layer => "{layer.material.name} {metres(layer.bottom)}").join(", ")
+pub fn format_log(layers: [Layer], is_short: Bool) -> Text {
+  var entries = layers.map(layer => "{layer.material.name} {metres(layer.bottom)}")
+  if is_short { entries.push(short_word) }
+  entries.join(", ")
 }

@@ -17,6 +17,20 @@ test "notes that make no sense are refused" {
   expect parse_layers(each("clay 9, sand 4", "clay 9, sand 9")) fails :not_deeper(_, 900)
 }
 
-test "layers read back as they were written" (layers: Layers) {
-  expect parse_layers(format_layers(layers)) == layers
+test "short, in any letter case, may follow the last layer" {
+  layers = parse_layers("clay 3, sand 10")
+  expect parse_log("clay 3, sand 10,{each("short", " SHORT ", " Short, ")}") == (layers, true)
+  expect parse_log("clay 3, sand 10") == (layers, false)
+}
+
+test "short is refused alone, or earlier in the list" {
+  expect parse_log(each("short", ", Short,")) fails :short_alone
+  expect parse_log(
+    each("short, clay 3", "clay 3, short, sand 10", "clay 3, short, short")
+  ) fails :short_too_early
+  expect parse_log("clay 3, short 10") fails :unknown_material("short")
+}
+
+test "layers read back as they were written" (layers: Layers, is_short: Bool) {
+  expect parse_log(format_log(layers, is_short)) == (layers, is_short)
 }
