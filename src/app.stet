@@ -3,7 +3,8 @@
 import ./example
 import ./form { Field, Form, Mistake }
 import ./link { Link }
-import ./section { PositionTaken, differs_only_in_gap }
+import ./section { PositionTaken, differs_only_between }
+import ./site { Ends }
 import ./slide { Direction }
 import ./survey { Outlook, Survey, Trial }
 
@@ -247,7 +248,7 @@ pub fn App.link_in_next_gap(edit self, linker: Linker, direction: Direction) {
 pub fn App.toggle_link(edit self, linker: Linker) {
   spec before = (old @survey).section.sites
   claim can_undo(old self, self)
-  claim differs_only_in_gap(before, @survey.section.sites, linker.gap)
+  claim differs_only_between(before, @survey.section.sites, Ends.of_gap(linker.gap))
 
   // A link that's in the way isn't removed to make room.
   claim every other in before[linker.gap].links {
@@ -261,12 +262,12 @@ pub fn App.toggle_link(edit self, linker: Linker) {
   (gap, chosen) = (linker.gap, linker.chosen)
   var survey = copy @survey
   if survey.section.sites[gap].links.has(chosen) {
-    survey.section.unlink(gap, chosen)
+    survey.section.unlink(Ends.of_gap(gap), chosen)
     @notice = "Unlinked {chosen.left + 1} ↔ {chosen.right + 1}."
     return @change(survey)
   }
 
-  survey.section.link(gap, chosen) catch refusal {
+  survey.section.link(Ends.of_gap(gap), chosen) catch refusal {
     @notice = match refusal {
       :different_materials => "Refused: those layers are of different materials."
       :crosses(other) => "Refused: that would cross the link {other.left + 1} ↔ {other.right + 1}."

@@ -1,6 +1,7 @@
 // A made-up village, for a newcomer to explore. The school's pump is set too high, on purpose.
 import ./link { Link }
 import ./section { Section }
+import ./site { Ends }
 import ./well { Water, Well, parse_layers }
 
 pub fn village() -> Section {
@@ -17,7 +18,7 @@ fn build() -> Section {
     [(0, 0), (3, 1), (4, 2)],
   ]
   for gap, pairs in links {
-    for (left, right) in pairs { section.link(gap, Link { left, right }) }
+    for (left, right) in pairs { section.link(Ends.of_gap(gap), Link { left, right }) }
   }
 
   section

@@ -2,7 +2,7 @@
 import ./fill { Band }
 import ./length { Depth, Height, Position }
 import ./levels { DryLevel, Levels }
-import ./section { Section, Site }
+import ./section { Section }
 import ./well { Material, Well, top_of }
 
 // The direction in which a layer thins to nothing.

@@ -3,6 +3,7 @@ import ./length { Position }
 import ./levels { Levels }
 import ./samples { Sketch, build, pair, pumps, well_at }
 import ./survey { Survey, Trial }
+import ./site { Ends }
 import ./well { Material, Water }
 
 data Shown { glyph: Char, style: Style }
@@ -421,8 +422,8 @@ test "a water line that runs along a boundary is dashed, and both can be followe
     _ = section.add(Well { ..well_at(metres, "clay 4.5, sand 11.5"), water })
   }
 
-  section.link(0, Link { left: 0, right: 0 })
-  section.link(0, Link { left: 1, right: 1 })
+  section.link(Ends.of_gap(0), Link { left: 0, right: 0 })
+  section.link(Ends.of_gap(0), Link { left: 1, right: 1 })
   expect drawing(App.new(Survey { section }), (29, 15)).text.contains(line)
 }
 

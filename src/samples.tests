@@ -1,7 +1,9 @@
 // Wells and sections for other modules' tests.
+import random
 import ./length { Depth, Position }
 import ./link { Link }
 import ./section { Section }
+import ./site { Ends, partner }
 import ./well { Layer, Material, Water, Well, parse_log }
 
 // A well on level ground, whose position is in metres.
@@ -15,7 +17,7 @@ pub fn pair(left: Str, right: Str, links: [(Size, Size)] = []) -> Section {
   var section = Section.new()
   _ = section.add(well_at(0, left))
   _ = section.add(well_at(100, right))
-  for (from, to) in links { section.link(0, Link { left: from, right: to }) }
+  for (from, to) in links { section.link(Ends.of_gap(0), Link { left: from, right: to }) }
   section
 }
 
@@ -46,6 +48,7 @@ pub data Sketch {
   dries_up: Bool,
   intake: u16?,
   links: List<(u8, u8)>,
+  pair_links: List<(u8, u8)>,
 }
 
 pub fn Sketch.well(self) -> Well {
@@ -85,12 +88,53 @@ pub fn build(sketches: [Sketch]) -> Section {
   }
 
   for gap in 0..section.sites.size - 1 {
-    for (from, to) in sketches[gap].links {
-      left = Int(from) % section.sites[gap].well.layers.size
-      right = Int(to) % section.sites[gap + 1].well.layers.size
-      section.link(gap, Link { left, right }) catch _ {}
+    try_links(edit section, Ends.of_gap(gap), sketches[gap].links)
+    if partner(section.sites, gap) is some(right) {
+      try_links(edit section, Ends { left: gap, right }, sketches[gap].pair_links)
     }
   }
 
   section
+}
+
+pub fn try_links(edit section: Section, ends: Ends, links: [(u8, u8)]) {
+  for (from, to) in links {
+    left = Int(from) % section.sites[ends.left].well.layers.size
+    right = Int(to) % section.sites[ends.right].well.layers.size
+    section.link(ends, Link { left, right }) catch _ {}
+  }
+}
+
+// A line of wells that's crowded with pairs and links, which `build` seldom makes. The outermost
+// wells are full, and all are of like size.
+pub fn crowded(seed: u32) -> Section {
+  var rng = random.new(seed), section = Section.new(), position = 0
+  count = 3 + rng.below(4)
+  for at in 0..count {
+    position += 1 + rng.below(30_000)
+    well = random_well(edit rng, position)
+    _ = section.add(Well { ..well, is_short: well.is_short and 0 < at < count - 1 })
+  }
+
+  for _ in 0..rng.below(40 * count) {
+    left = rng.below(count - 1)
+    right = if rng.below(2) == 0 { left + 1 } else { partner(section.sites, left) else left + 1 }
+    try_links(edit section, Ends { left, right }, [(u8(rng.below(60)), u8(rng.below(60)))])
+  }
+
+  section
+}
+
+pub fn random_well(edit rng: random.Rng, position: Position) -> Well {
+  is_short = rng.below(3) > 0
+  var layers = List<Layer>(), bottom = 0
+  for _ in 0..=rng.below(if is_short { 4 } else { 6 }) {
+    bottom += 1 + rng.below(if rng.below(5) == 0 { 3 } else { 1200 })
+    layers.push(Layer { material: Material.all[rng.below(2 + rng.below(2))], bottom })
+  }
+
+  wet = rng.below(1000)
+  water = Water { wet, dry: wet + rng.below(1000) }
+  ground = rng.below(2000) - 1000
+  Well { name: "W{position}", position, ground, layers, is_short, water, intake: rng.below(4000) }
 }

@@ -1,5 +1,6 @@
+import random
 import ./example
-import ./samples { Sketch, build, pair, well_at }
+import ./samples { Sketch, build, crowded, pair, random_well, well_at }
 
 fn links_of(section: Section, gap: Size) -> List<(Size, Size)> {
   section.sites[gap].links.map(link => (link.left, link.right))
@@ -18,9 +19,13 @@ test "wells stand in order along the line, and no two share a spot" {
 
 test "a link that would cross another is refused" {
   var section = pair("clay 4, sand 9", "sand 3, clay 8", [(0, 1)])
-  expect section.link(0, Link { left: 1, right: 0 }) fails :crosses(Link { left: 0, right: 1 })
-  section.unlink(0, Link { left: 0, right: 1 })
-  section.link(0, Link { left: 1, right: 0 })
+  expect section.link(Ends.of_gap(0), Link { left: 1, right: 0 }) fails :crosses(Link {
+    left: 0,
+    right: 1,
+  })
+
+  section.unlink(Ends.of_gap(0), Link { left: 0, right: 1 })
+  section.link(Ends.of_gap(0), Link { left: 1, right: 0 })
   expect links_of(section, 0) == [(1, 0)]
 }
 
@@ -34,11 +39,11 @@ test "one layer can split in two" {
 
 test "unlinking one branch of a split layer keeps the other" {
   var section = pair("sand 9", "sand 3, clay 5, sand 9", [(0, 0), (0, 2)])
-  section.unlink(0, Link { left: 0, right: 0 })
+  section.unlink(Ends.of_gap(0), Link { left: 0, right: 0 })
   expect links_of(section, 0) == [(0, 2)]
 
   section = pair("sand 3, clay 5, sand 9", "sand 9", [(0, 0), (2, 0)])
-  section.unlink(0, Link { left: 2, right: 0 })
+  section.unlink(Ends.of_gap(0), Link { left: 2, right: 0 })
   expect links_of(section, 0) == [(0, 0)]
 }
 
@@ -108,4 +113,84 @@ test "a correction changes only that well" (sketches: List<Sketch>, new: Sketch)
       expect each_site.well == if other == at { well } else { before.sites[other].well }
     }
   }
+}
+
+test "a pair keeps its links while short wells come and go between them" {
+  var section = linked_pair()
+  _ = section.add(well_at(50, "clay 3, short"))
+  _ = section.add(well_at(70, "clay 3, short"))
+  expect section.links(Ends { left: 0, right: 3 }) == linked_pair().sites[0].links
+  expect section.sites.all(site => site.links.is_empty())
+
+  _ = section.correct(1, well_at(-50, "clay 3, short"))
+  section.remove(2)
+  section.remove(0)
+  expect section == linked_pair()
+}
+
+test "a pair loses its links when a full well comes between them, or one of them is made short" {
+  var section = linked_pair()
+  _ = section.add(well_at(50, "clay 3, short"))
+  (at, well) =
+    each((1, well_at(50, "clay 3")), (2, well_at(100, "clay 2, sand 12, rock 15, short")))
+  _ = section.correct(at, well)
+  expect section.link_count() == 0
+}
+
+// Every two wells that can be linked, worked out from the ticket's words.
+fn linkable(section: Section) -> List<Ends> {
+  wells = section.sites.map(site => site.well)
+  var found = List<Ends>()
+  for left in 0..wells.size {
+    for right in left + 1..wells.size {
+      are_full = not wells[left].is_short and not wells[right].is_short
+      if right == left + 1 or (are_full and wells[left + 1..right].all(well => well.is_short)) {
+        found.push(Ends { left, right })
+      }
+    }
+  }
+
+  found
+}
+
+// A layer as the mechanic knows it: by its well's name, its material and its bottom.
+type Named = (Text, Layer)
+
+fn named_links(section: Section) -> List<(Named, Named)> {
+  linkable(section).flat_map(ends => {
+    (left, right) = (section.sites[ends.left].well, section.sites[ends.right].well)
+    section.links(ends)
+      .map(link => ((left.name, left.layers[link.left]), (right.name, right.layers[link.right])))
+  })
+}
+
+test "after any edit, a link is kept just if its layers are, and its wells can still be linked" (
+  seed: u32,
+) {
+  before = crowded(seed)
+  var rng = random.new(seed + u64(1)), after = copy before
+  at = rng.below(before.sites.size)
+  var well = copy before.sites[at].well
+  position = rng.below(before.sites[before.sites.size - 1].well.position + 9000) - 3000
+  if before.well_at(position) is not none { return }
+
+  match each(0..6) {
+    0 => _ = after.add(random_well(edit rng, position))
+    1 => after.remove(at)
+    2 => _ = after.correct(at, Well { ..well, position })
+    3 => _ = after.correct(at, Well { ..well, is_short: not well.is_short })
+    4 => _ = after.correct(at, Well { ..well, position, is_short: not well.is_short })
+    else => {
+      if well.layers.size > 1 { _ = well.layers.remove(rng.below(well.layers.size)) }
+      _ = after.correct(at, well)
+    }
+  }
+
+  expected = named_links(before).filter(((from, to)) => linkable(after).any(ends => {
+    (left, right) = (after.sites[ends.left].well, after.sites[ends.right].well)
+    (left.name, right.name) == (from.0, to.0) and left.layers.has(from.1) and right.layers.has(to.1)
+  }))
+
+  expect after.link_count() == expected.size
+  expect expected.all(link => named_links(after).has(link))
 }
