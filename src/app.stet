@@ -3,7 +3,7 @@
 import ./example
 import ./form { Field, Form, Mistake }
 import ./link { Link }
-import ./section { PositionTaken, differs_only_between }
+import ./section { LinkRefusal, PositionTaken, Section, differs_only_between }
 import ./site { Ends }
 import ./slide { Direction }
 import ./survey { Outlook, Survey, Trial }
@@ -268,11 +268,7 @@ pub fn App.toggle_link(edit self, linker: Linker) {
   }
 
   survey.section.link(Ends.of_gap(gap), chosen) catch refusal {
-    @notice = match refusal {
-      :different_materials => "Refused: those layers are of different materials."
-      :crosses(other) => "Refused: that would cross the link {other.left + 1} ↔ {other.right + 1}."
-    }
-
+    @notice = "Refused: {explain(refusal, survey.section, Ends.of_gap(gap))}."
     return
   }
 
@@ -284,4 +280,20 @@ pub fn App.toggle_link(edit self, linker: Linker) {
   @mode = :linking(Linker { gap, chosen: next })
   @notice = "Linked {chosen.left + 1} ↔ {chosen.right + 1}."
   @change(survey)
+}
+
+fn explain(refusal: LinkRefusal, section: Section, ends: Ends) -> Text {
+  match refusal {
+    :different_materials => "those layers are of different materials"
+    :crosses(other) => "that would cross the link {other.left + 1} ↔ {other.right + 1}"
+    :crosses_chain(found) if found.pair == ends =>
+      "that would cross the chain {name_layers(section, found.pair, found.chain)}"
+    :crosses_chain(found) =>
+      "that would make a chain cross the link {name_layers(section, found.pair, found.link)}"
+  }
+}
+
+fn name_layers(section: Section, ends: Ends, link: Link) -> Text {
+  (left, right) = (section.sites[ends.left].well, section.sites[ends.right].well)
+  "{left.name}'s {link.left + 1} ↔ {right.name}'s {link.right + 1}"
 }

@@ -1,6 +1,7 @@
 // The line of wells and the links between them: everything that the mechanic has said about the
 // ground.
 import json { Json }
+import ./chain { Crossing, first_crossing }
 import ./length { Position }
 import ./link { Link, none_cross, none_repeat }
 import ./site { Ends, Site, can_link, links_between, partner }
@@ -27,6 +28,7 @@ pub type Section { pub readonly sites: List<Site> = [] }
     "a pair's link must join two layers of one material in full wells with short ones between"
   claim every site in @sites { none_cross(site.links) and none_cross(site.pair_links) },
     "links must not cross"
+  claim first_crossing(@sites) is none, "a pair's link must not cross a chain through short wells"
   claim every site in @sites { none_repeat(site.links) and none_repeat(site.pair_links) },
     "a link must be listed only once"
 
@@ -34,7 +36,7 @@ pub Section is Json
 
 pub data PositionTaken { name: Text }
 
-pub type LinkRefusal = different_materials | crosses(Link)
+pub type LinkRefusal = different_materials | crosses(Link) | crosses_chain(Crossing)
 
 pub fn Section.new() -> Section { Section {} }
 
@@ -150,7 +152,10 @@ pub fn Section.link(edit self, ends: Ends, link: Link) {
   spec left = (old @sites)[ends.left].well.layers[link.left]
   spec right = (old @sites)[ends.right].well.layers[link.right]
   spec before = (old self).links(ends)
-  claim fails == (left.material != right.material or before.any(other => link.crosses(other)))
+  claim fails
+    == (left.material != right.material
+      or before.any(other => link.crosses(other))
+      or first_crossing(with_link(old @sites, ends, link)) is not none)
   claim if fails { identical(self, old self) }
   claim differs_only_between(old @sites, @sites, ends)
   claim if succeeds {
@@ -165,12 +170,16 @@ pub fn Section.link(edit self, ends: Ends, link: Link) {
     fail LinkRefusal.crosses(crossed)
   }
 
-  edit site = @sites[ends.left]
-  if ends.are_neighbors() {
-    site.links.push_unique(link)
-  } else {
-    site.pair_links.push_unique(link)
-  }
+  linked = with_link(@sites, ends, link)
+  if first_crossing(linked) is some(crossing) { fail LinkRefusal.crosses_chain(crossing) }
+  @sites = linked
+}
+
+fn with_link(take sites: List<Site>, ends: Ends, link: Link) -> List<Site> {
+  edit site = sites[ends.left]
+  edit links = if ends.are_neighbors() { site.links } else { site.pair_links }
+  links.push_unique(link)
+  sites
 }
 
 pub fn Section.unlink(edit self, ends: Ends, link: Link) {
@@ -213,6 +222,10 @@ fn Section.rearranged(self, line: [Placed]) -> Section {
     links: if at + 1 < line.size { @kept_links(line[at], line[at + 1]) } else { [] },
     pair_links: if partner(bare, at) is some(far) { @kept_links(line[at], line[far]) } else { [] },
   })
+
+  if first_crossing(sites) is not none {
+    panic("an edit completes no chain, and reorders no layers")
+  }
 
   Section { sites }
 }

@@ -2,8 +2,10 @@ import sim
 import system { FakeDisk, FakeLog }
 import tasks
 import ./example
+import ./link { Link }
 import ./pump { Pipework }
-import ./samples { Sketch, build }
+import ./samples { Sketch, build, pair, well_at }
+import ./site { Ends }
 
 with Fs, Disk, FileInfo, FileControl = FakeDisk.new(), Log = FakeLog.new()
 
@@ -33,6 +35,30 @@ test "a file that breaks a rule is refused" {
     (`"wet_cm":1000,"dry_cm":1650,"dries_up":false`, `"wet_cm":3601,"dries_up":true`),
     (`"intake_cm"`, `"intake"`),
     (`"pipe_length_cm":300`, `"pipe_length_cm":0`),
+  )
+  expect good.contains(part)
+  io.save(file, good.replace(part, damaged))
+  expect open(file) fails json.Error { .. }
+}
+
+test "a file whose pair has a link that breaks a rule is refused" {
+  var section = pair("sand 1, sand 2, sand 3, rock 4", "sand 1, sand 2, sand 3", [(2, 2)])
+  _ = section.add(well_at(50, "sand 1, short"))
+  section.link(Ends.of_gap(0), Link { left: 1, right: 0 })
+  section.link(Ends.of_gap(1), Link { left: 0, right: 1 })
+  good = json.encode(Survey { section })
+  io.save(file, good)
+  expect open(file).0.section == section
+
+  own = `{"left":2,"right":2}`
+  (part, damaged): (Str, Text) = each(
+    (own, `{"left":0,"right":2}`),  // This crosses the chain.
+    (own, `{"left":2,"right":1},{"left":1,"right":2}`),
+    (own, `{"left":3,"right":2}`),
+    (own, `{"left":2,"right":3}`),
+    (own, "{own},{own}"),
+    (`"is_short":true`, `"is_short":false`),
+    (`"is_short":false`, `"is_short":true`),
   )
   expect good.contains(part)
   io.save(file, good.replace(part, damaged))
