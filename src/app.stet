@@ -4,7 +4,7 @@ import ./example
 import ./form { Field, Form, Mistake }
 import ./link { Link }
 import ./section { LinkRefusal, PositionTaken, Section, differs_only_between }
-import ./site { Ends }
+import ./site { Ends, all_ends }
 import ./slide { Direction }
 import ./survey { Outlook, Survey, Trial }
 
@@ -15,8 +15,8 @@ pub type Mode =
   | confirming_removal(Size)
   | linking(Linker)
 
-// The pair of layers that the mechanic is pointing at.
-pub data Linker { gap: Size, chosen: Link = Link { left: 0, right: 0 } }
+// The two wells that the mechanic is linking, and the layer in each that he's pointing at.
+pub data Linker { ends: Ends, chosen: Link = Link { left: 0, right: 0 } }
 
 // What undo or redo brings back.
 pub data Version { survey: Survey, trial: Trial }
@@ -235,49 +235,50 @@ pub fn App.start_linking(edit self) {
   sites = @survey.section.sites
   if sites.size < 2 { return @notice.add("Add a second well first.") }
   passed = sites.count(site => site.well.position <= @trial.position)
-  @mode = :linking(Linker { gap: (passed - 1).clamp(0, sites.size - 2) })
+  @mode = :linking(Linker { ends: Ends.of_gap((passed - 1).clamp(0, sites.size - 2)) })
   @is_zoomed = false
 }
 
-pub fn App.link_in_next_gap(edit self, linker: Linker, direction: Direction) {
-  gap = (linker.gap + direction.sign).floor_mod(@survey.section.sites.size - 1)
-  @mode = :linking(Linker { gap })
+pub fn App.link_next_wells(edit self, linker: Linker, direction: Direction) {
+  choices = all_ends(@survey.section.sites)
+  at = choices.find(linker.ends) else panic("the wells don't change while they're being linked")
+  @mode = :linking(Linker { ends: choices[(at + direction.sign).floor_mod(choices.size)] })
 }
 
-// Links the chosen layers and moves on to the next pair, or unlinks them if they're linked.
+// Links the chosen layers and moves on to the next two, or unlinks them if they're linked.
 pub fn App.toggle_link(edit self, linker: Linker) {
-  spec before = (old @survey).section.sites
+  spec before = (old @survey).section
   claim can_undo(old self, self)
-  claim differs_only_between(before, @survey.section.sites, Ends.of_gap(linker.gap))
+  claim differs_only_between(before.sites, @survey.section.sites, linker.ends)
 
   // A link that's in the way isn't removed to make room.
-  claim every other in before[linker.gap].links {
-    other == linker.chosen or @survey.section.sites[linker.gap].links.has(other)
+  claim every other in before.links(linker.ends) {
+    other == linker.chosen or @survey.section.links(linker.ends).has(other)
   }
 
-  claim if before[linker.gap].links.any(other => linker.chosen.crosses(other)) {
+  claim if before.links(linker.ends).any(other => linker.chosen.crosses(other)) {
     @survey == old @survey
   }
 
-  (gap, chosen) = (linker.gap, linker.chosen)
+  (ends, chosen) = (linker.ends, linker.chosen)
   var survey = copy @survey
-  if survey.section.sites[gap].links.has(chosen) {
-    survey.section.unlink(Ends.of_gap(gap), chosen)
+  if survey.section.links(ends).has(chosen) {
+    survey.section.unlink(ends, chosen)
     @notice = "Unlinked {chosen.left + 1} ↔ {chosen.right + 1}."
     return @change(survey)
   }
 
-  survey.section.link(Ends.of_gap(gap), chosen) catch refusal {
-    @notice = "Refused: {explain(refusal, survey.section, Ends.of_gap(gap))}."
+  survey.section.link(ends, chosen) catch refusal {
+    @notice = "Refused: {explain(refusal, survey.section, ends)}."
     return
   }
 
   next = Link {
-    left: min(chosen.left + 1, survey.section.sites[gap].well.layers.size - 1),
-    right: min(chosen.right + 1, survey.section.sites[gap + 1].well.layers.size - 1),
+    left: min(chosen.left + 1, survey.section.sites[ends.left].well.layers.size - 1),
+    right: min(chosen.right + 1, survey.section.sites[ends.right].well.layers.size - 1),
   }
 
-  @mode = :linking(Linker { gap, chosen: next })
+  @mode = :linking(Linker { ends, chosen: next })
   @notice = "Linked {chosen.left + 1} ↔ {chosen.right + 1}."
   @change(survey)
 }

@@ -11,11 +11,12 @@ import ./slide { Direction }
 import ./well { Well, top_of }
 
 pub fn show(section: Section, edit linker: Linker) {
-  (left, right) = (section.sites[linker.gap], section.sites[linker.gap + 1])
+  (left, right) = (section.sites[linker.ends.left], section.sites[linker.ends.right])
+  links = section.links(linker.ends)
   ui.panel("Link layers", width: :fixed(panel.width), height: :fill, () => {
-    linker.chosen.left = layer_list(:left, left.well, left.links, linker.chosen.left)
+    linker.chosen.left = layer_list(:left, left.well, links, linker.chosen.left)
     ui.separator()
-    linker.chosen.right = layer_list(:right, right.well, left.links, linker.chosen.right)
+    linker.chosen.right = layer_list(:right, right.well, links, linker.chosen.right)
   })
 
   if ui.is_pressed(:left) { ui.focus(Direction.left.name) }

@@ -9,6 +9,7 @@ import ./palette
 import ./pump { Verdict }
 import ./scale { Columns, Rows }
 import ./section { Section }
+import ./site { Ends }
 import ./survey { Outlook }
 import ./well { Well, top_of }
 
@@ -70,7 +71,7 @@ fn spot_at(section: Section, position: Position) -> Spot {
 fn focus(app: App) -> Position {
   :linking(linker) = app.mode else return app.trial.position
   sites = app.survey.section.sites
-  (sites[linker.gap].well.position + sites[linker.gap + 1].well.position) / 2
+  (sites[linker.ends.left].well.position + sites[linker.ends.right].well.position) / 2
 }
 
 // The whole section and every flag, or the selected layer with as much again above it and below it.
@@ -255,31 +256,44 @@ fn Picture.draw_trial_bore(edit self, column: Int, outlook: Outlook) {
   }
 }
 
+// A pair's links would run through its gaps' own, so it's either one pair's or all the neighbors'.
 fn Picture.draw_links(edit self, section: Section, linker: Linker) {
-  for gap, site in section.sites {
-    for link in site.links { @draw_link(section, gap, link, "•", :link) }
+  links = section.links(linker.ends)
+  if linker.ends.are_neighbors() {
+    for gap, site in section.sites {
+      for link in site.links { @draw_link(section, Ends.of_gap(gap), link, "•", :link) }
+    }
+  } else {
+    for link in links { @draw_link(section, linker.ends, link, "•", :link) }
   }
 
-  is_linked = section.sites[linker.gap].links.has(linker.chosen)
-  @draw_link(section, linker.gap, linker.chosen, if is_linked { "●" } else { "○" }, :chosen)
+  glyph = if links.has(linker.chosen) { "●" } else { "○" }
+  @draw_link(section, linker.ends, linker.chosen, glyph, :chosen)
 }
 
-// A line from the middle of one layer to the middle of the other.
+// A line from the middle of one layer to the middle of the other. It passes behind any short wells.
 fn Picture.draw_link(
   edit self,
   section: Section,
-  gap: Size,
+  ends: Ends,
   link: Link,
   glyph: Str,
   ink: palette.Ink,
 ) {
-  from = middle_height(section.sites[gap].well, link.left)
-  to = middle_height(section.sites[gap + 1].well, link.right)
-  first = @columns.wells[gap].column + scale.strip + 1
-  last = @columns.wells[gap + 1].column - scale.strip - 1
-  for column in max(first, 0)..=min(last, @frame.columns - 1) {
-    height = from + (to - from) * (column - first) / (last - first)
-    @overlay(column, @rows.row_of(height), glyph, ink)
+  (left, right) = (section.sites[ends.left].well, section.sites[ends.right].well)
+  (start, end) = (middle_height(left, link.left), middle_height(right, link.right))
+  heights = section.sites[ends.left..ends.right + 1].map(site => {
+    start + (end - start) * (site.well.position - left.position) / (right.position - left.position)
+  })
+
+  for gap in ends.left..ends.right {
+    (from, to) = (heights[gap - ends.left], heights[gap - ends.left + 1])
+    first = @columns.wells[gap].column + scale.strip + 1
+    last = @columns.wells[gap + 1].column - scale.strip - 1
+    for column in max(first, 0)..=min(last, @frame.columns - 1) {
+      height = from + (to - from) * (column - first) / (last - first)
+      @overlay(column, @rows.row_of(height), glyph, ink)
+    }
   }
 }
 

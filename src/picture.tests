@@ -1,9 +1,9 @@
 import ./example
 import ./length { Position }
 import ./levels { Levels }
-import ./samples { Sketch, build, pair, pumps, well_at }
+import ./samples { Sketch, build, crowded, pair, pumps, well_at }
 import ./survey { Survey, Trial }
-import ./site { Ends }
+import ./site { all_ends }
 import ./well { Material, Water }
 
 data Shown { glyph: Char, style: Style }
@@ -311,13 +311,25 @@ fn check_trial_bore(drawn: Drawing, app: App) {
 }
 
 // Next to each well, there's a dot at the middle of each linked or chosen layer, and nowhere else.
+// While a pair is being linked, only its gaps have dots, and only for its own links.
 fn check_links(drawn: Drawing, section: Section, linker: Linker) {
+  (first, last) = (linker.ends.left, linker.ends.right)
+  is_pair = last > first + 1
   for gap in 0..section.sites.size - 1 {
-    var links = copy section.sites[gap].links
-    if gap == linker.gap { links.push(linker.chosen) }
+    var links = if is_pair { List<Link>() } else { copy section.sites[gap].links }
+    if first <= gap < last {
+      if is_pair { links = section.sites[first].pair_links }
+      links.push(linker.chosen)
+    }
+
     (left, right) = (section.sites[gap].well, section.sites[gap + 1].well)
-    check_dots(drawn, drawn.well_columns[gap] + 2, left, links.map(link => link.left))
-    check_dots(drawn, drawn.well_columns[gap + 1] - 2, right, links.map(link => link.right))
+    if not first < gap < last {
+      check_dots(drawn, drawn.well_columns[gap] + 2, left, links.map(link => link.left))
+    }
+
+    if not first < gap + 1 < last {
+      check_dots(drawn, drawn.well_columns[gap + 1] - 2, right, links.map(link => link.right))
+    }
   }
 }
 
@@ -372,7 +384,7 @@ test "any section is drawn as its notes say" (
 
 test "the example's links are drawn between their layers" {
   var app = App.new(Survey { section: example.village() })
-  app.mode = :linking(Linker { gap: each(0..3), chosen: Link { left: 2, right: 0 } })
+  app.mode = :linking(Linker { ends: Ends.of_gap(each(0..3)), chosen: Link { left: 2, right: 0 } })
   check_drawing(app, each((48, 20), (30, 6), (150, 60)))
 }
 
@@ -382,6 +394,14 @@ test "any section's links are drawn between their layers" (sketches: List<Sketch
 
   app.start_linking()
   check_drawing(app, (25 + Int(size.0) % 50, 5 + Int(size.1) % 20))
+}
+
+test "a pair's links are drawn alone while it's being linked, and otherwise hidden" (seed: u32) {
+  var app = App.new(Survey { section: crowded(seed) })
+  for ends in all_ends(app.survey.section.sites) {
+    app.mode = :linking(Linker { ends })
+    check_drawing(app, (70, 16))
+  }
 }
 
 test "the trial well's intake is flagged, doubted or safe, as a real one is" {

@@ -35,6 +35,32 @@ pub fn partner(sites: [Site], left: Size) -> Size? {
   if short_count == 0 { none } else { left + 1 + short_count }
 }
 
+// The pair that this gap is between.
+pub fn pair_around(sites: [Site], gap: Size) -> Ends? {
+  require gap < sites.size
+  claim if result is some(pair) {
+    is_pair(sites, pair.left, pair.right) and pair.left <= gap < pair.right
+  }
+
+  claim every pair: Ends {
+    if is_pair(sites, pair.left, pair.right) and pair.left <= gap < pair.right { result == pair }
+  }
+
+  left = try sites[..gap + 1].find_last_where(site => not site.well.is_short)
+  Ends { left, right: try partner(sites, left) }
+}
+
+// Every two wells that can be linked, along the line. A pair comes after its last gap.
+pub fn all_ends(sites: [Site]) -> List<Ends> {
+  var found = List<Ends>()
+  for gap in 0..sites.size - 1 {
+    found.push(Ends.of_gap(gap))
+    if pair_around(sites, gap) is some(pair) and pair.right == gap + 1 { found.push(pair) }
+  }
+
+  found
+}
+
 pub fn can_link(sites: [Site], ends: Ends) -> Bool {
   claim result
     == (ends.left + 1 == ends.right < sites.size or is_pair(sites, ends.left, ends.right))

@@ -131,7 +131,7 @@ fn link_layers(edit app: App, take linker: Linker) {
   })
 
   app.mode = :linking(linker)
-  is_linked = app.survey.section.sites[linker.gap].links.has(linker.chosen)
+  is_linked = app.survey.section.links(linker.ends).has(linker.chosen)
   show_legend()
   footer(app, [
     ("←→", "well"),
@@ -147,7 +147,7 @@ fn link_layers(edit app: App, take linker: Linker) {
   // Tab would otherwise move the focus.
   ui.intercept_keys(event => {
     :key(:tab, mods) = event else return false
-    app.link_in_next_gap(linker, if mods.has_shift { :left } else { :right })
+    app.link_next_wells(linker, if mods.has_shift { :left } else { :right })
     true
   })
 }

@@ -7,6 +7,7 @@ import ./link { Link }
 import ./pump { Pipework }
 import ./samples { Sketch, Thickness, build, pair, pumps }
 import ./section { Section }
+import ./site { Ends }
 import ./survey { Survey, Trial }
 import ./well { Water }
 
@@ -174,6 +175,7 @@ const some_keys: List<Text> = [
   ".",
   "aNew\r{erase}60\r90\rsand 2, clay 3\r1\r2\r1.99\r",
   "e{down.repeat(3)}{erase}rock 1{finish}",
+  "e{down.repeat(3)}, short{finish}",
 ]
 
 // Works these out from the recorded numbers, and not through the code that raises the flag.
@@ -326,6 +328,8 @@ table Edit  | keys: Text {
   add       | "aNew\r{erase}200\r90\rsand 2, clay 3{finish}"
   rename    | "{onto_well}es{finish}"
   relayer   | "{onto_well}e{down.repeat(3)}{erase}rock 1, sand 21{finish}"
+  shorten   | "{onto_well}e{down.repeat(3)}, short{finish}"
+  add_short | "aDug\r{erase}100\r110\rclay 3, short{finish}"
   move      | "{onto_well}e{down}{erase}350{finish}"
   delete    | "{onto_well}dy"
   toggle    | "l "
@@ -333,7 +337,9 @@ table Edit  | keys: Text {
   pipework  | "p1{finish}"
 }
 
-fn count_links(survey: Survey) -> Int { survey.section.sites.flat_map(site => site.links).size }
+fn count_links(survey: Survey) -> Int {
+  survey.section.sites.flat_map(site => site.links + site.pair_links).size
+}
 
 test "whatever is edited, what's lost is announced, and undo brings each version back" (
   edits: List<Edit>,
@@ -356,7 +362,7 @@ test "whatever is edited, what's lost is announced, and undo brings each version
       :toggle | :branch =>
         expect gone.is_empty() and lost <= 1 and screen.contains("Unlinked") == (lost == 1)
       else => {
-        expect gone.size <= if step is :rename | :relayer | :move { 1 } else { 0 }
+        expect gone.size <= if step is :rename | :relayer | :shorten | :move { 1 } else { 0 }
         expect after.section.sites.size >= before.section.sites.size
         expect screen.contains("That removed {lost} link") == (lost > 0)
       }
@@ -528,7 +534,8 @@ test "a thin layer can be selected and zoomed in on" {
 test "the arrows choose a layer in either well" {
   var driver = village()
   _ = driver.press("l{right}{down}{left}{down}{down}")
-  expect driver.app.mode == :linking(Linker { gap: 0, chosen: Link { left: 2, right: 1 } })
+  expect driver.app.mode
+    == :linking(Linker { ends: Ends.of_gap(0), chosen: Link { left: 2, right: 1 } })
 }
 
 test "loading the example keeps the pipes that were typed in" {
