@@ -1,0 +1,64 @@
+// The straight lines that heights, depths and water levels follow between two wells.
+import ./length { Depth, Position }
+import ./levels { DryLevel, Levels }
+import ./well { Well }
+
+// How far a spot is on the way from one well to another.
+pub data Way { done: Size, whole: Size } where 0 < done < whole
+
+pub fn Way.between(left: Well, right: Well, position: Position) -> Way {
+  Way { done: position - left.position, whole: right.position - left.position }
+}
+
+// The straight line from one well's value to the other's, times `whole` so that it's exact.
+pub spec fn Way.line(self, from: Int, to: Int) -> Int { from * @whole + (to - from) * @done }
+
+// The value is within half a centimetre of that line.
+pub spec fn Way.is_on_line(self, value: Int, from: Int, to: Int) -> Bool {
+  -@whole <= 2 * (value * @whole - @line(from, to)) <= @whole
+}
+
+// The level is on that line, or less than a centimetre deeper. It's unknown if either well's is.
+pub spec fn Way.is_level(self, level: Depth?, left: Depth?, right: Depth?) -> Bool {
+  (some(from), some(to)) = (left, right) else return level is none
+  level is some(depth) and @line(from, to) <= depth * @whole < @line(from, to) + @whole
+}
+
+// Beside a well that dries up, its bottom stands in for its level, and the line is only a bound.
+pub spec fn Way.is_dry_level(self, level: DryLevel, left: Well, right: Well) -> Bool {
+  from = if left.water.dries_up { left.layers.last()?.bottom } else { left.water.dry }
+  to = if right.water.dries_up { right.layers.last()?.bottom } else { right.water.dry }
+  is_bound = left.water.dries_up or right.water.dries_up
+  match level {
+    :unknown => @is_level(none, from, to)
+    :at(depth) => @is_level(depth, from, to) and not is_bound
+    :over(depth) => @is_level(depth, from, to) and is_bound
+    :dries_up => false
+  }
+}
+
+fn Way.weighted_sum(self, from: Int, to: Int) -> Int { from * (@whole - @done) + to * @done }
+
+pub fn Way.nearest(self, from: Int, to: Int) -> Int {
+  claim @is_on_line(result, from, to)
+
+  (@weighted_sum(from, to) + @whole / 2).floor_div(@whole)
+}
+
+// A water level is rounded to the deeper side, so that rounding never hides a dry intake.
+fn Way.level(self, from: Depth?, to: Depth?) -> Depth? {
+  claim @is_level(result, from, to)
+
+  @weighted_sum(try from, try to).ceil_div(@whole)
+}
+
+pub fn Way.water(self, left: Well, right: Well) -> Levels {
+  claim result.is_in_order()
+
+  Levels { wet: @level(left.water.wet, right.water.wet), dry: @dry_level(left, right) }
+}
+
+fn Way.dry_level(self, left: Well, right: Well) -> DryLevel {
+  depth = @level(left.least_dry_level(), right.least_dry_level()) else return :unknown
+  if left.water.dries_up or right.water.dries_up { :over(depth) } else { :at(depth) }
+}
