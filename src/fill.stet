@@ -1,8 +1,8 @@
-// Fills the gap between two neighboring wells with bands, one on top of another. Each band runs
+// Fills the gap between two wells with bands, one on top of another. Each band runs
 // straight from one well to the other.
 import ./length { Depth }
 import ./link { Link, none_cross }
-import ./well { Layer, Layers, Material, top_of }
+import ./well { Layer, Material, top_of }
 
 // Where a band meets a well. If the band has tapered to nothing there, top and bottom are equal.
 pub data Span { top: Depth, bottom: Depth } where top <= bottom
@@ -54,11 +54,19 @@ pub spec fn is_stacked(bands: [Band], left_depth: Int, right_depth: Int) -> Bool
     }
 }
 
+// Each layer ends below the one above it. There may be none.
+spec fn is_descending(layers: [Layer]) -> Bool {
+  every at in 0..layers.size {
+    (if at == 0 { 0 } else { layers[at - 1].bottom }) < layers[at].bottom
+  }
+}
+
 // Goes down both wells together. Two linked layers make one band, and a layer with no link tapers
 // to nothing at the other well.
-pub fn bands(left: Layers, right: Layers, links: [Link]) -> List<Band> {
+pub fn bands(left: [Layer], right: [Layer], links: [Link]) -> List<Band> {
+  proved require is_descending(left), is_descending(right)
   proved require none_cross(links), links.all(link => link.fits(left, right))
-  claim is_stacked(result, left[left.size - 1].bottom, right[right.size - 1].bottom)
+  claim is_stacked(result, left.last()?.bottom else 0, right.last()?.bottom else 0)
   claim every band in result { agrees(band, left, right) }
   claim every link in links { result.any(band => band.source == :linked(link)) }
   claim every band in result { follows_links(band, links) }

@@ -1,21 +1,23 @@
 // What a well at any spot on the line would probably meet.
 import ./fill { Band }
-import ./length { Depth, Height, Position }
+import ./length { Height, Position }
 import ./levels { Levels }
+import ./parts { Spot }
 import ./section { Section }
+import ./site { Ends, pair_around }
 import ./way { Way }
 import ./well { Material, Well, top_of }
 
 // The direction in which a layer thins to nothing.
 pub type Taper = to_left | to_right
 
-// A layer as it's met at one spot.
-pub data Stratum { material: Material, top: Depth, bottom: Depth, taper: Taper? = none }
+// A layer as it's met at one spot. Under a hill between a pair, it can be deeper than any record.
+pub data Stratum { material: Material, top: Size, bottom: Size, taper: Taper? = none }
 
 // Nothing is known of the ground below the last stratum.
 pub data Forecast { ground: Height, strata: List<Stratum>, water: Levels }
 
-pub fn Forecast.known_depth(self) -> Depth { @strata.last()?.bottom else 0 }
+pub fn Forecast.known_depth(self) -> Size { @strata.last()?.bottom else 0 }
 
 spec fn matches_notes(found: Forecast, well: Well) -> Bool {
   found.ground == well.ground
@@ -45,36 +47,35 @@ pub fn at(section: Section, position: Position) -> Forecast? {
     right = section.sites[gap + 1].well
     if left.position < position < right.position {
       way = Way { done: position - left.position, whole: right.position - left.position }
-      bands = fill.bands(left.layers, right.layers, section.sites[gap].links)
       result is some(found)
         and follows_wells(found, left, right, way)
-        and follows_bands(found.strata, bands, way)
-        and has_no_holes(found.strata)
+        and if pair_around(section.sites, gap) is some(pair) {
+          upper = cut_all(parts.upper_bands(section, gap), way)
+          found.strata
+            == parts.joined(upper, lower_part(section, pair, position, found.ground, upper))
+        } else {
+          bands = fill.bands(left.layers, right.layers, section.sites[gap].links)
+          follows_bands(found.strata, bands, way)
+            and way.is_on_line(found.known_depth(), left.depth(), right.depth())
+        }
     }
   }
 
-  claim if result is some(found) { found.water.is_in_order() }
+  claim if result is some(found) {
+    is_stacked_from(found.strata, 0) and found.water.is_in_order()
+  }
 
   next = try section.sites.find_where(site => site.well.position >= position)
-  right = section.sites[next].well
-  if right.position == position { return recorded(right) }
+  if section.sites[next].well.position == position { return recorded(section.sites[next].well) }
   if next == 0 { return none }
-
-  left = section.sites[next - 1]
-  bands = fill.bands(left.well.layers, right.layers, left.links)
-  between(left.well, right, bands, Way.between(left.well, right, position))
+  in_gap(section, next - 1, position)
 }
 
-// The ground, the water and the end of what's known all run straight from one well to the other.
+// The ground and the water run straight from one well to the next, short or not.
 spec fn follows_wells(found: Forecast, left: Well, right: Well, way: Way) -> Bool {
   way.is_on_line(found.ground, left.ground, right.ground)
     and way.is_level(found.water.wet, left.water.wet, right.water.wet)
     and way.is_dry_level(found.water.dry, left, right)
-    and way.is_on_line(
-      depth_after(found.strata, found.strata.size),
-      left.layers[left.layers.size - 1].bottom,
-      right.layers[right.layers.size - 1].bottom,
-    )
 }
 
 // Each stratum comes from a band, and each band that's a centimetre thick here gives a stratum.
@@ -101,14 +102,15 @@ spec fn is_too_thin(band: Band, way: Way) -> Bool {
     < way.whole
 }
 
-// From the ground down, each stratum begins where the one above it ends, and has some thickness.
-spec fn has_no_holes(strata: [Stratum]) -> Bool {
+// From this depth down, each stratum begins where the one above it ends, and has some thickness.
+pub spec fn is_stacked_from(strata: [Stratum], depth: Int) -> Bool {
   every at in 0..strata.size {
-    strata[at].top == depth_after(strata, at) and strata[at].top < strata[at].bottom
+    strata[at].top == (if at == 0 { depth } else { strata[at - 1].bottom })
+      and strata[at].top < strata[at].bottom
   }
 }
 
-spec fn depth_after(strata: [Stratum], count: Int) -> Int {
+pub spec fn depth_after(strata: [Stratum], count: Int) -> Int {
   if 0 < count <= strata.size { strata[count - 1].bottom } else { 0 }
 }
 
@@ -122,17 +124,43 @@ fn recorded(well: Well) -> Forecast {
   Forecast { ground: well.ground, strata, water: well.water.levels() }
 }
 
-fn between(left: Well, right: Well, bands: [Band], way: Way) -> Forecast {
-  proved require fill.is_stacked(bands, left.depth(), right.depth())
-  claim follows_wells(result, left, right, way)
-  claim follows_bands(result.strata, bands, way)
-  claim has_no_holes(result.strata)
-  claim result.water.is_in_order()
+fn in_gap(section: Section, gap: Size, position: Position) -> Forecast {
+  (left, right) = (section.sites[gap].well, section.sites[gap + 1].well)
+  way = Way.between(left, right, position)
+  ground = way.nearest(left.ground, right.ground)
+  strata = if pair_around(section.sites, gap) is some(pair) {
+    upper = cut_all(parts.upper_bands(section, gap), way)
+    parts.joined(upper, lower_part(section, pair, position, ground, upper))
+  } else {
+    cut_all(fill.bands(left.layers, right.layers, section.sites[gap].links), way)
+  }
+
+  Forecast { ground, strata, water: way.water(left, right) }
+}
+
+fn lower_part(
+  section: Section,
+  pair: Ends,
+  position: Position,
+  ground: Height,
+  upper: [Stratum],
+) -> List<Stratum> {
+  spot = Spot.new(section, pair, position, ground)
+  parts.beneath(upper.last()?.bottom else 0, parts.lower_bands(section, pair), spot)
+}
+
+fn cut_all(bands: [Band], way: Way) -> List<Stratum> {
+  spec left_depth = bands.last()?.left.bottom else 0
+  spec right_depth = bands.last()?.right.bottom else 0
+  proved require fill.is_stacked(bands, left_depth, right_depth)
+  claim follows_bands(result, bands, way)
+  claim is_stacked_from(result, 0)
+  claim way.is_on_line(depth_after(result, result.size), left_depth, right_depth)
 
   var strata = List<Stratum>()
   for at, band in bands {
     // The strata so far are cut from the bands so far, and end where the last of those does.
-    invariant has_no_holes(strata) and follows_bands(strata, bands[..at], way)
+    invariant is_stacked_from(strata, 0) and follows_bands(strata, bands[..at], way)
     invariant if bands[..at].last() is some(above) {
       depth_after(strata, strata.size) == way.nearest(above.left.bottom, above.right.bottom)
     } else {
@@ -143,10 +171,7 @@ fn between(left: Well, right: Well, bands: [Band], way: Way) -> Forecast {
     if stratum.top < stratum.bottom { strata.push(stratum) }
   }
 
-  // The last band ends at the bottom of both wells.
-  prove way.is_on_line(depth_after(strata, strata.size), left.depth(), right.depth())
-
-  Forecast { ground: way.nearest(left.ground, right.ground), strata, water: way.water(left, right) }
+  strata
 }
 
 fn cut(band: Band, way: Way) -> Stratum {
@@ -161,7 +186,7 @@ fn cut(band: Band, way: Way) -> Stratum {
   }
 }
 
-fn taper_of(band: Band) -> Taper? {
+pub fn taper_of(band: Band) -> Taper? {
   match band.source {
     :linked(_) => none
     :left_only(_) => :to_right

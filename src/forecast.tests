@@ -84,6 +84,8 @@ test "the largest numbers don't overflow" {
 test "strata are stacked, and hold a blend of both wells' materials" (sketches: List<Sketch>) {
   section = build(sketches)
   for gap in 0..section.sites.size - 1 {
+    // The ground between a pair follows another rule, which parts.tests checks.
+    if pair_around(section.sites, gap) is not none { continue }
     (left, right) = (section.sites[gap].well, section.sites[gap + 1].well)
     for position in spots_between(left, right) {
       found = found_at(section, position)

@@ -84,3 +84,98 @@ test "a pair's links go when the well between them is made full, and undo and re
   expect driver.press("u").contains("Undid") and driver.app.survey == before
   expect driver.press("r").contains("Redid") and driver.app.survey == after
 }
+
+// The panel's rows of layers, each with only the depth at which it ends, as in "clay 3, sand 10".
+fn layers_in(screen: Str) -> Text {
+  var layers = List<Text>()
+  for row in screen.lines() {
+    (before, some(after)) = row.cut_text("–") else continue
+    words = before.words().list()
+    layers.push("{words[words.size - 2]} {after.replace(" m", "").trim_suffix("│").trim()}")
+  }
+
+  layers.join(", ")
+}
+
+fn layers_at(edit driver: Driver, metres: Int) -> Text { layers_in(driver.press(go_to(metres))) }
+
+const at_150 = "clay 4.5, sand 13.5, clay 22.75, sand 32, rock 46.5"
+const at_270 = "clay 3.3, sand 12.3, clay 21.75, sand 31.2, rock 45.3"
+
+const at_270_with_no_pair =
+  "clay 3.3, sand 10.5, clay 11.4 thins ▸, sand 12.3 thins ▸, rock 13.8 thins ▸"
+
+test "deep layers pass beneath a short well that has no links" {
+  var driver = before_linking_garden()
+  expect layers_at(edit driver, 150)
+    == "clay 1.5 ◂ thins, sand 5 ◂ thins, sand 13.5, clay 22.75, sand 32, rock 46.5"
+}
+
+test "once the short well is linked, nothing thins, and the cautions go by both parts" {
+  var driver = village()
+  expect layers_at(edit driver, 150) == at_150
+  expect layers_at(edit driver, 450) == "clay 5.5, sand 15.5, clay 25.25, sand 35, rock 48.5"
+  expect layers_at(edit driver, 270) == at_270
+  screen = driver.press("++")
+  expect shows(screen, ["Unknown below 45.3 m", "Dry season water 8.2 m down", "needed 4 × 3 m"])
+  expect shows(screen, ["Intake, 6 pipes", "Under water all year"]) and not screen.contains("?")
+}
+
+fn with_rock_in_garden() -> Driver {
+  var driver = village()
+  expect driver.press(edit_layers(300, "clay 3, rock 10, short")).contains("That removed 2 links")
+  _ = driver.press(school_and_garden() + toggle(5, 2) + escape)
+  _ = driver.press(garden_and_post() + toggle(2, 5) + escape)
+  driver
+}
+
+test "rock that's linked to a short well reaches up to it, and the layers above it thin" {
+  var driver = with_rock_in_garden()
+  expect layers_at(edit driver, 150)
+    == "clay 4.5, sand 9 thins ▸, clay 13.5 thins ▸, sand 18 thins ▸, rock 46.5"
+}
+
+test "a well that's full, or isn't between a pair, pulls the deep layers up as it always did" {
+  var driver = village()
+  _ = driver.press(each(edit_layers(300, "clay 3, sand 10"), "{go_to(600)}dy"))
+  expect layers_at(edit driver, 270) == at_270_with_no_pair
+  expect layers_at(edit driver, 300) == "clay 3, sand 10"
+  _ = driver.press("u")
+  expect layers_at(edit driver, 270) == at_270
+}
+
+test "a pair keeps its links when the short well is deleted" {
+  var driver = village()
+  _ = driver.press("{go_to(300)}dy")
+  expect driver.app.survey.section.link_count() == 5
+  expect layers_at(edit driver, 300) == "clay 7, sand 17, clay 26.5, sand 36, rock 50"
+}
+
+fn with_pit() -> Driver {
+  var driver = village()
+  expect driver.press(add_well(["Pit", "450", "1128", "clay 2, sand 12, short", "", "", ""]))
+    .contains("That removed 2 links")
+  _ = driver.press("{go_to(300)}l  \t  {escape}")
+  driver
+}
+
+test "deep layers pass beneath two short wells" {
+  var driver = with_pit()
+  expect layers_at(edit driver, 360) == "clay 2.6, sand 11, clay 20.6, sand 30.2, rock 44"
+}
+
+test "a short well that dries up is flagged, and bounds the water beside it" {
+  var driver = village()
+  expect driver.press("{go_to(300)}e{up}{up}{erase}dry{finish}")
+    .starts_with("! 1 INTAKE ABOVE DRY SEASON WATER: Garden")
+  expect layers_at(edit driver, 150) == at_150
+  expect shows(driver.press(""), ["Dry season water over 10 m", "Pipes needed unknown"])
+}
+
+test "a pair's own wells show just their records, and nothing is predicted beyond them" {
+  var driver = village()
+  expect layers_at(edit driver, 0) == "clay 6, sand 15, clay 24, sand 33, rock 48"
+  expect layers_at(edit driver, 600) == "clay 8, sand 19, clay 29, sand 39, rock 52"
+  expect layers_at(edit driver, each(-1, 601)) == ""
+  expect driver.press("").contains("Nothing is predicted")
+}
