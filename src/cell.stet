@@ -26,15 +26,27 @@ fn slices(found: Forecast, from: Int, to: Int) -> List<Slice> {
   parts.filter(slice => slice.thickness > 0)
 }
 
+// All that's below the hole is one slice, so that it never crowds out what was recorded.
+fn record_slices(found: Forecast, from: Int, to: Int) -> List<Slice> {
+  end = found.hole_depth()
+  if to <= end { return slices(found, from, to) }
+  slices(found, from, end)
+    + [Slice { stratum: thickest(slices(found, end, to)), thickness: to - end }]
+}
+
+fn thickest(parts: [Slice]) -> Stratum? { parts.max_by(slice => slice.thickness)?.stratum }
+
 // The cell that covers these depths. A cell can show only two colors. Between wells it shows its
 // two thickest slices, but at a real well no layer may be left out, so there the cell is marked.
 pub fn between_depths(found: Forecast, from: Int, to: Int, is_real_well: Bool) -> Cell {
   require from < to
 
-  parts = slices(found, from, to)
+  is_record = is_real_well and from < found.hole_depth()
+  parts = if is_record { record_slices(found, from, to) } else { slices(found, from, to) }
   if parts.size == 1 { return whole(parts[0].stratum) }
-  if parts.size > 2 and is_real_well {
-    return Cell { glyph: thin_layers, style: backdrop(found, from, to) }
+  if parts.size > 2 and is_record {
+    recorded = parts.filter(slice => slice.stratum?.is_below_hole != true)
+    return Cell { glyph: thin_layers, style: whole(thickest(recorded)).style }
   }
 
   var kept = copy parts
@@ -45,20 +57,17 @@ pub fn between_depths(found: Forecast, from: Int, to: Int, is_real_well: Bool) -
   (upper, lower) = (kept[0], kept[1])
   total = upper.thickness + lower.thickness
   eighths = (lower.thickness * 8 + total / 2) / total
-  split(upper.stratum, lower.stratum, if is_real_well { eighths.clamp(1, 7) } else { eighths })
+  split(upper.stratum, lower.stratum, if is_record { eighths.clamp(1, 7) } else { eighths })
 }
 
 // The style of whatever fills most of the cell, for a symbol that's drawn over it.
 pub fn backdrop(found: Forecast, from: Int, to: Int) -> Style {
-  whole(slices(found, from, to).max_by(slice => slice.thickness)?.stratum).style
+  whole(thickest(slices(found, from, to))).style
 }
 
 fn whole(stratum: Stratum?) -> Cell {
   layer = stratum else return Cell { glyph: " ", style: Style {} }
-  Cell {
-    glyph: palette.texture(layer.material),
-    style: palette.ground_style(layer.material, layer.taper),
-  }
+  Cell { glyph: palette.ground_glyph(layer), style: palette.ground_style(layer) }
 }
 
 fn split(upper: Stratum?, lower: Stratum?, lower_eighths: Int) -> Cell {

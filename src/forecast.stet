@@ -4,7 +4,7 @@ import ./length { Height, Position }
 import ./levels { Levels }
 import ./parts { Spot }
 import ./section { Section }
-import ./site { Ends, pair_around }
+import ./site { Ends, is_pair, pair_around }
 import ./way { Way }
 import ./well { Material, Well, top_of }
 
@@ -12,20 +12,36 @@ import ./well { Material, Well, top_of }
 pub type Taper = to_left | to_right
 
 // A layer as it's met at one spot. Under a hill between a pair, it can be deeper than any record.
-pub data Stratum { material: Material, top: Size, bottom: Size, taper: Taper? = none }
+pub data Stratum {
+  material: Material,
+  top: Size,
+  bottom: Size,
+  taper: Taper? = none,
+  // It's under a short well's hole, so it's only expected, unlike the strata above it.
+  is_below_hole: Bool = false,
+}
 
 // Nothing is known of the ground below the last stratum.
 pub data Forecast { ground: Height, strata: List<Stratum>, water: Levels }
 
 pub fn Forecast.known_depth(self) -> Size { @strata.last()?.bottom else 0 }
 
+// A real well's hole ends with its record, and the trial well's goes through all that's known.
+pub fn Forecast.hole_depth(self) -> Size {
+  @strata.last_where(stratum => not stratum.is_below_hole)?.bottom else 0
+}
+
+// The record comes first and is exact, and whatever follows it is marked as not being part of it.
 spec fn matches_notes(found: Forecast, well: Well) -> Bool {
   found.ground == well.ground
     and found.water.wet == well.water.wet
     and found.water.dry.exact() == well.water.dry
     and (found.water.dry is :dries_up) == well.water.dries_up
     and found.water.dry is not :over(_)
-    and found.strata.size == well.layers.size
+    and found.strata.size >= well.layers.size
+    and (every at in 0..found.strata.size {
+      found.strata[at].is_below_hole == (at >= well.layers.size)
+    })
     and every at in 0..well.layers.size {
       found.strata[at].material == well.layers[at].material
         and found.strata[at].top == (if at == 0 { 0 } else { well.layers[at - 1].bottom })
@@ -38,8 +54,14 @@ pub fn at(section: Section, position: Position) -> Forecast? {
   claim (result is not none)
     == (section.sites.any(site => site.well.position <= position)
       and section.sites.any(site => site.well.position >= position))
-  claim every site in section.sites {
-    if site.well.position == position { result is some(found) and matches_notes(found, site.well) }
+  claim every place in 0..section.sites.size {
+    well = section.sites[place].well
+    if well.position == position {
+      result is some(found)
+        and matches_notes(found, well)
+        and found.hole_depth() == well.depth()
+        and found.strata[well.layers.size..] == below_hole(section, place)
+    }
   }
 
   claim every gap in 0..section.sites.size - 1 {
@@ -51,8 +73,10 @@ pub fn at(section: Section, position: Position) -> Forecast? {
         and follows_wells(found, left, right, way)
         and if pair_around(section.sites, gap) is some(pair) {
           upper = cut_all(parts.upper_bands(section, gap), way)
-          found.strata
-            == parts.joined(upper, lower_part(section, pair, position, found.ground, upper))
+          found.strata == parts.joined(
+            upper,
+            lower_part(section, pair, position, found.ground, upper.last()?.bottom else 0),
+          )
         } else {
           bands = fill.bands(left.layers, right.layers, section.sites[gap].links)
           follows_bands(found.strata, bands, way)
@@ -66,7 +90,7 @@ pub fn at(section: Section, position: Position) -> Forecast? {
   }
 
   next = try section.sites.find_where(site => site.well.position >= position)
-  if section.sites[next].well.position == position { return recorded(section.sites[next].well) }
+  if section.sites[next].well.position == position { return at_well(section, next) }
   if next == 0 { return none }
   in_gap(section, next - 1, position)
 }
@@ -124,13 +148,33 @@ fn recorded(well: Well) -> Forecast {
   Forecast { ground: well.ground, strata, water: well.water.levels() }
 }
 
+fn at_well(section: Section, place: Size) -> Forecast {
+  var found = recorded(section.sites[place].well)
+  found.strata += below_hole(section, place)
+  found
+}
+
+fn below_hole(section: Section, place: Size) -> List<Stratum> {
+  spec is_between_pair = any left in 0..place {
+    any right in place + 1..section.sites.size { is_pair(section.sites, left, right) }
+  }
+
+  claim is_between_pair or result.is_empty()
+
+  well = section.sites[place].well
+  if not well.is_short { return [] }
+  pair = pair_around(section.sites, place) else return []
+  lower_part(section, pair, well.position, well.ground, well.depth())
+    .map(stratum => Stratum { ..stratum, is_below_hole: true })
+}
+
 fn in_gap(section: Section, gap: Size, position: Position) -> Forecast {
   (left, right) = (section.sites[gap].well, section.sites[gap + 1].well)
   way = Way.between(left, right, position)
   ground = way.nearest(left.ground, right.ground)
   strata = if pair_around(section.sites, gap) is some(pair) {
     upper = cut_all(parts.upper_bands(section, gap), way)
-    parts.joined(upper, lower_part(section, pair, position, ground, upper))
+    parts.joined(upper, lower_part(section, pair, position, ground, upper.last()?.bottom else 0))
   } else {
     cut_all(fill.bands(left.layers, right.layers, section.sites[gap].links), way)
   }
@@ -143,10 +187,10 @@ fn lower_part(
   pair: Ends,
   position: Position,
   ground: Height,
-  upper: [Stratum],
+  upper_depth: Size,
 ) -> List<Stratum> {
   spot = Spot.new(section, pair, position, ground)
-  parts.beneath(upper.last()?.bottom else 0, parts.lower_bands(section, pair), spot)
+  parts.beneath(upper_depth, parts.lower_bands(section, pair), spot)
 }
 
 fn cut_all(bands: [Band], way: Way) -> List<Stratum> {

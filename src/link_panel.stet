@@ -32,7 +32,7 @@ fn layer_list(side: Direction, well: Well, links: [Link], selected: Size) -> Siz
     depths = "{metres(top_of(well.layers, at))}–{metres(layer.bottom)} m"
     ui.styled_text([
       Run { text: "{if at == selected { "▸" } else { " " }}{at + 1} " },
-      palette.swatch(layer.material, none),
+      palette.swatch(layer.material),
       Run { text: " {layer.material.name} {depths}{partners(side, at, links)}" },
     ])
   })

@@ -201,6 +201,49 @@ test "a well that dries up is still flagged when the file is opened again" {
   expect screen.contains("dries up") and not screen.contains("×")
 }
 
+test "a short well and its pair's links are the same when the file is opened again" {
+  run_as_written()
+  Stdin.after(1s, "aSchool\r\r100\rclay 6, rock 48\x13aPost\r600\r100\rclay 8, rock 52\x13l  l")
+  Stdin.after(2s, "aGarden\r300\r100\rclay 3, short\x13q")
+  expect main() == 0
+  Stdin.after(500ms, "\t")
+  screen = screen_at_start()
+  expect screen.contains("clay 3–7 m expected") and screen.contains("rock 7–50 m expected")
+}
+
+test "in a file from before wells could be short, every well is full" {
+  run_as_written()
+  links = `[{"left":0,"right":0},{"left":1,"right":1}]`
+  sites = [
+    old_site("School", 0, 1132, [6, 15, 24, 33, 48], links),
+    old_site("Garden", 300, 1130, [3, 10], links),
+    old_site("Post", 600, 1138, [8, 19, 29, 39, 52], "[]"),
+  ]
+  io.save("wells.json", `{"section":{"sites":[` + sites.join(",") + "]}}")
+  Stdin.after(500ms, "g270\r")
+  screen = screen_at_start().replace("\u{a0}", " ")
+  for row in [
+    "clay 0–3.3 m",
+    "sand 3.3–10.5 m",
+    "clay 10.5–11.4 m thins ▸",
+    "sand 11.4–12.3 m thins ▸",
+    "rock 12.3–13.8 m thins ▸",
+    "Unknown below 13.8 m",
+  ] {
+    expect screen.contains(row)
+  }
+}
+
+fn old_site(name: Str, position: Int, ground: Int, bottoms: [Int], links: Str) -> Text {
+  materials = ["clay", "sand", "clay", "sand", "rock"]
+  layers = List.filled_by(
+    bottoms.size,
+    at => "\{\"material\":\"{materials[at]}\",\"bottom_cm\":{bottoms[at]}00}",
+  )
+  place = "\"position_cm\":{position * 100},\"ground_cm\":{ground * 100}"
+  "\{\"well\":\{\"name\":\"{name}\",{place},\"layers\":[{layers.join(",")}]},\"links\":{links}}"
+}
+
 test "in a file from before wells could dry up, a level at the bottom stays a number" {
   run_as_written()
   io.save(

@@ -1,7 +1,7 @@
 // The colors and textures. Each material has its own texture, so the picture can be read without
 // color.
 import extra/tui { Color, Run, Style }
-import ./forecast { Taper }
+import ./forecast { Stratum, Taper }
 import ./well { Material }
 
 pub const alarm = Style { color: :rgb(255, 255, 255), background: :rgb(200, 20, 20), bold: true }
@@ -12,6 +12,9 @@ pub const muted = Style { dim: true }
 
 pub const wet_line = "~"
 pub const dry_line = "="
+
+// The ground that's expected below a short well's hole.
+pub const expected = "░"
 
 // The inside of a real well.
 pub const empty_bore = Color.rgb(45, 45, 50)
@@ -27,6 +30,8 @@ pub table Ink | on_ground: Color  | on_nothing: Color {
   link        | :rgb(0, 0, 0)     | :usual
   chosen      | :rgb(190, 0, 150) | :magenta
 }
+
+const texture_color = Color.rgb(85, 70, 60)
 
 pub table texture(material: Material) -> Str {
   :clay => "-"
@@ -47,10 +52,27 @@ pub table shade(material: Material, taper: Taper?) -> Color {
   :rock | some(:to_left)  => :rgb(108, 110, 118)
 }
 
-pub fn ground_style(material: Material, taper: Taper?) -> Style {
-  Style { color: :rgb(85, 70, 60), background: shade(material, taper) }
+// Below a short well's hole, so that what's expected there can't be taken for the record.
+pub fn pale_shade(material: Material, taper: Taper?) -> Color {
+  :rgb(red, green, blue) = shade(material, taper) else panic("every shade is given as RGB")
+  :rgb(red / 2 + 128, green / 2 + 128, blue / 2 + 128)
 }
 
-pub fn swatch(material: Material, taper: Taper?) -> Run {
-  Run { text: texture(material).repeat(2), style: ground_style(material, taper) }
+pub fn ground_glyph(stratum: Stratum) -> Str {
+  if stratum.is_below_hole { expected } else { texture(stratum.material) }
+}
+
+pub fn ground_style(stratum: Stratum) -> Style {
+  usual = shade(stratum.material, stratum.taper)
+  if not stratum.is_below_hole { return Style { color: texture_color, background: usual } }
+  Style { color: usual, background: pale_shade(stratum.material, stratum.taper) }
+}
+
+pub fn stratum_swatch(stratum: Stratum) -> Run {
+  Run { text: ground_glyph(stratum).repeat(2), style: ground_style(stratum) }
+}
+
+pub fn swatch(material: Material) -> Run {
+  style = Style { color: texture_color, background: shade(material, none) }
+  Run { text: texture(material).repeat(2), style }
 }

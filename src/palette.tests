@@ -10,7 +10,9 @@ test "whatever has its own meaning has its own color" {
   ]
   tapers: List<Taper?> = [none, some(:to_left), some(:to_right)]
   for material in Material.all {
-    for taper in tapers { colors.push(shade(material, taper)) }
+    for taper in tapers {
+      colors.extend([shade(material, taper), pale_shade(material, taper)])
+    }
   }
 
   expect colors.all(color => colors.count(other => other == color) == 1)

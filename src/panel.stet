@@ -71,14 +71,14 @@ fn dry_level_text(level: DryLevel) -> Text {
 fn show_pipes_needed(outlook: Outlook, pipework: Pipework) {
   count = outlook.pipes_needed else return figure("Pipes needed", "unknown")
   figure("Pipes needed", "{count} × {metres(pipework.pipe_length)} m")
-  if count * pipework.pipe_length > outlook.found.known_depth() {
+  if count * pipework.pipe_length > outlook.found.hole_depth() {
     ui.text("? Longer than the known layers", style: palette.caution)
   }
 }
 
 fn show_intake(name: Str, intake: Int, verdict: Verdict, outlook: Outlook, pipework: Pipework) {
   figure(name, "{metres(intake)} m down")
-  is_too_deep = intake > outlook.found.known_depth()
+  is_too_deep = intake > outlook.found.hole_depth()
   match verdict {
     :above_water => ui.text("! ABOVE DRY SEASON WATER", style: palette.alarm)
     :level_unknown => ui.text("? Can't tell if it runs dry", style: palette.caution)
@@ -101,8 +101,9 @@ fn stratum_row(stratum: Stratum) {
     some(:to_right) => " thins\u{a0}▸"
   }
 
+  mark = if stratum.is_below_hole { " expected" } else { "" }
   ui.styled_text([
-    palette.swatch(stratum.material, stratum.taper),
-    Run { text: " {stratum.material.name} {depths}{note}" },
+    palette.stratum_swatch(stratum),
+    Run { text: " {stratum.material.name} {depths}{mark}{note}" },
   ])
 }

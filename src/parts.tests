@@ -91,10 +91,26 @@ fn check_strata(strata: [Stratum], beds: [Bed]) {
   }
 }
 
+fn check_short_well(section: Section, pair: Ends, short: Well) {
+  strata = found_at(section, short.position).strata
+  record = short.layers.map(layer => Bed {
+    material: layer.material,
+    taper: none,
+    bottom: F64(layer.bottom),
+  })
+
+  check_strata(strata, record + lower_beds(section, pair, short.position, F64(short.ground)))
+  expect strata
+      .filter(stratum => not stratum.is_below_hole)
+      .map(stratum => (stratum.material, stratum.bottom))
+    == short.layers.map(layer => (layer.material, Size(layer.bottom)))
+}
+
 fn check_pairs(section: Section) {
   for gap in 0..section.sites.size - 1 {
     pair = pair_around(section.sites, gap) else continue
     (left, right) = (section.sites[gap].well, section.sites[gap + 1].well)
+    if left.is_short { check_short_well(section, pair, left) }
     width = right.position - left.position
     for step in [1, width / 3, width / 2, width - 1][..].filter(step => 0 < step < width) {
       position = left.position + step

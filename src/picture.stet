@@ -216,7 +216,9 @@ fn Picture.draw_bore(edit self, well: Well, column: Int) {
   wet_row = well.water.wet.map(depth => @rows.row_of(well.ground - depth))
   dry_row = well.water.dry.map(depth => @rows.row_of(well.ground - depth))
   top = @rows.row_of(well.ground)
-  for row in max(top, 0)..=min(@rows.row_of(well.ground - well.depth() + 1), @rows.count) {
+  bottom = @rows.row_of(well.ground - well.depth() + 1)
+  has_ground_below = @spots[column] is some(spot) and spot.found.known_depth() > well.depth()
+  for row in max(top, 0)..=min(bottom, @rows.count) {
     background: Color = if dry_row is some(level) and row >= level {
       palette.lasting_water
     } else if wet_row is some(level) and row >= level {
@@ -226,8 +228,9 @@ fn Picture.draw_bore(edit self, well: Well, column: Int) {
     }
 
     has_pipe = well.intake is some(intake) and row < @rows.row_of(well.ground - intake)
-    @put(column, row, if has_pipe { "┃" } else { "│" }, Style {
-      color: if has_pipe { palette.pipe } else { background },
+    is_end = row == bottom and has_ground_below
+    @put(column, row, bore_glyph(has_pipe, is_end), Style {
+      color: if has_pipe or is_end { palette.pipe } else { background },
       background,
     })
   }
@@ -236,6 +239,14 @@ fn Picture.draw_bore(edit self, well: Well, column: Int) {
   if 0 <= top < @rows.count {
     @frame.put(column, rows_above + top - 1, head, palette.strong)
   }
+}
+
+// The end is marked only where the picture goes on below it.
+table bore_glyph(has_pipe: Bool, is_end: Bool) -> Str {
+  false | false => "│"
+  true  | false => "┃"
+  false | true  => "┴"
+  true  | true  => "┸"
 }
 
 fn Picture.draw_trial(edit self, app: App) {

@@ -111,15 +111,35 @@ fn check_cell(shown: Shown, well: Well, from: Int, step: Int) {
   }
 }
 
+// The record is drawn as if nothing were below it, and nothing there has a record's color or
+// texture.
+fn check_strip(shown: Shown, well: Well, found: Forecast, from: Int, to: Int) {
+  check_cell(shown, well, from, to - from)
+  if from >= well.depth() {
+    expect shown.glyph is ' ' | '░' or shown.is_boundary()
+    check_ground(shown, found, from, to)
+  } else {
+    expect shown.glyph != '░'
+  }
+}
+
 // A row has water or a pipe in it if any of its depths does. The intake is checked separately.
-fn check_bore(shown: Shown, well: Well, from: Int, to: Int) {
+fn check_bore(shown: Shown, well: Well, expected: Forecast, from: Int, to: Int) {
   if shown.glyph is '!' | '?' | '▼' { return }
   if to <= 0 or from >= well.depth() {
-    expect shown.style.background == :usual and shown.glyph is not '│' | '┃'
+    expect shown.glyph is not '│' | '┃' | '┴' | '┸'
+    if to <= 0 or from >= expected.known_depth() {
+      expect shown.style.background == :usual
+    } else {
+      check_ground(shown, expected, from, to)
+    }
+
     return
   }
 
-  expect shown.glyph == if well.intake is some(intake) and to <= intake { '┃' } else { '│' }
+  is_marked_end = to >= well.depth() and expected.known_depth() > well.depth()
+  (empty, piped) = if is_marked_end { ('┴', '┸') } else { ('│', '┃') }
+  expect shown.glyph == if well.intake is some(intake) and to <= intake { piped } else { empty }
   expect shown.style.background
     == if well.water.dry is some(dry) and dry < to {
       palette.lasting_water
@@ -133,11 +153,14 @@ fn check_bore(shown: Shown, well: Well, from: Int, to: Int) {
 fn check_wells(drawn: Drawing, section: Section) {
   for at, site in section.sites {
     column = drawn.well_columns[at]
+    found = forecast.at(section, site.well.position) else panic("a well has a forecast")
     for row, cells in drawn.cells {
       (from, to) = drawn.depths(row, site.well.ground)
-      if cells.get(column) is some(shown) { check_bore(shown, site.well, from, to) }
+      if cells.get(column) is some(shown) { check_bore(shown, site.well, found, from, to) }
       for side in [-1, 1] {
-        if cells.get(column + side) is some(shown) { check_cell(shown, site.well, from, to - from) }
+        if cells.get(column + side) is some(shown) {
+          check_strip(shown, site.well, found, from, to)
+        }
       }
     }
   }
@@ -167,6 +190,7 @@ fn check_whole_wells(drawn: Drawing, section: Section) {
 fn color_at(found: Forecast, depth: Int) -> Color {
   stratum =
     found.strata.first_where(each => each.top * 8 <= depth < each.bottom * 8) else return :usual
+  if stratum.is_below_hole { return palette.pale_shade(stratum.material, stratum.taper) }
   palette.shade(stratum.material, stratum.taper)
 }
 
@@ -237,7 +261,7 @@ fn check_gaps(drawn: Drawing, section: Section) {
           check_ground(shown, found, from, to)
         } else if position == left {
           // In a gap that has more columns than centimetres, the first few are still the well's.
-          check_cell(shown, section.sites[gap].well, from, to - from)
+          check_strip(shown, section.sites[gap].well, found, from, to)
         } else {
           check_ground(shown, found, from, to)
           check_water(shown, found.water, from, to)
@@ -379,6 +403,17 @@ test "any section is drawn as its notes say" (
 
   var app = App { ..App.new(Survey { section }), is_zoomed, layer: Size(layer % 3) }
   app.trial = Trial { position, pipes: pipes.map(count => Size(count) + 1) }
+  check_drawing(app, (25 + Int(size.0) % 50, 5 + Int(size.1) % 20))
+}
+
+test "any pair is drawn as its notes say, and so are the short wells between" (
+  seed: u32,
+  layer: u8?,
+  size: (u8, u8),
+) {
+  var app = App.new(Survey { section: crowded(seed) })
+  app.jump_to_well(:right)
+  (app.is_zoomed, app.layer) = (layer is not none, Size((layer else 0) % 6))
   check_drawing(app, (25 + Int(size.0) % 50, 5 + Int(size.1) % 20))
 }
 

@@ -179,3 +179,33 @@ test "a pair's own wells show just their records, and nothing is predicted beyon
   expect layers_at(edit driver, each(-1, 601)) == ""
   expect driver.press("").contains("Nothing is predicted")
 }
+
+const at_garden =
+  "clay 3, sand 10, sand 12 expected, clay 21.5 expected, sand 31 expected, rock 45 expected"
+
+test "a short well's record is followed by what's expected, and its cautions go by the hole" {
+  var driver = village()
+  expect layers_at(edit driver, 300) == at_garden
+  screen = driver.press("")
+  expect shows(screen, ["Recorded at 300 m", "Unknown below 45 m", "Pipes needed 4 × 3 m"])
+  expect shows(screen, ["? Longer than the known layers", "? Below the known layers"])
+  expect not screen.contains("Under water all year")
+}
+
+test "only what lies beneath a short well's hole is expected there" {
+  var driver = with_rock_in_garden()
+  expect layers_at(edit driver, 300) == "clay 3, rock 10, rock 45 expected"
+  driver = with_pit()
+  expect layers_at(edit driver, 450)
+    == "clay 2, sand 12, clay 19.25 expected, sand 29 expected, rock 42.5 expected"
+}
+
+test "the picture shows where the hole ends, and an expected layer can be zoomed in on" {
+  var driver = village()
+  expect shows(driver.press(go_to(300)), ["┸", "░░░", "░ expected", "≡ thin layer"])
+
+  // The fourth row is the clay from 12 m to 21.5 m, so 2.5 m to 31 m fill the picture.
+  screen = driver.press("{down.repeat(3)}z")
+  expect driver.app.layer == 3 and shows(screen, ["1120‾", "1100‾", "┸"])
+  expect not screen.contains("1140‾") and not screen.contains("1080‾")
+}

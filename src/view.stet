@@ -8,6 +8,7 @@ import ./link_panel
 import ./palette
 import ./panel
 import ./picture
+import ./site { all_ends }
 import ./well { Material }
 
 const one_metre = 100
@@ -83,7 +84,7 @@ fn browse(edit app: App) {
     panel.show(edit app)
   })
 
-  show_legend()
+  show_legend(app)
   footer(app, [
     ("←→", "slide"),
     (",.", "1 m"),
@@ -132,7 +133,7 @@ fn link_layers(edit app: App, take linker: Linker) {
 
   app.mode = :linking(linker)
   is_linked = app.survey.section.links(linker.ends).has(linker.chosen)
-  show_legend()
+  show_legend(app)
   footer(app, [
     ("←→", "well"),
     ("↑↓", "layer"),
@@ -239,16 +240,20 @@ fn answer_row(edit answer: Answer) -> Bool {
   is_entered
 }
 
-fn show_legend() {
+fn show_legend(app: App) {
   var legend = List<Run>()
   for material in Material.all {
-    legend.push(palette.swatch(material, none))
+    legend.push(palette.swatch(material))
     legend.push(Run { text: " {material.name}  " })
   }
 
+  // Only a pair gives expected layers, and 80 columns have no room for them and the word "season".
+  has_pair = all_ends(app.survey.section.sites).any(ends => not ends.are_neighbors())
+  if has_pair { legend.push(Run { text: "{palette.expected} expected  " }) }
+  season = if has_pair { "" } else { " season" }
   water = Style { color: palette.seasonal_water }
   legend.push(Run {
-    text: "{palette.wet_line} wet season  {palette.dry_line} dry season  ",
+    text: "{palette.wet_line} wet{season}  {palette.dry_line} dry{season}  ",
     style: water,
   })
 

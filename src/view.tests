@@ -5,7 +5,7 @@ import ./length { Depth, metres }
 import ./levels { Levels }
 import ./link { Link }
 import ./pump { Pipework }
-import ./samples { Sketch, Thickness, build, pair, pumps }
+import ./samples { Sketch, Thickness, build, crowded, pair, pumps }
 import ./section { Section }
 import ./site { Ends }
 import ./survey { Survey, Trial }
@@ -447,18 +447,27 @@ fn intakes_in(rows: [Str]) -> List<(Int, Text)> {
   found
 }
 
+// At a short well, that's where the first expected layer begins.
+fn known_depth_in(rows: [Str]) -> Int {
+  marked = rows.find_where(row => row.contains("expected"))
+    else return rows.filter_map(row => length_after(row, "Unknown below "))[0]
+  layer = rows[..marked + 1].last_where(row => row.contains("–")) else panic("it marks a layer")
+  depth_in(layer.cut_text("–").0) else panic("a layer has a top")
+}
+
 // This reads only the screen, as the mechanic does.
 test "any pipes or intake in the panel get a caution just when they go below what's known" (
   sketches: List<Sketch>,
   tenths: u8,
   pipes: u8?,
   pipework: Pipework,
+  seed: u32?,
 ) {
-  section = build(sketches)
+  section = if seed is some(number) { crowded(number) } else { build(sketches) }
   var driver = Driver.new(Survey { section, pipework }, (32, 50))
   driver.app.trial = trial_along(section, tenths, pipes) else return
-  rows = driver.press("").lines()
-  known = rows.filter_map(row => length_after(row, "Unknown below "))[0]
+  rows = driver.press(each("", "\t")).lines()
+  known = known_depth_in(rows)
   for at, row in rows {
     if length_after(row, "× ") is some(pipe_length) {
       count = row.words().filter_map(word => word.to_int())[0]
@@ -833,7 +842,7 @@ test "any intake is called under water all year just when it's deep enough and i
   var driver = Driver.new(Survey { section }, (32, 50))
   driver.app.trial = trial_along(section, tenths, pipes) else return
   rows = driver.press("").lines()
-  known = rows.filter_map(row => length_after(row, "Unknown below "))[0]
+  known = known_depth_in(rows)
   dry_row = rows.first_where(row => row.contains("Dry season")) else panic("it's always shown")
   dry = if dry_row.contains("m down") { depth_in(dry_row) } else { none }
   for (depth, remarks) in intakes_in(rows) {
