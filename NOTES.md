@@ -38,6 +38,7 @@ None.
 - Editing a well's depths keeps its links. If its sequence of materials changes, only layers with the same material and bottom as before keep theirs.
 - The red line has one row. It counts every flagged pump, and names those that fit.
 - The picture rounds a boundary to an eighth of a row, and draws two touching layers of one material as one stretch. The panel gives the exact depths.
+- Below a short well's hole, the expected layers are drawn pale, as `░`, and the bore ends in a bar. Where there's a pair, the legend lists `░` and leaves out the word "season".
 - The height axis labels multiples of 1, 2 or 5 times a power of ten, each at the upper edge of its row.
 - A water line gives way to a boundary that's in the same cell. Where it runs along one, it takes a cell after every few, so that both can be followed.
 - Wells are drawn to scale, except that close ones are moved apart. If there are too many for the screen, as six are at 80 columns, they're evenly spaced and the picture scrolls.

@@ -345,7 +345,15 @@ fn Picture.draw_intakes(edit self, app: App) {
     match intake.verdict {
       :above_water => @put(column, row, "!", palette.alarm)
       :level_unknown => @put(column, row, "?", palette.caution)
+      // The bore's blue would make the hole look deeper than it is.
+      :within_margin | :safe if @is_below_hole(column, row) => @overlay(column, row, "▼", :water)
       :within_margin | :safe => @put(column, row, "▼", palette.intake)
     }
   }
+}
+
+// Whether this cell shows ground that's only expected, beneath a short well.
+fn Picture.is_below_hole(self, column: Int, row: Int) -> Bool {
+  some(some(spot)) = @spots.get(column) else return false
+  spot.found.hole_depth() <= @depths_of(row, spot.found.ground).0 < spot.found.known_depth()
 }

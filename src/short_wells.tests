@@ -1,5 +1,6 @@
 // A short well between two boreholes, as the mechanic types it in and reads the screen.
 import ./driver { Driver, back_tab, down, erase, escape, finish, right, up }
+import ./palette
 
 fn shows(screen: Str, texts: [Str]) -> Bool { texts.all(text => screen.contains(text)) }
 
@@ -208,4 +209,12 @@ test "the picture shows where the hole ends, and an expected layer can be zoomed
   screen = driver.press("{down.repeat(3)}z")
   expect driver.app.layer == 3 and shows(screen, ["1120‾", "1100‾", "┸"])
   expect not screen.contains("1140‾") and not screen.contains("1080‾")
+}
+
+test "an intake below a short well's hole doesn't make the hole look deeper" {
+  var driver = village()
+  _ = driver.press("{go_to(300)}e{up}{erase}15\r")
+  intakes = driver.frame().runs().flat_map(row => row).filter(run => run.text == "▼")
+  expect intakes.size == 3
+  expect intakes.count(run => run.style.background == palette.pale_shade(:clay, none)) == 1
 }
