@@ -27,7 +27,41 @@ pub spec fn is_crossing(sites: [Site], crossing: Crossing) -> Bool {
     and crossing.link.crosses(chain)
 }
 
+// The same wells, and no link that `more` doesn't have.
+pub spec fn has_no_new_links(fewer: [Site], more: [Site]) -> Bool {
+  fewer.size == more.size and every at in 0..more.size {
+    fewer[at].well == more[at].well
+      and (every link in fewer[at].links { more[at].links.has(link) })
+      and every link in fewer[at].pair_links { more[at].pair_links.has(link) }
+  }
+}
+
+proof fn chain_was_there(fewer: [Site], more: [Site], left: Int, from: Int, right: Int, to: Int) {
+  require has_no_new_links(fewer, more)
+  claim if is_chained(fewer, left, from, right, to) { is_chained(more, left, from, right, to) }
+
+  if 0 <= left < right <= fewer.size {
+    prove every link in fewer[right - 1].links {
+      not is_chained(fewer, left, from, right - 1, link.left)
+        or is_chained(more, left, from, right - 1, link.left)
+    } by {
+      chain_was_there(fewer, more, left, from, right - 1, link.left)
+    }
+  }
+}
+
+// Taking links away makes no new crossing.
+pub proof fn crossing_was_there(fewer: [Site], more: [Site], crossing: Crossing) {
+  require has_no_new_links(fewer, more)
+  claim if is_crossing(fewer, crossing) { is_crossing(more, crossing) }
+
+  (pair, chain) = (crossing.pair, crossing.chain)
+  chain_was_there(fewer, more, pair.left, chain.left, pair.right, chain.right)
+}
+
 pub fn first_crossing(sites: [Site]) -> Crossing? {
+  claim never panics
+  claim terminates
   claim if result is some(found) { is_crossing(sites, found) }
   claim if result is none {
     every crossing: Crossing { not is_crossing(sites, crossing) }

@@ -189,6 +189,8 @@ fn lower_part(
   ground: Height,
   upper_depth: Size,
 ) -> List<Stratum> {
+  proved require is_pair(section.sites, pair.left, pair.right)
+
   spot = Spot.new(section, pair, position, ground)
   parts.beneath(upper_depth, parts.lower_bands(section, pair), spot)
 }

@@ -130,6 +130,8 @@ pub fn Rows.top_of(self, row: Int) -> Int {
 pub fn Rows.has_label(self, row: Int) -> Bool {
   claim if result { @edge(row) % @ruler.interval == 0 }
 
+  spec intervals = (@top_edge - row) / @ruler.rows
+  prove if (@top_edge - row) % @ruler.rows == 0 { @edge(row) == intervals * @ruler.interval }
   (@top_edge - row) % @ruler.rows == 0
 }
 

@@ -194,10 +194,20 @@ pub fn Section.unlink(edit self, ends: Ends, link: Link) {
   edit site = @sites[ends.left]
   edit links = if ends.are_neighbors() { site.links } else { site.pair_links }
   links.retain(other => other != link)
+  prove chain.has_no_new_links(@sites, old @sites)
+  prove every crossing: Crossing { not chain.is_crossing(@sites, crossing) } by {
+    chain.crossing_was_there(@sites, old @sites, crossing)
+  }
 }
 
 // A well in a line that's being rearranged, and its place before that, unless it's new.
 data Placed { well: Well, was_at: Size? }
+
+spec fn is_in_order(line: [Placed]) -> Bool {
+  every later in 0..line.size {
+    every earlier in 0..later { line[earlier].well.position < line[later].well.position }
+  }
+}
 
 fn Section.as_placed(self) -> List<Placed> {
   List.filled_by(@sites.size, at => Placed { well: @sites[at].well, was_at: at })
@@ -216,6 +226,15 @@ fn insert(edit line: List<Placed>, take new: Placed) -> Size {
 
 // Two wells that are still neighbors or a pair, in the same order, keep their links.
 fn Section.rearranged(self, line: [Placed]) -> Section {
+  proved require is_in_order(line)
+  claim result.sites.size == line.size
+  claim every at in 0..line.size { result.sites[at].well == line[at].well }
+  claim every ends: Ends {
+    if can_link(result.sites, ends) {
+      result.links(ends) == @kept_links(line[ends.left], line[ends.right])
+    }
+  }
+
   bare = line.map(placed => Site { well: placed.well })
   sites = List.filled_by(line.size, at => Site {
     well: line[at].well,
@@ -231,6 +250,9 @@ fn Section.rearranged(self, line: [Placed]) -> Section {
 }
 
 fn Section.kept_links(self, left: Placed, right: Placed) -> List<Link> {
+  claim every link in result { link.fits(left.well.layers, right.well.layers) }
+  claim none_cross(result) and none_repeat(result)
+
   (some(left_at), some(right_at)) = (left.was_at, right.was_at) else return []
   links = @links(Ends { left: left_at, right: right_at })
   (left_before, right_before) = (@sites[left_at].well.layers, @sites[right_at].well.layers)
