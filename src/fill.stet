@@ -33,7 +33,7 @@ pub spec fn agrees(band: Band, left: [Layer], right: [Layer]) -> Bool {
 }
 
 // Only the mechanic's links join layers, and only a layer with no link tapers.
-spec fn follows_links(band: Band, links: [Link]) -> Bool {
+pub spec fn follows_links(band: Band, links: [Link]) -> Bool {
   match band.source {
     :linked(link) => links.has(link)
     :left_only(at) => every link in links { link.left != at }

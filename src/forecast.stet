@@ -71,6 +71,7 @@ pub fn at(section: Section, position: Position) -> Forecast? {
       way = Way { done: position - left.position, whole: right.position - left.position }
       result is some(found)
         and follows_wells(found, left, right, way)
+        and found.hole_depth() == found.known_depth()
         and if pair_around(section.sites, gap) is some(pair) {
           upper = cut_all(parts.upper_bands(section, gap), way)
           found.strata == parts.joined(
@@ -115,6 +116,7 @@ spec fn follows_bands(strata: [Stratum], bands: [Band], way: Way) -> Bool {
 // The stratum is the part of this band that a hole goes through.
 spec fn is_cut_from(stratum: Stratum, band: Band, way: Way) -> Bool {
   stratum.material == band.material
+    and not stratum.is_below_hole
     and way.is_on_line(stratum.top, band.left.top, band.right.top)
     and way.is_on_line(stratum.bottom, band.left.bottom, band.right.bottom)
     and (stratum.taper == :to_right) == (band.source is :left_only(_))
@@ -160,6 +162,13 @@ fn below_hole(section: Section, place: Size) -> List<Stratum> {
   }
 
   claim is_between_pair or result.is_empty()
+  claim every pair: Ends {
+    if is_pair(section.sites, pair.left, pair.right) and pair.left < place < pair.right {
+      short = section.sites[place].well
+      lower = lower_part(section, pair, short.position, short.ground, short.depth())
+      result == lower.map(stratum => Stratum { ..stratum, is_below_hole: true })
+    }
+  }
 
   well = section.sites[place].well
   if not well.is_short { return [] }
@@ -169,6 +178,12 @@ fn below_hole(section: Section, place: Size) -> List<Stratum> {
 }
 
 fn in_gap(section: Section, gap: Size, position: Position) -> Forecast {
+  spec near = section.sites[gap].well
+  spec far = section.sites[gap + 1].well
+  claim follows_wells(result, near, far, Way.between(near, far, position))
+  claim is_stacked_from(result.strata, 0)
+  claim every stratum in result.strata { not stratum.is_below_hole }
+
   (left, right) = (section.sites[gap].well, section.sites[gap + 1].well)
   way = Way.between(left, right, position)
   ground = way.nearest(left.ground, right.ground)
@@ -190,6 +205,11 @@ fn lower_part(
   upper_depth: Size,
 ) -> List<Stratum> {
   proved require is_pair(section.sites, pair.left, pair.right)
+  claim result == parts.beneath(
+    upper_depth,
+    parts.lower_bands(section, pair),
+    Spot.new(section, pair, position, ground),
+  )
 
   spot = Spot.new(section, pair, position, ground)
   parts.beneath(upper_depth, parts.lower_bands(section, pair), spot)

@@ -7,6 +7,7 @@ import ./link { Link }
 import ./section { Section }
 import ./site { Ends, is_pair }
 import ./way { Way }
+import ./well { Well }
 
 // How many layers each of two wells has, down to the lowest of these links.
 data Reach { left: Size, right: Size }
@@ -30,6 +31,18 @@ fn reach(links: [Link]) -> Reach {
 // linked to its short neighbor.
 pub fn upper_bands(section: Section, gap: Size) -> List<Band> {
   require gap + 1 < section.sites.size
+  spec near = section.sites[gap]
+  spec far = section.sites[gap + 1]
+  claim every band in result {
+    fill.agrees(band, near.well.layers, far.well.layers) and fill.follows_links(band, near.links)
+  }
+
+  claim every link in near.links { result.any(band => band.source == :linked(link)) }
+  claim fill.is_stacked(
+    result,
+    depth_given(near.well, reach(near.links).left),
+    depth_given(far.well, reach(near.links).right),
+  )
 
   links = section.sites[gap].links
   (left, right) = (section.sites[gap].well, section.sites[gap + 1].well)
@@ -41,9 +54,21 @@ pub fn upper_bands(section: Section, gap: Size) -> List<Band> {
   )
 }
 
+spec fn depth_given(well: Well, linked_count: Int) -> Int {
+  count = if well.is_short { well.layers.size } else { linked_count }
+  well.layers.get(count - 1)?.bottom else 0
+}
+
 // What the pair would give by themselves, without the top bands that the upper part has taken over.
 pub fn lower_bands(section: Section, pair: Ends) -> List<Band> {
   proved require is_pair(section.sites, pair.left, pair.right)
+  spec near = section.sites[pair.left]
+  spec last_links = section.sites[pair.right - 1].links
+  spec alone = fill.bands(near.well.layers, section.sites[pair.right].well.layers, near.pair_links)
+  spec skipped = alone.size - result.size
+  claim skipped >= 0 and result == alone[skipped..]
+  claim every at in 0..skipped { has_links_below(alone[at], near.links, last_links) }
+  claim if result.first() is some(top) { not has_links_below(top, near.links, last_links) }
 
   (left, right) = (section.sites[pair.left], section.sites[pair.right])
   linked = Reach {
@@ -54,6 +79,16 @@ pub fn lower_bands(section: Section, pair: Ends) -> List<Band> {
   bands = fill.bands(left.well.layers, right.well.layers, left.pair_links)
   first = bands.find_where(band => not is_above_lowest_links(band, linked)) else bands.size
   bands[first..]
+}
+
+// Each layer that the band comes from is above one that's linked to its well's short neighbor.
+spec fn has_links_below(band: Band, first_links: [Link], last_links: [Link]) -> Bool {
+  match band.source {
+    :linked(own) => first_links.any(link => link.left > own.left)
+      and last_links.any(link => link.right > own.right)
+    :left_only(at) => first_links.any(link => link.left > at)
+    :right_only(at) => last_links.any(link => link.right > at)
+  }
 }
 
 fn is_above_lowest_links(band: Band, linked: Reach) -> Bool {
@@ -68,6 +103,12 @@ fn is_above_lowest_links(band: Band, linked: Reach) -> Bool {
 pub data Spot { way: Way, left: Height, right: Height, ground: Height }
 
 pub fn Spot.new(section: Section, pair: Ends, position: Position, ground: Height) -> Spot {
+  spec near = section.sites[pair.left].well
+  spec far = section.sites[pair.right].well
+  claim result.left == near.ground and result.right == far.ground and result.ground == ground
+  claim result.way.done == position - near.position
+  claim result.way.whole == far.position - near.position
+
   (left, right) = (section.sites[pair.left].well, section.sites[pair.right].well)
   Spot { way: Way.between(left, right, position), left: left.ground, right: right.ground, ground }
 }
@@ -104,6 +145,7 @@ spec fn is_cut_from_next(stratum: Stratum, bands: [Band], spot: Spot) -> Bool {
   any at in 0..bands.size {
     stratum.material == bands[at].material
       and stratum.taper == taper_of(bands[at])
+      and not stratum.is_below_hole
       and stratum.bottom == spot.bottom_of(bands[at])
       and every earlier in 0..at { spot.bottom_of(bands[earlier]) <= stratum.top }
   }
@@ -111,6 +153,23 @@ spec fn is_cut_from_next(stratum: Stratum, bands: [Band], spot: Spot) -> Bool {
 
 // Where the parts meet in one material and neither layer thins, that's one layer.
 pub fn joined(upper: [Stratum], lower: [Stratum]) -> List<Stratum> {
+  proved require is_stacked_from(upper, 0), is_stacked_from(lower, depth_after(upper, upper.size))
+  spec meet_as_one = upper.last() is some(last)
+    and lower.first() is some(first)
+    and last.material == first.material
+    and last.taper is none
+    and first.taper is none
+  claim is_stacked_from(result, 0)
+  claim if meet_as_one {
+    seam = upper.size - 1
+    result.size == upper.size + lower.size - 1
+      and result[..seam] == upper[..seam]
+      and result[seam] == Stratum { ..upper[seam], bottom: lower[0].bottom }
+      and result[seam + 1..] == lower[1..]
+  } else {
+    result == upper + lower
+  }
+
   (some(above), some(below)) = (upper.last(), lower.first()) else return upper + lower
   is_one = above.material == below.material and above.taper is none and below.taper is none
   if not is_one { return upper + lower }

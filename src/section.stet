@@ -176,6 +176,11 @@ pub fn Section.link(edit self, ends: Ends, link: Link) {
 }
 
 fn with_link(take sites: List<Site>, ends: Ends, link: Link) -> List<Site> {
+  proved require can_link(sites, ends)
+  spec before = links_between(old sites, ends)
+  claim differs_only_between(old sites, result, ends)
+  claim links_between(result, ends) == if before.has(link) { before } else { before + [link] }
+
   edit site = sites[ends.left]
   edit links = if ends.are_neighbors() { site.links } else { site.pair_links }
   links.push_unique(link)
