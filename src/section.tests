@@ -137,6 +137,14 @@ test "a pair loses its links when a full well comes between them, or one of them
   expect section.link_count() == 0
 }
 
+test "correcting a full well's depths keeps its pair's links, and they follow added layers" {
+  var section = linked_pair()
+  _ = section.add(well_at(50, "clay 3, short"))
+  _ = section.correct(0, well_at(0, "clay 5, sand 8, rock 21"))
+  _ = section.correct(2, well_at(100, "rock 1, clay 2, sand 13, rock 15"))
+  expect section.sites[0].pair_links == [Link { left: 0, right: 1 }, Link { left: 2, right: 3 }]
+}
+
 // Every two wells that can be linked, worked out from the ticket's words.
 fn linkable(section: Section) -> List<Ends> {
   wells = section.sites.map(site => site.well)
@@ -151,6 +159,12 @@ fn linkable(section: Section) -> List<Ends> {
   }
 
   found
+}
+
+test "Tab's order has every gap, and each pair after its last gap" (seed: u32) {
+  section = crowded(seed)
+  expect site.all_ends(section.sites)
+    == linkable(section).sorted_by(ends => (ends.right, -ends.left))
 }
 
 // A layer as the mechanic knows it: by its well's name, its material and its bottom.

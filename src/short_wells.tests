@@ -218,3 +218,14 @@ test "an intake below a short well's hole doesn't make the hole look deeper" {
   expect intakes.size == 3
   expect intakes.count(run => run.style.background == palette.pale_shade(:clay, none)) == 1
 }
+
+test "where neither part is a centimetre thick, nothing is known" {
+  var driver = Driver.new()
+  _ = driver.press(
+    add_well(["A", "0", "100", "rock 0.01", "", "", ""])
+      + add_well(["B", "1000", "0", "clay 0.01, short", "", "", ""])
+      + add_well(["C", "2000", "100", "rock 0.01", "", "", ""])
+  )
+  expect layers_at(edit driver, 100) == ""
+  expect driver.press("{down}z").contains("Unknown below 0 m")
+}

@@ -33,6 +33,16 @@ def survey(well_count, layer_count):
     return {"section": {"sites": sites}}
 
 
+def one_pair(well_count, layer_count):
+    """The same, but every well is short except the outermost two, which are linked."""
+    wells = survey(well_count, layer_count)
+    sites = wells["section"]["sites"]
+    for site in sites[1:-1]:
+        site["well"]["is_short"] = True
+    sites[0]["pair_links"] = [{"left": k, "right": k} for k in range(layer_count)]
+    return wells
+
+
 def run(keys):
     """Types the keys, which end by quitting, and returns all that was drawn."""
     keyboard, terminal = pty.openpty()
@@ -74,3 +84,18 @@ for well_count, layer_count in [(1000, 30), (3, 500)]:
     assert [site["well"]["name"] for site in sites] == [f"W{n}" for n in range(well_count) if n != 2]
     assert sites[1]["well"]["water"]["dries_up"]
     assert sites[0]["links"][0] == {"left": 1, "right": 1}
+
+for well_count, layer_count in [(1000, 30), (3, 500)]:
+    with open("wells.json", "w") as file:
+        json.dump(one_pair(well_count, layer_count), file)
+
+    # Slide, unlink and relink the first layers, unlink the pair's, and delete the second well.
+    start = time.monotonic()
+    run(b"\x1b[Cl  \x1b[Z l\tdyurq")
+    print(f"a pair of {layer_count} layers, in {well_count} wells: {time.monotonic() - start:.2f} s")
+
+    with open("wells.json") as file:
+        sites = json.load(file)["section"]["sites"]
+    assert len(sites) == well_count - 1
+    kept = sites[0]["links" if len(sites) == 2 else "pair_links"]
+    assert kept == [{"left": k, "right": k} for k in range(1, layer_count)]
