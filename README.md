@@ -8,7 +8,7 @@ A full-screen terminal program that joins the layers found in neighboring wells 
 Press `x` for an example village, or `a` to add your own first well. Every change is saved in the file. It needs a UTF-8 terminal, and is best at 80 by 24 or larger.
 
 ## Using it
-1. **Add each well** with `a`: its position along the line, its ground height, its water levels and its pump's intake, all in metres. List its layers from the top, each with the depth at which it ends, as in `clay 4.5, sand 12, rock 30`. If it's empty in the dry season, type `dry` for that level.
+1. **Add each well** with `a`: its position along the line, its ground height, its water levels and its pump's intake, all in metres. List its layers from the top, each with the depth at which it ends, as in `clay 4.5, sand 12, rock 30`. If it stops short of the layers that deeper wells meet, end the list with `short`. If it's empty in the dry season, type `dry` for that level.
 2. **Link the layers** that you believe are the same, with `l`. Pick one in each well with the arrows, and press Space. A layer can be linked to several, if it splits. A layer with no link tapers away, and is drawn in a different shade.
 3. **Slide the trial well** with ← and →. The panel gives the expected depths and the pipes needed, or the exact record when you're on a real well.
 
@@ -26,19 +26,32 @@ Press `x` for an example village, or `a` to add your own first well. Every chang
 
 A red line at the top names the pumps whose intakes are above the dry season water. In the picture, such an intake is a red `!`, and one that can't be checked is a `?`.
 
+### Short wells
+A shallow well would pull its neighbors' deep layers up to its own bottom. If you list it as `clay 3, sand 10, short`, they pass beneath it instead. Two full wells with only short ones between them are a **pair**. While you're linking, Tab reaches a pair after its last gap, and you link its layers as you would neighbors'. A pair's link can't cross a chain of links through the short wells.
+
+The upper part of the ground follows the short wells and their links. The lower part runs from one full well to the other, and keeps its heights. At a short well, the panel lists the record and then the layers that are expected below it. The picture ends the bore with a bar, and draws those layers pale, as `░`. The cautions there still go by the depth of the hole.
+
+There are two limits:
+- **Water levels, pipes and flags are still worked out from neighbors,** short or not. A dug well's water counts as much as a borehole's.
+- **A short well that isn't between a pair is treated like any other.** At the end of the line, it still pulls its neighbor's deep layers up, and nothing is expected below it.
+
 ## What's proved
 The proofs cover the figures, up to where they're handed to the screen or the file. Most are about calls that finish, so they don't rule out a panic.
 
 **The ground**
-- At a real well, the forecast is exactly that well's record. The bands that fill a gap meet both wells' layers exactly, with no hole or overlap. Every link gets a band, and only layers with no link taper.
-- Between two wells, each predicted layer is cut from one of those bands, with its material, its taper and its depths to the nearest centimetre. The layers leave no hole from the ground down to the line between the wells' bottoms, and only a band that's under a centimetre thick there can be left out.
-- The ground height is the straight line between the two wells', to the nearest centimetre. So is each season's water level, but rounded to the deeper centimetre, and unknown if either well's is blank. Beside a well that dries up, the line starts from that well's bottom, and only says that the water is over that depth.
+- At a real well, the forecast begins with exactly that well's record. Only a short well between a pair has anything after that, and all of it is marked as below the hole. The depth that's handed to the cautions is the hole's.
+- Everywhere, the layers leave no hole and don't overlap, from the ground down to the last.
+- Outside a pair, the bands that fill a gap meet both wells' layers exactly, with no hole or overlap. Every link gets a band, and only layers with no link taper.
+- In such a gap, each predicted layer is cut from one of those bands, with its material, its taper and its depths to the nearest centimetre. The layers leave no hole from the ground down to the line between the wells' bottoms, and only a band that's under a centimetre thick there can be left out.
+- Between a pair, the upper part is cut in the same way, from a short well's layers and a full well's down to its lowest link. The lower part is the pair's own bands, less just those at the top that come only from layers above the wells' lowest links. Each ends at its height to the nearest centimetre, and all of it that's beneath the upper part or the hole is given. In a gap, the two parts share a layer just when they meet in one material and neither thins.
+- The ground height is the straight line between the two neighbors', to the nearest centimetre. So is each season's water level, but rounded to the deeper centimetre, and unknown if either well's is blank. Beside a well that dries up, the line starts from that well's bottom, and only says that the water is over that depth.
 - There's a forecast at every position from the first well to the last, and at no other.
 
 **Links and edits**
-- No two links cross, and none is counted twice. A link is refused just when it would cross another or join different materials, and then nothing changes.
-- Linking and unlinking change only that one link. Adding or deleting a well changes no other well, and removes only the links in the gaps that it changes.
-- Editing a well changes no other well. If it keeps its place in the line, only the links on either side of it can change.
+- No two links between the same wells cross, none is counted twice, and none of a pair's crosses a chain through its short wells. When a well is added, edited or deleted, the chains and the edited well's own links are checked on every call, and it's only tested that this check never fails.
+- A link is refused just when it would join different materials, cross another, or leave a pair's link crossing a chain, and then nothing changes.
+- Linking and unlinking change only that one link.
+- Adding, editing or deleting a well changes no other well. Any two of the others that are neighbors or a pair afterward have just the links that they had before, and a new well has none.
 - A form that's refused changes nothing, and one that leaves fewer links leaves a notice.
 - A change that's made by a form, a deletion, a link or loading the example keeps the version before it, and undo brings back the latest one that was kept.
 - Redo brings back the version that the latest undo replaced, so undo and then redo leaves the wells, links and pipe settings as they were. A change ends what can be redone, and a form or a link that's refused doesn't.
@@ -52,11 +65,11 @@ The proofs cover the figures, up to where they're handed to the screen or the fi
 - A save counts as made only if writing the file succeeded. No code but the opening and the saving touches a file.
 
 ## What's only tested
-- **The picture** is compared cell by cell with generated wells: the height axis, each well's layers, bore and water, the ground and the water between wells, every intake, the ends of the links, and the blank beyond the outermost wells. The spacing of the wells is checked on generated lines.
-- **The red line and the panel.** Their words and colors are checked for each kind of water record, and the red line also after random keys on screens of many sizes. Each layer's row, the cautions for pipes and intakes that go below the known layers, and that no such intake is called "Under water all year", are checked on generated wells. The red line cuts off names that don't fit, and a screen of under 24 rows may cut off the bottom of the panel.
-- **The bands:** the order of layers that have no link, and how a layer that splits is shared among its branches.
-- **Editing:** reading the forms, which of a well's own links an edit keeps, what a move past another well does to the links, what the notices say, when Esc asks, that `n` keeps the form, that discarding one leaves what can be redone, and that each key runs the right command.
+- **The picture** is compared cell by cell with generated wells: the height axis and its round labels, each well's layers, bore and water, where a short well's hole ends and what's expected below it, the ground between wells, the water lines and where they give way to a boundary, every intake, the ends of the links and which are shown, and the blank beyond the outermost wells. The spacing of the wells is checked on generated lines.
+- **The red line and the panel.** Their words and colors are checked for each kind of water record, and the red line also after random keys on screens of many sizes. The rows of expected layers are checked on examples. Each layer's row, the cautions for pipes and intakes that go below the known layers, and that no such intake is called "Under water all year", are checked on generated wells. The red line cuts off names that don't fit, and a screen of under 24 rows may cut off the bottom of the panel.
+- **The bands:** the order of layers that have no link, and how a layer that splits is shared among its branches. That depths between a pair are right to within a centimetre is checked against a slow model, on generated wells.
+- **Editing:** reading the forms and `short`, which of a well's own links an edit or a move keeps, the order in which Tab reaches the wells, what the notices say, when Esc asks, that `n` keeps the form, that discarding one leaves what can be redone, and that each key runs the right command.
 - **Saving:** that the file reads back as it was saved, that each change is saved or else reported, that a file which something else has changed is left alone, and that a form which is cut short is printed. It's tried on a failing disk, and by two copies at once.
 
 ## What's checked at run time
-Whenever a well is typed in or read, each layer must end below the one above it, the dry season level can't be above the wet one, and a well that dries up can't have a dry season level, or a wet one below its last layer. A file, which may have been edited by hand, is also refused if its wells are out of order, or its links cross, repeat or don't join two layers of one material.
+Whenever a well is typed in or read, each layer must end below the one above it, the dry season level can't be above the wet one, and a well that dries up can't have a dry season level, or a wet one below its last layer. A file, which may have been edited by hand, is also refused if its wells are out of order, or its links cross one another or a chain, repeat, or don't join two layers of one material in neighbors or a pair.
