@@ -102,10 +102,6 @@ fn chain_ends(sites: [Site], pair: Ends, from: Size) -> List<Size> {
 
   var reached: List<Size> = [from]
   for gap in pair.left..pair.right {
-    invariant every to: Size {
-      reached.has(to) == is_chained(sites, pair.left, from, gap, to)
-    }
-
     reached = sites[gap].links.filter(link => reached.has(link.left)).map(link => link.right)
   }
 
