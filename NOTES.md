@@ -1,7 +1,8 @@
 # Notes
 
 ## Open questions
-None.
+- **Should a short well that dries up still stop a number of pipes being given beside it,** now that the full wells' water is used there? Rule 8 says so, and it's kept: the dry season water is "over" the deeper of the two figures.
+- **Should an intake above the neighbors' water still be flagged when a full well leaves that level blank?** The level is then unknown, as asked. So a tried intake that the neighbors alone would flag gets "Can't tell if it runs dry", unless it's above a known wet season level.
 
 ## Rules that must always hold
 1. At each real well, the drawing shows exactly the depths in the driller's notes.
@@ -15,19 +16,23 @@ None.
 9. Undo and then redo leaves my wells, links and pipe settings exactly as they were.
 10. Nothing that's expected ever replaces, or passes for, what a driller recorded.
 11. Between a pair, the layers leave no hole and don't overlap, from the ground down to "Unknown below".
+12. No water level is put nearer the ground than the straight line between the two neighbors' levels.
+13. A real well's water, pipes and flag go by its own record, whether it's short or not.
 
 ## Other rules
 - The materials are clay, sand and rock, and only layers of one material can be linked.
 - Lengths have at most two decimals. To keep the arithmetic in range, depths and heights stop at 20 km, and positions at 20,000 km. No two wells share a position.
 - A well is short if its layers end with `short`, in any letter case. That word is refused alone or earlier in the list. Two full wells with only short ones between them are a pair.
-- Everything between two neighbors follows a straight line. A layer with no link tapers over the whole gap, even a deep one that the next well may have been too shallow to reach. Except between a pair, no layer is predicted below the line that joins their bottoms.
+- Outside a pair, everything between two neighbors follows a straight line. A layer with no link tapers over the whole gap, even a deep one that the next well may have been too shallow to reach. Except between a pair, no layer is predicted below the line that joins their bottoms.
 - Between a pair, the upper part is filled between neighbors, but a full well gives only its layers down to the lowest that's linked to its short neighbor, and none if there's no such link.
 - The lower part is what the pair and their own links would give without the short wells, at the same heights. Its top layers are skipped for as long as every recorded layer that they come from is above its well's lowest layer that's linked to the short neighbor in that pair. The first that's left reaches up to the upper part, and only what's beneath the upper part is shown. Its depths are right to within a centimetre.
 - Where the two parts meet in one material and neither layer thins, they're one layer. At a short well they never are: the lower part follows the record in rows that are marked as expected. "Unknown below" goes by both parts, and so do the cautions about the known layers, except that at a short well they go by the hole's depth.
 - Unlinked layers lie in order of the depth of their middles, and the left well's is on top in a tie. A layer that splits is shared among its branches in proportion to their thickness.
 - A well that dries up has its dry season level somewhere below its last layer, so its wet season level can't be below that layer. A level that equals the well's depth is just a number.
 - In a gap beside a well that dries up, the dry season water is "over" a figure, and has no line in the picture. The figure follows the straight line from that well's bottom to the other's dry season level, or to its bottom if it dries up too. A tried intake at or above it is flagged, and a deeper one can't be checked.
-- A water level is predicted in a gap only if neither well leaves it blank. With no dry season level, no number of pipes is suggested.
+- In a gap between a pair, each season's level is the deeper of the neighbors' and the full wells'. The full wells' follows the straight line between their levels' heights, is measured down from the ground height that's shown, and is rounded to the deeper centimetre. Under a hill, it can be more than 20 km down.
+- If either neighbor or either full well dries up, its bottom stands in for its level, and the dry season water in that gap is "over" the deeper of the two figures, whichever that is. So a full well that dries up leaves no number of pipes in any gap of its pair.
+- A water level is predicted in a gap only if neither neighbor leaves it blank, nor either full well of a pair that it's between. Each season is decided by itself. With no dry season level, no number of pipes is suggested.
 - Pipes are 3 m long and are counted from the ground, and an intake should be 3 m below the dry season level, unless I change those. A margin of 0 still means below the level, so pipes that would end exactly at it get one more.
 - An intake exactly at the dry season level isn't flagged, but gets a caution, as does any within the margin or below the known layers. One above the wet season level is flagged even if the dry season level is unknown.
 - A water level or an intake below the last layer is accepted, since notes can stop short. But an intake below the known layers, whether recorded, tried or suggested, is never called "Under water all year". It keeps any flag or other caution.
