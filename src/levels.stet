@@ -1,16 +1,20 @@
 // What's known of the water at one spot, whether that's at a real well or between two.
-import ./length { Depth }
+import ./length { max_depth }
+
+// Centimetres down to the water. Under a hill between a pair, it can be deeper than any record: the
+// ground can be at the greatest height, and the water at the greatest depth below the least.
+pub type Level = Int where 0 <= it <= 3 * max_depth
 
 pub type DryLevel =
   | unknown
-  | at(Depth)
-  | over(Depth)  // beside a well that dries up: deeper than this, but nobody knows by how much
+  | at(Level)
+  | over(Level)  // beside a well that dries up: deeper than this, but nobody knows by how much
   | dries_up     // at that well itself
 
-pub data Levels { wet: Depth? = none, dry: DryLevel = :unknown }
+pub data Levels { wet: Level? = none, dry: DryLevel = :unknown }
 
 // The depth, if it's known exactly.
-pub fn DryLevel.exact(self) -> Depth? {
+pub fn DryLevel.exact(self) -> Level? {
   if self is :at(depth) { depth } else { none }
 }
 

@@ -3,8 +3,8 @@ import extra/term_ui as ui
 import extra/tui { Run }
 import ./app { App }
 import ./forecast { Stratum }
-import ./length { Depth, metres }
-import ./levels { DryLevel }
+import ./length { metres }
+import ./levels { DryLevel, Level }
 import ./palette
 import ./pump { Pipework, Verdict }
 import ./survey { Outlook }
@@ -56,7 +56,7 @@ fn figure(name: Str, value: Str) {
   })
 }
 
-fn level_text(level: Depth?) -> Text {
+fn level_text(level: Level?) -> Text {
   if level is some(depth) { "{metres(depth)} m down" } else { "unknown" }
 }
 

@@ -4,6 +4,7 @@ import ./app { App, Linker }
 import ./cell
 import ./forecast { Forecast }
 import ./length { Depth, Position, metres }
+import ./levels { Level }
 import ./link { Link }
 import ./palette
 import ./pump { Verdict }
@@ -171,7 +172,7 @@ fn Picture.draw_water(edit self) {
 }
 
 // Returns none if the level is unknown, or if its line gives way to a boundary here.
-fn Picture.water_row(self, found: Forecast, level: Depth?, break_so_far: Int) -> Int? {
+fn Picture.water_row(self, found: Forecast, level: Level?, break_so_far: Int) -> Int? {
   depth = try level
   row = @rows.row_of(found.ground - depth)
   (from, to) = @depths_of(row, found.ground)

@@ -1,7 +1,7 @@
 // How many pipes a pump needs, and whether its intake stays under water.
 import json { Json }
 import ./length { Depth }
-import ./levels { Levels }
+import ./levels { Level, Levels }
 
 pub type PipeLength = Depth where it > 0
 
@@ -21,9 +21,9 @@ pub spec fn Pipework.is_deep_enough(self, intake: Int, dry_level: Int) -> Bool {
   intake >= dry_level + @margin and intake > dry_level
 }
 
-fn Pipework.safe_depth(self, dry_level: Depth) -> Size { dry_level + max(@margin, 1) }
+fn Pipework.safe_depth(self, dry_level: Level) -> Size { dry_level + max(@margin, 1) }
 
-pub fn Pipework.pipes_needed(self, dry_level: Depth) -> Size {
+pub fn Pipework.pipes_needed(self, dry_level: Level) -> Size {
   claim result >= 1 and @is_deep_enough(result * @pipe_length, dry_level)
   claim not @is_deep_enough((result - 1) * @pipe_length, dry_level)
   claim @judge(result * @pipe_length, Levels { dry: :at(dry_level) }) == :safe
@@ -64,6 +64,10 @@ test "a part of a pipe counts as a whole one" {
   expect Pipework {}.pipes_needed(1200) == 5
   expect Pipework {}.pipes_needed(1201) == 6
   expect Pipework { margin: 0 }.pipes_needed(0) == 1
+}
+
+test "pipes are counted for water that's deeper than any record" {
+  expect Pipework {}.pipes_needed(6_000_000) == 20_001
 }
 
 test "with no margin, the pipes still go below the water" {

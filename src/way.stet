@@ -1,6 +1,6 @@
 // The straight lines that heights, depths and water levels follow between two wells.
 import ./length { Depth, Position }
-import ./levels { DryLevel, Levels }
+import ./levels { DryLevel, Level, Levels }
 import ./well { Well }
 
 // How far a spot is on the way from one well to another.
@@ -19,7 +19,7 @@ pub spec fn Way.is_on_line(self, value: Int, from: Int, to: Int) -> Bool {
 }
 
 // The level is on that line, or less than a centimetre deeper. It's unknown if either well's is.
-pub spec fn Way.is_level(self, level: Depth?, left: Depth?, right: Depth?) -> Bool {
+pub spec fn Way.is_level(self, level: Level?, left: Depth?, right: Depth?) -> Bool {
   (some(from), some(to)) = (left, right) else return level is none
   level is some(depth) and @line(from, to) <= depth * @whole < @line(from, to) + @whole
 }
