@@ -3,6 +3,7 @@ import ./fill { Band }
 import ./length { Height, Position }
 import ./levels { Levels }
 import ./parts { Spot }
+import ./perched
 import ./section { Section }
 import ./site { Ends, is_pair, pair_around }
 import ./way { Way }
@@ -187,14 +188,20 @@ fn in_gap(section: Section, gap: Size, position: Position) -> Forecast {
   (left, right) = (section.sites[gap].well, section.sites[gap + 1].well)
   way = Way.between(left, right, position)
   ground = way.nearest(left.ground, right.ground)
-  strata = if pair_around(section.sites, gap) is some(pair) {
-    upper = cut_all(parts.upper_bands(section, gap), way)
-    parts.joined(upper, lower_part(section, pair, position, ground, upper.last()?.bottom else 0))
-  } else {
-    cut_all(fill.bands(left.layers, right.layers, section.sites[gap].links), way)
+  water = way.water(left, right)
+  pair = pair_around(section.sites, gap) else {
+    strata = cut_all(fill.bands(left.layers, right.layers, section.sites[gap].links), way)
+    return Forecast { ground, strata, water }
   }
 
-  Forecast { ground, strata, water: way.water(left, right) }
+  upper = cut_all(parts.upper_bands(section, gap), way)
+  lower = lower_part(section, pair, position, ground, upper.last()?.bottom else 0)
+  (first, last) = (section.sites[pair.left].well, section.sites[pair.right].well)
+  Forecast {
+    ground,
+    strata: parts.joined(upper, lower),
+    water: perched.deeper_water(water, first, last, Spot.new(section, pair, position, ground)),
+  }
 }
 
 fn lower_part(

@@ -229,3 +229,118 @@ test "where neither part is a centimetre thick, nothing is known" {
   expect layers_at(edit driver, 100) == ""
   expect driver.press("{down}z").contains("Unknown below 0 m")
 }
+
+fn edit_ground(metres: Int, height: Int) -> Text {
+  "{go_to(metres)}e{down.repeat(2)}{erase}{height}{finish}"
+}
+
+fn edit_water(metres: Int, wet: Str, dry: Str) -> Text {
+  "{go_to(metres)}e{down.repeat(4)}{erase}{wet}\r{erase}{dry}{finish}"
+}
+
+// Garden's water is perched, far above the boreholes'.
+fn perched_village() -> Driver {
+  var driver = village()
+  for (metres, wet, dry, intake) in [(0, 20, 25, 30), (300, 5, 6, 9), (600, 24, 28, 33)] {
+    _ = driver.press(
+      "{go_to(metres)}e{down.repeat(4)}{erase}{wet}\r{erase}{dry}\r{erase}{intake}\r"
+    )
+  }
+
+  driver
+}
+
+// The panel's wet season water, its dry season water and the pipes needed.
+fn water_at(edit driver: Driver, metres: Int) -> Text {
+  screen = driver.press(go_to(metres))
+  figures = ["Wet season water ", "Dry season water ", "Pipes needed "][..].map(name => {
+    rest = screen.cut_text(name).1 else panic("the panel has no {name}")
+    copy rest.cut_text("│").0.trim()
+  })
+
+  figures.join(", ")
+}
+
+// Types + or - until the trial well has this many pipes.
+fn try_pipes(edit driver: Driver, count: Int) -> Text {
+  driver.press("-".repeat(20) + "+".repeat(count - 1))
+}
+
+const flag = "! ABOVE DRY SEASON WATER"
+const red_line = "! 1 INTAKE ABOVE DRY SEASON WATER: trial well"
+const no_red_line = "Between the Boreholes"
+
+test "between a pair, the boreholes' water counts where it's deeper, and the layers stay" {
+  var driver = perched_village()
+  expect water_at(edit driver, 270) == "17.3 m down, 21.85 m down, 9 × 3 m"
+  expect layers_at(edit driver, 270) == at_270
+  expect water_at(edit driver, 450) == "20.5 m down, 24.75 m down, 10 × 3 m"
+}
+
+test "a tried intake is judged by the deeper water" {
+  var driver = perched_village()
+  _ = driver.press(go_to(270))
+  expect shows(try_pipes(edit driver, 7), ["Intake, 7 pipes", flag, red_line])
+  expect shows(try_pipes(edit driver, 8), ["? Less than 3 m under water", no_red_line])
+  expect shows(try_pipes(edit driver, 9), ["Under water all year", no_red_line])
+}
+
+test "a short well goes by its own water, and a metre away the boreholes' counts" {
+  var driver = perched_village()
+  expect water_at(edit driver, 300) == "5 m down, 6 m down, 3 × 3 m"
+  expect shows(driver.press(""), ["Recorded intake 9 m", "Under water all year", no_red_line])
+  expect water_at(edit driver, 299) == "17.02 m down, 21.52 m down, 9 × 3 m"
+  expect driver.press("").contains("Ground height 1130.01 m")
+}
+
+test "in a valley, each season takes whichever level is deeper" {
+  var driver = perched_village()
+  _ = driver.press(edit_ground(300, 1115))
+  expect water_at(edit driver, 270) == "6.5 m down, 8.35 m down, 4 × 3 m"
+  _ = driver.press(edit_ground(300, 1100))
+  expect water_at(edit driver, 270) == "6.5 m down, 7.9 m down, 4 × 3 m"
+}
+
+test "a season is unknown if a neighbor or a full well leaves it blank" {
+  var driver = perched_village()
+  _ = driver.press(edit_water(600, "24", ""))
+  expect water_at(edit driver, 270) == "17.3 m down, unknown, unknown"
+  expect shows(try_pipes(edit driver, 5), ["Intake, 5 pipes", flag, red_line])
+  expect shows(try_pipes(edit driver, 6), ["? Can't tell if it runs dry", no_red_line])
+
+  _ = driver.press("u" + edit_water(300, "", "6"))
+  expect water_at(edit driver, 270) == "unknown, 21.85 m down, 9 × 3 m"
+}
+
+test "with no pair, the water goes by the neighbors alone" {
+  var driver = perched_village()
+  _ = driver.press(edit_layers(300, "clay 3, sand 10"))
+  expect water_at(edit driver, 270) == "6.5 m down, 7.9 m down, 4 × 3 m"
+  _ = driver.press("u{go_to(600)}dy")
+  expect driver.app.survey.section.sites[1].well.is_short
+  expect water_at(edit driver, 270) == "6.5 m down, 7.9 m down, 4 × 3 m"
+}
+
+test "the boreholes' water passes beneath two short wells" {
+  var driver = perched_village()
+  _ = driver.press(add_well(["Pit", "450", "1128", "clay 2, sand 12, short", "4", "7", ""]))
+  expect water_at(edit driver, 360) == "16 m down, 20.4 m down, 8 × 3 m"
+}
+
+test "beside a short well that dries up, the boreholes' water deepens the bound, and gives no pipes" {
+  var driver = perched_village()
+  _ = driver.press(edit_water(300, "5", "dry"))
+  expect water_at(edit driver, 270) == "17.3 m down, over 21.85 m, unknown"
+  expect shows(try_pipes(edit driver, 7), [flag, "WATER: trial well, Garden"])
+  expect shows(try_pipes(edit driver, 8), ["? Can't tell if it runs dry", "WATER: Garden"])
+}
+
+test "a full well that dries up leaves only a bound, even in a gap that isn't beside it" {
+  var driver = perched_village()
+  _ = driver.press(edit_water(600, "24", "dry"))
+  expect water_at(edit driver, 270) == "17.3 m down, over 32.65 m, unknown"
+
+  // The neighbors' figure is now the deeper, but the boreholes' water could still be below it.
+  _ = driver.press(edit_ground(300, 1100))
+  expect water_at(edit driver, 270) == "6.5 m down, over 7.9 m, unknown"
+}

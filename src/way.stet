@@ -45,6 +45,10 @@ pub fn Way.nearest(self, from: Int, to: Int) -> Int {
   (@weighted_sum(from, to) + @whole / 2).floor_div(@whole)
 }
 
+pub fn Way.rounded_down(self, from: Int, to: Int) -> Int {
+  @weighted_sum(from, to).floor_div(@whole)
+}
+
 // A water level is rounded to the deeper side, so that rounding never hides a dry intake.
 fn Way.level(self, from: Depth?, to: Depth?) -> Depth? {
   claim @is_level(result, from, to)
