@@ -568,3 +568,17 @@ test "the water lines and the intakes are at their heights" {
   // Halfway falls between two columns, and the trial well takes the one on the right.
   expect drawn.cells[drawn.rows.row_of(10_975 - 1800)][(school + market + 1) / 2].glyph == '▼'
 }
+
+test "beside a short well, the water lines run at the full wells' heights, and its bore has its own" {
+  var section = pumps(Water { wet: 2000, dry: 2500 }, [none, none])
+  water = Water { wet: 500, dry: 600 }
+  _ = section.add(Well { ..well_at(50, "sand 10, short"), ground: 300, water })
+  app = App.new(Survey { section })
+  drawn = drawing(app, (60, 30))
+  for column in [drawn.well_columns[1] - 2, drawn.well_columns[1] + 2] {
+    expect drawn.cells[drawn.rows.row_of(-2000)][column].glyph == '~'
+    expect drawn.cells[drawn.rows.row_of(-2500)][column].glyph == '='
+  }
+
+  check_drawing(app, (60, 30))
+}
