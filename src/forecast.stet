@@ -71,7 +71,7 @@ pub fn at(section: Section, position: Position) -> Forecast? {
     if left.position < position < right.position {
       way = Way { done: position - left.position, whole: right.position - left.position }
       result is some(found)
-        and follows_wells(found, left, right, way)
+        and way.is_on_line(found.ground, left.ground, right.ground)
         and found.hole_depth() == found.known_depth()
         and if pair_around(section.sites, gap) is some(pair) {
           upper = cut_all(parts.upper_bands(section, gap), way)
@@ -87,6 +87,27 @@ pub fn at(section: Section, position: Position) -> Forecast? {
     }
   }
 
+  claim every gap in 0..section.sites.size - 1 {
+    left = section.sites[gap].well
+    right = section.sites[gap + 1].well
+    if left.position < position < right.position {
+      way = Way { done: position - left.position, whole: right.position - left.position }
+      result is some(found)
+        and is_no_nearer_the_ground(found.water, left, right, way)
+        and if pair_around(section.sites, gap) is some(pair) {
+          perched.is_deeper_water(
+            found.water,
+            way.water(left, right),
+            section.sites[pair.left].well,
+            section.sites[pair.right].well,
+            Spot.new(section, pair, position, found.ground),
+          )
+        } else {
+          found.water == way.water(left, right)
+        }
+    }
+  }
+
   claim if result is some(found) {
     is_stacked_from(found.strata, 0) and found.water.is_in_order()
   }
@@ -97,11 +118,12 @@ pub fn at(section: Section, position: Position) -> Forecast? {
   in_gap(section, next - 1, position)
 }
 
-// The ground and the water run straight from one well to the next, short or not.
-spec fn follows_wells(found: Forecast, left: Well, right: Well, way: Way) -> Bool {
-  way.is_on_line(found.ground, left.ground, right.ground)
-    and way.is_level(found.water.wet, left.water.wet, right.water.wet)
-    and way.is_dry_level(found.water.dry, left, right)
+// Whatever other wells say, any level that's given is at least as deep as the neighbors' line.
+spec fn is_no_nearer_the_ground(water: Levels, left: Well, right: Well, way: Way) -> Bool {
+  (if water.wet is some(depth) { way.reaches(depth, left.water.wet, right.water.wet) })
+    and if water.dry is :at(depth) | :over(depth) {
+      way.reaches(depth, left.least_dry_level(), right.least_dry_level())
+    }
 }
 
 // Each stratum comes from a band, and each band that's a centimetre thick here gives a stratum.
@@ -181,7 +203,9 @@ fn below_hole(section: Section, place: Size) -> List<Stratum> {
 fn in_gap(section: Section, gap: Size, position: Position) -> Forecast {
   spec near = section.sites[gap].well
   spec far = section.sites[gap + 1].well
-  claim follows_wells(result, near, far, Way.between(near, far, position))
+  claim Way.between(near, far, position).is_on_line(result.ground, near.ground, far.ground)
+  claim is_no_nearer_the_ground(result.water, near, far, Way.between(near, far, position))
+  claim result.water.is_in_order()
   claim is_stacked_from(result.strata, 0)
   claim every stratum in result.strata { not stratum.is_below_hole }
 

@@ -4,6 +4,8 @@ import ./forecast { Forecast }
 import ./length { Position }
 import ./pump { Pipework, Verdict }
 import ./section { Section }
+import ./site { Ends, pair_around }
+import ./way { Way }
 import ./well { Well }
 
 pub data Survey { section: Section = Section.new(), pipework: Pipework = Pipework {} }
@@ -77,6 +79,44 @@ pub fn Survey.outlook(self, trial: Trial) -> Outlook? {
   })
 
   Outlook { found, pipes_needed, pump: fitted }
+}
+
+// However high a short well's water is perched, the pipes needed in a gap between a pair end below
+// the full wells' dry season water, and so does any intake that's judged to be safe.
+pub proof fn perched_water_shortens_no_pipes(
+  survey: Survey,
+  trial: Trial,
+  gap: Size,
+  outlook: Outlook,
+  pair: Ends,
+) {
+  spec sites = survey.section.sites
+
+  require gap + 1 < sites.size
+  require sites[gap].well.position < trial.position < sites[gap + 1].well.position
+  require pair_around(sites, gap) == pair, survey.outlook(trial) == outlook
+
+  spec left = sites[pair.left].well
+  spec right = sites[pair.right].well
+  spec ground = outlook.found.ground
+  claim if outlook.pipes_needed is some(needed) {
+    is_under_dry_water(ground - needed * survey.pipework.pipe_length, left, right, trial.position)
+  }
+
+  claim if outlook.pump is some(fitted) and fitted.verdict == :safe {
+    is_under_dry_water(ground - fitted.intake, left, right, trial.position)
+  }
+
+  prove if outlook.found.water.dry is :at(level) {
+    is_under_dry_water(ground - level - 1, left, right, trial.position)
+  }
+}
+
+// Both wells have a dry season level, and this height is below the straight line between them.
+spec fn is_under_dry_water(height: Int, left: Well, right: Well, position: Position) -> Bool {
+  (some(from), some(to)) = (left.water.dry, right.water.dry) else return false
+  way = Way { done: position - left.position, whole: right.position - left.position }
+  height * way.whole < way.line(left.ground - from, right.ground - to)
 }
 
 spec fn suggests_nothing(outlook: Outlook) -> Bool {

@@ -24,6 +24,11 @@ pub spec fn Way.is_level(self, level: Level?, left: Depth?, right: Depth?) -> Bo
   level is some(depth) and @line(from, to) <= depth * @whole < @line(from, to) + @whole
 }
 
+// Both wells' levels are known, and the depth is on their line or anywhere below it.
+pub spec fn Way.reaches(self, depth: Int, left: Depth?, right: Depth?) -> Bool {
+  left is some(from) and right is some(to) and @line(from, to) <= depth * @whole
+}
+
 // Beside a well that dries up, its bottom stands in for its level, and the line is only a bound.
 pub spec fn Way.is_dry_level(self, level: DryLevel, left: Well, right: Well) -> Bool {
   from = if left.water.dries_up { left.layers.last()?.bottom } else { left.water.dry }
@@ -46,6 +51,8 @@ pub fn Way.nearest(self, from: Int, to: Int) -> Int {
 }
 
 pub fn Way.rounded_down(self, from: Int, to: Int) -> Int {
+  claim result * @whole <= @line(from, to) < (result + 1) * @whole
+
   @weighted_sum(from, to).floor_div(@whole)
 }
 
@@ -57,6 +64,8 @@ fn Way.level(self, from: Depth?, to: Depth?) -> Depth? {
 }
 
 pub fn Way.water(self, left: Well, right: Well) -> Levels {
+  claim @is_level(result.wet, left.water.wet, right.water.wet)
+  claim @is_dry_level(result.dry, left, right)
   claim result.is_in_order()
 
   Levels { wet: @level(left.water.wet, right.water.wet), dry: @dry_level(left, right) }
