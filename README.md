@@ -40,41 +40,47 @@ A season is unknown if either neighbor or either full well leaves it blank. If o
 There's one limit: **a short well that isn't between a pair is treated like any other.** At the end of the line, it still pulls its neighbor's deep layers up, its water counts as much as a borehole's, and nothing is expected below it.
 
 ## What's proved
-The proofs cover the figures, up to where they're handed to the screen or the file. Most are about calls that finish, so they don't rule out a panic.
+The proofs cover how the figures are worked out, and how the wells and links are changed. They don't cover reading what you type, acting on the well or link that you chose, or showing and saving the answers. Those are only tested. Most of the proofs also don't rule out a crash.
 
-**The ground**
-- At a real well, the forecast begins with exactly that well's record. Only a short well between a pair has anything after that, and all of it is marked as below the hole. The depth that's handed to the cautions is the hole's.
+**The layers**
+- Every position from the first well to the last gets a prediction, and no other does.
+- A real well gives exactly its own record. Only a short well between a pair has layers below that, and they're all marked as expected.
+- The ground height follows the straight line between the two neighbors, to the nearest centimetre.
 - Everywhere, the layers leave no hole and don't overlap, from the ground down to the last.
-- Outside a pair, the bands that fill a gap meet both wells' layers exactly, with no hole or overlap. Every link gets a band, and only layers with no link taper.
-- In such a gap, each predicted layer is cut from one of those bands, with its material, its taper and its depths to the nearest centimetre. The layers leave no hole from the ground down to the line between the wells' bottoms, and only a band that's under a centimetre thick there can be left out.
-- Between a pair, the upper part is cut in the same way, from a short well's layers and a full well's down to its lowest link. The lower part is the pair's own bands, less just those at the top that come only from layers above the wells' lowest links. Each ends at its height to the nearest centimetre, and all of it that's beneath the upper part or the hole is given. In a gap, the two parts share a layer just when they meet in one material and neither thins.
-- The ground height is the straight line between the two neighbors', to the nearest centimetre. Outside a pair, so is each season's water level, but rounded to the deeper centimetre, and unknown if either well's is blank. Beside a well that dries up, the line starts from that well's bottom, and only says that the water is over that depth.
-- In a gap between a pair, each season's level is the deeper of that one and the full wells', which keeps its height and is rounded to the deeper centimetre. It's unknown just when a neighbor or a full well leaves it blank, and the dry season's is otherwise "over" its figure just when one of them dries up.
-- No water level in any gap is nearer the ground than the neighbors' line, and the wet season's is never below the dry season's.
-- There's a forecast at every position from the first well to the last, and at no other.
+- Outside a pair, each layer runs straight across the gap, keeps its material and meets the wells' records exactly. Every link joins its two layers, and only a layer with no link tapers.
+- In such a gap, the depths are right to the nearest centimetre, down to the line between the wells' bottoms. A layer is left out only where it's under a centimetre thick.
+- Between a pair, the upper part is filled in the same way, from all of a short well's layers, and a full well's down to the lowest that's linked to its short neighbor.
+- The lower part has the layers that the pair would give alone, each ending at the same height, to the nearest centimetre. It skips the top ones that come only from above those lowest links. Of the rest, it gives all that's beneath the upper part or a short well's hole, and the first reaches up to meet that.
+- In a gap, the two parts share a layer just when they meet in one material and neither thins.
 
-**Links and edits**
-- No two links between the same wells cross, none is counted twice, and none of a pair's crosses a chain through its short wells. When a well is added, edited or deleted, the chains and the edited well's own links are checked on every call, and it's only tested that this check never fails.
-- A link is refused just when it would join different materials, cross another, or leave a pair's link crossing a chain, and then nothing changes.
-- Linking and unlinking change only that one link.
-- Adding, editing or deleting a well changes no other well. Any two of the others that are neighbors or a pair afterward have just the links that they had before, and a new well has none.
-- A form that's refused changes nothing, and one that leaves fewer links leaves a notice.
-- A change that's made by a form, a deletion, a link or loading the example keeps the version before it, and undo brings back the latest one that was kept.
-- Redo brings back the version that the latest undo replaced, so undo and then redo leaves the wells, links and pipe settings as they were. A change ends what can be redone, and a form or a link that's refused doesn't.
+**The water in a gap**
+- Outside a pair, each season's level follows the straight line between the two neighbors' levels. Between a pair, it's the deeper of that line and the full wells'. Both are rounded to the deeper centimetre.
+- A season is unknown just when one of those wells leaves it blank.
+- Otherwise, the dry season water is given as "over" a figure just when one of those wells dries up. That well's bottom then stands in for its level.
+- No level is nearer the ground than the neighbors' line, and the wet season's is never below the dry season's.
 
 **Pumps**
-- The list of names for the red line has every pump whose intake is above the dry season level or the wet one, at a real well or at the trial well, and no others. That includes every pump in a well that dries up, and one beside it that's at or above the "over" figure.
-- At a well that dries up, or in a gap beside it, no number of pipes is given, and no intake is judged to be under water.
-- The pipes needed are the fewest that reach the margin below the dry season level. They end below that level even if the margin is 0. With no dry season level, no number is given. They may be longer than the well is deep, and the caution for that is only tested.
-- In a gap between a pair, pipes are suggested or an intake is judged safe only if both full wells have a dry season level, and then they end below the line between those two.
+- A real or a trial pump is flagged for the red line just when its intake is above a known water level, wet or dry, or it's at or above an "over" figure, or it's in a well that dries up. So where both levels are unknown, nothing is flagged.
+- The pipes needed are the fewest that reach the margin below the dry season level. They end below that level even if the margin is 0. They may go deeper than the hole or the known layers, and the caution for that is only tested.
+- Where the dry season level is unknown or only "over" a figure, or the well dries up, no number of pipes is given, and no intake is judged safe.
+- In a gap between a pair, pipes that are suggested or judged safe end below the line between the full wells' dry season levels. That doesn't hold at a short well itself, which goes by its own record.
+
+**Links and edits**
+- No two links between the same wells cross, none is there twice, and none of a pair's crosses a chain through its short wells. When a well is added, edited or deleted, the chains and that well's own links are checked each time instead, and it's only tested that the check never fails.
+- A link is refused just when it would join different materials, cross another, or leave a pair's link crossing a chain. Then nothing changes.
+- Linking and unlinking change only that one link.
+- Adding, editing or deleting a well changes no other well. Any two of the others that are neighbors or a pair afterward have just the links that they had before. A new well has none.
+- A form that's refused changes nothing. One that lowers the count of links leaves a notice, but the counting is only tested.
+- Every change made by a form, a deletion, a link or loading the example can be undone, the latest first.
+- Undo and then redo leaves the wells, links and pipe settings as they were. A change ends what can be redone, and a form or a link that's refused doesn't.
 
 **Saving**
-- A save counts as made only if writing the file succeeded. No code but the opening and the saving touches a file.
+- A save succeeds only if the file was written. Nothing but opening and saving touches a file.
 
 ## What's only tested
 - **The picture** is compared cell by cell with generated wells: the height axis and its round labels, each well's layers, bore and water, where a short well's hole ends and what's expected below it, the ground between wells, the water lines and where they give way to a boundary, every intake, the ends of the links and which are shown, and the blank beyond the outermost wells. The spacing of the wells is checked on generated lines.
 - **The red line and the panel.** Their words and colors are checked for each kind of water record, and the red line also after random keys on screens of many sizes. The rows of expected layers and the figures for water between a pair are checked on examples. Each layer's row, the cautions for pipes and intakes that go below the known layers, and that no such intake is called "Under water all year", are checked on generated wells. The red line cuts off names that don't fit, and a screen of under 24 rows may cut off the bottom of the panel.
-- **The bands:** the order of layers that have no link, and how a layer that splits is shared among its branches. That depths between a pair are right to within a centimetre is checked against a slow model, on generated wells.
+- **The layers:** the order of layers that have no link, and how a layer that splits is shared among its branches. That depths between a pair are right to within a centimetre is checked against a slow model, on generated wells.
 - **Editing:** reading the forms and `short`, which of a well's own links an edit or a move keeps, the order in which Tab reaches the wells, what the notices say, when Esc asks, that `n` keeps the form, that discarding one leaves what can be redone, and that each key runs the right command.
 - **Saving:** that the file reads back as it was saved, that each change is saved or else reported, that a file which something else has changed is left alone, and that a form which is cut short is printed. It's tried on a failing disk, and by two copies at once.
 
