@@ -344,3 +344,38 @@ test "a full well that dries up leaves only a bound, even in a gap that isn't be
   _ = driver.press(edit_ground(300, 1100))
   expect water_at(edit driver, 270) == "6.5 m down, over 7.9 m, unknown"
 }
+
+const perched = "? Water may be perched"
+const fine = "Under water all year"
+
+// What the panel says under its last intake.
+fn remarks_in(screen: Str) -> List<Text> {
+  rows = screen.lines().filter_map(row => {
+    parts = row.split_text("│").list()
+    parts.get(parts.size - 2).map(part => copy part.trim())
+  })
+
+  intake = rows.find_last_where(row => row.ends_with("m down")) else panic("there's no intake")
+  rows[intake + 1..].split_where(row => row.starts_with("─")).first() else []
+}
+
+test "beside a short well at the end of the line, the figures stay, and come with a warning" {
+  var driver = perched_village()
+  _ = driver.press("{go_to(600)}dy")
+  expect water_at(edit driver, 270) == "6.5 m down, 7.9 m down, 4 × 3 m"
+  expect remarks_in(driver.press("")) == [perched]
+  expect driver.style_of(perched) == palette.caution
+  expect remarks_in(try_pipes(edit driver, 2)) == [flag]
+  expect remarks_in(try_pipes(edit driver, 3)) == ["? Less than 3 m under water", perched]
+  expect remarks_in(try_pipes(edit driver, 5)) == ["? Below the known layers", perched]
+  expect remarks_in(driver.press("n{go_to(300)}")) == [fine]
+}
+
+test "there's no warning of perched water between a pair, or between two full wells" {
+  var driver = perched_village()
+  screen = driver.press(go_to(270))
+  expect screen.contains("Intake, 9 pipes") and remarks_in(screen) == [fine]
+
+  without_short = driver.press("{go_to(600)}dy{edit_layers(300, "clay 3, sand 10")}{go_to(270)}")
+  expect without_short.contains("Intake, 4 pipes") and remarks_in(without_short) == [fine]
+}
