@@ -9,7 +9,7 @@ import ./samples { Sketch, Thickness, build, crowded, pair, pumps }
 import ./section { Section }
 import ./site { Ends }
 import ./survey { Survey, Trial }
-import ./well { Water }
+import ./well { Water, Well }
 
 fn village() -> Driver { Driver.new(Survey { section: example.village() }) }
 
@@ -832,26 +832,62 @@ test "an intake below the last layer isn't said to be under water all year" {
   expect corrected.contains(Remark.fine.words) and not corrected.contains("?")
 }
 
+const perched = "? Water may be perched"
+
+// It's in a gap with a short well at either end, and on one side there's no full well at all.
+fn may_be_perched(section: Section, position: Int) -> Bool {
+  before = section.sites.filter(site => site.well.position < position)
+  after = section.sites.filter(site => site.well.position > position)
+  before.size + after.size == section.sites.size
+    and (before.all(site => site.well.is_short) or after.all(site => site.well.is_short))
+}
+
 // This reads only the screen, as the mechanic does.
-test "any intake is called under water all year just when it's deep enough and in known ground" (
+fn check_remarks(section: Section, trial: Trial) {
+  var driver = Driver.new(Survey { section }, (32, 50))
+  driver.app.trial = trial
+  rows = driver.press("").lines()
+  known = known_depth_in(rows)
+  dry_row = rows.first_where(row => row.contains("Dry season")) else panic("it's always shown")
+  dry = if dry_row.contains("m down") { depth_in(dry_row) } else { none }
+  is_doubtful = may_be_perched(section, trial.position)
+  for (depth, remarks) in intakes_in(rows) {
+    is_deep_enough = dry is some(level) and depth >= level + 300
+    expect remarks.contains(Remark.fine.words)
+      == (is_deep_enough and depth <= known and not is_doubtful)
+
+    // Whatever else is wrong with it is still said, and comes first.
+    warnings = [Remark.dry, Remark.unknown, Remark.shallow]
+    expect warnings[..].any(warning => remarks.contains(warning.words)) == not is_deep_enough
+    expect remarks.contains(perched) == (is_doubtful and not remarks.contains(Remark.dry.words))
+    expect not (remarks.cut_text(perched).1 else "").contains("?")
+  }
+}
+
+test "any intake is called under water all year just when nothing puts that in doubt" (
   sketches: List<Sketch>,
   tenths: u8,
   pipes: u8?,
 ) {
   section = build(sketches)
-  var driver = Driver.new(Survey { section }, (32, 50))
-  driver.app.trial = trial_along(section, tenths, pipes) else return
-  rows = driver.press("").lines()
-  known = known_depth_in(rows)
-  dry_row = rows.first_where(row => row.contains("Dry season")) else panic("it's always shown")
-  dry = if dry_row.contains("m down") { depth_in(dry_row) } else { none }
-  for (depth, remarks) in intakes_in(rows) {
-    is_deep_enough = dry is some(level) and depth >= level + 300
-    expect remarks.contains(Remark.fine.words) == (is_deep_enough and depth <= known)
+  check_remarks(section, trial_along(section, tenths, pipes) else return)
+}
 
-    // Whatever else is wrong with it is still said.
-    warnings = [Remark.dry, Remark.unknown, Remark.shallow]
-    expect warnings[..].any(warning => remarks.contains(warning.words)) == not is_deep_enough
+test "whichever wells are short, each gap's intake is warned of perched water just if it should be" (
+  seed: u32,
+  are_short: [Bool; 6],
+  pipes: u8?,
+) {
+  var section = crowded(seed)
+  for at in 0..section.sites.size {
+    _ = section.correct(at, Well { ..section.sites[at].well, is_short: are_short[at] })
+  }
+
+  tried = pipes.map(count => Size(count % 12) + 1)
+  for site in section.sites[1..] {
+    for position in [site.well.position - 1, site.well.position] {
+      check_remarks(section, Trial { position, pipes: tried })
+    }
   }
 }
 
