@@ -18,6 +18,7 @@
 11. Between a pair, the layers leave no hole and don't overlap, from the ground down to "Unknown below".
 12. No water level is put nearer the ground than the straight line between the two neighbors' levels.
 13. A real well's water, pipes and flag go by its own record, whether it's short or not.
+14. Outside a pair, no intake in a gap beside a short well is called "Under water all year".
 
 ## Other rules
 - The materials are clay, sand and rock, and only layers of one material can be linked.
@@ -36,6 +37,7 @@
 - Pipes are 3 m long and are counted from the ground, and an intake should be 3 m below the dry season level, unless I change those. A margin of 0 still means below the level, so pipes that would end exactly at it get one more.
 - An intake exactly at the dry season level isn't flagged, but gets a caution, as does any within the margin or below the known layers. One above the wet season level is flagged even if the dry season level is unknown.
 - A water level or an intake below the last layer is accepted, since notes can stop short. But an intake below the known layers, whether recorded, tried or suggested, is never called "Under water all year". It keeps any flag or other caution.
+- In a gap that has a short well at either end and isn't between a pair, every suggested or tried intake that isn't flagged gets "? Water may be perched", after any other caution. The figures and the picture are as in any other gap.
 - The pipes needed get a caution if they would end below the known layers. At a real well, that means that they may not fit in the hole.
 - Links join neighbors or a pair. When a well is added, edited or deleted, two wells that are still neighbors or a pair, in the same order, keep their links, and other links go.
 - A chain through the short wells counts as a link between its ends only for refusing a crossing with the pair's own links. It joins nothing in the lower part, and two chains may meet in a layer and part again.

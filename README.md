@@ -37,7 +37,7 @@ A short well often taps water that's perched far above what the boreholes reach.
 
 A season is unknown if either neighbor or either full well leaves it blank. If one of them dries up, the dry season water is only "over" the deeper figure, and no number of pipes is given. The pipes needed, the remarks on a tried intake, the red line and the water lines all go by these levels. A real well, short or not, goes by its own record.
 
-There's one limit: **a short well that isn't between a pair is treated like any other.** At the end of the line, it still pulls its neighbor's deep layers up, its water counts as much as a borehole's, and nothing is expected below it.
+There's one limit: **a short well that isn't between a pair gives the same figures as any other.** At the end of the line, it still pulls its neighbor's deep layers up, its water counts as much as a borehole's, and nothing is expected below it. The records can't settle which water you'd meet beside it, so **the pipes needed there may be far too few.** In such a gap, every suggested or tried intake that isn't flagged gets "? Water may be perched", and none is called "Under water all year".
 
 ## What's proved
 The proofs cover how the figures are worked out, and how the wells and links are changed. They don't cover reading what you type, acting on the well or link that you chose, or showing and saving the answers. Those are only tested. Most of the proofs also don't rule out a crash.
@@ -58,6 +58,7 @@ The proofs cover how the figures are worked out, and how the wells and links are
 - A season is unknown just when one of those wells leaves it blank.
 - Otherwise, the dry season water is given as "over" a figure just when one of those wells dries up. That well's bottom then stands in for its level.
 - No level is nearer the ground than the neighbors' line, and the wet season's is never below the dry season's.
+- The water is taken to be possibly perched just in a gap that's beside a short well and outside a pair. What the panel then says is only tested.
 
 **Pumps**
 - A real or a trial pump is flagged for the red line just when its intake is above a known water level, wet or dry, or it's at or above an "over" figure, or it's in a well that dries up. So where both levels are unknown, nothing is flagged.
@@ -79,7 +80,7 @@ The proofs cover how the figures are worked out, and how the wells and links are
 
 ## What's only tested
 - **The picture** is compared cell by cell with generated wells: the height axis and its round labels, each well's layers, bore and water, where a short well's hole ends and what's expected below it, the ground between wells, the water lines and where they give way to a boundary, every intake, the ends of the links and which are shown, and the blank beyond the outermost wells. The spacing of the wells is checked on generated lines.
-- **The red line and the panel.** Their words and colors are checked for each kind of water record, and the red line also after random keys on screens of many sizes. The rows of expected layers and the figures for water between a pair are checked on examples. Each layer's row, the cautions for pipes and intakes that go below the known layers, and that no such intake is called "Under water all year", are checked on generated wells. The red line cuts off names that don't fit, and a screen of under 24 rows may cut off the bottom of the panel.
+- **The red line and the panel.** Their words and colors are checked for each kind of water record, and the red line also after random keys on screens of many sizes. The rows of expected layers and the figures for water between a pair are checked on examples. Each layer's row, the cautions for pipes and intakes that go below the known layers, the warning of perched water, and that no intake with either is called "Under water all year", are checked on generated wells. The red line cuts off names that don't fit, and a screen of under 24 rows may cut off the bottom of the panel.
 - **The layers:** the order of layers that have no link, and how a layer that splits is shared among its branches. That depths between a pair are right to within a centimetre is checked against a slow model, on generated wells.
 - **Editing:** reading the forms and `short`, which of a well's own links an edit or a move keeps, the order in which Tab reaches the wells, what the notices say, when Esc asks, that `n` keeps the form, that discarding one leaves what can be redone, and that each key runs the right command.
 - **Saving:** that the file reads back as it was saved, that each change is saved or else reported, that a file which something else has changed is left alone, and that a form which is cut short is printed. It's tried on a failing disk, and by two copies at once.

@@ -23,7 +23,13 @@ pub data Stratum {
 }
 
 // Nothing is known of the ground below the last stratum.
-pub data Forecast { ground: Height, strata: List<Stratum>, water: Levels }
+pub data Forecast {
+  ground: Height,
+  strata: List<Stratum>,
+  water: Levels,
+  // The water goes by a short well's, and there's no pair to say whether it's really deeper.
+  may_be_perched: Bool = false,
+}
 
 pub fn Forecast.known_depth(self) -> Size { @strata.last()?.bottom else 0 }
 
@@ -39,6 +45,7 @@ spec fn matches_notes(found: Forecast, well: Well) -> Bool {
     and found.water.dry.exact() == well.water.dry
     and (found.water.dry is :dries_up) == well.water.dries_up
     and found.water.dry is not :over(_)
+    and not found.may_be_perched
     and found.strata.size >= well.layers.size
     and (every at in 0..found.strata.size {
       found.strata[at].is_below_hole == (at >= well.layers.size)
@@ -94,6 +101,8 @@ pub fn at(section: Section, position: Position) -> Forecast? {
       way = Way { done: position - left.position, whole: right.position - left.position }
       result is some(found)
         and is_no_nearer_the_ground(found.water, left, right, way)
+        and found.may_be_perched
+          == ((left.is_short or right.is_short) and pair_around(section.sites, gap) is none)
         and if pair_around(section.sites, gap) is some(pair) {
           perched.is_deeper_water(
             found.water,
@@ -215,7 +224,7 @@ fn in_gap(section: Section, gap: Size, position: Position) -> Forecast {
   water = way.water(left, right)
   pair = pair_around(section.sites, gap) else {
     strata = cut_all(fill.bands(left.layers, right.layers, section.sites[gap].links), way)
-    return Forecast { ground, strata, water }
+    return Forecast { ground, strata, water, may_be_perched: left.is_short or right.is_short }
   }
 
   upper = cut_all(parts.upper_bands(section, gap), way)

@@ -79,6 +79,7 @@ fn show_pipes_needed(outlook: Outlook, pipework: Pipework) {
 fn show_intake(name: Str, intake: Int, verdict: Verdict, outlook: Outlook, pipework: Pipework) {
   figure(name, "{metres(intake)} m down")
   is_too_deep = intake > outlook.found.hole_depth()
+  may_be_perched = outlook.found.may_be_perched and verdict is not :above_water
   match verdict {
     :above_water => ui.text("! ABOVE DRY SEASON WATER", style: palette.alarm)
     :level_unknown => ui.text("? Can't tell if it runs dry", style: palette.caution)
@@ -86,10 +87,12 @@ fn show_intake(name: Str, intake: Int, verdict: Verdict, outlook: Outlook, pipew
       ui.text("? At the dry season level", style: palette.caution)
     :within_margin =>
       ui.text("? Less than {metres(pipework.margin)} m under water", style: palette.caution)
-    :safe => if not is_too_deep { ui.text("Under water all year", style: palette.fine) }
+    :safe if is_too_deep or may_be_perched => {}
+    :safe => ui.text("Under water all year", style: palette.fine)
   }
 
   if is_too_deep { ui.text("? Below the known layers", style: palette.caution) }
+  if may_be_perched { ui.text("? Water may be perched", style: palette.caution) }
 }
 
 // Deep layers' rows wrap, and a no-break space keeps the note in one piece.
