@@ -301,15 +301,42 @@ test "in a valley, each season takes whichever level is deeper" {
   expect water_at(edit driver, 270) == "6.5 m down, 7.9 m down, 4 × 3 m"
 }
 
-test "a season is unknown if a neighbor or a full well leaves it blank" {
+test "a blank leaves its own season's level in doubt, and not the other's" {
   var driver = perched_village()
   _ = driver.press(edit_water(600, "24", ""))
-  expect water_at(edit driver, 270) == "17.3 m down, unknown, unknown"
+  expect water_at(edit driver, 270) == "17.3 m down, over 17.3 m, unknown"
   expect shows(try_pipes(edit driver, 5), ["Intake, 5 pipes", flag, red_line])
   expect shows(try_pipes(edit driver, 6), ["? Can't tell if it runs dry", no_red_line])
 
   _ = driver.press("u" + edit_water(300, "", "6"))
   expect water_at(edit driver, 270) == "unknown, 21.85 m down, 9 × 3 m"
+}
+
+test "blanks at a short well don't hide the boreholes' water, if that's below the ground" {
+  var driver = perched_village()
+  _ = driver.press(edit_water(300, "", ""))
+  expect water_at(edit driver, 300) == "unknown, unknown, unknown"
+  expect shows(driver.press(""), ["Recorded intake", "? Can't tell if it runs dry", no_red_line])
+  expect water_at(edit driver, 270) == "unknown, over 21.85 m, unknown"
+  expect shows(try_pipes(edit driver, 7), ["Intake, 7 pipes", flag, red_line])
+  expect shows(try_pipes(edit driver, 8), ["? Can't tell if it runs dry", no_red_line])
+
+  // The legend has the only mark for the dry season's line.
+  expect driver.press("").count(palette.dry_line) == 1
+
+  _ = driver.press(edit_ground(300, 1100))
+  expect water_at(edit driver, 270) == "unknown, unknown, unknown"
+  expect shows(try_pipes(edit driver, 1), ["? Can't tell if it runs dry", no_red_line])
+}
+
+test "blanks at a full well don't hide the neighbors' water" {
+  var driver = perched_village()
+  _ = driver.press(edit_water(600, "", ""))
+  expect water_at(edit driver, 100) == "unknown, over 18.67 m, unknown"
+  expect shows(try_pipes(edit driver, 6), ["Intake, 6 pipes", flag, red_line])
+  expect shows(try_pipes(edit driver, 7), ["? Can't tell if it runs dry", no_red_line])
+  expect water_at(edit driver, 450) == "unknown, unknown, unknown"
+  expect shows(try_pipes(edit driver, 1), ["? Can't tell if it runs dry", no_red_line])
 }
 
 test "with no pair, the water goes by the neighbors alone" {
