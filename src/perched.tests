@@ -24,14 +24,26 @@ fn noted_level(well: Well, season: samples.Season) -> Depth? {
   if well.water.dries_up { well.layers.last()?.bottom } else { well.water.dry }
 }
 
-// The wells are the two neighbors, and then the two full wells if they're a pair.
-fn model_level(wells: [Well], position: Position, ground: Int, season: samples.Season) -> Level? {
-  levels = wells.filter_map(well => noted_level(well, season))
-  if levels.size < wells.size { return none }
-  near = depth_on_line(wells[0], wells[1], position, levels[0], levels[1])
-  if wells.size == 2 { return near }
-  (from, to) = (wells[2].ground - levels[2], wells[3].ground - levels[3])
-  max(near, depth_on_line(wells[2], wells[3], position, ground - from, ground - to))
+// The neighbors' line, and then the full wells' if the wells include a pair. A line is none if
+// either of its wells leaves the season blank.
+fn model_lines(
+  wells: [Well],
+  position: Position,
+  ground: Int,
+  season: samples.Season,
+) -> List<Int?> {
+  List.filled_by(wells.size / 2, line => {
+    (left, right) = (wells[2 * line], wells[2 * line + 1])
+    (from, to) = (try noted_level(left, season), try noted_level(right, season))
+    if line == 0 { return depth_on_line(left, right, position, from, to) }
+    depth_on_line(left, right, position, ground - left.ground + from, ground - right.ground + to)
+  })
+}
+
+fn deepest(lines: [Int?]) -> Int? { lines.filter_map(line => line).max() }
+
+fn model_level(lines: [Int?]) -> Level? {
+  if lines.has(none) { none } else { Level(try deepest(lines)) }
 }
 
 fn model_water(section: Section, gap: Size, position: Position, ground: Int) -> Levels {
@@ -43,9 +55,19 @@ fn model_water(section: Section, gap: Size, position: Position, ground: Int) -> 
     wells += [first, last]
   }
 
-  wet = model_level(wells, position, ground, :wet)
-  dry = model_level(wells, position, ground, :dry) else return Levels { wet }
-  Levels { wet, dry: if wells.any(well => well.water.dries_up) { :over(dry) } else { :at(dry) } }
+  wet_lines = model_lines(wells, position, ground, :wet)
+  dry_lines = model_lines(wells, position, ground, :dry)
+  wet = model_level(wet_lines)
+  if model_level(dry_lines) is some(dry) {
+    is_bound = wells.any(well => well.water.dries_up)
+    return Levels { wet, dry: if is_bound { :over(dry) } else { :at(dry) } }
+  }
+
+  if wells.size == 4 and deepest(wet_lines + dry_lines) is some(least) and least > 0 {
+    return Levels { wet, dry: :over(least) }
+  }
+
+  Levels { wet }
 }
 
 fn check_water(section: Section) {
@@ -72,6 +94,7 @@ fn with_patchy_water(take section: Section, seed: u32) -> Section {
       0 => Water { wet: well.water.wet }
       1 => Water { dry: well.water.dry }
       2 => Water { wet: well.water.wet.map(wet => min(wet, well.depth())), dries_up: true }
+      3 => Water {}
       else => well.water
     }
 

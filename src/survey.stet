@@ -1,7 +1,7 @@
 // The mechanic's work on one line of wells, and the trial well that he slides along it.
 import json { Json }
 import ./forecast { Forecast }
-import ./length { Position }
+import ./length { Depth, Position }
 import ./pump { Pipework, Verdict }
 import ./section { Section }
 import ./site { Ends, pair_around }
@@ -117,6 +117,57 @@ spec fn is_under_dry_water(height: Int, left: Well, right: Well, position: Posit
   (some(from), some(to)) = (left.water.dry, right.water.dry) else return false
   way = Way { done: position - left.position, whole: right.position - left.position }
   height * way.whole < way.line(left.ground - from, right.ground - to)
+}
+
+// In a gap between a pair, an intake that's above the neighbors' water or the full wells', in either
+// season, is flagged, whatever else is blank.
+pub proof fn no_blank_hides_a_flag(
+  survey: Survey,
+  trial: Trial,
+  gap: Size,
+  outlook: Outlook,
+  pair: Ends,
+  fitted: Pump,
+) {
+  spec sites = survey.section.sites
+
+  require gap + 1 < sites.size
+  require sites[gap].well.position < trial.position < sites[gap + 1].well.position
+  require pair_around(sites, gap) == pair, survey.outlook(trial) == outlook, outlook.pump == fitted
+
+  // The neighbors' lines keep their depths, and the full wells' keep their heights.
+  spec near = sites[gap].well
+  spec far = sites[gap + 1].well
+  claim if is_above_water(-fitted.intake, near, far, (0, 0), trial.position) {
+    fitted.verdict == :above_water
+  }
+
+  spec left = sites[pair.left].well
+  spec right = sites[pair.right].well
+  spec height = outlook.found.ground - fitted.intake
+  claim if is_above_water(height, left, right, (left.ground, right.ground), trial.position) {
+    fitted.verdict == :above_water
+  }
+}
+
+// In some season that both wells give, this height is above the straight line between their levels,
+// which are measured down from `tops`.
+spec fn is_above_water(
+  height: Int,
+  left: Well,
+  right: Well,
+  tops: (Int, Int),
+  position: Position,
+) -> Bool {
+  way = Way { done: position - left.position, whole: right.position - left.position }
+  is_above_line(height, left.water.wet, right.water.wet, tops, way)
+    or is_above_line(height, left.least_dry_level(), right.least_dry_level(), tops, way)
+}
+
+spec fn is_above_line(height: Int, left: Depth?, right: Depth?, tops: (Int, Int), way: Way) -> Bool {
+  left is some(from)
+    and right is some(to)
+    and height * way.whole > way.line(tops.0 - from, tops.1 - to)
 }
 
 spec fn suggests_nothing(outlook: Outlook) -> Bool {
