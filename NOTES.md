@@ -1,8 +1,7 @@
 # Notes
 
 ## Open questions
-- **Should a short well that dries up still stop a number of pipes being given beside it,** now that the full wells' water is used there? Rule 8 says so, and it's kept: the dry season water is "over" the deeper of the two figures.
-- **Should an intake above the neighbors' water still be flagged when a full well leaves that level blank?** The level is then unknown, as asked. So a tried intake that the neighbors alone would flag gets "Can't tell if it runs dry", unless it's above a known wet season level.
+None.
 
 ## Rules that must always hold
 1. At each real well, the drawing shows exactly the depths in the driller's notes.
@@ -12,13 +11,14 @@
 5. The number of pipes that I'm told to bring reaches below the dry season water level.
 6. What I've typed in is never lost without my being told.
 7. A pump in a well that dries up is always flagged.
-8. No number of pipes is given at a well that dries up, or in a gap beside it.
+8. No number of pipes is given at a well that dries up, or in a gap beside it, even if it's short.
 9. Undo and then redo leaves my wells, links and pipe settings exactly as they were.
 10. Nothing that's expected ever replaces, or passes for, what a driller recorded.
 11. Between a pair, the layers leave no hole and don't overlap, from the ground down to "Unknown below".
 12. No water level is put nearer the ground than the straight line between the two neighbors' levels.
 13. A real well's water, pipes and flag go by its own record, whether it's short or not.
 14. Outside a pair, no intake in a gap beside a short well is called "Under water all year".
+15. In a gap between a pair, an intake above the neighbors' line or the full wells' is always flagged, whatever else is blank.
 
 ## Other rules
 - The materials are clay, sand and rock, and only layers of one material can be linked.
@@ -34,6 +34,7 @@
 - In a gap between a pair, each season's level is the deeper of the neighbors' and the full wells'. The full wells' follows the straight line between their levels' heights, is measured down from the ground height that's shown, and is rounded to the deeper centimetre. Under a hill, it can be more than 20 km down.
 - If either neighbor or either full well dries up, its bottom stands in for its level, and the dry season water in that gap is "over" the deeper of the two figures, whichever that is. So a full well that dries up leaves no number of pipes in any gap of its pair.
 - A water level is predicted in a gap only if neither neighbor leaves it blank, nor either full well of a pair that it's between. Each season is decided by itself. With no dry season level, no number of pipes is suggested.
+- In a gap between a pair, where a blank leaves the dry season level unknown, it's "over" the deepest line that can still be worked out: the neighbors' or the full wells', in either season, and never one well's wet level joined to the other's dry. A line at or above the ground doesn't count, and with no line the level stays unknown. Intakes, pipes and the picture are then as beside a well that dries up.
 - Pipes are 3 m long and are counted from the ground, and an intake should be 3 m below the dry season level, unless I change those. A margin of 0 still means below the level, so pipes that would end exactly at it get one more.
 - An intake exactly at the dry season level isn't flagged, but gets a caution, as does any within the margin or below the known layers. One above the wet season level is flagged even if the dry season level is unknown.
 - A water level or an intake below the last layer is accepted, since notes can stop short. But an intake below the known layers, whether recorded, tried or suggested, is never called "Under water all year". It keeps any flag or other caution.

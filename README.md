@@ -35,7 +35,7 @@ A short well often taps water that's perched far above what the boreholes reach.
 - the straight line between the two neighbors' levels
 - the straight line between the two full wells' levels, at the same heights, as the deep layers go. It's measured down from the ground height that's shown, and rounded to the deeper centimetre.
 
-A season is unknown if either neighbor or either full well leaves it blank. If one of them dries up, the dry season water is only "over" the deeper figure, and no number of pipes is given. The pipes needed, the remarks on a tried intake, the red line and the water lines all go by these levels. A real well, short or not, goes by its own record.
+If either neighbor or either full well dries up, the dry season water is only "over" the deeper figure. If one of them leaves a season blank, that level is unknown, but **a blank never hides a line that the others give:** the dry season water is then "over" the deepest line of either season that can still be worked out, if that's below the ground. An intake at or above an "over" figure is flagged, a deeper one can't be checked, and there's no number of pipes and no dry season line. The pipes needed, the remarks on a tried intake, the red line and the water lines all go by these levels. A real well, short or not, goes by its own record.
 
 There's one limit: **a short well that isn't between a pair gives the same figures as any other.** At the end of the line, it still pulls its neighbor's deep layers up, its water counts as much as a borehole's, and nothing is expected below it. The records can't settle which water you'd meet beside it, so **the pipes needed there may be far too few.** In such a gap, every suggested or tried intake that isn't flagged gets "? Water may be perched", and none is called "Under water all year".
 
@@ -55,9 +55,10 @@ The proofs cover how the figures are worked out, and how the wells and links are
 
 **The water in a gap**
 - Outside a pair, each season's level follows the straight line between the two neighbors' levels. Between a pair, it's the deeper of that line and the full wells'. Both are rounded to the deeper centimetre.
-- A season is unknown just when one of those wells leaves it blank.
-- Otherwise, the dry season water is given as "over" a figure just when one of those wells dries up. That well's bottom then stands in for its level.
-- No level is nearer the ground than the neighbors' line, and the wet season's is never below the dry season's.
+- A season has no such level just when one of those wells leaves it blank, and is then unknown. But between a pair, the dry season water is "over" the deepest of the two seasons' lines that can still be worked out, if that's below the ground.
+- With no blank, the dry season water is given as "over" a figure just when one of those wells dries up. That well's bottom then stands in for its level.
+- In a gap between a pair, an intake that's above the neighbors' line or the full wells', in either season, is flagged, whatever else is blank.
+- No level is nearer the ground than the neighbors' line for its season, and the wet season's is never below the dry season's.
 - The water is taken to be possibly perched just in a gap that's beside a short well and outside a pair. What the panel then says is only tested.
 
 **Pumps**

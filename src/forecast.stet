@@ -104,13 +104,11 @@ pub fn at(section: Section, position: Position) -> Forecast? {
         and found.may_be_perched
           == ((left.is_short or right.is_short) and pair_around(section.sites, gap) is none)
         and if pair_around(section.sites, gap) is some(pair) {
-          perched.is_deeper_water(
-            found.water,
-            way.water(left, right),
-            section.sites[pair.left].well,
-            section.sites[pair.right].well,
-            Spot.new(section, pair, position, found.ground),
-          )
+          (first, last) = (section.sites[pair.left].well, section.sites[pair.right].well)
+          near = way.water(left, right)
+          spot = Spot.new(section, pair, position, found.ground)
+          perched.is_deeper_water(found.water, near, first, last, spot)
+            and perched.reaches_known_lines(found.water.dry.least() else 0, near, first, last, spot)
         } else {
           found.water == way.water(left, right)
         }
@@ -127,11 +125,13 @@ pub fn at(section: Section, position: Position) -> Forecast? {
   in_gap(section, next - 1, position)
 }
 
-// Whatever other wells say, any level that's given is at least as deep as the neighbors' line.
+// Whatever other wells say, any level that's given is at least as deep as the neighbors' line. Only
+// a bound is ever given where they have no line.
 spec fn is_no_nearer_the_ground(water: Levels, left: Well, right: Well, way: Way) -> Bool {
   (if water.wet is some(depth) { way.reaches(depth, left.water.wet, right.water.wet) })
     and if water.dry is :at(depth) | :over(depth) {
-      way.reaches(depth, left.least_dry_level(), right.least_dry_level())
+      (from, to) = (left.least_dry_level(), right.least_dry_level())
+      way.reaches(depth, from, to) or (water.dry is :over(_) and (from is none or to is none))
     }
 }
 
@@ -230,11 +230,10 @@ fn in_gap(section: Section, gap: Size, position: Position) -> Forecast {
   upper = cut_all(parts.upper_bands(section, gap), way)
   lower = lower_part(section, pair, position, ground, upper.last()?.bottom else 0)
   (first, last) = (section.sites[pair.left].well, section.sites[pair.right].well)
-  Forecast {
-    ground,
-    strata: parts.joined(upper, lower),
-    water: perched.deeper_water(water, first, last, Spot.new(section, pair, position, ground)),
-  }
+  deeper = perched.deeper_water(water, first, last, Spot.new(section, pair, position, ground))
+  prove if water.dry.least() is some(least) { least <= (deeper.dry.least() else 0) }
+  proof mul_monotonic(water.dry.least() else 0, deeper.dry.least() else 0, way.whole)
+  Forecast { ground, strata: parts.joined(upper, lower), water: deeper }
 }
 
 fn lower_part(

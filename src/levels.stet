@@ -8,14 +8,19 @@ pub type Level = Int where 0 <= it <= 3 * max_depth
 pub type DryLevel =
   | unknown
   | at(Level)
-  | over(Level)  // beside a well that dries up: deeper than this, but nobody knows by how much
-  | dries_up     // at that well itself
+  | over(Level)  // in a gap: deeper than this, but nobody knows by how much
+  | dries_up     // at a well
 
 pub data Levels { wet: Level? = none, dry: DryLevel = :unknown }
 
 // The depth, if it's known exactly.
 pub fn DryLevel.exact(self) -> Level? {
   if self is :at(depth) { depth } else { none }
+}
+
+// The depth, or else the figure that it's over.
+pub fn DryLevel.least(self) -> Level? {
+  if self is :at(depth) | :over(depth) { depth } else { none }
 }
 
 pub fn Levels.is_in_order(self) -> Bool {

@@ -27,6 +27,39 @@ spec fn is_deeper_level(
 }
 
 // A full well that dries up has its bottom stand in for its level, as a neighbor does.
+spec fn dry_figure(well: Well) -> Depth? {
+  if well.water.dries_up { well.layers.last()?.bottom } else { well.water.dry }
+}
+
+// The depth is at or below each of the four lines that can be worked out.
+pub spec fn reaches_known_lines(
+  depth: Int,
+  near: Levels,
+  left: Well,
+  right: Well,
+  spot: Spot,
+) -> Bool {
+  (if near.wet is some(wet) { depth >= wet })
+    and (if near.dry is :at(dry) | :over(dry) { depth >= dry })
+    and (if left.water.wet is some(from) and right.water.wet is some(to) {
+      reaches_line(depth, from, to, spot)
+    })
+    and if dry_figure(left) is some(from) and dry_figure(right) is some(to) {
+      reaches_line(depth, from, to, spot)
+    }
+}
+
+// The water is over the first centimetre that reaches them all, or unknown if the ground does.
+spec fn is_known_bound(dry: DryLevel, near: Levels, left: Well, right: Well, spot: Spot) -> Bool {
+  match dry {
+    :unknown => reaches_known_lines(0, near, left, right, spot)
+    :over(depth) => depth > 0
+      and reaches_known_lines(depth, near, left, right, spot)
+      and not reaches_known_lines(depth - 1, near, left, right, spot)
+    :at(_) | :dries_up => false
+  }
+}
+
 pub spec fn is_deeper_water(
   water: Levels,
   near: Levels,
@@ -34,15 +67,15 @@ pub spec fn is_deeper_water(
   right: Well,
   spot: Spot,
 ) -> Bool {
-  from = if left.water.dries_up { left.layers.last()?.bottom } else { left.water.dry }
-  to = if right.water.dries_up { right.layers.last()?.bottom } else { right.water.dry }
+  (from, to) = (dry_figure(left), dry_figure(right))
   least: Level? = if near.dry is :at(depth) | :over(depth) { depth } else { none }
+  is_blank = least is none or from is none or to is none
   is_bound = near.dry is :over(_) or left.water.dries_up or right.water.dries_up
   is_deeper_level(water.wet, near.wet, left.water.wet, right.water.wet, spot) and match water.dry {
-    :unknown => is_deeper_level(none, least, from, to, spot)
+    _ if is_blank => is_known_bound(water.dry, near, left, right, spot)
     :at(depth) => is_deeper_level(depth, least, from, to, spot) and not is_bound
     :over(depth) => is_deeper_level(depth, least, from, to, spot) and is_bound
-    :dries_up => false
+    :unknown | :dries_up => false
   }
 }
 
@@ -50,26 +83,42 @@ pub spec fn is_deeper_water(
 pub fn deeper_water(near: Levels, left: Well, right: Well, spot: Spot) -> Levels {
   claim is_deeper_water(result, near, left, right, spot)
   claim if near.is_in_order() { result.is_in_order() }
+  claim if near.is_in_order() {
+    reaches_known_lines(result.dry.least() else 0, near, left, right, spot)
+  }
 
   Levels {
     wet: deeper_level(near.wet, left.water.wet, right.water.wet, spot),
-    dry: deeper_dry_level(near.dry, left, right, spot),
+    dry: deeper_dry_level(near.dry, left, right, spot) else known_bound(near, left, right, spot),
   }
 }
 
 // If either figure is only a bound, the water could be below both, so the deeper is a bound too.
-fn deeper_dry_level(near: DryLevel, left: Well, right: Well, spot: Spot) -> DryLevel {
-  (:at(least) | :over(least)) = near else return :unknown
-  depth =
-    deeper_level(least, left.least_dry_level(), right.least_dry_level(), spot) else return :unknown
+// Returns none if one of the wells leaves its level blank.
+fn deeper_dry_level(near: DryLevel, left: Well, right: Well, spot: Spot) -> DryLevel? {
+  depth = try deeper_level(near.least(), left.least_dry_level(), right.least_dry_level(), spot)
   is_bound = near is :over(_) or left.water.dries_up or right.water.dries_up
   if is_bound { :over(depth) } else { :at(depth) }
 }
 
-// The full wells' water keeps its height, so in a valley its depth can be negative.
+// No figure in place of a blank could put the dry season water above a line that's already known,
+// of either season. A line counts only below the ground, so one that's unknown is as good as 0.
+fn known_bound(near: Levels, left: Well, right: Well, spot: Spot) -> DryLevel {
+  claim is_known_bound(result, near, left, right, spot)
+
+  wet = line_depth(left.water.wet, right.water.wet, spot)
+  dry = line_depth(left.least_dry_level(), right.least_dry_level(), spot)
+  depth = max(max(near.wet else 0, near.dry.least() else 0), max(wet else 0, dry else 0))
+  if depth > 0 { :over(depth) } else { :unknown }
+}
+
 fn deeper_level(near: Level?, left: Depth?, right: Depth?, spot: Spot) -> Level? {
   claim is_deeper_level(result, near, left, right, spot)
 
-  height = spot.way.rounded_down(spot.left - try left, spot.right - try right)
-  max(try near, spot.ground - height)
+  max(try near, try line_depth(left, right, spot))
+}
+
+// The full wells' water keeps its height, so in a valley its depth can be negative.
+fn line_depth(left: Depth?, right: Depth?, spot: Spot) -> Int? {
+  spot.ground - spot.way.rounded_down(spot.left - try left, spot.right - try right)
 }

@@ -2,6 +2,8 @@
 import json { Json }
 import ./forecast { Forecast }
 import ./length { Depth, Position }
+import ./parts { Spot }
+import ./perched
 import ./pump { Pipework, Verdict }
 import ./section { Section }
 import ./site { Ends, pair_around }
@@ -107,6 +109,13 @@ pub proof fn perched_water_shortens_no_pipes(
     is_under_dry_water(ground - fitted.intake, left, right, trial.position)
   }
 
+  spec spot = Spot.new(survey.section, pair, trial.position, ground)
+  prove if outlook.found.water.dry is :at(level) {
+    left.water.dry is some(from)
+      and right.water.dry is some(to)
+      and perched.reaches_line(level, from, to, spot)
+  }
+
   prove if outlook.found.water.dry is :at(level) {
     is_under_dry_water(ground - level - 1, left, right, trial.position)
   }
@@ -119,8 +128,8 @@ spec fn is_under_dry_water(height: Int, left: Well, right: Well, position: Posit
   height * way.whole < way.line(left.ground - from, right.ground - to)
 }
 
-// In a gap between a pair, an intake that's above the neighbors' water or the full wells', in either
-// season, is flagged, whatever else is blank.
+// In a gap between a pair, an intake that's above the neighbors' water or the full wells', in
+// either season, is flagged, whatever else is blank.
 pub proof fn no_blank_hides_a_flag(
   survey: Survey,
   trial: Trial,
@@ -135,39 +144,41 @@ pub proof fn no_blank_hides_a_flag(
   require sites[gap].well.position < trial.position < sites[gap + 1].well.position
   require pair_around(sites, gap) == pair, survey.outlook(trial) == outlook, outlook.pump == fitted
 
-  // The neighbors' lines keep their depths, and the full wells' keep their heights.
   spec near = sites[gap].well
   spec far = sites[gap + 1].well
-  claim if is_above_water(-fitted.intake, near, far, (0, 0), trial.position) {
+  spec way = Way.between(near, far, trial.position)
+  claim if is_above_neighbors(fitted.intake, near.water.wet, far.water.wet, way)
+      or is_above_neighbors(fitted.intake, near.least_dry_level(), far.least_dry_level(), way) {
     fitted.verdict == :above_water
   }
 
   spec left = sites[pair.left].well
   spec right = sites[pair.right].well
-  spec height = outlook.found.ground - fitted.intake
-  claim if is_above_water(height, left, right, (left.ground, right.ground), trial.position) {
+  spec spot = Spot.new(survey.section, pair, trial.position, outlook.found.ground)
+  claim if is_above_pair(fitted.intake, left.water.wet, right.water.wet, spot)
+      or is_above_pair(fitted.intake, left.least_dry_level(), right.least_dry_level(), spot) {
     fitted.verdict == :above_water
+  }
+
+  spec least = outlook.found.water.dry.least() else 0
+  prove perched.reaches_known_lines(least, way.water(near, far), left, right, spot)
+  prove fitted.verdict == :above_water or least <= fitted.intake
+  if least <= fitted.intake {
+    mul_monotonic(least, fitted.intake, way.whole)
+    mul_monotonic(least, fitted.intake, spot.way.whole)
+    prove not is_above_neighbors(least, near.water.wet, far.water.wet, way)
+    prove not is_above_neighbors(least, near.least_dry_level(), far.least_dry_level(), way)
+    prove not is_above_pair(least, left.water.wet, right.water.wet, spot)
+    prove not is_above_pair(least, left.least_dry_level(), right.least_dry_level(), spot)
   }
 }
 
-// In some season that both wells give, this height is above the straight line between their levels,
-// which are measured down from `tops`.
-spec fn is_above_water(
-  height: Int,
-  left: Well,
-  right: Well,
-  tops: (Int, Int),
-  position: Position,
-) -> Bool {
-  way = Way { done: position - left.position, whole: right.position - left.position }
-  is_above_line(height, left.water.wet, right.water.wet, tops, way)
-    or is_above_line(height, left.least_dry_level(), right.least_dry_level(), tops, way)
+spec fn is_above_neighbors(intake: Int, left: Depth?, right: Depth?, way: Way) -> Bool {
+  left is some(from) and right is some(to) and intake * way.whole < way.line(from, to)
 }
 
-spec fn is_above_line(height: Int, left: Depth?, right: Depth?, tops: (Int, Int), way: Way) -> Bool {
-  left is some(from)
-    and right is some(to)
-    and height * way.whole > way.line(tops.0 - from, tops.1 - to)
+spec fn is_above_pair(intake: Int, left: Depth?, right: Depth?, spot: Spot) -> Bool {
+  left is some(from) and right is some(to) and not perched.reaches_line(intake, from, to, spot)
 }
 
 spec fn suggests_nothing(outlook: Outlook) -> Bool {
