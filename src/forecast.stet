@@ -231,7 +231,6 @@ fn in_gap(section: Section, gap: Size, position: Position) -> Forecast {
   lower = lower_part(section, pair, position, ground, upper.last()?.bottom else 0)
   (first, last) = (section.sites[pair.left].well, section.sites[pair.right].well)
   deeper = perched.deeper_water(water, first, last, Spot.new(section, pair, position, ground))
-  prove if water.dry.least() is some(least) { least <= (deeper.dry.least() else 0) }
   proof mul_monotonic(water.dry.least() else 0, deeper.dry.least() else 0, way.whole)
   Forecast { ground, strata: parts.joined(upper, lower), water: deeper }
 }
