@@ -406,3 +406,20 @@ test "there's no warning of perched water between a pair, or between two full we
   without_short = driver.press("{go_to(600)}dy{edit_layers(300, "clay 3, sand 10")}{go_to(270)}")
   expect without_short.contains("Intake, 4 pipes") and remarks_in(without_short) == [fine]
 }
+
+test "with 16 colors, expected sand and every texture show, and a flag stands out from the clay" {
+  var driver = perched_village()
+  _ = driver.press(edit_layers(300, "clay 3, sand 5, short") + "e{down.repeat(4)}")
+  _ = driver.press("{erase}4\r{erase}4.5\r{erase}4.8\r{go_to(270)}")
+  expect try_pipes(edit driver, 6).starts_with(red_line)
+
+  cells = driver.cells(:ansi16)
+  ground = cells.filter(cell => cell.glyph is '░' | '-' | '·' | '+' and cell.style.color != :usual)
+  expect "░-·+".char_list().all(glyph => ground.any(cell => cell.glyph == glyph))
+  expect ground.count(cell => cell.style.color == cell.style.background) == 0
+
+  // The top row is the red line, and the picture is left of the panel.
+  flags = cells.chunks(80).list()[1..].flat_map(row => row[..48].filter(cell => cell.glyph == '!'))
+  expect flags.size == 1
+  expect ground.all(cell => cell.style.background != flags[0].style.background)
+}
