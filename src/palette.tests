@@ -1,21 +1,103 @@
+import colors { ColorSupport }
+import ./driver { Driver, Shown, down, right }
+import ./samples { crowded }
+import ./survey { Survey }
+
+const other_backgrounds: List<Color> = [
+  empty_bore,
+  seasonal_water,
+  lasting_water,
+  alarm.background,
+  :usual,
+]
+
+const tapers: List<Taper?> = [none, some(:to_left), some(:to_right)]
+
+// The shades of each material as it's recorded, and as it's expected.
+fn grounds() -> List<List<Color>> {
+  Material.all.map(material => tapers.map(taper => shade(material, taper)))
+    + Material.all.map(material => tapers.map(taper => pale_shade(material, taper)))
+}
+
+// The color that a terminal is sent.
+fn sent(color: Color, support: ColorSupport) -> Color {
+  var terminal = tui.Pane.new(1, 1, 0)
+  _ = terminal.push(tui.format_runs([Run { text: "x", style: Style { color } }], support))
+  terminal.row(0)[0].style.color
+}
+
+// The eight colors that have a bright form, which is numbered from 8.
+const basic_colors: List<Color> = [:black, :red, :green, :yellow, :blue, :magenta, :cyan, :white]
+
+// Linux's console has no bright backgrounds.
+fn dimmed(color: Color) -> Color {
+  if color is :numbered(number) { basic_colors[number - 8] } else { color }
+}
+
+// With 16 colors, bold text is often drawn bright.
+fn brightened(color: Color) -> Color {
+  if basic_colors.find(color) is some(number) { :numbered(u8(number + 8)) } else { color }
+}
+
+// No color is in two of the groups.
+fn are_distinct(groups: [List<Color>]) -> Bool {
+  groups.all(group => group.all(color => groups.count(other => other.has(color)) == 1))
+}
+
 // The other tests take their colors from the palette, so they'd pass if two were the same.
-test "whatever has its own meaning has its own color" {
-  var colors: List<Color> = [
-    empty_bore,
-    seasonal_water,
-    lasting_water,
-    pipe,
-    alarm.background,
-    :usual,
-  ]
-  tapers: List<Taper?> = [none, some(:to_left), some(:to_right)]
-  for material in Material.all {
-    for taper in tapers {
-      colors.extend([shade(material, taper), pale_shade(material, taper)])
+test "on any terminal, whatever has its own meaning has its own color" {
+  support: ColorSupport = each(:true_color, :ansi256, :ansi16)
+  meanings = (grounds() + other_backgrounds.map(color => List.filled(1, color))).map(
+    group => group.map(color => sent(color, support))
+  )
+  expect are_distinct(meanings)
+
+  // Only 16 colors are too few to show which layers taper.
+  shades = grounds().flat_map(group => group).map(color => List.filled(1, sent(color, support)))
+  expect are_distinct(shades) == (support is not :ansi16)
+}
+
+test "the pipe has its own color" {
+  expect not other_backgrounds.has(pipe) and not grounds().any(group => group.has(pipe))
+}
+
+test "with no bright backgrounds, the materials, the bore and a flag still differ" {
+  materials = Material.all.map(material => {
+    tapers.flat_map(taper => [shade(material, taper), pale_shade(material, taper)])
+  })
+
+  meanings = materials + other_backgrounds.map(color => List.filled(1, color))
+  expect are_distinct(meanings.map(group => group.map(color => dimmed(sent(color, :ansi16)))))
+}
+
+fn is_hidden(ink: Color, background: Color) -> Bool { ink is not :usual and ink == background }
+
+// A boundary that only a taper's shade shows is drawn in two shades of one ground.
+fn is_taper_boundary(cell: Shown) -> Bool {
+  cell.glyph is '▁'..='▇'
+    and grounds().any(group => group.has(cell.style.color) and group.has(cell.style.background))
+}
+
+test "on any screen, whatever shows in full color shows in fewer" (seed: u32, pipes: u8) {
+  var driver = Driver.new(Survey { section: crowded(seed) })
+  driver.app.trial.pipes = Size(pipes % 12) + 1
+
+  // Slide, zoom in at the next well, and link.
+  for keys in [right.repeat(3), "\t{down}z", "l"] {
+    _ = driver.press(keys)
+    (many, few) = (driver.cells(:ansi256), driver.cells(:ansi16))
+    for at, full in driver.cells(:true_color) {
+      expect many[at].glyph == full.glyph == few[at].glyph
+      if full.glyph == ' ' or is_hidden(full.style.color, full.style.background) { continue }
+      expect not is_hidden(many[at].style.color, many[at].style.background)
+      if is_taper_boundary(full) { continue }
+
+      Style { color, background, bold, .. } = few[at].style
+      for ink in [color, if bold { brightened(color) } else { color }] {
+        expect not is_hidden(ink, background) and not is_hidden(ink, dimmed(background))
+      }
     }
   }
-
-  expect colors.all(color => colors.count(other => other == color) == 1)
 }
 
 test "the alarm is red" {
