@@ -13,7 +13,7 @@ None.
 7. A pump in a well that dries up is always flagged.
 8. No number of pipes is given at a well that dries up, or in a gap beside it, even if it's short.
 9. Undo and then redo leaves my wells, links and pipe settings exactly as they were.
-10. Nothing that's expected ever replaces, or passes for, what a driller recorded.
+10. Nothing that's expected ever replaces, or passes for, what a driller recorded, even in 16 colors.
 11. Between a pair, the layers leave no hole and don't overlap, from the ground down to "Unknown below".
 12. No water level is put nearer the ground than the straight line between the two neighbors' levels.
 13. A real well's water, pipes and flag go by its own record, whether it's short or not.
@@ -47,6 +47,7 @@ None.
 - The red line has one row. It counts every flagged pump, and names those that fit.
 - The picture rounds a boundary to an eighth of a row, and draws two touching layers of one material as one stretch. The panel gives the exact depths.
 - Below a short well's hole, the expected layers are drawn pale, as `░`, and the bore ends in a bar. Where there's a pair, the legend lists `░` and leaves out the word "season".
+- Clay is green, sand is yellow and rock is gray. With 16 colors, every texture and mark that shows in full color still shows, except for the tapers' shades, and a flagged intake's `!` has a background that no layer has.
 - The height axis labels multiples of 1, 2 or 5 times a power of ten, each at the upper edge of its row.
 - A water line gives way to a boundary that's in the same cell. Where it runs along one, it takes a cell after every few, so that both can be followed.
 - Wells are drawn to scale, except that close ones are moved apart. If there are too many for the screen, as six are at 80 columns, they're evenly spaced and the picture scrolls.
