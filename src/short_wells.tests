@@ -423,3 +423,28 @@ test "with 16 colors, expected sand and every texture show, and a flag stands ou
   expect flags.size == 1
   expect ground.all(cell => cell.style.background != flags[0].style.background)
 }
+
+// The text in an open form's Position.
+fn position_in(screen: Str) -> Text {
+  rest = screen.cut_text("Position").1 else panic("the form has no position")
+  copy rest.cut_text("│").0.trim()
+}
+
+test "the first thing that's typed or pasted replaces a new well's position" {
+  var driver = perched_village()
+  expect position_in(driver.press("{go_to(270)}aPit\r")) == "270"
+  (keys, position): (Text, Str) = each(
+    ("450", "450"),
+    ("\x1b[200~450\x1b[201~", "450"),
+    ("\x7f5", "275"),
+    ("45{down}{up}0", "450"),
+    ("", "270"),
+  )
+  expect position_in(driver.press(keys)) == position
+  expect driver.press("\r1130\rclay 2{finish}").contains("Recorded at {position} m")
+}
+
+test "typing adds to the position of a well that's being edited" {
+  var driver = perched_village()
+  expect position_in(driver.press("{go_to(300)}e\r5")) == "3005"
+}
