@@ -733,7 +733,7 @@ test "any form that's kept goes on as if Esc hadn't been pressed" (
   meanwhile: List<FormKey>,
   after: List<FormKey>,
 ) {
-  start = each("a", "e", "p") + type_all(before) + "!"
+  start = each("a", "{right}a", "e", "p") + type_all(before) + "!"
   stray = type_all(meanwhile.filter(key => key != :yes)) + "\r{finish}\x1b[200~yes\x1b[201~"
   var asked = village(), unasked = village()
   screen = unasked.press(start)
@@ -742,6 +742,73 @@ test "any form that's kept goes on as if Esc hadn't been pressed" (
   expect asked.press(each("n", escape)) == screen
   expect asked.press(type_all(after) + "!") == unasked.press(type_all(after) + "!")
   expect asked.app == unasked.app
+}
+
+// What can be done in a form, short of finishing it.
+table Stroke | event: tui.Event {
+  digit      | :key(:char('4'), :plain)
+  minus      | :key(:char('-'), :plain)
+  paste      | :paste("50")
+  next       | :key(:down, :plain)
+  previous   | :key(:up, :plain)
+  redraw     | :key(:char('l'), :ctrl)
+  help       | :key(:function(1), :plain)
+  backspace  | :key(:backspace, :plain)
+  delete     | :key(:delete, :plain)
+  back       | :key(:left, :plain)
+  forward    | :key(:right, :plain)
+  home       | :key(:home, :plain)
+  end        | :key(:end, :plain)
+  ctrl_left  | :key(:left, :ctrl)
+  ctrl_a     | :key(:char('a'), :ctrl)
+  ctrl_b     | :key(:char('b'), :ctrl)
+  ctrl_e     | :key(:char('e'), :ctrl)
+  ctrl_f     | :key(:char('f'), :ctrl)
+  ctrl_h     | :key(:char('h'), :ctrl)
+  ctrl_k     | :key(:char('k'), :ctrl)
+  ctrl_u     | :key(:char('u'), :ctrl)
+  ctrl_w     | :key(:char('w'), :ctrl)
+  alt_b      | :key(:char('b'), :alt)
+  alt_d      | :key(:char('d'), :alt)
+  alt_f      | :key(:char('f'), :alt)
+}
+
+// The model gives each field a line editor of its own.
+fn check_typing(opener: Str, strokes: [Stroke]) {
+  var driver = village()
+  _ = driver.press(opener + down)
+  var editors = answers_of(driver.app).map(answer => tui.Editor.with_text(answer.text, []))
+  var at = 1, is_untouched = opener.ends_with("a")
+  for stroke in strokes {
+    match stroke {
+      :next => at = (at + 1) % editors.size
+      :previous => at = (at - 1).floor_mod(editors.size)
+      :redraw | :help => {}
+      else => {
+        if at == 1 and replace(edit is_untouched, false) and stroke is :digit | :minus | :paste {
+          editors[at] = tui.Editor.new([])
+        }
+
+        _ = editors[at].handle_event(stroke.event)
+      }
+    }
+
+    driver.session.send_event(stroke.event)
+  }
+
+  _ = driver.frame()
+  expect answers_of(driver.app).map(answer => copy answer.text)
+    == editors.map(editor => editor.text())
+}
+
+test "every field holds what was typed, and only a new well's position gives way to that" (
+  strokes: List<Stroke>,
+) {
+  check_typing(each("g270\ra", "a", "e", "p"), strokes.first_items(12) + [Stroke.digit])
+}
+
+test "each key that erases or moves the cursor keeps a new well's position" {
+  check_typing("g270\ra", [each(Stroke.all), :digit, :digit])
 }
 
 test "r brings back what u undid, until there's a new change" {
