@@ -54,6 +54,7 @@ None.
 - Unless it's zoomed, the picture goes deep enough to show every flagged intake, even a tried one far below a well that dries up.
 - A new change ends what can be redone. One that's refused or discarded doesn't, and nor does a form that's finished with nothing changed. Undo and redo also put the trial well back where it was.
 - The trial well's position, the pipes being tried and what can be undone or redone aren't saved.
+- A new well's position is filled in with the trial well's, unless a well is there. The first thing that's typed or pasted in it replaces that, unless a key for erasing or moving the cursor was pressed in it first, even one that had no effect. Leaving the field and coming back changes nothing.
 - Esc asks before it closes a form for a well or the pipes whose answers differ from those it opened with. `y` discards them, `n` or Esc returns to the form as it was, and other keys do nothing. Any other form closes at once.
 - If Ctrl-C or a signal ends the program while a form for a well or the pipes is open, even during that question, its answers aren't saved, and are printed on standard error. They're lost if the terminal itself is closed.
 - A file that can't be read, or that something else has changed since it was opened, is never overwritten. A failed save is shown on the screen and tried again. If it still fails at the end, the wells are printed as JSON, and the exit code is 1.

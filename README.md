@@ -10,7 +10,7 @@ Press `x` for an example village, or `a` to add your own first well. Every chang
 With only 16 colors, as with `TERM=xterm`, `screen` or `linux` and no `COLORTERM`, **the picture can't show which layers taper,** or the boundary between two layers of one material. The panel's "thins" still says which do. Linux's console has no pale backgrounds either, so there it's the `░` that marks what's expected.
 
 ## Using it
-1. **Add each well** with `a`: its position along the line, its ground height, its water levels and its pump's intake, all in metres. List its layers from the top, each with the depth at which it ends, as in `clay 4.5, sand 12, rock 30`. If it stops short of the layers that deeper wells meet, end the list with `short`. If it's empty in the dry season, type `dry` for that level.
+1. **Add each well** with `a`: its position along the line, its ground height, its water levels and its pump's intake, all in metres. The position starts as the trial well's, and typing replaces it. List its layers from the top, each with the depth at which it ends, as in `clay 4.5, sand 12, rock 30`. If it stops short of the layers that deeper wells meet, end the list with `short`. If it's empty in the dry season, type `dry` for that level.
 2. **Link the layers** that you believe are the same, with `l`. Pick one in each well with the arrows, and press Space. A layer can be linked to several, if it splits. A layer with no link tapers away, and is drawn in a different shade if the terminal has more than 16 colors.
 3. **Slide the trial well** with ← and →. The panel gives the expected depths and the pipes needed, or the exact record when you're on a real well.
 
@@ -86,7 +86,7 @@ The proofs cover how the figures are worked out, and how the wells and links are
 - **The colors,** as terminals with 256 and 16 are sent them: that each material, what's expected and a flag have backgrounds of their own, and that whatever shows in full color still shows on generated screens, except for the tapers in 16.
 - **The red line and the panel.** Their words and colors are checked for each kind of water record, and the red line also after random keys on screens of many sizes. The rows of expected layers and the figures for water between a pair are checked on examples. Each layer's row, the cautions for pipes and intakes that go below the known layers, the warning of perched water, and that no intake with either is called "Under water all year", are checked on generated wells. The red line cuts off names that don't fit, and a screen of under 24 rows may cut off the bottom of the panel.
 - **The layers:** the order of layers that have no link, and how a layer that splits is shared among its branches. That depths between a pair are right to within a centimetre is checked against a slow model, on generated wells.
-- **Editing:** reading the forms and `short`, which of a well's own links an edit or a move keeps, the order in which Tab reaches the wells, what the notices say, when Esc asks, that `n` keeps the form, that discarding one leaves what can be redone, and that each key runs the right command.
+- **Editing:** what typing does in each field, reading the forms and `short`, which of a well's own links an edit or a move keeps, the order in which Tab reaches the wells, what the notices say, when Esc asks, that `n` keeps the form, that discarding one leaves what can be redone, and that each key runs the right command.
 - **Saving:** that the file reads back as it was saved, that each change is saved or else reported, that a file which something else has changed is left alone, and that a form which is cut short is printed. It's tried on a failing disk, and by two copies at once.
 
 ## What's checked at run time

@@ -23,7 +23,14 @@ pub data Answer { field: Field, text: Text = "" }
 
 pub type Purpose = new_well | correct_well(Size) | go_to | pipework
 
-pub data Form { purpose: Purpose, title: Text, answers: List<Answer>, opened_with: List<Answer> }
+pub data Form {
+  purpose: Purpose,
+  title: Text,
+  answers: List<Answer>,
+  opened_with: List<Answer>,
+  // The program filled in the position, and the mechanic hasn't yet typed in it or edited it.
+  is_position_offered: Bool = false,
+}
 
 pub data Mistake { field: Field, message: Text }
 
@@ -41,7 +48,7 @@ pub fn Form.new_well(position: Position?) -> Form {
     Answer { field: :dry },
     Answer { field: :intake },
   ]
-  Form.open(:new_well, "Add a well", answers)
+  Form { ..Form.open(:new_well, "Add a well", answers), is_position_offered: position is not none }
 }
 
 pub fn Form.correct_well(at: Size, well: Well) -> Form {
@@ -67,6 +74,12 @@ pub fn Form.for_pipework(pipework: Pipework) -> Form {
     Answer { field: :margin, text: metres(pipework.margin) },
   ]
   Form.open(:pipework, "Pipes", answers)
+}
+
+pub fn Form.clear_position(edit self) {
+  for edit answer in @answers {
+    if answer.field is :position { answer.text.clear() }
+  }
 }
 
 // The title, and then a line for each answer that isn't blank.

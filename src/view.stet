@@ -3,7 +3,7 @@ import extra/term_ui as ui
 import extra/tui { Run, Style }
 import ./app { App, Linker }
 import ./cell
-import ./form { Answer, Form }
+import ./form { Answer, Field, Form }
 import ./link_panel
 import ./palette
 import ./panel
@@ -179,6 +179,7 @@ fn confirm_discard(edit app: App, take form: Form) {
 }
 
 fn fill_in(edit app: App, take form: Form) {
+  replace_offered_position(edit form)
   is_submitted = form_panel(edit form)
   app.mode = :filling(form)
   footer(app, [
@@ -201,6 +202,25 @@ fn fill_in(edit app: App, take form: Form) {
     if key is not :up | :down { return false }
     ui.focus(fields[(focused + if key is :up { -1 } else { 1 }).floor_mod(fields.size)].name)
     true
+  })
+}
+
+// The first thing that's typed or pasted replaces a position that the program filled in, unless one
+// of the input's keys has erased in it or moved its cursor. Every key still goes on to the input.
+fn replace_offered_position(edit form: Form) {
+  has_focus = ui.has_focus(Field.position.name)
+  ui.intercept_keys(event => {
+    if not (has_focus and form.is_position_offered) { return false }
+    match event {
+      :key(:char(_), :plain) | :paste(_) => form.clear_position()
+      :key(:backspace | :delete | :left | :right | :home | :end, _) => {}
+      :key(:char('a' | 'b' | 'e' | 'f' | 'h' | 'k' | 'u' | 'w'), :ctrl) => {}
+      :key(:char('b' | 'd' | 'f'), :alt) => {}
+      else => return false
+    }
+
+    form.is_position_offered = false
+    false
   })
 }
 
