@@ -448,3 +448,23 @@ test "typing adds to the position of a well that's being edited" {
   var driver = perched_village()
   expect position_in(driver.press("{go_to(300)}e\r5")) == "3005"
 }
+
+test "a length with three decimals is refused, even if the last is a zero" {
+  var driver = perched_village()
+  _ = driver.press(go_to(300))
+  before = copy driver.app
+  (keys, title, reason): (Text, Str, Str) = each(
+    ("e{down.repeat(2)}{erase}1.130", "Edit Garden", "at most two decimals"),
+    ("e{down.repeat(3)}{erase}clay 4.500", "Edit Garden", "After clay, give the depth"),
+    ("p{erase}3.000", "Length of a pipe", "at most two decimals"),
+    ("g1.200", "Move the trial well", "at most two decimals"),
+  )
+  expect shows(driver.press(keys + finish), [title, reason]) and driver.app.mode is :filling(_)
+  expect driver.app.survey == before.survey and driver.app.trial == before.trial
+}
+
+test "a second decimal may be a zero" {
+  var driver = perched_village()
+  expect driver.press("{go_to(300)}e{down.repeat(2)}{erase}{each("1130.50", "1130.5")}{finish}")
+    .contains("Ground height 1130.5 m")
+}
