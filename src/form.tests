@@ -49,3 +49,43 @@ test "dry, in any letter case, says that the well dries up" {
   well = school_with(:dry, each("dry", "Dry", " DRY ")).read_well()
   expect well.water == Water { wet: 1000, dries_up: true }
 }
+
+type Digit = Int where 0 <= it <= 9
+
+// Types a length in one field, and returns the centimetres that the form reads there.
+fn read_in(field: Field, text: Str) -> Int? {
+  if field is :pipe_length | :margin {
+    var form = Form.for_pipework(Pipework {})
+    form.answers[if field is :margin { 1 } else { 0 }].text = text
+    pipework = form.read_pipework()
+    return if field is :margin { pipework.margin } else { pipework.pipe_length }
+  }
+
+  well = school_with(field, if field is :layers { "clay {text}" } else { text }).read_well()
+  match field {
+    :position => well.position
+    :ground => well.ground
+    :layers => well.depth()
+    :wet => Int(try well.water.wet)
+    :dry => Int(try well.water.dry)
+    :intake => Int(try well.intake)
+    :well_name | :pipe_length | :margin => none
+  }
+}
+
+test "in every field, a length is read exactly if it has at most two decimals, and else refused" (
+  decimals: List<Digit>,
+  zeros: Digit,
+) {
+  digits = decimals.first_items(3) + List.filled(zeros % 4, Digit(0))
+
+  // Any length from 12 m to 13 m is between the school's two water levels.
+  text = "12.{digits.map(digit => "{digit}").join("")}{each("", "m", " m ")}"
+  for field in Field.all.filter(field => field is not :well_name) {
+    if digits.size <= 2 {
+      expect read_in(field, text) == 1200 + 10 * (digits.get(0) else 0) + (digits.get(1) else 0)
+    } else {
+      expect read_in(field, text) fails Mistake { field: wrong, .. } and wrong == field
+    }
+  }
+}
