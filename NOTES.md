@@ -22,7 +22,7 @@ None.
 
 ## Other rules
 - The materials are clay, sand and rock, and only layers of one material can be linked.
-- Lengths have at most two decimals. To keep the arithmetic in range, depths and heights stop at 20 km, and positions at 20,000 km. No two wells share a position.
+- Lengths have at most two decimals. One with more is refused even if they're zeros, since `1.130` may mean 1130. To keep the arithmetic in range, depths and heights stop at 20 km, and positions at 20,000 km. No two wells share a position.
 - A well is short if its layers end with `short`, in any letter case. That word is refused alone or earlier in the list. Two full wells with only short ones between them are a pair.
 - Outside a pair, everything between two neighbors follows a straight line. A layer with no link tapers over the whole gap, even a deep one that the next well may have been too shallow to reach. Except between a pair, no layer is predicted below the line that joins their bottoms.
 - Between a pair, the upper part is filled between neighbors, but a full well gives only its layers down to the lowest that's linked to its short neighbor, and none if there's no such link.

@@ -10,7 +10,7 @@ Press `x` for an example village, or `a` to add your own first well. Every chang
 With only 16 colors, as with `TERM=xterm`, `screen` or `linux` and no `COLORTERM`, **the picture can't show which layers taper,** or the boundary between two layers of one material. The panel's "thins" still says which do. Linux's console has no pale backgrounds either, so there it's the `░` that marks what's expected.
 
 ## Using it
-1. **Add each well** with `a`: its position along the line, its ground height, its water levels and its pump's intake, all in metres. The position starts as the trial well's, and typing replaces it. List its layers from the top, each with the depth at which it ends, as in `clay 4.5, sand 12, rock 30`. If it stops short of the layers that deeper wells meet, end the list with `short`. If it's empty in the dry season, type `dry` for that level.
+1. **Add each well** with `a`: its position along the line, its ground height, its water levels and its pump's intake, all in metres, with at most two decimals. The position starts as the trial well's, and typing replaces it. List its layers from the top, each with the depth at which it ends, as in `clay 4.5, sand 12, rock 30`. If it stops short of the layers that deeper wells meet, end the list with `short`. If it's empty in the dry season, type `dry` for that level.
 2. **Link the layers** that you believe are the same, with `l`. Pick one in each well with the arrows, and press Space. A layer can be linked to several, if it splits. A layer with no link tapers away, and is drawn in a different shade if the terminal has more than 16 colors.
 3. **Slide the trial well** with ← and →. The panel gives the expected depths and the pipes needed, or the exact record when you're on a real well.
 

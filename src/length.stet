@@ -16,8 +16,12 @@ pub type Position = Int where -max_position <= it <= max_position
 
 type Metres = Decimal(2)
 
+const digits = ascii_set("0123456789")
+
 // Reads metres, as in "12.5" or "12.5 m", and returns centimetres.
 pub fn parse_metres(text: Str) -> Int? {
+  // Even a zero is refused as a third decimal, since the point in "1.130" may be between thousands.
+  if text.cut('.').1 is some(decimals) and decimals.skip(0, digits) > Metres.places { return none }
   typed = try Metres.read(text.trim().trim_suffix("m").trim())
   typed.units
 }
