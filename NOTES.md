@@ -33,7 +33,7 @@ None.
 - In a gap beside a well that dries up, the dry season water is "over" a figure, and has no line in the picture. The figure follows the straight line from that well's bottom to the other's dry season level, or to its bottom if it dries up too. A tried intake at or above it is flagged, and a deeper one can't be checked.
 - In a gap between a pair, each season's level is the deeper of the neighbors' and the full wells'. The full wells' follows the straight line between their levels' heights, is measured down from the ground height that's shown, and is rounded to the deeper centimetre. Under a hill, it can be more than 20 km down.
 - If either neighbor or either full well dries up, its bottom stands in for its level, and the dry season water in that gap is "over" the deeper of the two figures, whichever that is. So a full well that dries up leaves no number of pipes in any gap of its pair.
-- A water level is predicted in a gap only if neither neighbor leaves it blank, nor either full well of a pair that it's between. Each season is decided by itself. With no dry season level, no number of pipes is suggested.
+- An exact water level is predicted in a gap only if neither neighbor leaves it blank, nor either full well of a pair that it's between. Each season is decided by itself. With no dry season level, no number of pipes is suggested.
 - In a gap between a pair, where a blank leaves the dry season level unknown, it's "over" the deepest line that can still be worked out: the neighbors' or the full wells', in either season, and never one well's wet level joined to the other's dry. A line at or above the ground doesn't count, and with no line the level stays unknown. Intakes, pipes and the picture are then as beside a well that dries up.
 - Pipes are 3 m long and are counted from the ground, and an intake should be 3 m below the dry season level, unless I change those. A margin of 0 still means below the level, so pipes that would end exactly at it get one more.
 - An intake exactly at the dry season level isn't flagged, but gets a caution, as does any within the margin or below the known layers. One above the wet season level is flagged even if the dry season level is unknown.
