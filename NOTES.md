@@ -42,6 +42,7 @@ These are the ones that neither SPEC.md nor README.md gives.
 - The picture rounds a boundary to an eighth of a row, and draws two touching layers of one material as one stretch. The panel gives the exact depths.
 - Clay is green, sand is yellow and rock is gray.
 - Where there's a pair, the legend lists `░` and leaves out the word "season".
+- An intake hides the bar that ends a short well's bore, if they share a row.
 - While a pair is being linked, the picture shows its links alone. Otherwise it hides them.
 - The height axis labels multiples of 1, 2 or 5 times a power of ten, each at the upper edge of its row.
 - A water line gives way to a boundary that's in the same cell. Where it runs along one, it takes a cell after every few, so that both can be followed.
