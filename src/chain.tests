@@ -1,4 +1,4 @@
-import ./samples { crowded, well_at }
+import ./test_helpers/samples { crowded, well_at }
 import ./section { Section }
 
 const pair = Ends { left: 0, right: 3 }

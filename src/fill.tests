@@ -1,4 +1,4 @@
-import ./samples { pair }
+import ./test_helpers/samples { pair }
 import ./section { Section }
 
 // Each band's material, and its bottom at the left and right wells in metres.

@@ -1,5 +1,5 @@
 import ./length { max_depth, max_position }
-import ./samples { Sketch, build, pair, well_at }
+import ./test_helpers/samples { Sketch, build, pair, well_at }
 import ./well { Water }
 
 fn found_at(section: Section, position: Position) -> Forecast {

@@ -1,5 +1,5 @@
 import ./example
-import ./samples { Sketch }
+import ./test_helpers/samples { Sketch }
 
 fn school_with(field: Field, text: Str) -> Form {
   var form = Form.correct_well(0, example.village().sites[0].well)

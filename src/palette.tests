@@ -1,6 +1,6 @@
 import colors { ColorSupport }
-import ./driver { Driver, Shown, down, right }
-import ./samples { crowded }
+import ./test_helpers/driver { Driver, Shown, down, right }
+import ./test_helpers/samples { crowded }
 import ./survey { Survey }
 
 const other_backgrounds: List<Color> = [

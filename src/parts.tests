@@ -1,6 +1,6 @@
 import ./forecast { Forecast, Taper }
 import ./length { max_depth, max_position }
-import ./samples { Sketch, build, crowded, well_at }
+import ./test_helpers/samples { Sketch, build, crowded, well_at }
 import ./site { pair_around }
 import ./well { Material, Well }
 

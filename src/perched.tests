@@ -1,7 +1,7 @@
 import random
 import ./forecast { Forecast }
 import ./length { Position, max_depth, max_position }
-import ./samples { Sketch, build, crowded, well_at }
+import ./test_helpers/samples { Sketch, build, crowded, well_at }
 import ./section { Section }
 import ./survey { Survey, Trial }
 import ./well { Water }

@@ -1,7 +1,7 @@
 import ./example
 import ./length { Position }
 import ./levels { Levels }
-import ./samples { Sketch, build, crowded, pair, pumps, well_at }
+import ./test_helpers/samples { Sketch, build, crowded, pair, pumps, well_at }
 import ./survey { Survey, Trial }
 import ./site { all_ends }
 import ./well { Material, Water }

@@ -1,6 +1,6 @@
 import random
 import ./example
-import ./samples { Sketch, build, crowded, pair, random_well, well_at }
+import ./test_helpers/samples { Sketch, build, crowded, pair, random_well, well_at }
 
 fn links_of(section: Section, gap: Size) -> List<(Size, Size)> {
   section.sites[gap].links.map(link => (link.left, link.right))

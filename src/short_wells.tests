@@ -1,5 +1,5 @@
 // A short well between two boreholes, as the mechanic types it in and reads the screen.
-import ./driver { Driver, back_tab, down, erase, escape, finish, right, up }
+import ./test_helpers/driver { Driver, back_tab, down, erase, escape, finish, right, up }
 import ./palette
 
 fn shows(screen: Str, texts: [Str]) -> Bool { texts.all(text => screen.contains(text)) }

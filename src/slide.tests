@@ -1,5 +1,5 @@
 import ./example
-import ./samples { pair, well_at }
+import ./test_helpers/samples { pair, well_at }
 
 test "the step is a round part of the line" {
   expect usual_step(example.village(), 0, :right) == 1000

@@ -4,7 +4,7 @@ import tasks
 import ./example
 import ./link { Link }
 import ./pump { Pipework }
-import ./samples { Sketch, build, pair, well_at }
+import ./test_helpers/samples { Sketch, build, pair, well_at }
 import ./site { Ends }
 
 with Fs, Disk, FileInfo, FileControl = FakeDisk.new(), Log = FakeLog.new()

@@ -1,5 +1,5 @@
 import ./example
-import ./samples { pair }
+import ./test_helpers/samples { pair }
 
 fn village() -> Survey { Survey { section: example.village() } }
 

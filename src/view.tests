@@ -1,11 +1,11 @@
-import ./driver { Driver, back_tab, down, erase, escape, finish, left, right, up }
+import ./test_helpers/driver { Driver, back_tab, down, erase, escape, finish, left, right, up }
 import ./example
 import ./forecast
 import ./length { Depth, metres }
 import ./levels { Levels }
 import ./link { Link }
 import ./pump { Pipework }
-import ./samples { Sketch, Thickness, build, crowded, pair, pumps }
+import ./test_helpers/samples { Sketch, Thickness, build, crowded, pair, pumps }
 import ./section { Section }
 import ./site { Ends }
 import ./survey { Survey, Trial }

@@ -1,10 +1,10 @@
 // Wells and sections for other modules' tests.
 import random
-import ./length { Depth, Position }
-import ./link { Link }
-import ./section { Section }
-import ./site { Ends, partner }
-import ./well { Layer, Material, Water, Well, parse_log }
+import ../length { Depth, Position }
+import ../link { Link }
+import ../section { Section }
+import ../site { Ends, partner }
+import ../well { Layer, Material, Water, Well, parse_log }
 
 // A well on level ground, whose position is in metres.
 pub fn well_at(metres: Int, log: Str) -> Well {

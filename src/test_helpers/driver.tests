@@ -2,9 +2,9 @@
 import colors { ColorSupport }
 import extra/term_ui as ui
 import extra/tui { Frame, Style }
-import ./app { App }
-import ./survey { Survey }
-import ./view
+import ../app { App }
+import ../survey { Survey }
+import ../view
 
 pub const up = "\x1b[A"
 pub const down = "\x1b[B"
