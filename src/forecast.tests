@@ -1,5 +1,5 @@
 import ./length { max_depth, max_position }
-import ./test_helpers/samples { Sketch, build, pair, well_at }
+import ./test_helpers/samples { Sketch, build, neighbors, well_at }
 import ./well { Water }
 
 fn found_at(section: Section, position: Position) -> Forecast {
@@ -15,7 +15,7 @@ fn spots_between(left: Well, right: Well) -> List<Position> {
 }
 
 test "a quarter of the way across, depths are a quarter of the way between" {
-  section = pair("clay 4, sand 12, rock 20", "clay 8, rock 16", [(0, 0), (2, 1)])
+  section = neighbors("clay 4, sand 12, rock 20", "clay 8, rock 16", [(0, 0), (2, 1)])
   expect found_at(section, 2500).strata == [
     Stratum { material: :clay, top: 0, bottom: 500 },
     Stratum { material: :sand, top: 500, bottom: 1100, taper: :to_right },
@@ -24,7 +24,7 @@ test "a quarter of the way across, depths are a quarter of the way between" {
 }
 
 test "nothing is predicted beyond the outermost wells" {
-  expect at(pair("clay 4", "clay 8"), each(-1, 10_001)) is none
+  expect at(neighbors("clay 4", "clay 8"), each(-1, 10_001)) is none
   expect at(Section.new(), 0) is none
 
   var lone = Section.new()

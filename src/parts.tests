@@ -133,7 +133,7 @@ test "between any pair, the layers are stacked, and are the model's to within a 
 
 // Two full wells of 40 m on level ground, and a short one halfway between them.
 fn trio(short_log: Str, short_ground: Int) -> Section {
-  var section = samples.pair("sand 20, rock 40", "sand 20, rock 40", [(0, 0), (1, 1)])
+  var section = samples.neighbors("sand 20, rock 40", "sand 20, rock 40", [(0, 0), (1, 1)])
   _ = section.add(Well { ..well_at(50, short_log), ground: short_ground })
   section
 }

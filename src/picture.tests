@@ -1,7 +1,7 @@
 import ./example
 import ./length { Position }
 import ./levels { Levels }
-import ./test_helpers/samples { Sketch, build, crowded, pair, pumps, well_at }
+import ./test_helpers/samples { Sketch, build, crowded, neighbors, pumps, well_at }
 import ./survey { Survey, Trial }
 import ./site { all_ends }
 import ./well { Material, Water }
@@ -547,7 +547,7 @@ test "only a well whose pump runs dry has its name in red" {
 }
 
 test "a layer that's too thin to draw is marked, and zooming shows it" {
-  var app = App.new(Survey { section: pair("clay 20.01, sand 20.03, rock 90", "rock 90") })
+  var app = App.new(Survey { section: neighbors("clay 20.01, sand 20.03, rock 90", "rock 90") })
   expect drawing(app, (48, 20)).text.contains("≡")
   (app.layer, app.is_zoomed) = (1, true)
   expect drawing(app, (48, 20)).text.contains("·") and not drawing(app, (48, 20)).text.contains("≡")

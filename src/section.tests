@@ -1,24 +1,24 @@
 import random
 import ./example
-import ./test_helpers/samples { Sketch, build, crowded, pair, random_well, well_at }
+import ./test_helpers/samples { Sketch, build, crowded, neighbors, random_well, well_at }
 
 fn links_of(section: Section, gap: Size) -> List<(Size, Size)> {
   section.sites[gap].links.map(link => (link.left, link.right))
 }
 
-fn linked_pair() -> Section {
-  pair("clay 4, sand 9, rock 20", "clay 2, sand 12, rock 15", [(0, 0), (1, 1), (2, 2)])
+fn linked_neighbors() -> Section {
+  neighbors("clay 4, sand 9, rock 20", "clay 2, sand 12, rock 15", [(0, 0), (1, 1), (2, 2)])
 }
 
 test "wells stand in order along the line, and no two share a spot" {
-  var section = pair("clay 1", "clay 1")
+  var section = neighbors("clay 1", "clay 1")
   expect section.add(well_at(-5, "sand 1")) == 0
   expect section.add(well_at(100, "sand 1")) fails PositionTaken { name: "W100" }
   expect section.sites.map(site => site.well.name) == ["W-5", "W0", "W100"]
 }
 
 test "a link that would cross another is refused" {
-  var section = pair("clay 4, sand 9", "sand 3, clay 8", [(0, 1)])
+  var section = neighbors("clay 4, sand 9", "sand 3, clay 8", [(0, 1)])
   expect section.link(Ends.of_gap(0), Link { left: 1, right: 0 }) fails :crosses(Link {
     left: 0,
     right: 1,
@@ -30,44 +30,44 @@ test "a link that would cross another is refused" {
 }
 
 test "clay can't be the same layer as sand" {
-  expect pair("clay 4", "sand 3", [(0, 0)]) fails :different_materials
+  expect neighbors("clay 4", "sand 3", [(0, 0)]) fails :different_materials
 }
 
 test "one layer can split in two" {
-  expect links_of(pair("sand 9", "sand 3, clay 5, sand 9", [(0, 0), (0, 2)]), 0).size == 2
+  expect links_of(neighbors("sand 9", "sand 3, clay 5, sand 9", [(0, 0), (0, 2)]), 0).size == 2
 }
 
 test "unlinking one branch of a split layer keeps the other" {
-  var section = pair("sand 9", "sand 3, clay 5, sand 9", [(0, 0), (0, 2)])
+  var section = neighbors("sand 9", "sand 3, clay 5, sand 9", [(0, 0), (0, 2)])
   section.unlink(Ends.of_gap(0), Link { left: 0, right: 0 })
   expect links_of(section, 0) == [(0, 2)]
 
-  section = pair("sand 3, clay 5, sand 9", "sand 9", [(0, 0), (2, 0)])
+  section = neighbors("sand 3, clay 5, sand 9", "sand 9", [(0, 0), (2, 0)])
   section.unlink(Ends.of_gap(0), Link { left: 2, right: 0 })
   expect links_of(section, 0) == [(0, 0)]
 }
 
 test "wells that stop being neighbors lose their links" {
-  var section = linked_pair()
+  var section = linked_neighbors()
   _ = section.add(well_at(200, "clay 3"))
   expect section.link_count() == 3
   _ = section.add(well_at(50, "clay 3"))
   expect section.link_count() == 0
 
-  section = linked_pair()
+  section = linked_neighbors()
   section.remove(each(0, 1))
   expect section.link_count() == 0
 }
 
 test "correcting depths or a position keeps the links" {
-  var section = linked_pair()
+  var section = linked_neighbors()
   expect section.correct(0, well_at(10, "clay 5, sand 8, rock 21")) == 0
   expect section.correct(1, well_at(90, "clay 1, sand 2, rock 3")) == 1
   expect links_of(section, 0) == [(0, 0), (1, 1), (2, 2)]
 }
 
 test "links follow their layers when layers are added or taken out" {
-  var section = linked_pair()
+  var section = linked_neighbors()
   _ = section.correct(0, well_at(0, "sand 1, clay 4, sand 9, rock 20"))
   expect links_of(section, 0) == [(1, 0), (2, 1), (3, 2)]
   _ = section.correct(1, well_at(100, "sand 12, rock 15"))
@@ -75,7 +75,7 @@ test "links follow their layers when layers are added or taken out" {
 }
 
 test "a layer that may not be the same one after a correction loses its links" {
-  var section = linked_pair()
+  var section = linked_neighbors()
   _ = section.correct(0, well_at(0, "clay 4, sand 10, clay 12, rock 20"))
   expect links_of(section, 0) == [(0, 0), (3, 2)]
   _ = section.correct(1, well_at(100, "sand 2, sand 12, rock 15"))
@@ -83,7 +83,7 @@ test "a layer that may not be the same one after a correction loses its links" {
 }
 
 test "a well that moves past its neighbor loses its links" {
-  var section = linked_pair()
+  var section = linked_neighbors()
   expect section.correct(0, well_at(150, "clay 4, sand 9, rock 20")) == 1
   expect section.link_count() == 0
 }
@@ -95,9 +95,9 @@ test "a well that moves past its neighbor leaves the links in other gaps" {
 }
 
 test "a well can't be moved onto another" {
-  var section = linked_pair()
+  var section = linked_neighbors()
   expect section.correct(0, well_at(100, "clay 4")) fails PositionTaken { .. }
-  expect section == linked_pair()
+  expect section == linked_neighbors()
 }
 
 test "a correction changes only that well" (sketches: List<Sketch>, new: Sketch) {
@@ -116,20 +116,20 @@ test "a correction changes only that well" (sketches: List<Sketch>, new: Sketch)
 }
 
 test "a pair keeps its links while short wells come and go between them" {
-  var section = linked_pair()
+  var section = linked_neighbors()
   _ = section.add(well_at(50, "clay 3, short"))
   _ = section.add(well_at(70, "clay 3, short"))
-  expect section.links(Ends { left: 0, right: 3 }) == linked_pair().sites[0].links
+  expect section.links(Ends { left: 0, right: 3 }) == linked_neighbors().sites[0].links
   expect section.sites.all(site => site.links.is_empty())
 
   _ = section.correct(1, well_at(-50, "clay 3, short"))
   section.remove(2)
   section.remove(0)
-  expect section == linked_pair()
+  expect section == linked_neighbors()
 }
 
 test "a pair loses its links when a full well comes between them, or one of them is made short" {
-  var section = linked_pair()
+  var section = linked_neighbors()
   _ = section.add(well_at(50, "clay 3, short"))
   (at, well) =
     each((1, well_at(50, "clay 3")), (2, well_at(100, "clay 2, sand 12, rock 15, short")))
@@ -138,7 +138,7 @@ test "a pair loses its links when a full well comes between them, or one of them
 }
 
 test "correcting a full well's depths keeps its pair's links, and they follow added layers" {
-  var section = linked_pair()
+  var section = linked_neighbors()
   _ = section.add(well_at(50, "clay 3, short"))
   _ = section.correct(0, well_at(0, "clay 5, sand 8, rock 21"))
   _ = section.correct(2, well_at(100, "rock 1, clay 2, sand 13, rock 15"))

@@ -4,7 +4,7 @@ import tasks
 import ./example
 import ./link { Link }
 import ./pump { Pipework }
-import ./test_helpers/samples { Sketch, build, pair, well_at }
+import ./test_helpers/samples { Sketch, build, neighbors, well_at }
 import ./site { Ends }
 
 with Fs, Disk, FileInfo, FileControl = FakeDisk.new(), Log = FakeLog.new()
@@ -42,7 +42,7 @@ test "a file that breaks a rule is refused" {
 }
 
 test "a file whose pair has a link that breaks a rule is refused" {
-  var section = pair("sand 1, sand 2, sand 3, rock 4", "sand 1, sand 2, sand 3", [(2, 2)])
+  var section = neighbors("sand 1, sand 2, sand 3, rock 4", "sand 1, sand 2, sand 3", [(2, 2)])
   _ = section.add(well_at(50, "sand 1, short"))
   section.link(Ends.of_gap(0), Link { left: 1, right: 0 })
   section.link(Ends.of_gap(1), Link { left: 0, right: 1 })

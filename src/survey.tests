@@ -1,5 +1,5 @@
 import ./example
-import ./test_helpers/samples { pair }
+import ./test_helpers/samples { neighbors }
 
 fn village() -> Survey { Survey { section: example.village() } }
 
@@ -17,7 +17,7 @@ test "too few pipes are flagged" {
 }
 
 test "with no dry season level, no number of pipes is called enough" {
-  survey = Survey { section: pair("sand 9", "sand 9") }
+  survey = Survey { section: neighbors("sand 9", "sand 9") }
   expect survey.outlook(Trial { position: 50 })
     is some(Outlook { pipes_needed: none, pump: none, .. })
   expect survey.outlook(Trial { position: 50, pipes: 2 })?.pump?.verdict == :level_unknown

@@ -5,7 +5,7 @@ import ./length { Depth, metres }
 import ./levels { Levels }
 import ./link { Link }
 import ./pump { Pipework }
-import ./test_helpers/samples { Sketch, Thickness, build, crowded, pair, pumps }
+import ./test_helpers/samples { Sketch, Thickness, build, crowded, neighbors, pumps }
 import ./section { Section }
 import ./site { Ends }
 import ./survey { Survey, Trial }
@@ -116,7 +116,7 @@ test "the pipes can be another length" {
 }
 
 test "linking two layers stops them tapering, and unlinking undoes that" {
-  var driver = Driver.new(Survey { section: pair("clay 4, rock 20", "clay 8, rock 30") })
+  var driver = Driver.new(Survey { section: neighbors("clay 4, rock 20", "clay 8, rock 30") })
   expect driver.press("g50\r").contains("thins")
   expect shows(driver.press("l  "), ["Linked 2 ↔ 2", "clay 0–4 m ↔ 1", "rock 8–30 m ↔ 2", "•", "●"])
   screen = driver.press(escape)
@@ -127,7 +127,8 @@ test "linking two layers stops them tapering, and unlinking undoes that" {
 }
 
 test "a link that's refused says why" {
-  var driver = Driver.new(Survey { section: pair("clay 4, sand 9", "sand 3, clay 8", [(0, 1)]) })
+  var driver =
+    Driver.new(Survey { section: neighbors("clay 4, sand 9", "sand 3, clay 8", [(0, 1)]) })
   expect driver.press("l ").contains("Refused: those layers are of different materials")
   expect driver.press("{down} ").contains("Refused: that would cross the link 1 ↔ 2")
   expect driver.app.history.is_empty()
@@ -493,10 +494,10 @@ test "the panel lists every layer of any real well as its notes do" (sketch: Ske
 
 test "a deep layer's row still shows its links, and which way it thins" {
   deep = "clay 112.25, sand 118.75, clay 120.25, sand 130"
-  var driver = Driver.new(Survey { section: pair(deep, deep, [(0, 0), (1, 1), (1, 3)]) })
+  var driver = Driver.new(Survey { section: neighbors(deep, deep, [(0, 0), (1, 1), (1, 3)]) })
   expect driver.press("l").contains("↔ 2,4")
 
-  driver = Driver.new(Survey { section: pair(deep, "clay 112.25", [(0, 0)]) })
+  driver = Driver.new(Survey { section: neighbors(deep, "clay 112.25", [(0, 0)]) })
   expect driver.press("g1\r").count("thins ▸") == 3
 }
 
@@ -534,7 +535,8 @@ test "nothing is cut from any layer's row in either panel" (sketches: List<Sketc
 }
 
 test "a thin layer can be selected and zoomed in on" {
-  var driver = Driver.new(Survey { section: pair("clay 20.01, sand 20.03, rock 90", "rock 90") })
+  var driver =
+    Driver.new(Survey { section: neighbors("clay 20.01, sand 20.03, rock 90", "rock 90") })
   expect driver.press("").contains("≡│≡")
   expect driver.press("{down}z").contains("·│·")
   expect driver.press("z").contains("≡│≡")

@@ -12,8 +12,8 @@ pub fn well_at(metres: Int, log: Str) -> Well {
   Well { name: "W{metres}", position: metres * 100, ground: 0, layers, is_short }
 }
 
-// Two wells, 100 m apart.
-pub fn pair(left: Str, right: Str, links: [(Size, Size)] = []) -> Section {
+// A line of just two wells, 100 m apart.
+pub fn neighbors(left: Str, right: Str, links: [(Size, Size)] = []) -> Section {
   var section = Section.new()
   _ = section.add(well_at(0, left))
   _ = section.add(well_at(100, right))
