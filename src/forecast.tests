@@ -1,18 +1,6 @@
 import ./length { max_depth, max_position }
-import ./test_helpers/samples { Sketch, build, neighbors, well_at }
+import ./test_helpers/samples { Sketch, build, found_at, neighbors, spots_between, well_at }
 import ./well { Water }
-
-fn found_at(section: Section, position: Position) -> Forecast {
-  at(section, position) else panic("there's no forecast at {position}")
-}
-
-// The spots right beside each well, and two further in.
-fn spots_between(left: Well, right: Well) -> List<Position> {
-  width = right.position - left.position
-  [1, width / 3, width / 2, width - 1][..]
-    .filter(step => 0 < step < width)
-    .map(step => Position(left.position + step))
-}
 
 test "a quarter of the way across, depths are a quarter of the way between" {
   section = neighbors("clay 4, sand 12, rock 20", "clay 8, rock 16", [(0, 0), (2, 1)])

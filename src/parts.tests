@@ -1,14 +1,11 @@
 import ./forecast { Forecast, Taper }
 import ./length { max_depth, max_position }
-import ./test_helpers/samples { Sketch, build, crowded, well_at }
+import ./test_helpers/samples { Sketch, build, crowded, found_at, spots_between, well_at }
 import ./site { pair_around }
 import ./well { Material, Well }
 
-fn found_at(section: Section, position: Position) -> Forecast {
-  forecast.at(section, position) else panic("there's no forecast at {position}")
-}
-
-// A layer of the slow model, which follows the ticket's words and rounds nothing.
+// A layer of the slow model. The model follows "Short wells" in README.md and "Layers" in NOTES.md,
+// and rounds nothing.
 data Bed { material: Material, taper: Taper?, bottom: F64 }
 
 fn blend(left: Well, right: Well, position: Position, from: Int, to: Int) -> F64 {
@@ -111,9 +108,7 @@ fn check_pairs(section: Section) {
     pair = pair_around(section.sites, gap) else continue
     (left, right) = (section.sites[gap].well, section.sites[gap + 1].well)
     if left.is_short { check_short_well(section, pair, left) }
-    width = right.position - left.position
-    for step in [1, width / 3, width / 2, width - 1][..].filter(step => 0 < step < width) {
-      position = left.position + step
+    for position in spots_between(left, right) {
       ground = blend(left, right, position, left.ground, right.ground)
       check_strata(
         found_at(section, position).strata,

@@ -1,17 +1,12 @@
 import random
-import ./forecast { Forecast }
 import ./length { Position, max_depth, max_position }
-import ./test_helpers/samples { Sketch, build, crowded, well_at }
+import ./test_helpers/samples { Sketch, build, crowded, found_at, spots_between, well_at }
 import ./section { Section }
 import ./survey { Survey, Trial }
 import ./well { Water }
 
-fn found_at(section: Section, position: Position) -> Forecast {
-  forecast.at(section, position) else panic("there's no forecast at {position}")
-}
-
-// The slow model follows the ticket's words. This is the first whole depth that isn't above the
-// straight line between two depths.
+// The slow model follows "Short wells" in README.md. This is the first whole depth that isn't above
+// the straight line between two depths.
 fn depth_on_line(left: Well, right: Well, position: Position, from: Int, to: Int) -> Int {
   width = right.position - left.position
   var depth = from + (to - from) * (position - left.position) / width - 2
@@ -70,17 +65,15 @@ fn model_water(section: Section, gap: Size, position: Position, ground: Int) -> 
   Levels { wet }
 }
 
-fn check_water(section: Section) {
+fn check_against_model(section: Section) {
   for site in section.sites {
     expect found_at(section, site.well.position).water == site.well.water.levels()
   }
 
   for gap in 0..section.sites.size - 1 {
-    (left, right) = (section.sites[gap].well, section.sites[gap + 1].well)
-    width = right.position - left.position
-    for step in [1, width / 3, width / 2, width - 1][..].filter(step => 0 < step < width) {
-      found = found_at(section, left.position + step)
-      expect found.water == model_water(section, gap, left.position + step, found.ground)
+    for position in spots_between(section.sites[gap].well, section.sites[gap + 1].well) {
+      found = found_at(section, position)
+      expect found.water == model_water(section, gap, position, found.ground)
     }
   }
 }
@@ -109,9 +102,9 @@ test "in any section, the water is the model's to the centimetre" (
   water_seed: u32,
   sketches: List<Sketch>,
 ) {
-  check_water(crowded(seed))
-  check_water(with_patchy_water(crowded(seed), water_seed))
-  check_water(build(sketches))
+  check_against_model(crowded(seed))
+  check_against_model(with_patchy_water(crowded(seed), water_seed))
+  check_against_model(build(sketches))
 }
 
 // Two full wells at the ends of the longest line, and a short one in the middle.

@@ -1,7 +1,7 @@
 import ./example
 import ./length { Position }
 import ./levels { Levels }
-import ./test_helpers/samples { Sketch, build, crowded, neighbors, pumps, well_at }
+import ./test_helpers/samples { Sketch, build, crowded, found_at, neighbors, pumps, well_at }
 import ./survey { Survey, Trial }
 import ./site { all_ends }
 import ./well { Material, Water }
@@ -153,7 +153,7 @@ fn check_bore(shown: Shown, well: Well, expected: Forecast, from: Int, to: Int) 
 fn check_wells(drawn: Drawing, section: Section) {
   for at, site in section.sites {
     column = drawn.well_columns[at]
-    found = forecast.at(section, site.well.position) else panic("a well has a forecast")
+    found = found_at(section, site.well.position)
     for row, cells in drawn.cells {
       (from, to) = drawn.depths(row, site.well.ground)
       if cells.get(column) is some(shown) { check_bore(shown, site.well, found, from, to) }
@@ -252,7 +252,7 @@ fn check_gaps(drawn: Drawing, section: Section) {
     var spots = List<(Int, Forecast)>()
     for column in max(first + 1, 0)..min(last, drawn.cells[0].size) {
       position = left + (right - left) * (column - first) / (last - first)
-      found = forecast.at(section, position) else panic("there's no forecast at {position}")
+      found = found_at(section, position)
       if position != left { spots.push((column, found)) }
       for row, cells in drawn.cells {
         (shown, (from, to)) = (cells[column], drawn.depths(row, found.ground))

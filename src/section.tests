@@ -145,7 +145,8 @@ test "correcting a full well's depths keeps its pair's links, and they follow ad
   expect section.sites[0].pair_links == [Link { left: 0, right: 1 }, Link { left: 2, right: 3 }]
 }
 
-// Every two wells that can be linked, worked out from the ticket's words.
+// Every two wells that can be linked: neighbors, or full wells with only short ones between them.
+// This is a slow model, so it doesn't use site.stet.
 fn linkable(section: Section) -> List<Ends> {
   wells = section.sites.map(site => site.well)
   var found = List<Ends>()

@@ -5,7 +5,7 @@ import ./length { Depth, metres }
 import ./levels { Levels }
 import ./link { Link }
 import ./pump { Pipework }
-import ./test_helpers/samples { Sketch, Thickness, build, crowded, neighbors, pumps }
+import ./test_helpers/samples { Sketch, Thickness, build, crowded, found_at, neighbors, pumps }
 import ./section { Section }
 import ./site { Ends }
 import ./survey { Survey, Trial }
@@ -511,7 +511,7 @@ test "nothing is cut from any layer's row in either panel" (sketches: List<Sketc
   // The screen is too narrow for a picture, and tall enough that no list scrolls.
   var driver = Driver.new(Survey { section }, (32, 90))
   driver.app.trial = trial_along(section, tenths, none) else return
-  found = forecast.at(section, driver.app.trial.position) else panic("it's among the wells")
+  found = found_at(section, driver.app.trial.position)
   browsing = run_together(driver.press(""))
   for stratum in found.strata {
     note = match stratum.taper {

@@ -1,5 +1,6 @@
 // Wells and sections for other modules' tests.
 import random
+import ../forecast { Forecast }
 import ../length { Depth, Position }
 import ../link { Link }
 import ../section { Section }
@@ -137,4 +138,17 @@ pub fn random_well(edit rng: random.Rng, position: Position) -> Well {
   water = Water { wet, dry: wet + rng.below(1000) }
   ground = rng.below(2000) - 1000
   Well { name: "W{position}", position, ground, layers, is_short, water, intake: rng.below(4000) }
+}
+
+// The forecast at a spot that's known to be among the wells.
+pub fn found_at(section: Section, position: Position) -> Forecast {
+  forecast.at(section, position) else panic("there's no forecast at {position}")
+}
+
+// The spots to try in a gap: right beside each well, and two further in.
+pub fn spots_between(left: Well, right: Well) -> List<Position> {
+  width = right.position - left.position
+  [1, width / 3, width / 2, width - 1][..]
+    .filter(step => 0 < step < width)
+    .map(step => Position(left.position + step))
 }
