@@ -1,5 +1,6 @@
 import colors { ColorSupport }
-import ./test_helpers/driver { Driver, Shown, down, right }
+import ./test_helpers/driver { Driver, Shown }
+import ./test_helpers/keys { down, right }
 import ./test_helpers/samples { crowded }
 import ./survey { Survey }
 

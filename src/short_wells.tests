@@ -1,32 +1,23 @@
 // A short well between two boreholes, as the mechanic types it in and reads the screen.
-import ./test_helpers/driver { Driver, back_tab, down, erase, escape, finish, right, up }
+import ./test_helpers/driver { Driver }
+import ./test_helpers/keys {
+  add_well, back_tab, down, edit_ground, edit_layers, edit_water, erase, escape, finish, go_to,
+  toggle, up,
+}
 import ./palette
 
 fn shows(screen: Str, texts: [Str]) -> Bool { texts.all(text => screen.contains(text)) }
-
-fn add_well(answers: [Str]) -> Text { "a" + answers.map(answer => "{erase}{answer}\r").join("") }
-
-fn go_to(metres: Int) -> Text { "g{metres}\r" }
-
-fn edit_layers(metres: Int, log: Str) -> Text {
-  "{go_to(metres)}e{down.repeat(3)}{erase}{log}{finish}"
-}
 
 // These start linking two wells.
 fn school_and_garden() -> Text { "{go_to(0)}l" }
 fn garden_and_post() -> Text { "{go_to(300)}l" }
 fn school_and_post() -> Text { "{go_to(300)}l\t" }
 
-// Links or unlinks two layers, by their numbers on the screen, just after linking has started.
-fn toggle(left_layer: Int, right_layer: Int) -> Text {
-  "{down.repeat(left_layer - 1)}{right}{down.repeat(right_layer - 1)} "
-}
-
 fn before_linking_garden() -> Driver {
   var driver = Driver.new()
   _ = driver.press(
-    add_well(["School", "0", "1132", "clay 6, sand 15, clay 24, sand 33, rock 48", "7", "10", "15"])
-      + add_well([
+    add_well("School", "0", "1132", "clay 6, sand 15, clay 24, sand 33, rock 48", "7", "10", "15")
+      + add_well(
         "Post",
         "600",
         "1138",
@@ -34,11 +25,10 @@ fn before_linking_garden() -> Driver {
         "12",
         "16",
         "21",
-      ])
+      )
       + "l     {escape}"
   )
-  screen =
-    driver.press(add_well(["Garden", "300", "1130", "clay 3, sand 10, short", "5", "8", "12"]))
+  screen = driver.press(add_well("Garden", "300", "1130", "clay 3, sand 10, short", "5", "8", "12"))
   expect not screen.contains("removed") and driver.app.survey.section.link_count() == 5
   driver
 }
@@ -154,7 +144,7 @@ test "a pair keeps its links when the short well is deleted" {
 
 fn with_pit() -> Driver {
   var driver = village()
-  expect driver.press(add_well(["Pit", "450", "1128", "clay 2, sand 12, short", "", "", ""]))
+  expect driver.press(add_well("Pit", "450", "1128", "clay 2, sand 12, short"))
     .contains("That removed 2 links")
   _ = driver.press("{go_to(300)}l  \t  {escape}")
   driver
@@ -222,20 +212,12 @@ test "an intake below a short well's hole doesn't make the hole look deeper" {
 test "where neither part is a centimetre thick, nothing is known" {
   var driver = Driver.new()
   _ = driver.press(
-    add_well(["A", "0", "100", "rock 0.01", "", "", ""])
-      + add_well(["B", "1000", "0", "clay 0.01, short", "", "", ""])
-      + add_well(["C", "2000", "100", "rock 0.01", "", "", ""])
+    add_well("A", "0", "100", "rock 0.01")
+      + add_well("B", "1000", "0", "clay 0.01, short")
+      + add_well("C", "2000", "100", "rock 0.01")
   )
   expect layers_at(edit driver, 100) == ""
   expect driver.press("{down}z").contains("Unknown below 0 m")
-}
-
-fn edit_ground(metres: Int, height: Int) -> Text {
-  "{go_to(metres)}e{down.repeat(2)}{erase}{height}{finish}"
-}
-
-fn edit_water(metres: Int, wet: Str, dry: Str) -> Text {
-  "{go_to(metres)}e{down.repeat(4)}{erase}{wet}\r{erase}{dry}{finish}"
 }
 
 // Garden's water is perched, far above the boreholes'.
@@ -350,7 +332,7 @@ test "with no pair, the water goes by the neighbors alone" {
 
 test "the boreholes' water passes beneath two short wells" {
   var driver = perched_village()
-  _ = driver.press(add_well(["Pit", "450", "1128", "clay 2, sand 12, short", "4", "7", ""]))
+  _ = driver.press(add_well("Pit", "450", "1128", "clay 2, sand 12, short", "4", "7"))
   expect water_at(edit driver, 360) == "16 m down, 20.4 m down, 8 × 3 m"
 }
 

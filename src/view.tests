@@ -1,4 +1,7 @@
-import ./test_helpers/driver { Driver, back_tab, down, erase, escape, finish, left, right, up }
+import ./test_helpers/driver { Driver }
+import ./test_helpers/keys {
+  add_well, back_tab, down, erase, escape, finish, left, onto_well, right, up,
+}
 import ./example
 import ./forecast
 import ./length { Depth, metres }
@@ -320,9 +323,6 @@ test "the pipes needed don't change with the pipes being tried" {
   expect shows(driver.press("g70\r---"), ["Pipes needed 6 × 3 m", "Intake, 3 pipes 9 m down"])
 }
 
-// Goes to a real well, from wherever the trial well is.
-const onto_well = "\t{back_tab}"
-
 // Each change that can be made, and Tab to choose where. A change is made by the last key.
 table Edit  | keys: Text {
   next_well | "\t"
@@ -554,13 +554,8 @@ test "loading the example keeps the pipes that were typed in" {
   expect driver.press("x").contains("× 1.5 m")
 }
 
-// The keys that add a well, on level ground.
-fn add_well(name: Str, position: Str, layers: Str, wet: Str, dry: Str, intake: Str) -> Text {
-  "a{name}\r{erase}{position}\r100\r{layers}\r{wet}\r{dry}\r{intake}\r"
-}
-
 fn add_pond(intake: Str = "12") -> Text {
-  add_well("Pond", "0", "clay 4, sand 12", "6", "Dry", intake)
+  add_well("Pond", "0", "100", "clay 4, sand 12", "6", "Dry", intake)
 }
 
 test "a well that dries up has its pump flagged, and gets no number of pipes" {
@@ -586,7 +581,7 @@ test "a well can't dry up if its wet season level is below its last layer" {
 }
 
 fn add_deep() -> Text {
-  add_well("Deep", "200", "clay 4, sand 14, rock 40", "8", "22", "27")
+  add_well("Deep", "200", "100", "clay 4, sand 14, rock 40", "8", "22", "27")
 }
 
 test "beside a well that dries up, the panel gives the water's least depth" {
@@ -629,7 +624,7 @@ fn Typed.keys(self, name: Str, position: Str) -> Text {
   }
 
   intake = @intake.map(depth => metres(depth)) else ""
-  add_well(name, position, "sand {metres(@depth)}", "", dry, intake)
+  add_well(name, position, "100", "sand {metres(@depth)}", "", dry, intake)
 }
 
 // The intakes that are flagged in the picture, which is below the top row and left of the panel.
@@ -893,7 +888,7 @@ const too_deep = "? Below the known layers"
 
 test "an intake below the last layer isn't said to be under water all year" {
   var driver = Driver.new()
-  screen = driver.press(add_well("Short", "0", "clay 4, sand 10", "6", "8", "40"))
+  screen = driver.press(add_well("Short", "0", "100", "clay 4, sand 10", "6", "8", "40"))
   expect shows(screen, ["Recorded intake 40 m down", too_deep])
   expect not screen.contains(Remark.fine.words)
 
@@ -964,7 +959,7 @@ test "short is kept after a well's layers, and is refused anywhere else" {
   var driver = Driver.new()
   expect driver.press("a").contains("sand 10, short (optional)")
   _ = driver.press(escape)
-  _ = driver.press(add_well("Garden", "300", "clay 3, sand 10, short", "5", "8", "12"))
+  _ = driver.press(add_well("Garden", "300", "100", "clay 3, sand 10, short", "5", "8", "12"))
   garden = copy driver.app.survey
   expect garden.section.sites[0].well.is_short
   expect driver.press("e").contains("Layers clay 3, sand 10, short")

@@ -6,15 +6,6 @@ import ../app { App }
 import ../survey { Survey }
 import ../view
 
-pub const up = "\x1b[A"
-pub const down = "\x1b[B"
-pub const right = "\x1b[C"
-pub const left = "\x1b[D"
-pub const back_tab = "\x1b[Z"
-pub const escape = "\x1b"
-pub const finish = "\x13"  // Ctrl-S
-pub const erase = "\x15"   // Ctrl-U
-
 pub data Driver { app: App, session: ui.Session }
 
 pub fn Driver.new(survey: Survey = Survey {}, size: (Int, Int) = (80, 24)) -> Driver {
