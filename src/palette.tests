@@ -1,7 +1,8 @@
 import colors { ColorSupport }
-import ./test_helpers/driver { Driver, Shown }
+import ./test_helpers/driver { Driver }
 import ./test_helpers/keys { down, right }
 import ./test_helpers/samples { crowded }
+import ./test_helpers/screen { Shown }
 import ./survey { Survey }
 
 const other_backgrounds: List<Color> = [

@@ -2,11 +2,10 @@ import ./example
 import ./length { Position }
 import ./levels { Levels }
 import ./test_helpers/samples { Sketch, build, crowded, found_at, neighbors, pumps, well_at }
+import ./test_helpers/screen { Shown, cells_of }
 import ./survey { Survey, Trial }
 import ./site { all_ends }
 import ./well { Material, Water }
-
-data Shown { glyph: Char, style: Style }
 
 // `cells` leaves out the axis, and the rows of labels above and below the ground.
 data Drawing {
@@ -30,12 +29,9 @@ fn drawing(app: App, size: (Int, Int)) -> Drawing {
   columns = Columns.fit(positions, size.0 - axis_width, focus(app))
 
   var cells = List<List<Shown>>(), axis = List<Text>()
-  for runs in frame.runs()[rows_above..][..rows.count] {
-    var row =
-      runs.flat_map(run => run.text.char_list().map(glyph => Shown { glyph, style: run.style }))
-    row.grow_to(size.0, Shown { glyph: ' ', style: Style {} })
-    cells.push(row.split_off(axis_width))
-    axis.push(row.map(shown => "{shown.glyph}").join("").trim())
+  for row in cells_of(frame)[rows_above..][..rows.count] {
+    cells.push(copy row[axis_width..])
+    axis.push(row[..axis_width].map(shown => "{shown.glyph}").join("").trim())
   }
 
   well_columns = columns.wells.map(well => well.column)

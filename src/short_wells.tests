@@ -4,9 +4,8 @@ import ./test_helpers/keys {
   add_well, back_tab, down, edit_ground, edit_layers, edit_water, erase, escape, finish, go_to,
   toggle, up,
 }
+import ./test_helpers/screen { shows }
 import ./palette
-
-fn shows(screen: Str, texts: [Str]) -> Bool { texts.all(text => screen.contains(text)) }
 
 // These start linking two wells.
 fn school_and_garden() -> Text { "{go_to(0)}l" }

@@ -9,14 +9,13 @@ import ./levels { Levels }
 import ./link { Link }
 import ./pump { Pipework }
 import ./test_helpers/samples { Sketch, Thickness, build, crowded, found_at, neighbors, pumps }
+import ./test_helpers/screen { shows }
 import ./section { Section }
 import ./site { Ends }
 import ./survey { Survey, Trial }
 import ./well { Water, Well }
 
 fn village() -> Driver { Driver.new(Survey { section: example.village() }) }
-
-fn shows(screen: Str, texts: [Str]) -> Bool { texts.all(text => screen.contains(text)) }
 
 test "an empty survey offers the example" {
   var driver = Driver.new()

@@ -5,6 +5,7 @@ import extra/tui { Frame, Style }
 import ../app { App }
 import ../survey { Survey }
 import ../view
+import ./screen { Shown, cells_of }
 
 pub data Driver { app: App, session: ui.Session }
 
@@ -33,18 +34,11 @@ pub fn Driver.style_of(edit self, words: Str) -> Style? {
   runs.first_where(run => run.text.contains(words))?.style
 }
 
-pub data Shown { glyph: Char, style: Style }
-
 // Every cell of the screen, row by row, as a terminal with these colors is told to draw it.
 pub fn Driver.cells(edit self, palette: ColorSupport) -> List<Shown> {
   frame = @frame()
   var display = tui.Display.new(tui.Modes { palette })
   var terminal = tui.Pane.new(frame.columns, frame.rows, 0)
   _ = terminal.push(display.draw(frame))
-  terminal.frame(0).runs().flat_map(runs => {
-    var row =
-      runs.flat_map(run => run.text.char_list().map(glyph => Shown { glyph, style: run.style }))
-    row.grow_to(frame.columns, Shown { glyph: ' ', style: Style {} })
-    row
-  })
+  cells_of(terminal.frame(0)).flat_map(row => row)
 }
