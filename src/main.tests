@@ -7,6 +7,7 @@ import extra/tui
 import ./example
 import ./section { Section }
 import ./survey { Survey }
+import ./test_helpers/samples { example_survey }
 
 with Env = FakeEnv { vars: Map(), arguments: ["wells.json"] },
   Fs, Disk, FileInfo, FileControl = FakeDisk.new(),
@@ -189,7 +190,7 @@ test "a file that something else has written is left alone, and the wells are pr
 
   expect exit_code == 1 and Fs.files["wells.json"] == "shopping list"
   expect Log.lines.any(line => line.contains("something else has changed the file"))
-  expect Stdout.out.ends_with(storage.to_json(Survey { section: example.village() }) + "\n")
+  expect Stdout.out.ends_with(storage.to_json(example_survey()) + "\n")
 }
 
 test "a well that dries up is still flagged when the file is opened again" {

@@ -1,7 +1,8 @@
-import ./example
 import ./length { Position }
 import ./levels { Levels }
-import ./test_helpers/samples { Sketch, build, crowded, found_at, neighbors, pumps, well_at }
+import ./test_helpers/samples {
+  Sketch, build, crowded, example_survey, found_at, neighbors, pumps, well_at,
+}
 import ./test_helpers/screen { Shown, cells_of }
 import ./survey { Survey, Trial }
 import ./site { all_ends }
@@ -379,7 +380,7 @@ fn check_drawing(app: App, size: (Int, Int)) {
 }
 
 test "the example is drawn as its notes say, wherever the trial well is" {
-  var app = App.new(Survey { section: example.village() })
+  var app = App.new(example_survey())
   app.trial.position = each(-500, 0, 1, 13_999, 22_000, 42_001)
   app.trial.pipes = each(none, some(4))
   app.is_zoomed = each(false, true)
@@ -414,7 +415,7 @@ test "any pair is drawn as its notes say, and so are the short wells between" (
 }
 
 test "the example's links are drawn between their layers" {
-  var app = App.new(Survey { section: example.village() })
+  var app = App.new(example_survey())
   app.mode = :linking(Linker { ends: Ends.of_gap(each(0..3)), chosen: Link { left: 2, right: 0 } })
   check_drawing(app, each((48, 20), (30, 6), (150, 60)))
 }
@@ -514,13 +515,13 @@ test "a depth can be read from the axis" {
 }
 
 test "the example's axis has round heights on a screen of any height" {
-  drawn = drawing(App.new(Survey { section: example.village() }), (80, each(5..60)))
+  drawn = drawing(App.new(example_survey()), (80, each(5..60)))
   check_axis(drawn)
   expect drawn.axis.all(label => not label.contains("."))
 }
 
 test "each well's name and position are written at its bore" {
-  drawn = drawing(App.new(Survey { section: example.village() }), (100, 20))
+  drawn = drawing(App.new(example_survey()), (100, 20))
   lines = drawn.text.lines()
   axis_width = 100 - drawn.cells[0].size
   for at, (name, position) in [
@@ -550,7 +551,7 @@ test "a layer that's too thin to draw is marked, and zooming shows it" {
 }
 
 test "the water lines and the intakes are at their heights" {
-  var app = App.new(Survey { section: example.village() })
+  var app = App.new(example_survey())
   app.trial.position = 7000
   drawn = drawing(app, (120, 45))
   (school, market) = (drawn.well_columns[0], drawn.well_columns[1])

@@ -5,6 +5,7 @@ import ./test_helpers/keys {
   toggle, up,
 }
 import ./test_helpers/screen { shows }
+import ./test_helpers/villages { linked_garden, perched_garden, unlinked_garden }
 import ./palette
 
 // These start linking two wells.
@@ -12,34 +13,8 @@ fn school_and_garden() -> Text { "{go_to(0)}l" }
 fn garden_and_post() -> Text { "{go_to(300)}l" }
 fn school_and_post() -> Text { "{go_to(300)}l\t" }
 
-fn before_linking_garden() -> Driver {
-  var driver = Driver.new()
-  _ = driver.press(
-    add_well("School", "0", "1132", "clay 6, sand 15, clay 24, sand 33, rock 48", "7", "10", "15")
-      + add_well(
-        "Post",
-        "600",
-        "1138",
-        "clay 8, sand 19, clay 29, sand 39, rock 52",
-        "12",
-        "16",
-        "21",
-      )
-      + "l     {escape}"
-  )
-  screen = driver.press(add_well("Garden", "300", "1130", "clay 3, sand 10, short", "5", "8", "12"))
-  expect not screen.contains("removed") and driver.app.survey.section.link_count() == 5
-  driver
-}
-
-fn village() -> Driver {
-  var driver = before_linking_garden()
-  _ = driver.press("{school_and_garden()}  \t  {escape}")
-  driver
-}
-
 test "Tab reaches a pair after its last gap, and goes round" {
-  var driver = village()
+  var driver = linked_garden()
   expect shows(driver.press(school_and_garden()), ["← School", "→ Garden"])
   expect shows(driver.press("\t"), ["← Garden", "→ Post"])
   expect shows(driver.press("\t"), ["← School", "→ Post", "rock 33–48 m ↔ 5", "Space unlink"])
@@ -49,7 +24,7 @@ test "Tab reaches a pair after its last gap, and goes round" {
 }
 
 test "whichever link would complete a crossing is refused, with the reason" {
-  var driver = village()
+  var driver = linked_garden()
   for layer in 1..=5 {
     expect driver.press(school_and_post() + toggle(layer, layer)).contains("Unlinked")
     _ = driver.press(escape)
@@ -67,7 +42,7 @@ test "whichever link would complete a crossing is refused, with the reason" {
 }
 
 test "a pair's links go when the well between them is made full, and undo and redo cover that" {
-  var driver = village()
+  var driver = linked_garden()
   before = copy driver.app.survey
   expect driver.press(edit_layers(300, "clay 3, sand 10")).contains("That removed 5 links")
   after = copy driver.app.survey
@@ -96,13 +71,13 @@ const at_270_with_no_pair =
   "clay 3.3, sand 10.5, clay 11.4 thins ▸, sand 12.3 thins ▸, rock 13.8 thins ▸"
 
 test "deep layers pass beneath a short well that has no links" {
-  var driver = before_linking_garden()
+  var driver = unlinked_garden()
   expect layers_at(edit driver, 150)
     == "clay 1.5 ◂ thins, sand 5 ◂ thins, sand 13.5, clay 22.75, sand 32, rock 46.5"
 }
 
 test "once the short well is linked, nothing thins, and the cautions go by both parts" {
-  var driver = village()
+  var driver = linked_garden()
   expect layers_at(edit driver, 150) == at_150
   expect layers_at(edit driver, 450) == "clay 5.5, sand 15.5, clay 25.25, sand 35, rock 48.5"
   expect layers_at(edit driver, 270) == at_270
@@ -112,7 +87,7 @@ test "once the short well is linked, nothing thins, and the cautions go by both 
 }
 
 fn with_rock_in_garden() -> Driver {
-  var driver = village()
+  var driver = linked_garden()
   expect driver.press(edit_layers(300, "clay 3, rock 10, short")).contains("That removed 2 links")
   _ = driver.press(school_and_garden() + toggle(5, 2) + escape)
   _ = driver.press(garden_and_post() + toggle(2, 5) + escape)
@@ -126,7 +101,7 @@ test "rock that's linked to a short well reaches up to it, and the layers above 
 }
 
 test "a well that's full, or isn't between a pair, pulls the deep layers up as it always did" {
-  var driver = village()
+  var driver = linked_garden()
   _ = driver.press(each(edit_layers(300, "clay 3, sand 10"), "{go_to(600)}dy"))
   expect layers_at(edit driver, 270) == at_270_with_no_pair
   expect layers_at(edit driver, 300) == "clay 3, sand 10"
@@ -135,14 +110,14 @@ test "a well that's full, or isn't between a pair, pulls the deep layers up as i
 }
 
 test "a pair keeps its links when the short well is deleted" {
-  var driver = village()
+  var driver = linked_garden()
   _ = driver.press("{go_to(300)}dy")
   expect driver.app.survey.section.link_count() == 5
   expect layers_at(edit driver, 300) == "clay 7, sand 17, clay 26.5, sand 36, rock 50"
 }
 
 fn with_pit() -> Driver {
-  var driver = village()
+  var driver = linked_garden()
   expect driver.press(add_well("Pit", "450", "1128", "clay 2, sand 12, short"))
     .contains("That removed 2 links")
   _ = driver.press("{go_to(300)}l  \t  {escape}")
@@ -155,7 +130,7 @@ test "deep layers pass beneath two short wells" {
 }
 
 test "a short well that dries up is flagged, and bounds the water beside it" {
-  var driver = village()
+  var driver = linked_garden()
   expect driver.press("{go_to(300)}e{up}{up}{erase}dry{finish}")
     .starts_with("! 1 INTAKE ABOVE DRY SEASON WATER: Garden")
   expect layers_at(edit driver, 150) == at_150
@@ -163,7 +138,7 @@ test "a short well that dries up is flagged, and bounds the water beside it" {
 }
 
 test "a pair's own wells show just their records, and nothing is predicted beyond them" {
-  var driver = village()
+  var driver = linked_garden()
   expect layers_at(edit driver, 0) == "clay 6, sand 15, clay 24, sand 33, rock 48"
   expect layers_at(edit driver, 600) == "clay 8, sand 19, clay 29, sand 39, rock 52"
   expect layers_at(edit driver, each(-1, 601)) == ""
@@ -174,7 +149,7 @@ const at_garden =
   "clay 3, sand 10, sand 12 expected, clay 21.5 expected, sand 31 expected, rock 45 expected"
 
 test "a short well's record is followed by what's expected, and its cautions go by the hole" {
-  var driver = village()
+  var driver = linked_garden()
   expect layers_at(edit driver, 300) == at_garden
   screen = driver.press("")
   expect shows(screen, ["Recorded at 300 m", "Unknown below 45 m", "Pipes needed 4 × 3 m"])
@@ -191,7 +166,7 @@ test "only what lies beneath a short well's hole is expected there" {
 }
 
 test "the picture shows where the hole ends, and an expected layer can be zoomed in on" {
-  var driver = village()
+  var driver = linked_garden()
   expect shows(driver.press(go_to(300)), ["┸", "░░░", "░ expected", "≡ thin layer"])
 
   // The fourth row is the clay from 12 m to 21.5 m, so 2.5 m to 31 m fill the picture.
@@ -201,7 +176,7 @@ test "the picture shows where the hole ends, and an expected layer can be zoomed
 }
 
 test "an intake below a short well's hole doesn't make the hole look deeper" {
-  var driver = village()
+  var driver = linked_garden()
   _ = driver.press("{go_to(300)}e{up}{erase}15\r")
   intakes = driver.frame().runs().flat_map(row => row).filter(run => run.text == "▼")
   expect intakes.size == 3
@@ -217,18 +192,6 @@ test "where neither part is a centimetre thick, nothing is known" {
   )
   expect layers_at(edit driver, 100) == ""
   expect driver.press("{down}z").contains("Unknown below 0 m")
-}
-
-// Garden's water is perched, far above the boreholes'.
-fn perched_village() -> Driver {
-  var driver = village()
-  for (metres, wet, dry, intake) in [(0, 20, 25, 30), (300, 5, 6, 9), (600, 24, 28, 33)] {
-    _ = driver.press(
-      "{go_to(metres)}e{down.repeat(4)}{erase}{wet}\r{erase}{dry}\r{erase}{intake}\r"
-    )
-  }
-
-  driver
 }
 
 // The panel's wet season water, its dry season water and the pipes needed.
@@ -252,14 +215,14 @@ const red_line = "! 1 INTAKE ABOVE DRY SEASON WATER: trial well"
 const no_red_line = "Between the Boreholes"
 
 test "between a pair, the boreholes' water counts where it's deeper, and the layers stay" {
-  var driver = perched_village()
+  var driver = perched_garden()
   expect water_at(edit driver, 270) == "17.3 m down, 21.85 m down, 9 × 3 m"
   expect layers_at(edit driver, 270) == at_270
   expect water_at(edit driver, 450) == "20.5 m down, 24.75 m down, 10 × 3 m"
 }
 
 test "a tried intake is judged by the deeper water" {
-  var driver = perched_village()
+  var driver = perched_garden()
   _ = driver.press(go_to(270))
   expect shows(try_pipes(edit driver, 7), ["Intake, 7 pipes", flag, red_line])
   expect shows(try_pipes(edit driver, 8), ["? Less than 3 m under water", no_red_line])
@@ -267,7 +230,7 @@ test "a tried intake is judged by the deeper water" {
 }
 
 test "a short well goes by its own water, and a metre away the boreholes' counts" {
-  var driver = perched_village()
+  var driver = perched_garden()
   expect water_at(edit driver, 300) == "5 m down, 6 m down, 3 × 3 m"
   expect shows(driver.press(""), ["Recorded intake 9 m", "Under water all year", no_red_line])
   expect water_at(edit driver, 299) == "17.02 m down, 21.52 m down, 9 × 3 m"
@@ -275,7 +238,7 @@ test "a short well goes by its own water, and a metre away the boreholes' counts
 }
 
 test "in a valley, each season takes whichever level is deeper" {
-  var driver = perched_village()
+  var driver = perched_garden()
   _ = driver.press(edit_ground(300, 1115))
   expect water_at(edit driver, 270) == "6.5 m down, 8.35 m down, 4 × 3 m"
   _ = driver.press(edit_ground(300, 1100))
@@ -283,7 +246,7 @@ test "in a valley, each season takes whichever level is deeper" {
 }
 
 test "a blank leaves its own season's level in doubt, and not the other's" {
-  var driver = perched_village()
+  var driver = perched_garden()
   _ = driver.press(edit_water(600, "24", ""))
   expect water_at(edit driver, 270) == "17.3 m down, over 17.3 m, unknown"
   expect shows(try_pipes(edit driver, 5), ["Intake, 5 pipes", flag, red_line])
@@ -294,7 +257,7 @@ test "a blank leaves its own season's level in doubt, and not the other's" {
 }
 
 test "blanks at a short well don't hide the boreholes' water, if that's below the ground" {
-  var driver = perched_village()
+  var driver = perched_garden()
   _ = driver.press(edit_water(300, "", ""))
   expect water_at(edit driver, 300) == "unknown, unknown, unknown"
   expect shows(driver.press(""), ["Recorded intake", "? Can't tell if it runs dry", no_red_line])
@@ -311,7 +274,7 @@ test "blanks at a short well don't hide the boreholes' water, if that's below th
 }
 
 test "blanks at a full well don't hide the neighbors' water" {
-  var driver = perched_village()
+  var driver = perched_garden()
   _ = driver.press(edit_water(600, "", ""))
   expect water_at(edit driver, 100) == "unknown, over 18.67 m, unknown"
   expect shows(try_pipes(edit driver, 6), ["Intake, 6 pipes", flag, red_line])
@@ -321,7 +284,7 @@ test "blanks at a full well don't hide the neighbors' water" {
 }
 
 test "with no pair, the water goes by the neighbors alone" {
-  var driver = perched_village()
+  var driver = perched_garden()
   _ = driver.press(edit_layers(300, "clay 3, sand 10"))
   expect water_at(edit driver, 270) == "6.5 m down, 7.9 m down, 4 × 3 m"
   _ = driver.press("u{go_to(600)}dy")
@@ -330,13 +293,13 @@ test "with no pair, the water goes by the neighbors alone" {
 }
 
 test "the boreholes' water passes beneath two short wells" {
-  var driver = perched_village()
+  var driver = perched_garden()
   _ = driver.press(add_well("Pit", "450", "1128", "clay 2, sand 12, short", "4", "7"))
   expect water_at(edit driver, 360) == "16 m down, 20.4 m down, 8 × 3 m"
 }
 
 test "beside a short well that dries up, the boreholes' water deepens the bound, and gives no pipes" {
-  var driver = perched_village()
+  var driver = perched_garden()
   _ = driver.press(edit_water(300, "5", "dry"))
   expect water_at(edit driver, 270) == "17.3 m down, over 21.85 m, unknown"
   expect shows(try_pipes(edit driver, 7), [flag, "WATER: trial well, Garden"])
@@ -344,7 +307,7 @@ test "beside a short well that dries up, the boreholes' water deepens the bound,
 }
 
 test "a full well that dries up leaves only a bound, even in a gap that isn't beside it" {
-  var driver = perched_village()
+  var driver = perched_garden()
   _ = driver.press(edit_water(600, "24", "dry"))
   expect water_at(edit driver, 270) == "17.3 m down, over 32.65 m, unknown"
 
@@ -368,7 +331,7 @@ fn remarks_in(screen: Str) -> List<Text> {
 }
 
 test "beside a short well at the end of the line, the figures stay, and come with a warning" {
-  var driver = perched_village()
+  var driver = perched_garden()
   _ = driver.press("{go_to(600)}dy")
   expect water_at(edit driver, 270) == "6.5 m down, 7.9 m down, 4 × 3 m"
   expect remarks_in(driver.press("")) == [perched]
@@ -380,7 +343,7 @@ test "beside a short well at the end of the line, the figures stay, and come wit
 }
 
 test "there's no warning of perched water between a pair, or between two full wells" {
-  var driver = perched_village()
+  var driver = perched_garden()
   screen = driver.press(go_to(270))
   expect screen.contains("Intake, 9 pipes") and remarks_in(screen) == [fine]
 
@@ -389,7 +352,7 @@ test "there's no warning of perched water between a pair, or between two full we
 }
 
 test "with 16 colors, expected sand and every texture show, and a flag stands out from the clay" {
-  var driver = perched_village()
+  var driver = perched_garden()
   _ = driver.press(edit_layers(300, "clay 3, sand 5, short") + "e{down.repeat(4)}")
   _ = driver.press("{erase}4\r{erase}4.5\r{erase}4.8\r{go_to(270)}")
   expect try_pipes(edit driver, 6).starts_with(red_line)
@@ -412,7 +375,7 @@ fn position_in(screen: Str) -> Text {
 }
 
 test "the first thing that's typed or pasted replaces a new well's position" {
-  var driver = perched_village()
+  var driver = perched_garden()
   expect position_in(driver.press("{go_to(270)}aPit\r")) == "270"
   (keys, position): (Text, Str) = each(
     ("450", "450"),
@@ -426,12 +389,12 @@ test "the first thing that's typed or pasted replaces a new well's position" {
 }
 
 test "typing adds to the position of a well that's being edited" {
-  var driver = perched_village()
+  var driver = perched_garden()
   expect position_in(driver.press("{go_to(300)}e\r5")) == "3005"
 }
 
 test "a length with three decimals is refused, even if the last is a zero" {
-  var driver = perched_village()
+  var driver = perched_garden()
   _ = driver.press(go_to(300))
   before = copy driver.app
   (keys, title, reason): (Text, Str, Str) = each(
@@ -445,7 +408,7 @@ test "a length with three decimals is refused, even if the last is a zero" {
 }
 
 test "a second decimal may be a zero" {
-  var driver = perched_village()
+  var driver = perched_garden()
   expect driver.press("{go_to(300)}e{down.repeat(2)}{erase}{each("1130.50", "1130.5")}{finish}")
     .contains("Ground height 1130.5 m")
 }

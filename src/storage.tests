@@ -11,7 +11,7 @@ with Fs, Disk, FileInfo, FileControl = FakeDisk.new(), Log = FakeLog.new()
 
 const file: Path = "wells.json"
 
-fn village(margin: Int) -> Survey {
+fn with_margin(margin: Int) -> Survey {
   Survey { section: example.village(), pipework: Pipework { margin } }
 }
 
@@ -21,7 +21,7 @@ test "a survey reads back as it was saved" (sketches: List<Sketch>, pipework: Pi
 }
 
 test "a file that breaks a rule is refused" {
-  good = json.encode(village(300))
+  good = json.encode(with_margin(300))
   (part, damaged): (Str, Str) = each(
     // This links the ford's upper sand across the link between the clays below it.
     (`{"left":0,"right":0},{"left":3,"right":1}`, `{"left":2,"right":0},{"left":1,"right":1}`),
@@ -66,29 +66,29 @@ test "a file whose pair has a link that breaks a rule is refused" {
 }
 
 test "of two copies that save at once, one wins and the other is told" {
-  io.save(file, to_json(village(0)))
+  io.save(file, to_json(with_margin(0)))
   opened = open(file).1
   outcomes = tasks.map([1, 2], margin => {
     var storage = copy opened
-    storage.save(file, village(margin)) catch ChangedElsewhere(_) { return false }
+    storage.save(file, with_margin(margin)) catch ChangedElsewhere(_) { return false }
     true
   })
 
   expect outcomes.count(is_saved => is_saved) == 1
-  expect open(file).0 == village(if outcomes[0] { 1 } else { 2 })
+  expect open(file).0 == with_margin(if outcomes[0] { 1 } else { 2 })
 }
 
 test "a failing disk never damages the file, and saving works again afterward" {
-  io.save(file, to_json(village(0)))
+  io.save(file, to_json(with_margin(0)))
   var storage = open(file).1
   for margin in 1..=2 {
-    simulate(() => storage.save(file, village(margin)) catch io.Error(_) {})
+    simulate(() => storage.save(file, with_margin(margin)) catch io.Error(_) {})
     found = open(file).0
-    expect found == village(found.pipework.margin)
-    if storage.holds(village(margin)) { expect found == village(margin) }
+    expect found == with_margin(found.pipework.margin)
+    if storage.holds(with_margin(margin)) { expect found == with_margin(margin) }
   }
 
-  storage.save(file, village(3))
+  storage.save(file, with_margin(3))
   Disk.restart(Sim.below(9))
-  expect open(file).0 == village(3)
+  expect open(file).0 == with_margin(3)
 }

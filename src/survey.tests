@@ -1,17 +1,14 @@
-import ./example
-import ./test_helpers/samples { neighbors }
-
-fn village() -> Survey { Survey { section: example.village() } }
+import ./test_helpers/samples { example_survey, neighbors }
 
 test "the trial well gets the pipes that it needs" {
   // Halfway from the school to the market, the dry season level is 14.75 m down.
-  outlook = village().outlook(Trial { position: 7000 })
+  outlook = example_survey().outlook(Trial { position: 7000 })
   expect outlook?.pipes_needed == 6
   expect outlook?.pump == Pump { pipes: 6, intake: 1800, verdict: :safe }
 }
 
 test "too few pipes are flagged" {
-  outlook = village().outlook(Trial { position: 7000, pipes: 4 })
+  outlook = example_survey().outlook(Trial { position: 7000, pipes: 4 })
   expect outlook?.pipes_needed == 6
   expect outlook?.pump == Pump { pipes: 4, intake: 1200, verdict: :above_water }
 }
@@ -23,4 +20,4 @@ test "with no dry season level, no number of pipes is called enough" {
   expect survey.outlook(Trial { position: 50, pipes: 2 })?.pump?.verdict == :level_unknown
 }
 
-test "the school's pump is flagged" { expect village().flagged_wells() == [0] }
+test "the school's pump is flagged" { expect example_survey().flagged_wells() == [0] }

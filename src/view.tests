@@ -8,14 +8,15 @@ import ./length { Depth, metres }
 import ./levels { Levels }
 import ./link { Link }
 import ./pump { Pipework }
-import ./test_helpers/samples { Sketch, Thickness, build, crowded, found_at, neighbors, pumps }
+import ./test_helpers/samples {
+  Sketch, Thickness, build, crowded, example_survey, found_at, neighbors, pumps,
+}
 import ./test_helpers/screen { shows }
+import ./test_helpers/villages { add_deep, add_pond, example_driver }
 import ./section { Section }
 import ./site { Ends }
 import ./survey { Survey, Trial }
 import ./well { Water, Well }
-
-fn village() -> Driver { Driver.new(Survey { section: example.village() }) }
 
 test "an empty survey offers the example" {
   var driver = Driver.new()
@@ -26,14 +27,14 @@ test "an empty survey offers the example" {
 }
 
 test "a real well shows its record" {
-  var driver = village()
+  var driver = example_driver()
   screen = driver.press("\t\t\t{back_tab}")
   expect shows(screen, ["Ford", "Recorded at 300 m", "Ground height 102 m", "Recorded intake 18 m"])
   expect shows(screen, ["clay 0–2.5 m", "clay 9–14.25 m", "rock 22–27 m", "Unknown below 27 m"])
 }
 
 test "the trial well shows expected depths and pipes" {
-  var driver = village()
+  var driver = example_driver()
   screen = driver.press("{right.repeat(8)}{left}.,")
   expect shows(screen, ["Expected at 70 m", "clay 0–7 m", "sand 7–19.25 m", "rock 19.25–34.5 m"])
   expect shows(screen, [
@@ -44,13 +45,13 @@ test "the trial well shows expected depths and pipes" {
 }
 
 test "nothing is predicted beyond the outermost wells" {
-  var driver = village()
+  var driver = example_driver()
   screen = driver.press(each(left, "\t\t\t{right}"))
   expect screen.contains("Nothing is predicted") and not screen.contains("Pipes needed")
 }
 
 test "a trial pump is flagged as soon as it's too short" {
-  var driver = village()
+  var driver = example_driver()
   expect driver.press("{right.repeat(7)}-").contains("Less than 3 m under water")
   expect driver.press("-").starts_with("! 2 INTAKES ABOVE DRY SEASON WATER: trial well, School")
 
@@ -75,7 +76,7 @@ test "wells are typed in, and the ground between them is predicted" {
 }
 
 test "a mistake keeps the form open, at the field to correct" {
-  var driver = village()
+  var driver = example_driver()
   expect driver.press("aMill\r140\r104\rsand 6{finish}")
     .contains("Market is already at that position")
   expect driver.session.focused_name() == "position"
@@ -83,7 +84,7 @@ test "a mistake keeps the form open, at the field to correct" {
 }
 
 test "a correction is flagged or cleared at once, and Esc and y discard one" {
-  var driver = village()
+  var driver = example_driver()
   expect driver.press("e{up}{erase}21").starts_with("! 1 INTAKE")
   expect driver.press(escape).starts_with("! 1 INTAKE")
   expect driver.press("y").starts_with("! 1 INTAKE")
@@ -92,7 +93,7 @@ test "a correction is flagged or cleared at once, and Esc and y discard one" {
 }
 
 test "a well between linked wells says what it removed, and undo brings that back" {
-  var driver = village()
+  var driver = example_driver()
   expect driver.press("{right}aNew\r\r111\rclay 9{finish}").contains("That removed 3 links")
   expect driver.press("u").contains("Expected at 10 m")
   expect driver.app.survey.section == example.village()
@@ -100,7 +101,7 @@ test "a well between linked wells says what it removed, and undo brings that bac
 }
 
 test "a well is deleted only after y" {
-  var driver = village()
+  var driver = example_driver()
   expect driver.press("{right}d").contains("Move to a real well")
   expect driver.press("{left}d").contains("Delete School and its links?")
   expect driver.press("n").contains("Recorded at 0 m")
@@ -110,7 +111,7 @@ test "a well is deleted only after y" {
 }
 
 test "the pipes can be another length" {
-  var driver = village()
+  var driver = example_driver()
 
   // Eleven would end exactly at the school's dry season level, and not below it.
   expect driver.press("p{erase}1.5\r{erase}0\r").contains("Pipes needed 12 × 1.5 m")
@@ -138,13 +139,13 @@ test "a link that's refused says why" {
 }
 
 test "unlinking one branch of a split layer leaves the other" {
-  var driver = village()
+  var driver = example_driver()
   expect shows(driver.press("l\t{down}{right}{down} "), ["Unlinked 2 ↔ 2", "sand 5–21 m ↔ 4"])
   expect driver.app.survey.section.link_count() == example.village().link_count() - 1
 }
 
 test "Tab goes round the gaps" {
-  var driver = village()
+  var driver = example_driver()
   expect shows(driver.press("l\t"), ["← Market", "→ Ford", "sand 5–21 m ↔ 2,4"])
   expect shows(driver.press(back_tab.repeat(2)), ["← Ford", "→ Clinic"])
 }
@@ -213,8 +214,7 @@ test "whatever is pressed, on any screen, a dry intake is flagged" (
   columns: u8,
   rows: u8,
 ) {
-  var driver =
-    Driver.new(Survey { section: example.village() }, (3 + Int(columns) % 90, 1 + Int(rows) % 30))
+  var driver = Driver.new(example_survey(), (3 + Int(columns) % 90, 1 + Int(rows) % 30))
   for choice in choices.first_items(40) {
     screen = driver.press(some_keys[Int(choice) % some_keys.size])
     if driver.session.has_quit() { return }
@@ -309,7 +309,7 @@ test "the panel and the red line agree on each intake, at a real well or the tri
 }
 
 test "a real pump and a trial one in the same well each get their own remark" {
-  var driver = village()
+  var driver = example_driver()
   rows = driver.press("+").lines()
   recorded = rows.find_where(row => row.contains("Recorded intake 15 m down")) else 0
   expect rows[recorded + 1].contains(Remark.dry.words)
@@ -318,7 +318,7 @@ test "a real pump and a trial one in the same well each get their own remark" {
 }
 
 test "the pipes needed don't change with the pipes being tried" {
-  var driver = village()
+  var driver = example_driver()
   expect shows(driver.press("g70\r---"), ["Pipes needed 6 × 3 m", "Intake, 3 pipes 9 m down"])
 }
 
@@ -344,7 +344,7 @@ fn count_links(survey: Survey) -> Int {
 test "whatever is edited, what's lost is announced, and undo brings each version back" (
   edits: List<Edit>,
 ) {
-  var driver = village(), versions = List<Survey>()
+  var driver = example_driver(), versions = List<Survey>()
   for step in edits.first_items(12) {
     before = copy driver.app.survey
     screen = driver.press(step.keys)
@@ -380,7 +380,7 @@ test "whatever is edited, what's lost is announced, and undo brings each version
 }
 
 test "a failed save is shown whatever else is on the screen" {
-  var driver = village()
+  var driver = example_driver()
   driver.app.save_problem = "the disk is full"
   expect driver.press(each("", "a", "d", "l", "dy\tdy\tdy\tdy")).lines()[1]
     == "NOT SAVED: the disk is full"
@@ -388,13 +388,13 @@ test "a failed save is shown whatever else is on the screen" {
 }
 
 test "the list of keys takes two rows of 80 columns" {
-  var driver = village()
+  var driver = example_driver()
   rows = driver.press(each("", "z")).lines()
   expect rows[22].starts_with("←→ slide") and rows[23].ends_with("u undo r redo q quit")
 }
 
 test "the legend says what the picture's symbols mean" {
-  var driver = village()
+  var driver = example_driver()
   expect driver.press("").contains("-- clay ·· sand ++ rock ~ wet season = dry season ▼ intake")
 }
 
@@ -542,7 +542,7 @@ test "a thin layer can be selected and zoomed in on" {
 }
 
 test "the arrows choose a layer in either well" {
-  var driver = village()
+  var driver = example_driver()
   _ = driver.press("l{right}{down}{left}{down}{down}")
   expect driver.app.mode
     == :linking(Linker { ends: Ends.of_gap(0), chosen: Link { left: 2, right: 1 } })
@@ -551,10 +551,6 @@ test "the arrows choose a layer in either well" {
 test "loading the example keeps the pipes that were typed in" {
   var driver = Driver.new(Survey { pipework: Pipework { pipe_length: 150 } })
   expect driver.press("x").contains("× 1.5 m")
-}
-
-fn add_pond(intake: Str = "12") -> Text {
-  add_well("Pond", "0", "100", "clay 4, sand 12", "6", "Dry", intake)
 }
 
 test "a well that dries up has its pump flagged, and gets no number of pipes" {
@@ -577,10 +573,6 @@ test "a well can't dry up if its wet season level is below its last layer" {
   expect shows(driver.press("{up}{erase}dry{finish}"), ["Edit Pond", "Wet season water needs a"])
   expect driver.app.survey == pond
   expect shows(driver.press("{erase}12{finish}"), ["Wet season water 12 m down", "dries up"])
-}
-
-fn add_deep() -> Text {
-  add_well("Deep", "200", "100", "clay 4, sand 14, rock 40", "8", "22", "27")
 }
 
 test "beside a well that dries up, the panel gives the water's least depth" {
@@ -679,13 +671,13 @@ test "beside any well that dries up, no pipes are suggested or called enough" (
 const discard_question = "Discard what you typed?"
 
 test "Esc asks before it discards what was typed in a form" {
-  var driver = village()
+  var driver = example_driver()
   expect not driver.press("a{escape}").contains("Add a well")
   expect driver.press("aMill{escape}").contains(discard_question)
   screen = driver.press(each("n", escape))
   expect screen.contains("Name Mill") and not screen.contains(discard_question)
   expect driver.press("{escape}y").contains("Recorded at 0 m")
-  expect driver.app.survey == village().app.survey
+  expect driver.app.survey == example_survey()
 }
 
 // Keys that change a form's answers or move around in it, and never finish it.
@@ -711,7 +703,7 @@ test "Esc closes any form at once just if nothing would be lost, and otherwise o
   typed: List<FormKey>,
 ) {
   opener = each("a", "e", "p", "g")
-  var driver = village()
+  var driver = example_driver()
   _ = driver.press(opener)
   opened_with = answers_of(driver.app)
   _ = driver.press(type_all(typed))
@@ -721,7 +713,7 @@ test "Esc closes any form at once just if nothing would be lost, and otherwise o
   expect driver.press(escape).contains(discard_question) == is_work
   expect (driver.app.mode is :browsing) == not is_work
   _ = driver.press("y")
-  expect driver.app.mode is :browsing and driver.app.survey == village().app.survey
+  expect driver.app.mode is :browsing and driver.app.survey == example_survey()
 }
 
 test "any form that's kept goes on as if Esc hadn't been pressed" (
@@ -731,7 +723,7 @@ test "any form that's kept goes on as if Esc hadn't been pressed" (
 ) {
   start = each("a", "{right}a", "e", "p") + type_all(before) + "!"
   stray = type_all(meanwhile.filter(key => key != :yes)) + "\r{finish}\x1b[200~yes\x1b[201~"
-  var asked = village(), unasked = village()
+  var asked = example_driver(), unasked = example_driver()
   screen = unasked.press(start)
   _ = asked.press(start + escape)
   expect asked.press(stray).contains(discard_question)
@@ -771,7 +763,7 @@ table Stroke | event: tui.Event {
 
 // The model gives each field a line editor of its own.
 fn check_typing(opener: Str, strokes: [Stroke]) {
-  var driver = village()
+  var driver = example_driver()
   _ = driver.press(opener + down)
   var editors = answers_of(driver.app).map(answer => tui.Editor.with_text(answer.text, []))
   var at = 1, is_untouched = opener.ends_with("a")
@@ -848,7 +840,7 @@ type Step = make(Edit) | idle(Idle) | undo | redo
 test "undo and redo move along one line of versions, which only a change cuts short" (
   steps: List<Step>,
 ) {
-  var driver = village(), at = 0
+  var driver = example_driver(), at = 0
   var versions: List<Survey> = [copy driver.app.survey]
   for step in steps.first_items(16) {
     match step {

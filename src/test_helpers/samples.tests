@@ -1,11 +1,15 @@
 // Wells and sections for other modules' tests.
 import random
+import ../example
 import ../forecast { Forecast }
 import ../length { Depth, Position }
 import ../link { Link }
 import ../section { Section }
 import ../site { Ends, partner }
+import ../survey { Survey }
 import ../well { Layer, Material, Water, Well, parse_log }
+
+pub fn example_survey() -> Survey { Survey { section: example.village() } }
 
 // A well on level ground, whose position is in metres.
 pub fn well_at(metres: Int, log: Str) -> Well {
