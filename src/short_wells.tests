@@ -4,7 +4,7 @@ import ./test_helpers/keys {
   add_well, back_tab, down, edit_ground, edit_layers, edit_water, erase, escape, finish, go_to,
   toggle, up,
 }
-import ./test_helpers/screen { shows }
+import ./test_helpers/screen { Phrase, has_remarks, shows }
 import ./test_helpers/villages { linked_garden, perched_garden, unlinked_garden }
 import ./palette
 
@@ -83,7 +83,7 @@ test "once the short well is linked, nothing thins, and the cautions go by both 
   expect layers_at(edit driver, 270) == at_270
   screen = driver.press("++")
   expect shows(screen, ["Unknown below 45.3 m", "Dry season water 8.2 m down", "needed 4 × 3 m"])
-  expect shows(screen, ["Intake, 6 pipes", "Under water all year"]) and not screen.contains("?")
+  expect shows(screen, ["Intake, 6 pipes", Phrase.fine.words]) and not screen.contains("?")
 }
 
 fn with_rock_in_garden() -> Driver {
@@ -153,8 +153,8 @@ test "a short well's record is followed by what's expected, and its cautions go 
   expect layers_at(edit driver, 300) == at_garden
   screen = driver.press("")
   expect shows(screen, ["Recorded at 300 m", "Unknown below 45 m", "Pipes needed 4 × 3 m"])
-  expect shows(screen, ["? Longer than the known layers", "? Below the known layers"])
-  expect not screen.contains("Under water all year")
+  expect shows(screen, [Phrase.too_long.words, Phrase.too_deep.words])
+  expect not screen.contains(Phrase.fine.words)
 }
 
 test "only what lies beneath a short well's hole is expected there" {
@@ -210,7 +210,6 @@ fn try_pipes(edit driver: Driver, count: Int) -> Text {
   driver.press("-".repeat(20) + "+".repeat(count - 1))
 }
 
-const flag = "! ABOVE DRY SEASON WATER"
 const red_line = "! 1 INTAKE ABOVE DRY SEASON WATER: trial well"
 const no_red_line = "Between the Boreholes"
 
@@ -224,15 +223,15 @@ test "between a pair, the boreholes' water counts where it's deeper, and the lay
 test "a tried intake is judged by the deeper water" {
   var driver = perched_garden()
   _ = driver.press(go_to(270))
-  expect shows(try_pipes(edit driver, 7), ["Intake, 7 pipes", flag, red_line])
-  expect shows(try_pipes(edit driver, 8), ["? Less than 3 m under water", no_red_line])
-  expect shows(try_pipes(edit driver, 9), ["Under water all year", no_red_line])
+  expect shows(try_pipes(edit driver, 7), ["Intake, 7 pipes", Phrase.dry.words, red_line])
+  expect shows(try_pipes(edit driver, 8), [Phrase.shallow.words, no_red_line])
+  expect shows(try_pipes(edit driver, 9), [Phrase.fine.words, no_red_line])
 }
 
 test "a short well goes by its own water, and a metre away the boreholes' counts" {
   var driver = perched_garden()
   expect water_at(edit driver, 300) == "5 m down, 6 m down, 3 × 3 m"
-  expect shows(driver.press(""), ["Recorded intake 9 m", "Under water all year", no_red_line])
+  expect shows(driver.press(""), ["Recorded intake 9 m", Phrase.fine.words, no_red_line])
   expect water_at(edit driver, 299) == "17.02 m down, 21.52 m down, 9 × 3 m"
   expect driver.press("").contains("Ground height 1130.01 m")
 }
@@ -249,8 +248,8 @@ test "a blank leaves its own season's level in doubt, and not the other's" {
   var driver = perched_garden()
   _ = driver.press(edit_water(600, "24", ""))
   expect water_at(edit driver, 270) == "17.3 m down, over 17.3 m, unknown"
-  expect shows(try_pipes(edit driver, 5), ["Intake, 5 pipes", flag, red_line])
-  expect shows(try_pipes(edit driver, 6), ["? Can't tell if it runs dry", no_red_line])
+  expect shows(try_pipes(edit driver, 5), ["Intake, 5 pipes", Phrase.dry.words, red_line])
+  expect shows(try_pipes(edit driver, 6), [Phrase.unknown.words, no_red_line])
 
   _ = driver.press("u" + edit_water(300, "", "6"))
   expect water_at(edit driver, 270) == "unknown, 21.85 m down, 9 × 3 m"
@@ -260,27 +259,27 @@ test "blanks at a short well don't hide the boreholes' water, if that's below th
   var driver = perched_garden()
   _ = driver.press(edit_water(300, "", ""))
   expect water_at(edit driver, 300) == "unknown, unknown, unknown"
-  expect shows(driver.press(""), ["Recorded intake", "? Can't tell if it runs dry", no_red_line])
+  expect shows(driver.press(""), ["Recorded intake", Phrase.unknown.words, no_red_line])
   expect water_at(edit driver, 270) == "unknown, over 21.85 m, unknown"
-  expect shows(try_pipes(edit driver, 7), ["Intake, 7 pipes", flag, red_line])
-  expect shows(try_pipes(edit driver, 8), ["? Can't tell if it runs dry", no_red_line])
+  expect shows(try_pipes(edit driver, 7), ["Intake, 7 pipes", Phrase.dry.words, red_line])
+  expect shows(try_pipes(edit driver, 8), [Phrase.unknown.words, no_red_line])
 
   // The legend has the only mark for the dry season's line.
   expect driver.press("").count(palette.dry_line) == 1
 
   _ = driver.press(edit_ground(300, 1100))
   expect water_at(edit driver, 270) == "unknown, unknown, unknown"
-  expect shows(try_pipes(edit driver, 1), ["? Can't tell if it runs dry", no_red_line])
+  expect shows(try_pipes(edit driver, 1), [Phrase.unknown.words, no_red_line])
 }
 
 test "blanks at a full well don't hide the neighbors' water" {
   var driver = perched_garden()
   _ = driver.press(edit_water(600, "", ""))
   expect water_at(edit driver, 100) == "unknown, over 18.67 m, unknown"
-  expect shows(try_pipes(edit driver, 6), ["Intake, 6 pipes", flag, red_line])
-  expect shows(try_pipes(edit driver, 7), ["? Can't tell if it runs dry", no_red_line])
+  expect shows(try_pipes(edit driver, 6), ["Intake, 6 pipes", Phrase.dry.words, red_line])
+  expect shows(try_pipes(edit driver, 7), [Phrase.unknown.words, no_red_line])
   expect water_at(edit driver, 450) == "unknown, unknown, unknown"
-  expect shows(try_pipes(edit driver, 1), ["? Can't tell if it runs dry", no_red_line])
+  expect shows(try_pipes(edit driver, 1), [Phrase.unknown.words, no_red_line])
 }
 
 test "with no pair, the water goes by the neighbors alone" {
@@ -302,8 +301,8 @@ test "beside a short well that dries up, the boreholes' water deepens the bound,
   var driver = perched_garden()
   _ = driver.press(edit_water(300, "5", "dry"))
   expect water_at(edit driver, 270) == "17.3 m down, over 21.85 m, unknown"
-  expect shows(try_pipes(edit driver, 7), [flag, "WATER: trial well, Garden"])
-  expect shows(try_pipes(edit driver, 8), ["? Can't tell if it runs dry", "WATER: Garden"])
+  expect shows(try_pipes(edit driver, 7), [Phrase.dry.words, "WATER: trial well, Garden"])
+  expect shows(try_pipes(edit driver, 8), [Phrase.unknown.words, "WATER: Garden"])
 }
 
 test "a full well that dries up leaves only a bound, even in a gap that isn't beside it" {
@@ -316,39 +315,25 @@ test "a full well that dries up leaves only a bound, even in a gap that isn't be
   expect water_at(edit driver, 270) == "6.5 m down, over 7.9 m, unknown"
 }
 
-const perched = "? Water may be perched"
-const fine = "Under water all year"
-
-// What the panel says under its last intake.
-fn remarks_in(screen: Str) -> List<Text> {
-  rows = screen.lines().filter_map(row => {
-    parts = row.split_text("│").list()
-    parts.get(parts.size - 2).map(part => copy part.trim())
-  })
-
-  intake = rows.find_last_where(row => row.ends_with("m down")) else panic("there's no intake")
-  rows[intake + 1..].split_where(row => row.starts_with("─")).first() else []
-}
-
 test "beside a short well at the end of the line, the figures stay, and come with a warning" {
   var driver = perched_garden()
   _ = driver.press("{go_to(600)}dy")
   expect water_at(edit driver, 270) == "6.5 m down, 7.9 m down, 4 × 3 m"
-  expect remarks_in(driver.press("")) == [perched]
-  expect driver.style_of(perched) == palette.caution
-  expect remarks_in(try_pipes(edit driver, 2)) == [flag]
-  expect remarks_in(try_pipes(edit driver, 3)) == ["? Less than 3 m under water", perched]
-  expect remarks_in(try_pipes(edit driver, 5)) == ["? Below the known layers", perched]
-  expect remarks_in(driver.press("n{go_to(300)}")) == [fine]
+  expect has_remarks(driver.press(""), [:perched])
+  expect driver.style_of(Phrase.perched.words) == palette.caution
+  expect has_remarks(try_pipes(edit driver, 2), [:dry])
+  expect has_remarks(try_pipes(edit driver, 3), [:shallow, :perched])
+  expect has_remarks(try_pipes(edit driver, 5), [:too_deep, :perched])
+  expect has_remarks(driver.press("n{go_to(300)}"), [:fine])
 }
 
 test "there's no warning of perched water between a pair, or between two full wells" {
   var driver = perched_garden()
   screen = driver.press(go_to(270))
-  expect screen.contains("Intake, 9 pipes") and remarks_in(screen) == [fine]
+  expect screen.contains("Intake, 9 pipes") and has_remarks(screen, [:fine])
 
   without_short = driver.press("{go_to(600)}dy{edit_layers(300, "clay 3, sand 10")}{go_to(270)}")
-  expect without_short.contains("Intake, 4 pipes") and remarks_in(without_short) == [fine]
+  expect without_short.contains("Intake, 4 pipes") and has_remarks(without_short, [:fine])
 }
 
 test "with 16 colors, expected sand and every texture show, and a flag stands out from the clay" {

@@ -11,7 +11,7 @@ import ./pump { Pipework }
 import ./test_helpers/samples {
   Sketch, Thickness, build, crowded, example_survey, found_at, neighbors, pumps,
 }
-import ./test_helpers/screen { shows }
+import ./test_helpers/screen { Phrase, depth_in, intakes_in, shows }
 import ./test_helpers/villages { add_deep, add_pond, example_driver }
 import ./section { Section }
 import ./site { Ends }
@@ -52,12 +52,12 @@ test "nothing is predicted beyond the outermost wells" {
 
 test "a trial pump is flagged as soon as it's too short" {
   var driver = example_driver()
-  expect driver.press("{right.repeat(7)}-").contains("Less than 3 m under water")
+  expect driver.press("{right.repeat(7)}-").contains(Phrase.shallow.words)
   expect driver.press("-").starts_with("! 2 INTAKES ABOVE DRY SEASON WATER: trial well, School")
 
   // The same four pipes are enough near the ford, where the water is shallower.
   expect driver.press("\t\t{left}").starts_with("! 1 INTAKE ABOVE DRY SEASON WATER: School")
-  expect driver.press("+".repeat(6)).contains("Below the known layers")
+  expect driver.press("+".repeat(6)).contains(Phrase.too_deep.words)
   expect driver.press("n").contains("Intake, 4 pipes 12 m down")
 }
 
@@ -115,7 +115,7 @@ test "the pipes can be another length" {
 
   // Eleven would end exactly at the school's dry season level, and not below it.
   expect driver.press("p{erase}1.5\r{erase}0\r").contains("Pipes needed 12 × 1.5 m")
-  expect driver.press("-").contains("? At the dry season level")
+  expect driver.press("-").contains(Phrase.at_level.words)
 }
 
 test "linking two layers stops them tapering, and unlinking undoes that" {
@@ -224,10 +224,7 @@ test "whatever is pressed, on any screen, a dry intake is flagged" (
 
 test "without a dry season level, a pump is doubted, or flagged if it's dry even in the wet season" {
   var driver = Driver.new()
-  expect shows(driver.press("aTank\r\r100\rsand 20\r6\r\r9\r"), [
-    "Can't tell if it runs dry",
-    "·?·",
-  ])
+  expect shows(driver.press("aTank\r\r100\rsand 20\r6\r\r9\r"), [Phrase.unknown.words, "·?·"])
   expect driver.press("e{up}{erase}5\r").starts_with("! 1 INTAKE ABOVE DRY SEASON WATER: Tank")
 }
 
@@ -265,26 +262,18 @@ test "the red line names the pumps that run dry in any section" (
   expect heading.starts_with("! {names.size} INTAKE") == not names.is_empty()
 }
 
-// What the panel says under an intake.
-table Remark | words: Str                    | style: Style {
-  dry        | "! ABOVE DRY SEASON WATER"    | palette.alarm
-  unknown    | "? Can't tell if it runs dry" | palette.caution
-  shallow    | "? Less than 3 m under water" | palette.caution
-  fine       | "Under water all year"        | palette.fine
-}
-
 test "the panel and the red line agree on each intake, at a real well or the trial well" {
-  (water, intake, remark): (Water, Depth, Remark) = each(
-    (Water { wet: 600, dry: 1200 }, 599, Remark.dry),
-    (Water { wet: 600, dry: 1200 }, 1199, Remark.dry),
-    (Water { wet: 600, dry: 1200 }, 1200, Remark.shallow),
-    (Water { wet: 600, dry: 1200 }, 1499, Remark.shallow),
-    (Water { wet: 600, dry: 1200 }, 1500, Remark.fine),
-    (Water { dry: 1200 }, 1199, Remark.dry),
-    (Water { dry: 1200 }, 1500, Remark.fine),
-    (Water { wet: 600 }, 599, Remark.dry),
-    (Water { wet: 600 }, 600, Remark.unknown),
-    (Water {}, 1, Remark.unknown),
+  (water, intake, remark): (Water, Depth, Phrase) = each(
+    (Water { wet: 600, dry: 1200 }, 599, Phrase.dry),
+    (Water { wet: 600, dry: 1200 }, 1199, Phrase.dry),
+    (Water { wet: 600, dry: 1200 }, 1200, Phrase.shallow),
+    (Water { wet: 600, dry: 1200 }, 1499, Phrase.shallow),
+    (Water { wet: 600, dry: 1200 }, 1500, Phrase.fine),
+    (Water { dry: 1200 }, 1199, Phrase.dry),
+    (Water { dry: 1200 }, 1500, Phrase.fine),
+    (Water { wet: 600 }, 599, Phrase.dry),
+    (Water { wet: 600 }, 600, Phrase.unknown),
+    (Water {}, 1, Phrase.unknown),
   )
 
   // With pipes of a centimetre, the trial pump can be at any depth.
@@ -296,7 +285,7 @@ test "the panel and the red line agree on each intake, at a real well or the tri
   section = pumps(water, [recorded, none])
   var driver = Driver.new(Survey { section, pipework: Pipework { pipe_length: 1 } })
   driver.app.trial = trial
-  for other in Remark.all {
+  for other in Phrase.all {
     expect driver.style_of(other.words) == if other == remark { other.style } else { none }
   }
 
@@ -312,9 +301,9 @@ test "a real pump and a trial one in the same well each get their own remark" {
   var driver = example_driver()
   rows = driver.press("+").lines()
   recorded = rows.find_where(row => row.contains("Recorded intake 15 m down")) else 0
-  expect rows[recorded + 1].contains(Remark.dry.words)
+  expect rows[recorded + 1].contains(Phrase.dry.words)
   expect rows[recorded + 2].contains("Intake, 8 pipes 24 m down")
-  expect rows[recorded + 3].contains(Remark.fine.words)
+  expect rows[recorded + 3].contains(Phrase.fine.words)
 }
 
 test "the pipes needed don't change with the pipes being tried" {
@@ -411,40 +400,21 @@ test "with no water levels, the panel makes up neither a level nor a number of p
 test "an intake gets a caution as soon as it's below the known layers" {
   intake: Depth = each(3000, 3001)
   var driver = Driver.new(Survey { section: pumps(Water { dry: 900 }, [intake]) })
-  expect driver.press("").contains("Below the known layers") == (intake > 3000)
+  expect driver.press("").contains(Phrase.too_deep.words) == (intake > 3000)
 }
-
-const too_long = "? Longer than the known layers"
 
 test "pipes that wouldn't fit in a real well get a caution" {
   // The well is 30 m deep. A level of 30 m is a level like any other.
   (dry, pipes): (Depth, Int) = each((2700, 10), (2701, 11), (3000, 11))
   var driver = Driver.new(Survey { section: pumps(Water { dry }, [none]) })
   expect driver.press("").contains("Pipes needed {pipes} × 3 m")
-  expect driver.style_of(too_long) == if pipes > 10 { palette.caution } else { none }
+  expect driver.style_of(Phrase.too_long.words) == if pipes > 10 { palette.caution } else { none }
 }
 
 // The metres that are written after these words in a row of the screen, in centimetres.
 fn length_after(row: Str, words: Str) -> Int? {
   rest = try row.cut_text(words).1
   length.parse_metres(rest.cut_text(" m").0)
-}
-
-fn depth_in(row: Str) -> Int? {
-  row.words().filter_map(word => length.parse_metres(word)).last()
-}
-
-// The depth of each intake in the panel, and what's said under it.
-fn intakes_in(rows: [Str]) -> List<(Int, Text)> {
-  var found = List<(Int, Text)>()
-  for at, row in rows {
-    if row.contains("Intake,") or row.contains("Recorded int") {
-      remarks = rows[at + 1..].split_where(below => below.contains("m down")).first() else []
-      found.push((depth_in(row) else 0, remarks.join("\n")))
-    }
-  }
-
-  found
 }
 
 // At a short well, that's where the first expected layer begins.
@@ -466,16 +436,17 @@ test "any pipes or intake in the panel get a caution just when they go below wha
   section = if seed is some(number) { crowded(number) } else { build(sketches) }
   var driver = Driver.new(Survey { section, pipework }, (32, 50))
   driver.app.trial = trial_along(section, tenths, pipes) else return
-  rows = driver.press(each("", "\t")).lines()
+  screen = driver.press(each("", "\t"))
+  rows = screen.lines()
   known = known_depth_in(rows)
   for at, row in rows {
     if length_after(row, "× ") is some(pipe_length) {
       count = row.words().filter_map(word => word.to_int())[0]
-      expect rows[at + 1].contains(too_long) == (count * pipe_length > known)
+      expect rows[at + 1].contains(Phrase.too_long.words) == (count * pipe_length > known)
     }
   }
 
-  for (depth, remarks) in intakes_in(rows) { expect remarks.contains(too_deep) == (depth > known) }
+  for intake in intakes_in(screen) { expect intake.has(:too_deep) == (intake.depth > known) }
 }
 
 test "the panel lists every layer of any real well as its notes do" (sketch: Sketch) {
@@ -557,7 +528,7 @@ test "a well that dries up has its pump flagged, and gets no number of pipes" {
   var driver = Driver.new()
   screen = driver.press(add_pond(intake: each("12", "15")))
   expect screen.starts_with("! 1 INTAKE ABOVE DRY SEASON WATER: Pond\n")
-  expect shows(screen, ["Dry season water dries up", "Pipes needed unknown", Remark.dry.words])
+  expect shows(screen, ["Dry season water dries up", "Pipes needed unknown", Phrase.dry.words])
   expect count_flags(edit driver) == 1
   expect shows(driver.press("e"), ["Dry season water dry ", "dry if it dries up"])
 }
@@ -578,7 +549,7 @@ test "a well can't dry up if its wet season level is below its last layer" {
 test "beside a well that dries up, the panel gives the water's least depth" {
   var driver = Driver.new()
   var screen = driver.press(add_pond() + add_deep())
-  expect shows(screen, ["Pipes needed 9 × 3 m", Remark.fine.words])
+  expect shows(screen, ["Pipes needed 9 × 3 m", Phrase.fine.words])
   expect shows(driver.press("g100\r"), [
     "Wet season water 7 m down",
     "Dry season water over 17 m",
@@ -587,10 +558,10 @@ test "beside a well that dries up, the panel gives the water's least depth" {
 
   screen = driver.press("+++++")
   expect screen.starts_with("! 2 INTAKES ABOVE DRY SEASON WATER: trial well, Pond\n")
-  expect shows(screen, ["Intake, 5 pipes", Remark.dry.words])
-  expect shows(driver.press("+"), ["! 1 INTAKE", "Intake, 6 pipes", Remark.unknown.words])
-  expect shows(driver.press("g120\r"), ["over 18 m", "! 2 INTAKES", Remark.dry.words])
-  expect shows(driver.press("+"), ["! 1 INTAKE", "Intake, 7 pipes", Remark.unknown.words])
+  expect shows(screen, ["Intake, 5 pipes", Phrase.dry.words])
+  expect shows(driver.press("+"), ["! 1 INTAKE", "Intake, 6 pipes", Phrase.unknown.words])
+  expect shows(driver.press("g120\r"), ["over 18 m", "! 2 INTAKES", Phrase.dry.words])
+  expect shows(driver.press("+"), ["! 1 INTAKE", "Intake, 7 pipes", Phrase.unknown.words])
 }
 
 test "the least depth runs to the other well's bottom if it dries up, and is unknown if it's blank" {
@@ -598,8 +569,8 @@ test "the least depth runs to the other well's bottom if it dries up, and is unk
   _ = driver.press(add_pond() + add_deep())
   expect driver.press("e{up}{up}{erase}dry{finish}g100\r").contains("Dry season water over 26 m")
   expect driver.press("\te{up}{up}{erase}{finish}g100\r").contains("Dry season water unknown")
-  expect shows(driver.press("++"), ["! 2 INTAKES", "Intake, 2 pipes", Remark.dry.words])
-  expect shows(driver.press("+"), ["! 1 INTAKE", "Intake, 3 pipes", Remark.unknown.words])
+  expect shows(driver.press("++"), ["! 2 INTAKES", "Intake, 2 pipes", Phrase.dry.words])
+  expect shows(driver.press("+"), ["! 1 INTAKE", "Intake, 3 pipes", Phrase.unknown.words])
 }
 
 type DryAnswer = blank | dry | level(u16)
@@ -640,7 +611,7 @@ test "at any well that dries up, every intake is flagged and no pipes are sugges
   expect shows(screen, ["Dry season water dries up", "Pipes needed unknown"])
 
   intakes = [intake is not none, pipes is not none][..].count(is_there => is_there)
-  expect screen.count(Remark.dry.words) == intakes
+  expect screen.count(Phrase.dry.words) == intakes
   expect top_row(edit driver, "").contains("Pond") == (intake is not none)
   expect top_row(edit driver, "").contains("trial well") == (pipes is not none)
 
@@ -875,19 +846,15 @@ test "undo and redo move along one line of versions, which only a change cuts sh
   }
 }
 
-const too_deep = "? Below the known layers"
-
 test "an intake below the last layer isn't said to be under water all year" {
   var driver = Driver.new()
   screen = driver.press(add_well("Short", "0", "100", "clay 4, sand 10", "6", "8", "40"))
-  expect shows(screen, ["Recorded intake 40 m down", too_deep])
-  expect not screen.contains(Remark.fine.words)
+  expect shows(screen, ["Recorded intake 40 m down", Phrase.too_deep.words])
+  expect not screen.contains(Phrase.fine.words)
 
   corrected = driver.press("e{down.repeat(4)}{erase}2\r{erase}4\r{erase}10\r")
-  expect corrected.contains(Remark.fine.words) and not corrected.contains("?")
+  expect corrected.contains(Phrase.fine.words) and not corrected.contains("?")
 }
-
-const perched = "? Water may be perched"
 
 // It's in a gap with a short well at either end, and on one side there's no full well at all.
 fn may_be_perched(section: Section, position: Int) -> Bool {
@@ -901,21 +868,21 @@ fn may_be_perched(section: Section, position: Int) -> Bool {
 fn check_remarks(section: Section, trial: Trial) {
   var driver = Driver.new(Survey { section }, (32, 50))
   driver.app.trial = trial
-  rows = driver.press("").lines()
+  screen = driver.press("")
+  rows = screen.lines()
   known = known_depth_in(rows)
   dry_row = rows.first_where(row => row.contains("Dry season")) else panic("it's always shown")
   dry = if dry_row.contains("m down") { depth_in(dry_row) } else { none }
   is_doubtful = may_be_perched(section, trial.position)
-  for (depth, remarks) in intakes_in(rows) {
-    is_deep_enough = dry is some(level) and depth >= level + 300
-    expect remarks.contains(Remark.fine.words)
-      == (is_deep_enough and depth <= known and not is_doubtful)
+  for intake in intakes_in(screen) {
+    is_deep_enough = dry is some(level) and intake.depth >= level + 300
+    expect intake.has(:fine) == (is_deep_enough and intake.depth <= known and not is_doubtful)
 
     // Whatever else is wrong with it is still said, and comes first.
-    warnings = [Remark.dry, Remark.unknown, Remark.shallow]
-    expect warnings[..].any(warning => remarks.contains(warning.words)) == not is_deep_enough
-    expect remarks.contains(perched) == (is_doubtful and not remarks.contains(Remark.dry.words))
-    expect not (remarks.cut_text(perched).1 else "").contains("?")
+    warnings = [Phrase.dry, Phrase.unknown, Phrase.shallow]
+    expect warnings[..].any(warning => intake.has(warning)) == not is_deep_enough
+    expect intake.has(:perched) == (is_doubtful and not intake.has(:dry))
+    expect not intake.remarks[..intake.remarks.size - 1].has(Phrase.perched.words)
   }
 }
 
