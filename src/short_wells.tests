@@ -1,12 +1,12 @@
 // A short well between two boreholes, as the mechanic types it in and reads the screen.
-import ./test_helpers/driver { Driver }
+import ./palette
+import ./test_helpers/driver { Driver, layers_at, try_pipes, water_at }
 import ./test_helpers/keys {
   add_well, back_tab, down, edit_ground, edit_layers, edit_water, erase, escape, finish, go_to,
   toggle, up,
 }
-import ./test_helpers/screen { Phrase, has_remarks, shows }
+import ./test_helpers/screen { Phrase, has_remarks, no_red_line, red_line, shows }
 import ./test_helpers/villages { linked_garden, perched_garden, unlinked_garden }
-import ./palette
 
 // These start linking two wells.
 fn school_and_garden() -> Text { "{go_to(0)}l" }
@@ -49,20 +49,6 @@ test "a pair's links go when the well between them is made full, and undo and re
   expect driver.press("u").contains("Undid") and driver.app.survey == before
   expect driver.press("r").contains("Redid") and driver.app.survey == after
 }
-
-// The panel's rows of layers, each with only the depth at which it ends, as in "clay 3, sand 10".
-fn layers_in(screen: Str) -> Text {
-  var layers = List<Text>()
-  for row in screen.lines() {
-    (before, some(after)) = row.cut_text("–") else continue
-    words = before.words().list()
-    layers.push("{words[words.size - 2]} {after.replace(" m", "").trim_suffix("│").trim()}")
-  }
-
-  layers.join(", ")
-}
-
-fn layers_at(edit driver: Driver, metres: Int) -> Text { layers_in(driver.press(go_to(metres))) }
 
 const at_150 = "clay 4.5, sand 13.5, clay 22.75, sand 32, rock 46.5"
 const at_270 = "clay 3.3, sand 12.3, clay 21.75, sand 31.2, rock 45.3"
@@ -193,25 +179,6 @@ test "where neither part is a centimetre thick, nothing is known" {
   expect layers_at(edit driver, 100) == ""
   expect driver.press("{down}z").contains("Unknown below 0 m")
 }
-
-// The panel's wet season water, its dry season water and the pipes needed.
-fn water_at(edit driver: Driver, metres: Int) -> Text {
-  screen = driver.press(go_to(metres))
-  figures = ["Wet season water ", "Dry season water ", "Pipes needed "][..].map(name => {
-    rest = screen.cut_text(name).1 else panic("the panel has no {name}")
-    copy rest.cut_text("│").0.trim()
-  })
-
-  figures.join(", ")
-}
-
-// Types + or - until the trial well has this many pipes.
-fn try_pipes(edit driver: Driver, count: Int) -> Text {
-  driver.press("-".repeat(20) + "+".repeat(count - 1))
-}
-
-const red_line = "! 1 INTAKE ABOVE DRY SEASON WATER: trial well"
-const no_red_line = "Between the Boreholes"
 
 test "between a pair, the boreholes' water counts where it's deeper, and the layers stay" {
   var driver = perched_garden()

@@ -1,21 +1,25 @@
-import ./test_helpers/driver { Driver }
-import ./test_helpers/keys {
-  add_well, back_tab, down, erase, escape, finish, left, onto_well, right, up,
-}
+import extra/tui
+import ./app { App, Linker }
 import ./example
 import ./forecast
+import ./form { Answer }
 import ./length { Depth, metres }
 import ./levels { Levels }
 import ./link { Link }
+import ./palette
 import ./pump { Pipework }
-import ./test_helpers/samples {
-  Sketch, Thickness, build, crowded, example_survey, found_at, neighbors, pumps,
-}
-import ./test_helpers/screen { Phrase, depth_in, intakes_in, shows }
-import ./test_helpers/villages { add_deep, add_pond, example_driver }
 import ./section { Section }
 import ./site { Ends }
 import ./survey { Survey, Trial }
+import ./test_helpers/driver { Driver, top_row }
+import ./test_helpers/keys {
+  add_well, back_tab, down, erase, escape, finish, left, onto_well, right, toggle, up,
+}
+import ./test_helpers/samples {
+  Sketch, Thickness, build, crowded, example_survey, found_at, neighbors, pumps, trial_along,
+}
+import ./test_helpers/screen { Phrase, depth_in, intakes_in, shows }
+import ./test_helpers/villages { add_deep, add_pond, example_driver }
 import ./well { Water, Well }
 
 test "an empty survey offers the example" {
@@ -228,8 +232,6 @@ test "without a dry season level, a pump is doubted, or flagged if it's dry even
   expect driver.press("e{up}{erase}5\r").starts_with("! 1 INTAKE ABOVE DRY SEASON WATER: Tank")
 }
 
-fn top_row(edit driver: Driver, keys: Str) -> Text { driver.press(keys).cut('\n').0 }
-
 test "the red line counts and names every pump that runs dry, whatever else is on the screen" {
   section = pumps(Water { dry: 1200 }, [1199, 1200, none, 0, 900])
   var driver = Driver.new(Survey { section })
@@ -237,15 +239,6 @@ test "the red line counts and names every pump that runs dry, whatever else is o
   expect top_row(edit driver, "--{each("", "a", "e", "e7{escape}", "d", "l", "g", "p", "z")}")
     == "! 4 INTAKES ABOVE DRY SEASON WATER: trial well, W0, W300, W400"
   expect driver.style_of("4 INTAKES") == palette.alarm
-}
-
-// A trial well at one of the outermost wells, or some tenths of the way between them.
-fn trial_along(section: Section, tenths: u8, pipes: u8?) -> Trial? {
-  (first, last) = ((try section.sites.first()).well, (try section.sites.last()).well)
-  Trial {
-    position: first.position + (last.position - first.position) * (tenths % 11) / 10,
-    pipes: pipes.map(count => Size(count) + 1),
-  }
 }
 
 test "the red line names the pumps that run dry in any section" (

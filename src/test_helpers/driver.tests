@@ -5,7 +5,8 @@ import extra/tui { Frame, Style }
 import ../app { App }
 import ../survey { Survey }
 import ../view
-import ./screen { Shown, cells_of }
+import ./keys { go_to }
+import ./screen { Shown, cells_of, layers_in }
 
 pub data Driver { app: App, session: ui.Session }
 
@@ -41,4 +42,26 @@ pub fn Driver.cells(edit self, palette: ColorSupport) -> List<Shown> {
   var terminal = tui.Pane.new(frame.columns, frame.rows, 0)
   _ = terminal.push(display.draw(frame))
   cells_of(terminal.frame(0)).flat_map(row => row)
+}
+
+pub fn top_row(edit driver: Driver, keys: Str) -> Text { driver.press(keys).cut('\n').0 }
+
+// Types + or - until the trial well has this many pipes.
+pub fn try_pipes(edit driver: Driver, count: Int) -> Text {
+  driver.press("-".repeat(20) + "+".repeat(count - 1))
+}
+
+pub fn layers_at(edit driver: Driver, metres: Int) -> Text {
+  layers_in(driver.press(go_to(metres)))
+}
+
+// The panel's wet season water, its dry season water and the pipes needed.
+pub fn water_at(edit driver: Driver, metres: Int) -> Text {
+  screen = driver.press(go_to(metres))
+  figures = ["Wet season water ", "Dry season water ", "Pipes needed "][..].map(name => {
+    rest = screen.cut_text(name).1 else panic("the panel has no {name}")
+    copy rest.cut_text("│").0.trim()
+  })
+
+  figures.join(", ")
 }

@@ -6,7 +6,7 @@ import ../length { Depth, Position }
 import ../link { Link }
 import ../section { Section }
 import ../site { Ends, partner }
-import ../survey { Survey }
+import ../survey { Survey, Trial }
 import ../well { Layer, Material, Water, Well, parse_log }
 
 pub fn example_survey() -> Survey { Survey { section: example.village() } }
@@ -155,4 +155,13 @@ pub fn spots_between(left: Well, right: Well) -> List<Position> {
   [1, width / 3, width / 2, width - 1][..]
     .filter(step => 0 < step < width)
     .map(step => Position(left.position + step))
+}
+
+// A trial well at one of the outermost wells, or some tenths of the way between them.
+pub fn trial_along(section: Section, tenths: u8, pipes: u8?) -> Trial? {
+  (first, last) = ((try section.sites.first()).well, (try section.sites.last()).well)
+  Trial {
+    position: first.position + (last.position - first.position) * (tenths % 11) / 10,
+    pipes: pipes.map(count => Size(count) + 1),
+  }
 }

@@ -68,3 +68,19 @@ fn panel_rows(screen: Str) -> List<Text> {
 pub fn depth_in(row: Str) -> Int? {
   row.words().filter_map(word => length.parse_metres(word)).last()
 }
+
+// The top row when only the trial well's pump is flagged, and when none is.
+pub const red_line = "! 1 INTAKE ABOVE DRY SEASON WATER: trial well"
+pub const no_red_line = "Between the Boreholes"
+
+// The panel's rows of layers, each with only the depth at which it ends, as in "clay 3, sand 10".
+pub fn layers_in(screen: Str) -> Text {
+  var layers = List<Text>()
+  for row in screen.lines() {
+    (before, some(after)) = row.cut_text("–") else continue
+    words = before.words().list()
+    layers.push("{words[words.size - 2]} {after.replace(" m", "").trim_suffix("│").trim()}")
+  }
+
+  layers.join(", ")
+}
