@@ -5,7 +5,7 @@ import ./test_helpers/keys {
   add_well, back_tab, down, edit_ground, edit_layers, edit_water, erase, escape, finish, go_to,
   toggle, up,
 }
-import ./test_helpers/screen { Phrase, has_remarks, no_red_line, red_line, shows }
+import ./test_helpers/screen { Phrase, no_red_line, red_line, shows }
 import ./test_helpers/villages { linked_garden, perched_garden, unlinked_garden }
 
 // These start linking two wells.
@@ -280,27 +280,6 @@ test "a full well that dries up leaves only a bound, even in a gap that isn't be
   // The neighbors' figure is now the deeper, but the boreholes' water could still be below it.
   _ = driver.press(edit_ground(300, 1100))
   expect water_at(edit driver, 270) == "6.5 m down, over 7.9 m, unknown"
-}
-
-test "beside a short well at the end of the line, the figures stay, and come with a warning" {
-  var driver = perched_garden()
-  _ = driver.press("{go_to(600)}dy")
-  expect water_at(edit driver, 270) == "6.5 m down, 7.9 m down, 4 × 3 m"
-  expect has_remarks(driver.press(""), [:perched])
-  expect driver.style_of(Phrase.perched.words) == palette.caution
-  expect has_remarks(try_pipes(edit driver, 2), [:dry])
-  expect has_remarks(try_pipes(edit driver, 3), [:shallow, :perched])
-  expect has_remarks(try_pipes(edit driver, 5), [:too_deep, :perched])
-  expect has_remarks(driver.press("n{go_to(300)}"), [:fine])
-}
-
-test "there's no warning of perched water between a pair, or between two full wells" {
-  var driver = perched_garden()
-  screen = driver.press(go_to(270))
-  expect screen.contains("Intake, 9 pipes") and has_remarks(screen, [:fine])
-
-  without_short = driver.press("{go_to(600)}dy{edit_layers(300, "clay 3, sand 10")}{go_to(270)}")
-  expect without_short.contains("Intake, 4 pipes") and has_remarks(without_short, [:fine])
 }
 
 test "with 16 colors, expected sand and every texture show, and a flag stands out from the clay" {

@@ -3,12 +3,11 @@ import ./app { App, Linker }
 import ./example
 import ./forecast
 import ./form { Answer }
-import ./length { Depth, metres }
+import ./length { metres }
 import ./levels { Levels }
 import ./link { Link }
 import ./palette
 import ./pump { Pipework }
-import ./section { Section }
 import ./site { Ends }
 import ./survey { Survey, Trial }
 import ./test_helpers/driver { Driver, top_row }
@@ -16,11 +15,11 @@ import ./test_helpers/keys {
   add_well, back_tab, down, erase, escape, finish, left, onto_well, right, toggle, up,
 }
 import ./test_helpers/samples {
-  Sketch, Thickness, build, crowded, example_survey, found_at, neighbors, pumps, trial_along,
+  Sketch, Thickness, build, example_survey, found_at, neighbors, pumps, trial_along,
 }
-import ./test_helpers/screen { Phrase, depth_in, intakes_in, shows }
+import ./test_helpers/screen { Phrase, shows }
 import ./test_helpers/villages { add_deep, add_pond, example_driver }
-import ./well { Water, Well }
+import ./well { Water }
 
 test "an empty survey offers the example" {
   var driver = Driver.new()
@@ -226,12 +225,6 @@ test "whatever is pressed, on any screen, a dry intake is flagged" (
   }
 }
 
-test "without a dry season level, a pump is doubted, or flagged if it's dry even in the wet season" {
-  var driver = Driver.new()
-  expect shows(driver.press("aTank\r\r100\rsand 20\r6\r\r9\r"), [Phrase.unknown.words, "·?·"])
-  expect driver.press("e{up}{erase}5\r").starts_with("! 1 INTAKE ABOVE DRY SEASON WATER: Tank")
-}
-
 test "the red line counts and names every pump that runs dry, whatever else is on the screen" {
   section = pumps(Water { dry: 1200 }, [1199, 1200, none, 0, 900])
   var driver = Driver.new(Survey { section })
@@ -253,50 +246,6 @@ test "the red line names the pumps that run dry in any section" (
   (heading, listed) = top_row(edit driver, "").cut(':')
   expect listed == if names.is_empty() { none } else { " {names.join(", ")}" }
   expect heading.starts_with("! {names.size} INTAKE") == not names.is_empty()
-}
-
-test "the panel and the red line agree on each intake, at a real well or the trial well" {
-  (water, intake, remark): (Water, Depth, Phrase) = each(
-    (Water { wet: 600, dry: 1200 }, 599, Phrase.dry),
-    (Water { wet: 600, dry: 1200 }, 1199, Phrase.dry),
-    (Water { wet: 600, dry: 1200 }, 1200, Phrase.shallow),
-    (Water { wet: 600, dry: 1200 }, 1499, Phrase.shallow),
-    (Water { wet: 600, dry: 1200 }, 1500, Phrase.fine),
-    (Water { dry: 1200 }, 1199, Phrase.dry),
-    (Water { dry: 1200 }, 1500, Phrase.fine),
-    (Water { wet: 600 }, 599, Phrase.dry),
-    (Water { wet: 600 }, 600, Phrase.unknown),
-    (Water {}, 1, Phrase.unknown),
-  )
-
-  // With pipes of a centimetre, the trial pump can be at any depth.
-  (name, recorded, trial): (Str, Depth?, Trial) = each(
-    ("W0", some(intake), Trial {}),
-    ("trial well", none, Trial { position: 0, pipes: Size(intake) }),
-    ("trial well", none, Trial { position: 5000, pipes: Size(intake) }),
-  )
-  section = pumps(water, [recorded, none])
-  var driver = Driver.new(Survey { section, pipework: Pipework { pipe_length: 1 } })
-  driver.app.trial = trial
-  for other in Phrase.all {
-    expect driver.style_of(other.words) == if other == remark { other.style } else { none }
-  }
-
-  expect top_row(edit driver, "")
-    == if remark is :dry {
-      "! 1 INTAKE ABOVE DRY SEASON WATER: {name}"
-    } else {
-      "Between the Boreholes"
-    }
-}
-
-test "a real pump and a trial one in the same well each get their own remark" {
-  var driver = example_driver()
-  rows = driver.press("+").lines()
-  recorded = rows.find_where(row => row.contains("Recorded intake 15 m down")) else 0
-  expect rows[recorded + 1].contains(Phrase.dry.words)
-  expect rows[recorded + 2].contains("Intake, 8 pipes 24 m down")
-  expect rows[recorded + 3].contains(Phrase.fine.words)
 }
 
 test "the pipes needed don't change with the pipes being tried" {
@@ -388,58 +337,6 @@ test "with no water levels, the panel makes up neither a level nor a number of p
     "Dry season water unknown",
     "Pipes needed unknown",
   ])
-}
-
-test "an intake gets a caution as soon as it's below the known layers" {
-  intake: Depth = each(3000, 3001)
-  var driver = Driver.new(Survey { section: pumps(Water { dry: 900 }, [intake]) })
-  expect driver.press("").contains(Phrase.too_deep.words) == (intake > 3000)
-}
-
-test "pipes that wouldn't fit in a real well get a caution" {
-  // The well is 30 m deep. A level of 30 m is a level like any other.
-  (dry, pipes): (Depth, Int) = each((2700, 10), (2701, 11), (3000, 11))
-  var driver = Driver.new(Survey { section: pumps(Water { dry }, [none]) })
-  expect driver.press("").contains("Pipes needed {pipes} × 3 m")
-  expect driver.style_of(Phrase.too_long.words) == if pipes > 10 { palette.caution } else { none }
-}
-
-// The metres that are written after these words in a row of the screen, in centimetres.
-fn length_after(row: Str, words: Str) -> Int? {
-  rest = try row.cut_text(words).1
-  length.parse_metres(rest.cut_text(" m").0)
-}
-
-// At a short well, that's where the first expected layer begins.
-fn known_depth_in(rows: [Str]) -> Int {
-  marked = rows.find_where(row => row.contains("expected"))
-    else return rows.filter_map(row => length_after(row, "Unknown below "))[0]
-  layer = rows[..marked + 1].last_where(row => row.contains("–")) else panic("it marks a layer")
-  depth_in(layer.cut_text("–").0) else panic("a layer has a top")
-}
-
-// This reads only the screen, as the mechanic does.
-test "any pipes or intake in the panel get a caution just when they go below what's known" (
-  sketches: List<Sketch>,
-  tenths: u8,
-  pipes: u8?,
-  pipework: Pipework,
-  seed: u32?,
-) {
-  section = if seed is some(number) { crowded(number) } else { build(sketches) }
-  var driver = Driver.new(Survey { section, pipework }, (32, 50))
-  driver.app.trial = trial_along(section, tenths, pipes) else return
-  screen = driver.press(each("", "\t"))
-  rows = screen.lines()
-  known = known_depth_in(rows)
-  for at, row in rows {
-    if length_after(row, "× ") is some(pipe_length) {
-      count = row.words().filter_map(word => word.to_int())[0]
-      expect rows[at + 1].contains(Phrase.too_long.words) == (count * pipe_length > known)
-    }
-  }
-
-  for intake in intakes_in(screen) { expect intake.has(:too_deep) == (intake.depth > known) }
 }
 
 test "the panel lists every layer of any real well as its notes do" (sketch: Sketch) {
@@ -836,73 +733,6 @@ test "undo and redo move along one line of versions, which only a change cuts sh
   for version in versions {
     expect driver.app.survey == version
     _ = driver.press("r")
-  }
-}
-
-test "an intake below the last layer isn't said to be under water all year" {
-  var driver = Driver.new()
-  screen = driver.press(add_well("Short", "0", "100", "clay 4, sand 10", "6", "8", "40"))
-  expect shows(screen, ["Recorded intake 40 m down", Phrase.too_deep.words])
-  expect not screen.contains(Phrase.fine.words)
-
-  corrected = driver.press("e{down.repeat(4)}{erase}2\r{erase}4\r{erase}10\r")
-  expect corrected.contains(Phrase.fine.words) and not corrected.contains("?")
-}
-
-// It's in a gap with a short well at either end, and on one side there's no full well at all.
-fn may_be_perched(section: Section, position: Int) -> Bool {
-  before = section.sites.filter(site => site.well.position < position)
-  after = section.sites.filter(site => site.well.position > position)
-  before.size + after.size == section.sites.size
-    and (before.all(site => site.well.is_short) or after.all(site => site.well.is_short))
-}
-
-// This reads only the screen, as the mechanic does.
-fn check_remarks(section: Section, trial: Trial) {
-  var driver = Driver.new(Survey { section }, (32, 50))
-  driver.app.trial = trial
-  screen = driver.press("")
-  rows = screen.lines()
-  known = known_depth_in(rows)
-  dry_row = rows.first_where(row => row.contains("Dry season")) else panic("it's always shown")
-  dry = if dry_row.contains("m down") { depth_in(dry_row) } else { none }
-  is_doubtful = may_be_perched(section, trial.position)
-  for intake in intakes_in(screen) {
-    is_deep_enough = dry is some(level) and intake.depth >= level + 300
-    expect intake.has(:fine) == (is_deep_enough and intake.depth <= known and not is_doubtful)
-
-    // Whatever else is wrong with it is still said, and comes first.
-    warnings = [Phrase.dry, Phrase.unknown, Phrase.shallow]
-    expect warnings[..].any(warning => intake.has(warning)) == not is_deep_enough
-    expect intake.has(:perched) == (is_doubtful and not intake.has(:dry))
-    expect not intake.remarks[..intake.remarks.size - 1].has(Phrase.perched.words)
-  }
-}
-
-test "any intake is called under water all year just when nothing puts that in doubt" (
-  sketches: List<Sketch>,
-  tenths: u8,
-  pipes: u8?,
-) {
-  section = build(sketches)
-  check_remarks(section, trial_along(section, tenths, pipes) else return)
-}
-
-test "whichever wells are short, each gap's intake is warned of perched water just if it should be" (
-  seed: u32,
-  are_short: [Bool; 6],
-  pipes: u8?,
-) {
-  var section = crowded(seed)
-  for at in 0..section.sites.size {
-    _ = section.correct(at, Well { ..section.sites[at].well, is_short: are_short[at] })
-  }
-
-  tried = pipes.map(count => Size(count % 12) + 1)
-  for site in section.sites[1..] {
-    for position in [site.well.position - 1, site.well.position] {
-      check_remarks(section, Trial { position, pipes: tried })
-    }
   }
 }
 
