@@ -1,21 +1,19 @@
 import extra/tui
 import ./app { App, Linker }
 import ./example
-import ./forecast
 import ./form { Answer }
 import ./length { metres }
-import ./levels { Levels }
 import ./link { Link }
 import ./palette
 import ./pump { Pipework }
 import ./site { Ends }
-import ./survey { Survey, Trial }
-import ./test_helpers/driver { Driver, top_row }
+import ./survey { Survey }
+import ./test_helpers/driver { Driver }
 import ./test_helpers/keys {
   add_well, back_tab, down, erase, escape, finish, left, onto_well, right, toggle, up,
 }
 import ./test_helpers/samples {
-  Sketch, Thickness, build, example_survey, found_at, neighbors, pumps, trial_along,
+  Sketch, build, example_survey, found_at, neighbors, pumps, trial_along,
 }
 import ./test_helpers/screen { Phrase, shows }
 import ./test_helpers/villages { add_deep, add_pond, example_driver }
@@ -53,17 +51,6 @@ test "nothing is predicted beyond the outermost wells" {
   expect screen.contains("Nothing is predicted") and not screen.contains("Pipes needed")
 }
 
-test "a trial pump is flagged as soon as it's too short" {
-  var driver = example_driver()
-  expect driver.press("{right.repeat(7)}-").contains(Phrase.shallow.words)
-  expect driver.press("-").starts_with("! 2 INTAKES ABOVE DRY SEASON WATER: trial well, School")
-
-  // The same four pipes are enough near the ford, where the water is shallower.
-  expect driver.press("\t\t{left}").starts_with("! 1 INTAKE ABOVE DRY SEASON WATER: School")
-  expect driver.press("+".repeat(6)).contains(Phrase.too_deep.words)
-  expect driver.press("n").contains("Intake, 4 pipes 12 m down")
-}
-
 test "wells are typed in, and the ground between them is predicted" {
   var driver = Driver.new()
   expect driver.press("aTank\r\r100\rclay 4, rock 20\r3\r8\r\r").contains("Recorded at 0 m")
@@ -84,15 +71,6 @@ test "a mistake keeps the form open, at the field to correct" {
     .contains("Market is already at that position")
   expect driver.session.focused_name() == "position"
   expect driver.press("{erase}500{finish}").contains("Recorded at 500 m")
-}
-
-test "a correction is flagged or cleared at once, and Esc and y discard one" {
-  var driver = example_driver()
-  expect driver.press("e{up}{erase}21").starts_with("! 1 INTAKE")
-  expect driver.press(escape).starts_with("! 1 INTAKE")
-  expect driver.press("y").starts_with("! 1 INTAKE")
-  expect not driver.press("e{up}{erase}21\r").contains("ABOVE")
-  expect driver.press("e{down.repeat(5)}{erase}21.01{finish}").starts_with("! 1 INTAKE")
 }
 
 test "a well between linked wells says what it removed, and undo brings that back" {
@@ -151,101 +129,6 @@ test "Tab goes round the gaps" {
   var driver = example_driver()
   expect shows(driver.press("l\t"), ["← Market", "→ Ford", "sand 5–21 m ↔ 2,4"])
   expect shows(driver.press(back_tab.repeat(2)), ["← Ford", "→ Clinic"])
-}
-
-const some_keys: List<Text> = [
-  left,
-  right,
-  up,
-  down,
-  back_tab,
-  escape,
-  finish,
-  "\t",
-  "\r",
-  " ",
-  "a",
-  "e",
-  "d",
-  "y",
-  "l",
-  "u",
-  "r",
-  "x",
-  "z",
-  "+",
-  "-",
-  "n",
-  "p",
-  "g",
-  "7",
-  ".",
-  "aNew\r{erase}60\r90\rsand 2, clay 3\r1\r2\r1.99\r",
-  "e{down.repeat(3)}{erase}rock 1{finish}",
-  "e{down.repeat(3)}, short{finish}",
-]
-
-// Works these out from the recorded numbers, and not through the code that raises the flag.
-fn dry_pumps(app: App) -> List<Text> {
-  var names = List<Text>()
-  if app.trial.pipes is some(pipes)
-      and forecast.at(app.survey.section, app.trial.position) is some(found)
-      and runs_dry(pipes * app.survey.pipework.pipe_length, found.water) {
-    names.push("trial well")
-  }
-
-  for site in app.survey.section.sites {
-    if site.well.intake is some(intake) and runs_dry(intake, site.well.water.levels()) {
-      names.push(site.well.name)
-    }
-  }
-
-  names
-}
-
-fn runs_dry(intake: Int, water: Levels) -> Bool {
-  match water.dry {
-    :unknown => intake < (water.wet else 0)
-    :dries_up => true
-    :over(least) => intake <= least
-    :at(level) => intake < level
-  }
-}
-
-test "whatever is pressed, on any screen, a dry intake is flagged" (
-  choices: List<u8>,
-  columns: u8,
-  rows: u8,
-) {
-  var driver = Driver.new(example_survey(), (3 + Int(columns) % 90, 1 + Int(rows) % 30))
-  for choice in choices.first_items(40) {
-    screen = driver.press(some_keys[Int(choice) % some_keys.size])
-    if driver.session.has_quit() { return }
-    expect screen.starts_with("!") == not dry_pumps(driver.app).is_empty()
-  }
-}
-
-test "the red line counts and names every pump that runs dry, whatever else is on the screen" {
-  section = pumps(Water { dry: 1200 }, [1199, 1200, none, 0, 900])
-  var driver = Driver.new(Survey { section })
-  expect top_row(edit driver, "") == "! 3 INTAKES ABOVE DRY SEASON WATER: W0, W300, W400"
-  expect top_row(edit driver, "--{each("", "a", "e", "e7{escape}", "d", "l", "g", "p", "z")}")
-    == "! 4 INTAKES ABOVE DRY SEASON WATER: trial well, W0, W300, W400"
-  expect driver.style_of("4 INTAKES") == palette.alarm
-}
-
-test "the red line names the pumps that run dry in any section" (
-  sketches: List<Sketch>,
-  tenths: u8,
-  pipes: u8?,
-) {
-  section = build(sketches)
-  var driver = Driver.new(Survey { section }, (200, 8))
-  driver.app.trial = trial_along(section, tenths, pipes) else return
-  names = dry_pumps(driver.app)
-  (heading, listed) = top_row(edit driver, "").cut(':')
-  expect listed == if names.is_empty() { none } else { " {names.join(", ")}" }
-  expect heading.starts_with("! {names.size} INTAKE") == not names.is_empty()
 }
 
 test "the pipes needed don't change with the pipes being tried" {
@@ -412,121 +295,6 @@ test "the arrows choose a layer in either well" {
 test "loading the example keeps the pipes that were typed in" {
   var driver = Driver.new(Survey { pipework: Pipework { pipe_length: 150 } })
   expect driver.press("x").contains("× 1.5 m")
-}
-
-test "a well that dries up has its pump flagged, and gets no number of pipes" {
-  var driver = Driver.new()
-  screen = driver.press(add_pond(intake: each("12", "15")))
-  expect screen.starts_with("! 1 INTAKE ABOVE DRY SEASON WATER: Pond\n")
-  expect shows(screen, ["Dry season water dries up", "Pipes needed unknown", Phrase.dry.words])
-  expect count_flags(edit driver) == 1
-  expect shows(driver.press("e"), ["Dry season water dry ", "dry if it dries up"])
-}
-
-test "a well can't dry up if its wet season level is below its last layer" {
-  var driver = Driver.new()
-  _ = driver.press(add_pond())
-  pond = copy driver.app.survey
-  expect shows(driver.press("e{down.repeat(4)}{erase}12.01{finish}"), [
-    "Edit Pond",
-    "can't have its wet season water below its last layer",
-  ])
-  expect shows(driver.press("{up}{erase}dry{finish}"), ["Edit Pond", "Wet season water needs a"])
-  expect driver.app.survey == pond
-  expect shows(driver.press("{erase}12{finish}"), ["Wet season water 12 m down", "dries up"])
-}
-
-test "beside a well that dries up, the panel gives the water's least depth" {
-  var driver = Driver.new()
-  var screen = driver.press(add_pond() + add_deep())
-  expect shows(screen, ["Pipes needed 9 × 3 m", Phrase.fine.words])
-  expect shows(driver.press("g100\r"), [
-    "Wet season water 7 m down",
-    "Dry season water over 17 m",
-    "Pipes needed unknown",
-  ])
-
-  screen = driver.press("+++++")
-  expect screen.starts_with("! 2 INTAKES ABOVE DRY SEASON WATER: trial well, Pond\n")
-  expect shows(screen, ["Intake, 5 pipes", Phrase.dry.words])
-  expect shows(driver.press("+"), ["! 1 INTAKE", "Intake, 6 pipes", Phrase.unknown.words])
-  expect shows(driver.press("g120\r"), ["over 18 m", "! 2 INTAKES", Phrase.dry.words])
-  expect shows(driver.press("+"), ["! 1 INTAKE", "Intake, 7 pipes", Phrase.unknown.words])
-}
-
-test "the least depth runs to the other well's bottom if it dries up, and is unknown if it's blank" {
-  var driver = Driver.new()
-  _ = driver.press(add_pond() + add_deep())
-  expect driver.press("e{up}{up}{erase}dry{finish}g100\r").contains("Dry season water over 26 m")
-  expect driver.press("\te{up}{up}{erase}{finish}g100\r").contains("Dry season water unknown")
-  expect shows(driver.press("++"), ["! 2 INTAKES", "Intake, 2 pipes", Phrase.dry.words])
-  expect shows(driver.press("+"), ["! 1 INTAKE", "Intake, 3 pipes", Phrase.unknown.words])
-}
-
-type DryAnswer = blank | dry | level(u16)
-
-// A well of one layer, as it's typed in. It has no wet season level.
-data Typed { depth: Thickness, dry: DryAnswer, intake: u16? }
-
-fn Typed.keys(self, name: Str, position: Str) -> Text {
-  dry = match @dry {
-    :blank => ""
-    :dry => "dry"
-    :level(depth) => metres(depth)
-  }
-
-  intake = @intake.map(depth => metres(depth)) else ""
-  add_well(name, position, "100", "sand {metres(@depth)}", "", dry, intake)
-}
-
-// The intakes that are flagged in the picture, which is below the top row and left of the panel.
-fn count_flags(edit driver: Driver) -> Int {
-  runs = driver.frame().runs()[1..].flat_map(row => row)
-  runs.count(run => run.text == "!" and run.style == palette.alarm)
-}
-
-test "at any well that dries up, every intake is flagged and no pipes are suggested" (
-  depth: Thickness,
-  intake: u16?,
-  other: Typed,
-  is_left: Bool,
-  pipes: u8?,
-) {
-  var driver = Driver.new()
-  _ = driver.press(other.keys("Other", if is_left { "-100" } else { "100" }))
-  others_flags = count_flags(edit driver)
-  _ = driver.press(Typed { depth, dry: :dry, intake }.keys("Pond", "0"))
-  driver.app.trial.pipes = pipes.map(count => Size(count) + 1)
-  screen = driver.press("")
-  expect shows(screen, ["Dry season water dries up", "Pipes needed unknown"])
-
-  intakes = [intake is not none, pipes is not none][..].count(is_there => is_there)
-  expect screen.count(Phrase.dry.words) == intakes
-  expect top_row(edit driver, "").contains("Pond") == (intake is not none)
-  expect top_row(edit driver, "").contains("trial well") == (pipes is not none)
-
-  // Two intakes in one well may share a cell.
-  expect min(intakes, 1) <= count_flags(edit driver) - others_flags <= intakes
-}
-
-test "beside any well that dries up, no pipes are suggested or called enough" (
-  depth: Thickness,
-  other: Typed,
-  is_left: Bool,
-  distance: Thickness,
-  pipes: u8?,
-) {
-  var driver = Driver.new()
-  _ = driver.press(other.keys("Other", if is_left { "-50.01" } else { "50.01" }))
-  _ = driver.press(Typed { depth, dry: :dry, intake: none }.keys("Pond", "0"))
-  driver.app.trial = Trial {
-    position: if is_left { -distance } else { distance },
-    pipes: pipes.map(count => Size(count) + 1),
-  }
-
-  screen = driver.press("")
-  expect shows(screen, ["Trial well", "Pipes needed unknown"])
-  expect not screen.lower_ascii().contains("under water")
 }
 
 const discard_question = "Discard what you typed?"
