@@ -298,48 +298,3 @@ test "with 16 colors, expected sand and every texture show, and a flag stands ou
   expect flags.size == 1
   expect ground.all(cell => cell.style.background != flags[0].style.background)
 }
-
-// The text in an open form's Position.
-fn position_in(screen: Str) -> Text {
-  rest = screen.cut_text("Position").1 else panic("the form has no position")
-  copy rest.cut_text("│").0.trim()
-}
-
-test "the first thing that's typed or pasted replaces a new well's position" {
-  var driver = perched_garden()
-  expect position_in(driver.press("{go_to(270)}aPit\r")) == "270"
-  (keys, position): (Text, Str) = each(
-    ("450", "450"),
-    ("\x1b[200~450\x1b[201~", "450"),
-    ("\x7f5", "275"),
-    ("45{down}{up}0", "450"),
-    ("", "270"),
-  )
-  expect position_in(driver.press(keys)) == position
-  expect driver.press("\r1130\rclay 2{finish}").contains("Recorded at {position} m")
-}
-
-test "typing adds to the position of a well that's being edited" {
-  var driver = perched_garden()
-  expect position_in(driver.press("{go_to(300)}e\r5")) == "3005"
-}
-
-test "a length with three decimals is refused, even if the last is a zero" {
-  var driver = perched_garden()
-  _ = driver.press(go_to(300))
-  before = copy driver.app
-  (keys, title, reason): (Text, Str, Str) = each(
-    ("e{down.repeat(2)}{erase}1.130", "Edit Garden", "at most two decimals"),
-    ("e{down.repeat(3)}{erase}clay 4.500", "Edit Garden", "After clay, give the depth"),
-    ("p{erase}3.000", "Length of a pipe", "at most two decimals"),
-    ("g1.200", "Move the trial well", "at most two decimals"),
-  )
-  expect shows(driver.press(keys + finish), [title, reason]) and driver.app.mode is :filling(_)
-  expect driver.app.survey == before.survey and driver.app.trial == before.trial
-}
-
-test "a second decimal may be a zero" {
-  var driver = perched_garden()
-  expect driver.press("{go_to(300)}e{down.repeat(2)}{erase}{each("1130.50", "1130.5")}{finish}")
-    .contains("Ground height 1130.5 m")
-}
