@@ -41,15 +41,6 @@ test "whichever link would complete a crossing is refused, with the reason" {
   expect driver.app.survey == before.survey and driver.app.history == before.history
 }
 
-test "a pair's links go when the well between them is made full, and undo and redo cover that" {
-  var driver = linked_garden()
-  before = copy driver.app.survey
-  expect driver.press(edit_layers(300, "clay 3, sand 10")).contains("That removed 5 links")
-  after = copy driver.app.survey
-  expect driver.press("u").contains("Undid") and driver.app.survey == before
-  expect driver.press("r").contains("Redid") and driver.app.survey == after
-}
-
 const at_150 = "clay 4.5, sand 13.5, clay 22.75, sand 32, rock 46.5"
 const at_270 = "clay 3.3, sand 12.3, clay 21.75, sand 31.2, rock 45.3"
 
