@@ -2,43 +2,11 @@
 import ./palette
 import ./test_helpers/driver { Driver, layers_at, try_pipes, water_at }
 import ./test_helpers/keys {
-  add_well, back_tab, down, edit_ground, edit_layers, edit_water, erase, escape, finish, go_to,
-  toggle, up,
+  add_well, down, edit_ground, edit_layers, edit_water, erase, escape, finish, go_to, toggle, up,
 }
 import ./test_helpers/screen { Phrase, no_red_line, red_line, shows }
-import ./test_helpers/villages { linked_garden, perched_garden, unlinked_garden }
-
-// These start linking two wells.
-fn school_and_garden() -> Text { "{go_to(0)}l" }
-fn garden_and_post() -> Text { "{go_to(300)}l" }
-fn school_and_post() -> Text { "{go_to(300)}l\t" }
-
-test "Tab reaches a pair after its last gap, and goes round" {
-  var driver = linked_garden()
-  expect shows(driver.press(school_and_garden()), ["← School", "→ Garden"])
-  expect shows(driver.press("\t"), ["← Garden", "→ Post"])
-  expect shows(driver.press("\t"), ["← School", "→ Post", "rock 33–48 m ↔ 5", "Space unlink"])
-  expect shows(driver.press("\t"), ["← School", "→ Garden"])
-  expect shows(driver.press(back_tab), ["← School", "→ Post"])
-  expect shows(driver.press(back_tab), ["← Garden", "→ Post"])
-}
-
-test "whichever link would complete a crossing is refused, with the reason" {
-  var driver = linked_garden()
-  for layer in 1..=5 {
-    expect driver.press(school_and_post() + toggle(layer, layer)).contains("Unlinked")
-    _ = driver.press(escape)
-  }
-
-  expect driver.press(school_and_post() + toggle(1, 3))
-    .contains("Refused: that would cross the chain School's 2 ↔ Post's 2.")
-  expect driver.press(escape + garden_and_post() + toggle(2, 2)).contains("Unlinked 2 ↔ 2")
-  expect driver.press(escape + school_and_post() + toggle(1, 3)).contains("Linked 1 ↔ 3")
-
-  before = copy driver.app
-  expect driver.press(escape + garden_and_post() + toggle(2, 2))
-    .contains("Refused: that would make a chain cross the link School's 1 ↔ Post's 3.")
-  expect driver.app.survey == before.survey and driver.app.history == before.history
+import ./test_helpers/villages {
+  garden_and_post, linked_garden, perched_garden, school_and_garden, unlinked_garden,
 }
 
 const at_150 = "clay 4.5, sand 13.5, clay 22.75, sand 32, rock 46.5"

@@ -31,7 +31,7 @@ pub fn unlinked_garden() -> Driver {
 // Garden's two layers are linked on both sides too.
 pub fn linked_garden() -> Driver {
   var driver = unlinked_garden()
-  _ = driver.press("{go_to(0)}l  \t  {escape}")
+  _ = driver.press("{school_and_garden()}  \t  {escape}")
   driver
 }
 
@@ -46,3 +46,8 @@ pub fn perched_garden() -> Driver {
 
   driver
 }
+
+// These are the keys that start linking two of those wells.
+pub fn school_and_garden() -> Text { "{go_to(0)}l" }
+pub fn garden_and_post() -> Text { "{go_to(300)}l" }
+pub fn school_and_post() -> Text { "{go_to(300)}l\t" }
