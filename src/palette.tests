@@ -1,8 +1,9 @@
 import colors { ColorSupport }
-import ./test_helpers/driver { Driver }
-import ./test_helpers/keys { down, right }
+import ./test_helpers/driver { Driver, try_pipes }
+import ./test_helpers/keys { down, edit_layers, erase, go_to, right }
 import ./test_helpers/samples { crowded }
-import ./test_helpers/screen { Shown }
+import ./test_helpers/screen { Shown, red_line }
+import ./test_helpers/villages { perched_garden }
 import ./survey { Survey }
 
 const other_backgrounds: List<Color> = [
@@ -104,4 +105,21 @@ test "on any screen, whatever shows in full color shows in fewer" (seed: u32, pi
 
 test "the alarm is red" {
   expect alarm.background is :rgb(red, green, blue) and red > 150 and max(green, blue) < 60
+}
+
+test "with 16 colors, expected sand and every texture show, and a flag stands out from the clay" {
+  var driver = perched_garden()
+  _ = driver.press(edit_layers(300, "clay 3, sand 5, short") + "e{down.repeat(4)}")
+  _ = driver.press("{erase}4\r{erase}4.5\r{erase}4.8\r{go_to(270)}")
+  expect try_pipes(edit driver, 6).starts_with(red_line)
+
+  cells = driver.cells(:ansi16)
+  ground = cells.filter(cell => cell.glyph is '░' | '-' | '·' | '+' and cell.style.color != :usual)
+  expect "░-·+".char_list().all(glyph => ground.any(cell => cell.glyph == glyph))
+  expect ground.count(cell => cell.style.color == cell.style.background) == 0
+
+  // The top row is the red line, and the picture is left of the panel.
+  flags = cells.chunks(80).list()[1..].flat_map(row => row[..48].filter(cell => cell.glyph == '!'))
+  expect flags.size == 1
+  expect ground.all(cell => cell.style.background != flags[0].style.background)
 }

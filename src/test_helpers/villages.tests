@@ -35,7 +35,10 @@ pub fn linked_garden() -> Driver {
   driver
 }
 
-// The same, but Garden's water is perched, far above the boreholes'.
+// What the panel lists at 270 m, once Garden is linked.
+pub const layers_at_270 = "clay 3.3, sand 12.3, clay 21.75, sand 31.2, rock 45.3"
+
+// The same wells, but Garden's water is perched, far above the boreholes'.
 pub fn perched_garden() -> Driver {
   var driver = linked_garden()
   for (metres, wet, dry, intake) in [(0, 20, 25, 30), (300, 5, 6, 9), (600, 24, 28, 33)] {
