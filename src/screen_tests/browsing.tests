@@ -1,11 +1,11 @@
-// What's around the picture and the panel, and the keys that load the example and zoom.
+// What's around the picture and the panel, and the keys that work there.
 import ../palette
 import ../pump { Pipework }
 import ../survey { Survey }
 import ../test_helpers/driver { Driver }
-import ../test_helpers/keys { down }
+import ../test_helpers/keys { down, go_to }
 import ../test_helpers/samples { neighbors }
-import ../test_helpers/villages { example_driver }
+import ../test_helpers/villages { example_driver, perched_garden }
 
 test "an empty survey offers the example" {
   var driver = Driver.new()
@@ -26,6 +26,17 @@ test "a thin layer can be selected and zoomed in on" {
   expect driver.press("").contains("≡│≡")
   expect driver.press("{down}z").contains("·│·")
   expect driver.press("z").contains("≡│≡")
+}
+
+test "= tries one more pipe, as + does" {
+  var driver = perched_garden()
+  expect driver.press("{go_to(270)}{each("=", "+")}").contains("Intake, 10 pipes")
+}
+
+test "only a real well can be edited" {
+  var driver = perched_garden()
+  expect driver.press("{go_to(270)}e").contains("Move to a real well with Tab, to edit it.")
+  expect driver.app.mode is :browsing
 }
 
 test "the legend says what the picture's symbols mean" {

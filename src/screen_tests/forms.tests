@@ -3,7 +3,9 @@ import extra/tui
 import ../app { App }
 import ../form { Answer }
 import ../test_helpers/driver { Driver }
-import ../test_helpers/keys { add_well, down, erase, escape, finish, go_to, left, right, up }
+import ../test_helpers/keys {
+  add_well, down, edit_layers, erase, escape, finish, go_to, left, right, up,
+}
 import ../test_helpers/samples { example_survey }
 import ../test_helpers/screen { Phrase, shows }
 import ../test_helpers/villages { example_driver, perched_garden }
@@ -36,6 +38,35 @@ test "a mistake keeps the form open, at the field to correct" {
     .contains("Market is already at that position")
   expect driver.session.focused_name() == "position"
   expect driver.press("{erase}500{finish}").contains("Recorded at 500 m")
+}
+
+test "an answer that's blank or out of range keeps its form open, with the reason" {
+  var driver = perched_garden()
+  before = copy driver.app.survey
+  (keys, reason): (Text, Str) = each(
+    ("e{erase}", "Give the well a name."),
+    ("e{down.repeat(2)}{erase}20000.01", "Ground height is far too large for a well."),
+    ("p{erase}0", "A pipe must be longer than 0 m."),
+    ("p{down}{erase}-1", "Intake margin can't be less than 0."),
+  )
+  expect driver.press(keys + finish).lines().has(reason)
+  expect driver.app.mode is :filling(_) and driver.app.survey == before
+}
+
+test "empty entries in a list of layers are left out" {
+  var driver = perched_garden()
+  _ = driver.press(edit_layers(300, "clay 3,, sand 10, short,"))
+  expect driver.app.mode is :browsing
+  expect driver.press("e").contains("Layers clay 3, sand 10, short │")
+}
+
+test "of two mistakes in a list of layers, the first is reported" {
+  var driver = perched_garden()
+  (layers, reason) = each(
+    ("mud 3, short, sand 10", `"mud" isn't clay, sand or rock.`),
+    ("clay 3, short, mud 10", "Put short after the last layer"),
+  )
+  expect shows(driver.press(edit_layers(300, layers)), ["Edit Garden", reason])
 }
 
 test "short is kept after a well's layers, and is refused anywhere else" {

@@ -5,11 +5,12 @@ import ../link { Link }
 import ../site { Ends }
 import ../survey { Survey }
 import ../test_helpers/driver { Driver }
-import ../test_helpers/keys { back_tab, down, escape, left, right, toggle, up }
+import ../test_helpers/keys { back_tab, down, escape, go_to, left, right, toggle, up }
 import ../test_helpers/samples { neighbors }
 import ../test_helpers/screen { shows }
 import ../test_helpers/villages {
-  example_driver, garden_and_post, linked_garden, school_and_garden, school_and_post,
+  example_driver, garden_and_post, linked_garden, perched_garden, school_and_garden,
+  school_and_post,
 }
 
 test "linking two layers stops them tapering, and unlinking undoes that" {
@@ -61,6 +62,19 @@ test "whichever link would complete a crossing is refused, with the reason" {
   expect driver.press(escape + garden_and_post() + toggle(2, 2))
     .contains("Refused: that would make a chain cross the link School's 1 ↔ Post's 3.")
   expect driver.app.survey == before.survey and driver.app.history == before.history
+}
+
+test "linking needs two wells" {
+  var driver = perched_garden()
+  expect driver.press("{go_to(0)}dy{go_to(600)}dyl").contains("Add a second well first.")
+  expect driver.app.mode is :browsing
+}
+
+test "beyond the last well, linking opens at the last gap, where Enter acts as Space and l leaves" {
+  var driver = perched_garden()
+  expect shows(driver.press("{go_to(700)}l"), ["← Garden", "→ Post"])
+  expect driver.press("\r").contains("Unlinked 1 ↔ 1")
+  expect shows(driver.press("l"), ["Nothing is predicted beyond", "outermost wells."])
 }
 
 test "Tab goes round the gaps" {

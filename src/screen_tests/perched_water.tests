@@ -1,8 +1,8 @@
 // The water and the pipes beside a short well, whose water is far above the boreholes'.
 import ../palette
-import ../test_helpers/driver { layers_at, try_pipes, water_at }
+import ../test_helpers/driver { layers_at, top_row, try_pipes, water_at }
 import ../test_helpers/keys { add_well, edit_ground, edit_layers, edit_water, go_to }
-import ../test_helpers/screen { Phrase, no_red_line, red_line, shows }
+import ../test_helpers/screen { Phrase, has_remarks, no_red_line, red_line, shows }
 import ../test_helpers/villages { layers_at_270, perched_garden }
 
 test "between a pair, the boreholes' water counts where it's deeper, and the layers stay" {
@@ -105,4 +105,14 @@ test "a full well that dries up leaves only a bound, even in a gap that isn't be
   // The neighbors' figure is now the deeper, but the boreholes' water could still be below it.
   _ = driver.press(edit_ground(300, 1100))
   expect water_at(edit driver, 270) == "6.5 m down, over 7.9 m, unknown"
+}
+
+test "blanks at a full well don't hide the bound beside a short well that dries up" {
+  var driver = perched_garden()
+  _ = driver.press(edit_water(300, "5", "dry") + edit_water(600, "", ""))
+  expect water_at(edit driver, 100) == "unknown, over 20 m, unknown"
+  expect has_remarks(try_pipes(edit driver, 6), [:dry])
+  expect top_row(edit driver, "") == "! 2 INTAKES ABOVE DRY SEASON WATER: trial well, Garden"
+  expect has_remarks(try_pipes(edit driver, 7), [:unknown])
+  expect top_row(edit driver, "") == "! 1 INTAKE ABOVE DRY SEASON WATER: Garden"
 }

@@ -5,7 +5,7 @@ import ../pump { Pipework }
 import ../section { Section }
 import ../survey { Survey, Trial }
 import ../test_helpers/driver { Driver, top_row, try_pipes, water_at }
-import ../test_helpers/keys { add_well, down, edit_layers, erase, go_to, up }
+import ../test_helpers/keys { add_well, down, edit_layers, erase, finish, go_to, up }
 import ../test_helpers/samples { Sketch, build, crowded, pumps, trial_along }
 import ../test_helpers/screen { Phrase, depth_in, has_remarks, intakes_in, shows }
 import ../test_helpers/villages { example_driver, perched_garden }
@@ -133,6 +133,27 @@ test "beside a short well at the end of the line, the figures stay, and come wit
   expect has_remarks(try_pipes(edit driver, 3), [:shallow, :perched])
   expect has_remarks(try_pipes(edit driver, 5), [:too_deep, :perched])
   expect has_remarks(driver.press("n{go_to(300)}"), [:fine])
+}
+
+test "beside a short well at the start of the line, the warning comes after any other caution" {
+  var driver = perched_garden()
+  _ = driver.press("{go_to(0)}dy")
+  expect water_at(edit driver, 330) == "6.9 m down, 8.2 m down, 4 × 3 m"
+  expect has_remarks(driver.press(""), [:perched])
+  expect driver.press("p{erase}4.1\r{erase}0\r").contains("Pipes needed 3 × 4.1 m")
+  expect has_remarks(try_pipes(edit driver, 2), [:at_level, :perched])
+}
+
+test "a short well that's moved out of its pair leaves a warning only in the gap beside it" {
+  var driver = perched_garden()
+  expect driver.press("{go_to(300)}e{down}{erase}700{finish}").contains("That removed 4 links")
+  between = driver.press(go_to(270))
+  expect shows(between, ["Dry season water 26.35 m down", "Pipes needed 10 × 3 m"])
+  expect has_remarks(between, [:fine]) and not between.contains("thins")
+
+  beside = driver.press(go_to(650))
+  expect shows(beside, ["Dry season water 17 m down", "Pipes needed 7 × 3 m"])
+  expect has_remarks(beside, [:perched])
 }
 
 test "there's no warning of perched water between a pair, or between two full wells" {
