@@ -2,11 +2,12 @@
 import extra/term_ui as ui
 import extra/tui { Run }
 import ./app { App }
-import ./forecast { Stratum }
+import ./forecast { Forecast, Stratum }
 import ./length { metres }
 import ./levels { DryLevel, Level }
 import ./palette
-import ./pump { Pipework, Verdict }
+import ./pump { Pipework }
+import ./remark { Remark, on_intake, on_pipes_needed }
 import ./survey { Outlook }
 
 pub const width = 32
@@ -31,13 +32,11 @@ pub fn show(edit app: App) {
 
     pipework = app.survey.pipework
     show_pipes_needed(outlook, pipework)
-    if well?.intake is some(intake) {
-      show_intake("Recorded intake", intake, pipework.judge(intake, found.water), outlook, pipework)
-    }
+    if well?.intake is some(intake) { show_intake("Recorded intake", intake, found, pipework) }
 
     if outlook.pump is some(fitted) and app.shows_trial_pump() {
       title_of_intake = "Intake, {fitted.pipes.with_noun("pipe", "pipes")}"
-      show_intake(title_of_intake, fitted.intake, fitted.verdict, outlook, pipework)
+      show_intake(title_of_intake, fitted.intake, found, pipework)
     }
 
     ui.separator()
@@ -71,29 +70,30 @@ fn dry_level_text(level: DryLevel) -> Text {
 fn show_pipes_needed(outlook: Outlook, pipework: Pipework) {
   count = outlook.pipes_needed else return figure("Pipes needed", "unknown")
   figure("Pipes needed", "{count} × {metres(pipework.pipe_length)} m")
-  if count * pipework.pipe_length > outlook.found.hole_depth() {
-    ui.text("? Longer than the known layers", style: palette.caution)
+  if on_pipes_needed(count, outlook.found, pipework) is some(remark) {
+    show_remark(remark, pipework)
   }
 }
 
-fn show_intake(name: Str, intake: Int, verdict: Verdict, outlook: Outlook, pipework: Pipework) {
+fn show_intake(name: Str, intake: Int, found: Forecast, pipework: Pipework) {
   figure(name, "{metres(intake)} m down")
-  is_too_deep = intake > outlook.found.hole_depth()
-  may_be_perched = outlook.found.may_be_perched and verdict is not :above_water
-  match verdict {
-    :above_water => ui.text("! ABOVE DRY SEASON WATER", style: palette.alarm)
-    :level_unknown => ui.text("? Can't tell if it runs dry", style: palette.caution)
-    :within_margin if pipework.margin == 0 =>
-      ui.text("? At the dry season level", style: palette.caution)
-    :within_margin =>
-      ui.text("? Less than {metres(pipework.margin)} m under water", style: palette.caution)
-    :safe if is_too_deep or may_be_perched => {}
-    :safe => ui.text("Under water all year", style: palette.fine)
-  }
-
-  if is_too_deep { ui.text("? Below the known layers", style: palette.caution) }
-  if may_be_perched { ui.text("? Water may be perched", style: palette.caution) }
+  for remark in on_intake(intake, found, pipework) { show_remark(remark, pipework) }
 }
+
+fn show_remark(remark: Remark, pipework: Pipework) {
+  match remark {
+    :above_water => ui.text("! ABOVE DRY SEASON WATER", style: palette.alarm)
+    :level_unknown => caution("Can't tell if it runs dry")
+    :at_dry_level => caution("At the dry season level")
+    :within_margin => caution("Less than {metres(pipework.margin)} m under water")
+    :under_water_all_year => ui.text("Under water all year", style: palette.fine)
+    :below_known_layers => caution("Below the known layers")
+    :may_be_perched => caution("Water may be perched")
+    :longer_than_known_layers => caution("Longer than the known layers")
+  }
+}
+
+fn caution(words: Str) { ui.text("? {words}", style: palette.caution) }
 
 // Deep layers' rows wrap, and a no-break space keeps the note in one piece.
 fn stratum_row(stratum: Stratum) {
