@@ -7,6 +7,7 @@ import screen_io { ScreenIo }
 import terminal
 import extra/term_ui as ui
 import ./app { App }
+import ./palette
 import ./storage { Storage }
 import ./view
 
@@ -47,7 +48,7 @@ fn State.autosave(edit self, path: Path) {
 // the exit code.
 fn run_on_screen(edit state: State, path: Path) -> u8 {
   (ending, received) = terminal.full_screen(time_to_stop, screen => with ScreenIo = screen.io() {
-    options = ui.Options { theme: view.theme, uses_mouse: false }
+    options = ui.Options { theme: palette.theme, uses_mouse: false }
     ui.run(edit state, options, (edit draft, edit provider) => with ui.View = edit provider {
       view.show(edit draft.app)
       draft.autosave(path)

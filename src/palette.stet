@@ -4,6 +4,7 @@
 // A terminal with 16 colors is sent only each color's hue, and whether it's bright, and Linux's
 // console has no bright backgrounds. So each material has a hue that nothing else has, and only
 // what's expected is bright.
+import extra/term_ui as ui
 import extra/tui { Color, Run, Style }
 import ./forecast { Stratum, Taper }
 import ./well { Material }
@@ -13,6 +14,12 @@ pub const caution = Style { color: :yellow }
 pub const fine = Style { color: :green }
 pub const strong = Style { bold: true }
 pub const muted = Style { dim: true }
+
+// The usual reversed selection would spoil a layer's swatch.
+pub const theme = ui.Theme {
+  selection: Style { bold: true, underline: true },
+  inactive_selection: Style { bold: true },
+}
 
 pub const wet_line = "~"
 pub const dry_line = "="

@@ -3,7 +3,9 @@ import extra/term_ui as ui
 import extra/tui { Run, Style }
 import ./app { App, Linker }
 import ./cell
-import ./form { Answer, Field, Form }
+import ./footer
+import ./form { Form }
+import ./form_view
 import ./link_panel
 import ./palette
 import ./panel
@@ -12,12 +14,6 @@ import ./site { all_ends }
 import ./well { Material }
 
 const one_metre = 100
-
-// The usual reversed selection would spoil a layer's swatch.
-pub const theme = ui.Theme {
-  selection: Style { bold: true, underline: true },
-  inactive_selection: Style { bold: true },
-}
 
 // This runs again after every key or timer, so change the state only inside a handler, such as
 // `if ui.is_pressed(…)` or `if ui.every(…)`.
@@ -42,8 +38,8 @@ pub fn show(edit app: App) {
     } else {
       browse(edit app)
     }
-    :filling(form) => fill_in(edit app, form)
-    :confirming_discard(form) => confirm_discard(edit app, form)
+    :filling(form) => form_view.fill_in(edit app, form)
+    :confirming_discard(form) => form_view.confirm_discard(edit app, form)
     :confirming_removal(at) => confirm_removal(edit app, at)
     :linking(linker) => link_layers(edit app, linker)
   }
@@ -64,7 +60,7 @@ fn welcome(edit app: App) {
     )
   })
 
-  footer(app, [
+  footer.show(app.notice, [
     ("a", "add a well"),
     ("x", "try an example village"),
     ("u", "undo"),
@@ -85,7 +81,7 @@ fn browse(edit app: App) {
   })
 
   show_legend(app)
-  footer(app, [
+  footer.show(app.notice, [
     ("←→", "slide"),
     (",.", "1 m"),
     ("Tab", "next well"),
@@ -134,7 +130,7 @@ fn link_layers(edit app: App, take linker: Linker) {
   app.mode = :linking(linker)
   is_linked = app.survey.section.links(linker.ends).has(linker.chosen)
   show_legend(app)
-  footer(app, [
+  footer.show(app.notice, [
     ("←→", "well"),
     ("↑↓", "layer"),
     ("Space", if is_linked { "unlink" } else { "link" }),
@@ -156,108 +152,9 @@ fn link_layers(edit app: App, take linker: Linker) {
 fn confirm_removal(edit app: App, at: Size) {
   ui.canvas((edit frame) => picture.draw(edit frame, app))
   ui.text("Delete {app.survey.section.sites[at].well.name} and its links?", style: palette.caution)
-  footer(app, [("y", "delete"), ("n", "keep")])
+  footer.show(app.notice, [("y", "delete"), ("n", "keep")])
   if ui.is_pressed(:char('y')) { app.remove_well(at) }
   if ui.is_pressed(:char('n')) or ui.is_pressed(:escape) { app.mode = :browsing }
-}
-
-// The form stays on the screen, so that it keeps its focus and its cursor, but it gets no keys.
-fn confirm_discard(edit app: App, take form: Form) {
-  _ = form_panel(edit form)
-  ui.text("Discard what you typed?", style: palette.caution)
-  footer(app, [("y", "discard"), ("n", "keep")])
-  ui.intercept_keys(event => {
-    match event {
-      :key(:char('y'), :plain) => app.mode = :browsing
-      :key(:char('n') | :escape, :plain) => app.mode = :filling(form)
-      :key(:char('c' | 'z' | 'l'), :ctrl) => return false  // These quit, suspend and redraw.
-      else => {}
-    }
-
-    true
-  })
-}
-
-fn fill_in(edit app: App, take form: Form) {
-  replace_offered_position(edit form)
-  is_submitted = form_panel(edit form)
-  app.mode = :filling(form)
-  footer(app, [
-    ("Enter", "next, or finish"),
-    ("↑↓", "move"),
-    ("Ctrl-S", "finish"),
-    ("Esc", "cancel"),
-  ])
-  if is_submitted or ui.is_pressed(:char('s'), mods: :ctrl) {
-    if app.submit(form) is some(wrong) { ui.focus(wrong.name) }
-  }
-
-  if ui.is_pressed(:escape) { app.cancel(form) }
-
-  // These would otherwise scroll the form.
-  fields = form.answers.map(answer => answer.field)
-  focused = fields.find_where(field => ui.has_focus(field.name)) else 0
-  ui.intercept_keys(event => {
-    :key(key, :plain) = event else return false
-    if key is not :up | :down { return false }
-    ui.focus(fields[(focused + if key is :up { -1 } else { 1 }).floor_mod(fields.size)].name)
-    true
-  })
-}
-
-// The first thing that's typed or pasted replaces a position that the program filled in, unless one
-// of the input's keys has erased in it or moved its cursor. Every key still goes on to the input.
-fn replace_offered_position(edit form: Form) {
-  has_focus = ui.has_focus(Field.position.name)
-  ui.intercept_keys(event => {
-    if not (has_focus and form.is_position_offered) { return false }
-    match event {
-      :key(:char(_), :plain) | :paste(_) => form.clear_position()
-      :key(:backspace | :delete | :left | :right | :home | :end, _) => {}
-      :key(:char('a' | 'b' | 'e' | 'f' | 'h' | 'k' | 'u' | 'w'), :ctrl) => {}
-      :key(:char('b' | 'd' | 'f'), :alt) => {}
-      else => return false
-    }
-
-    form.is_position_offered = false
-    false
-  })
-}
-
-// Returns true when Enter is pressed in the last field.
-fn form_panel(edit form: Form) -> Bool {
-  fields = form.answers.map(answer => answer.field)
-  var is_submitted = false
-  ui.panel(
-    form.title,
-    height: :fill,
-    padding: (1, 0),
-    () => ui.scroll("form", takes_focus: false, () => {
-      for at in 0..fields.size {
-        if answer_row(edit form.answers[at]) {
-          if fields.get(at + 1) is some(next) { ui.focus(next.name) } else { is_submitted = true }
-        }
-      }
-    }),
-  )
-
-  is_submitted
-}
-
-// Returns true when Enter is pressed.
-fn answer_row(edit answer: Answer) -> Bool {
-  field = answer.field
-  var is_entered = false
-  ui.row(gap: 1, () => {
-    style = if ui.has_focus(field.name) { theme.focus } else { Style {} }
-    ui.label(field.label, style: style, width: :fixed(17))
-    ui.column(width: :fill, () => {
-      is_entered = ui.text_input(field.name, edit answer.text)
-      ui.label(field.hint, style: palette.muted)
-    })
-  })
-
-  is_entered
 }
 
 fn show_legend(app: App) {
@@ -279,19 +176,4 @@ fn show_legend(app: App) {
 
   legend.push(Run { text: "▼ intake  {cell.thin_layers} thin layer" })
   ui.styled_text(legend, wraps: false)
-}
-
-// Shows the notice, and then each key and what it does.
-fn footer(app: App, keys: [(Str, Str)]) {
-  // This row is kept even when it's blank, so that the picture doesn't jump.
-  ui.text(if app.notice.is_empty() { " " } else { app.notice }, style: palette.caution)
-
-  // A no-break space keeps each key on the same row as its words.
-  var runs = List<Run>()
-  for (key, action) in keys {
-    runs.push(Run { text: key, style: palette.strong })
-    runs.push(Run { text: "\u{a0}{action.replace(" ", "\u{a0}")}  ", style: palette.muted })
-  }
-
-  ui.styled_text(runs)
 }

@@ -3,6 +3,7 @@ import colors { ColorSupport }
 import extra/term_ui as ui
 import extra/tui { Frame, Style }
 import ../app { App }
+import ../palette
 import ../survey { Survey }
 import ../view
 import ./keys { go_to }
@@ -11,7 +12,7 @@ import ./screen { Shown, cells_of, layers_in }
 pub data Driver { app: App, session: ui.Session }
 
 pub fn Driver.new(survey: Survey = Survey {}, size: (Int, Int) = (80, 24)) -> Driver {
-  Driver { app: App.new(survey), session: ui.Session.new(size, view.theme) }
+  Driver { app: App.new(survey), session: ui.Session.new(size, palette.theme) }
 }
 
 pub fn Driver.frame(edit self) -> Frame {
