@@ -177,7 +177,7 @@ pub fn App.remove_well(edit self, at: Size) {
 
 // Asks first, if that would lose something that was typed for a well or the pipes.
 pub fn App.cancel(edit self, form: Form) {
-  is_changed = form.purpose is not :go_to and form.answers != form.opened_with
+  is_changed = form.holds_work() and form.answers != form.opened_with
   @mode = if is_changed { :confirming_discard(form) } else { :browsing }
 }
 

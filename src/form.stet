@@ -76,6 +76,15 @@ pub fn Form.for_pipework(pipework: Pipework) -> Form {
   Form.open(:pipework, "Pipes", answers)
 }
 
+// Whether its answers are worth keeping, so that the mechanic is told before they're lost. A
+// position to go to isn't.
+pub fn Form.holds_work(self) -> Bool {
+  match @purpose {
+    :new_well | :correct_well(_) | :pipework => true
+    :go_to => false
+  }
+}
+
 pub fn Form.clear_position(edit self) {
   for edit answer in @answers {
     if answer.field is :position { answer.text.clear() }

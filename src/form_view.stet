@@ -1,11 +1,12 @@
 // What an open form shows, and what each key does in it. form.stet reads its answers.
 import extra/term_ui as ui
-import extra/tui { Style }
+import extra/tui { Event, Style }
 import ./app { App }
 import ./footer
 import ./form { Answer, Field, Form }
 import ./palette
 
+// `form` is a copy of the one in the app's mode, so what's typed in it is stored back there.
 pub fn fill_in(edit app: App, take form: Form) {
   replace_offered_position(edit form)
   is_submitted = form_panel(edit form)
@@ -50,23 +51,32 @@ pub fn confirm_discard(edit app: App, take form: Form) {
   })
 }
 
-// The first thing that's typed or pasted replaces a position that the program filled in, unless one
-// of the input's keys has erased in it or moved its cursor. Every key still goes on to the input.
+// The first thing that's typed or pasted replaces a position that the program filled in, unless the
+// mechanic has begun to edit it. This clears the text before the input gets the key, and never
+// takes a key itself.
 fn replace_offered_position(edit form: Form) {
   has_focus = ui.has_focus(Field.position.name)
   ui.intercept_keys(event => {
     if not (has_focus and form.is_position_offered) { return false }
-    match event {
-      :key(:char(_), :plain) | :paste(_) => form.clear_position()
-      :key(:backspace | :delete | :left | :right | :home | :end, _) => {}
-      :key(:char('a' | 'b' | 'e' | 'f' | 'h' | 'k' | 'u' | 'w'), :ctrl) => {}
-      :key(:char('b' | 'd' | 'f'), :alt) => {}
-      else => return false
-    }
-
-    form.is_position_offered = false
+    is_typing = event is :key(:char(_), :plain) | :paste(_)
+    if is_typing { form.clear_position() }
+    if is_typing or erases_or_moves_cursor(event) { form.is_position_offered = false }
     false
   })
+}
+
+// A text input doesn't say when it has taken a key, and a key such as End may change nothing. So
+// these are copied from `stet doc term_ui.text_input`, without Ctrl-Y and Ctrl-_, which only bring
+// back what was erased or typed. Keep them in step with that page, and with the table Stroke in
+// screen_tests/forms.tests, which tries each of them.
+fn erases_or_moves_cursor(event: Event) -> Bool {
+  match event {
+    :key(:backspace | :delete | :left | :right | :home | :end, _) => true
+    :key(:char('a' | 'e' | 'b' | 'f'), :ctrl) => true  // to either end, or by a letter
+    :key(:char('h' | 'w' | 'u' | 'k'), :ctrl) => true  // erase a letter, a word, or to either end
+    :key(:char('b' | 'f' | 'd'), :alt) => true         // move by a word, or erase the next
+    else => false
+  }
 }
 
 // Returns true when Enter is pressed in the last field.

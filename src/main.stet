@@ -84,7 +84,7 @@ fn main() -> u8 {
   }
 
   // Ctrl-C or a signal can end the program while a form is open.
-  if state.app.mode is :filling(form) | :confirming_discard(form) and form.purpose is not :go_to {
+  if state.app.mode is :filling(form) | :confirming_discard(form) and form.holds_work() {
     io.print_error("boreholes: this form wasn't finished, so it isn't saved:\n{form.as_typed()}")
   }
 

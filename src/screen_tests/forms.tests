@@ -137,7 +137,8 @@ fn answers_of(app: App) -> List<Answer> {
   form.answers
 }
 
-// What can be done in a form, short of finishing it.
+// What can be done in a form, short of finishing it. That includes each key in form_view.stet's
+// `erases_or_moves_cursor`.
 table Stroke | event: tui.Event {
   digit      | :key(:char('4'), :plain)
   minus      | :key(:char('-'), :plain)
