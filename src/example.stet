@@ -2,7 +2,7 @@
 import ./link { Link }
 import ./section { Section }
 import ./site { Ends }
-import ./well { Water, Well, parse_layers }
+import ./well { Water, Well, parse_log }
 
 pub fn village() -> Section {
   build() catch _ { panic("the example's wells and links are valid") }
@@ -30,7 +30,7 @@ fn wells() -> List<Well> {
       name: "School",
       position: 0,
       ground: 11_200,
-      layers: parse_layers("clay 9, sand 17.5, rock 36"),
+      layers: parse_log("clay 9, sand 17.5, rock 36").0,
       water: Water { wet: 1000, dry: 1650 },
       intake: 1500,
     },
@@ -38,7 +38,7 @@ fn wells() -> List<Well> {
       name: "Market",
       position: 14_000,
       ground: 10_750,
-      layers: parse_layers("clay 5, sand 21, rock 33"),
+      layers: parse_log("clay 5, sand 21, rock 33").0,
       water: Water { wet: 650, dry: 1300 },
       intake: 1800,
     },
@@ -46,7 +46,7 @@ fn wells() -> List<Well> {
       name: "Ford",
       position: 30_000,
       ground: 10_200,
-      layers: parse_layers("clay 2.5, sand 9, clay 14.25, sand 22, rock 27"),
+      layers: parse_log("clay 2.5, sand 9, clay 14.25, sand 22, rock 27").0,
       water: Water { wet: 250, dry: 800 },
       intake: 1800,
     },
@@ -54,7 +54,7 @@ fn wells() -> List<Well> {
       name: "Clinic",
       position: 42_000,
       ground: 10_600,
-      layers: parse_layers("clay 13, sand 19, rock 32"),
+      layers: parse_log("clay 13, sand 19, rock 32").0,
       water: Water { wet: 700, dry: 1350 },
     },
   ]

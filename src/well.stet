@@ -99,31 +99,27 @@ pub fn LayersError.message(self) -> Text {
 // The last entry in a short well's list of layers.
 const short_word = "short"
 
-// Reads a well's layers, and whether `short` follows them.
+// Reads each layer's material and the depth at which it ends, as in "clay 4.5, sand 12, rock 30",
+// and whether `short` follows them. Of several mistakes, it reports the first.
 pub fn parse_log(text: Str) -> (Layers, Bool) {
-  entries = text.split(',').filter(entry => not entry.is_blank())
-  is_short = entries.last() is some(last) and is_short_word(last)
-  if not is_short { return (parse_layers(text), false) }
-  if entries.size == 1 { fail LayersError.short_alone }
-  (parse_layers(entries[..entries.size - 1].join(",")), true)
-}
+  entries = text.split(',').map(entry => entry.trim()).filter(entry => not entry.is_blank())
+  if entries.is_empty() { fail LayersError.empty }
 
-fn is_short_word(entry: Str) -> Bool { entry.trim().equals_no_case_ascii(short_word) }
-
-// Reads each layer's material and the depth at which it ends, as in "clay 4.5, sand 12, rock 30".
-pub fn parse_layers(text: Str) -> Layers {
   var layers = List<Layer>()
-  for entry in text.split(',') {
-    if entry.is_blank() { continue }
-    if is_short_word(entry) { fail LayersError.short_too_early }
-    layer = parse_layer(entry.trim())
+  for at, entry in entries {
+    if entry.equals_no_case_ascii(short_word) {
+      if at < entries.size - 1 { fail LayersError.short_too_early }
+      if at == 0 { fail LayersError.short_alone }
+      return (layers, true)
+    }
+
+    layer = parse_layer(entry)
     above = top_of(layers, layers.size)
     if layer.bottom <= above { fail LayersError.not_deeper(layer, above) }
     layers.push(layer)
   }
 
-  if layers.is_empty() { fail LayersError.empty }
-  layers
+  (layers, false)
 }
 
 fn parse_layer(entry: Str) -> Layer {
