@@ -1,7 +1,8 @@
 // What one character of the picture shows of the ground.
 import extra/tui { Style }
-import ./forecast { Forecast, Stratum }
+import ./forecast { Forecast }
 import ./palette
+import ./stratum { Stratum }
 
 pub data Cell { glyph: Str, style: Style }
 

@@ -1,26 +1,15 @@
 // What a well at any spot on the line would probably meet.
-import ./fill { Band }
+import ./cut { cut_all, follows_bands }
+import ./fill
 import ./length { Height, Position }
 import ./levels { Levels }
 import ./parts { Spot }
 import ./perched
 import ./section { Section }
 import ./site { Ends, is_pair, pair_around }
+import ./stratum { Stratum, is_stacked_from }
 import ./way { Way }
-import ./well { Material, Well, top_of }
-
-// The direction in which a layer thins to nothing.
-pub type Taper = to_left | to_right
-
-// A layer as it's met at one spot. Under a hill between a pair, it can be deeper than any record.
-pub data Stratum {
-  material: Material,
-  top: Size,
-  bottom: Size,
-  taper: Taper? = none,
-  // It's under a short well's hole, so it's only expected, unlike the strata above it.
-  is_below_hole: Bool = false,
-}
+import ./well { Well, top_of }
 
 // Nothing is known of the ground below the last stratum.
 pub data Forecast {
@@ -135,43 +124,6 @@ spec fn is_no_nearer_the_ground(water: Levels, left: Well, right: Well, way: Way
     }
 }
 
-// Each stratum comes from a band, and each band that's a centimetre thick here gives a stratum.
-spec fn follows_bands(strata: [Stratum], bands: [Band], way: Way) -> Bool {
-  (every stratum in strata {
-    any band in bands { is_cut_from(stratum, band, way) }
-  })
-    and every band in bands {
-      is_too_thin(band, way) or any stratum in strata { is_cut_from(stratum, band, way) }
-    }
-}
-
-// The stratum is the part of this band that a hole goes through.
-spec fn is_cut_from(stratum: Stratum, band: Band, way: Way) -> Bool {
-  stratum.material == band.material
-    and not stratum.is_below_hole
-    and way.is_on_line(stratum.top, band.left.top, band.right.top)
-    and way.is_on_line(stratum.bottom, band.left.bottom, band.right.bottom)
-    and (stratum.taper == :to_right) == (band.source is :left_only(_))
-    and (stratum.taper == :to_left) == (band.source is :right_only(_))
-}
-
-spec fn is_too_thin(band: Band, way: Way) -> Bool {
-  way.line(band.left.bottom, band.right.bottom) - way.line(band.left.top, band.right.top)
-    < way.whole
-}
-
-// From this depth down, each stratum begins where the one above it ends, and has some thickness.
-pub spec fn is_stacked_from(strata: [Stratum], depth: Int) -> Bool {
-  every at in 0..strata.size {
-    strata[at].top == (if at == 0 { depth } else { strata[at - 1].bottom })
-      and strata[at].top < strata[at].bottom
-  }
-}
-
-pub spec fn depth_after(strata: [Stratum], count: Int) -> Int {
-  if 0 < count <= strata.size { strata[count - 1].bottom } else { 0 }
-}
-
 fn recorded(well: Well) -> Forecast {
   strata = List.filled_by(well.layers.size, index => Stratum {
     material: well.layers[index].material,
@@ -251,49 +203,4 @@ fn lower_part(
 
   spot = Spot.new(section, pair, position, ground)
   parts.beneath(upper_depth, parts.lower_bands(section, pair), spot)
-}
-
-fn cut_all(bands: [Band], way: Way) -> List<Stratum> {
-  spec left_depth = bands.last()?.left.bottom else 0
-  spec right_depth = bands.last()?.right.bottom else 0
-  proved require fill.is_stacked(bands, left_depth, right_depth)
-  claim follows_bands(result, bands, way)
-  claim is_stacked_from(result, 0)
-  claim way.is_on_line(depth_after(result, result.size), left_depth, right_depth)
-
-  var strata = List<Stratum>()
-  for at, band in bands {
-    // The strata so far are cut from the bands so far, and end where the last of those does.
-    invariant is_stacked_from(strata, 0) and follows_bands(strata, bands[..at], way)
-    invariant if bands[..at].last() is some(above) {
-      depth_after(strata, strata.size) == way.nearest(above.left.bottom, above.right.bottom)
-    } else {
-      strata.is_empty()
-    }
-
-    stratum = cut(band, way)
-    if stratum.top < stratum.bottom { strata.push(stratum) }
-  }
-
-  strata
-}
-
-fn cut(band: Band, way: Way) -> Stratum {
-  claim is_cut_from(result, band, way)
-  claim result.top < result.bottom or (result.top == result.bottom and is_too_thin(band, way))
-
-  Stratum {
-    material: band.material,
-    top: way.nearest(band.left.top, band.right.top),
-    bottom: way.nearest(band.left.bottom, band.right.bottom),
-    taper: taper_of(band),
-  }
-}
-
-pub fn taper_of(band: Band) -> Taper? {
-  match band.source {
-    :linked(_) => none
-    :left_only(_) => :to_right
-    :right_only(_) => :to_left
-  }
 }

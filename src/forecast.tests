@@ -1,6 +1,6 @@
 import ./length { max_depth, max_position }
 import ./test_helpers/samples { Sketch, build, found_at, neighbors, spots_between, well_at }
-import ./well { Water }
+import ./well { Material, Water }
 
 test "a quarter of the way across, depths are a quarter of the way between" {
   section = neighbors("clay 4, sand 12, rock 20", "clay 8, rock 16", [(0, 0), (2, 1)])

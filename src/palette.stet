@@ -6,7 +6,7 @@
 // what's expected is bright.
 import extra/term_ui as ui
 import extra/tui { Color, Run, Style }
-import ./forecast { Stratum, Taper }
+import ./stratum { Stratum, Taper }
 import ./well { Material }
 
 pub const alarm = Style { color: :rgb(255, 255, 255), background: :rgb(200, 20, 20), bold: true }

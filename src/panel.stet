@@ -2,12 +2,13 @@
 import extra/term_ui as ui
 import extra/tui { Run }
 import ./app { App }
-import ./forecast { Forecast, Stratum }
+import ./forecast { Forecast }
 import ./length { metres }
 import ./levels { DryLevel, Level }
 import ./palette
 import ./pump { Pipework }
 import ./remark { Remark, on_intake, on_pipes_needed }
+import ./stratum { Stratum }
 import ./survey { Outlook }
 
 pub const width = 32

@@ -1,11 +1,12 @@
 // The ground between a pair. Its upper part is filled between neighbors, and its lower part runs
 // from one full well to the other, beneath the short ones.
+import ./cut { taper_of }
 import ./fill { Band }
-import ./forecast { Stratum, depth_after, is_stacked_from, taper_of }
 import ./length { Height, Position }
 import ./link { Link }
 import ./section { Section }
 import ./site { Ends, is_pair }
+import ./stratum { Stratum, depth_after, is_stacked_from }
 import ./way { Way }
 import ./well { Well }
 
