@@ -3,7 +3,8 @@ import ./cut { cut_all, follows_bands }
 import ./fill
 import ./length { Height, Position }
 import ./levels { Levels }
-import ./parts { Spot }
+import ./pair_way { PairWay }
+import ./parts
 import ./perched
 import ./section { Section }
 import ./site { Ends, is_pair, pair_around }
@@ -95,9 +96,15 @@ pub fn at(section: Section, position: Position) -> Forecast? {
         and if pair_around(section.sites, gap) is some(pair) {
           (first, last) = (section.sites[pair.left].well, section.sites[pair.right].well)
           near = way.water(left, right)
-          spot = Spot.new(section, pair, position, found.ground)
-          perched.is_deeper_water(found.water, near, first, last, spot)
-            and perched.reaches_known_lines(found.water.dry.least() else 0, near, first, last, spot)
+          pair_way = PairWay.between(first, last, position, found.ground)
+          perched.is_deeper_water(found.water, near, first, last, pair_way)
+            and perched.reaches_known_lines(
+              found.water.dry.least() else 0,
+              near,
+              first,
+              last,
+              pair_way,
+            )
         } else {
           found.water == way.water(left, right)
         }
@@ -182,7 +189,7 @@ fn in_gap(section: Section, gap: Size, position: Position) -> Forecast {
   upper = cut_all(parts.upper_bands(section, gap), way)
   lower = lower_part(section, pair, position, ground, upper.last()?.bottom else 0)
   (first, last) = (section.sites[pair.left].well, section.sites[pair.right].well)
-  deeper = perched.deeper_water(water, first, last, Spot.new(section, pair, position, ground))
+  deeper = perched.deeper_water(water, first, last, PairWay.between(first, last, position, ground))
   proof mul_monotonic(water.dry.least() else 0, deeper.dry.least() else 0, way.whole)
   Forecast { ground, strata: parts.joined(upper, lower), water: deeper }
 }
@@ -198,9 +205,15 @@ fn lower_part(
   claim result == parts.beneath(
     upper_depth,
     parts.lower_bands(section, pair),
-    Spot.new(section, pair, position, ground),
+    PairWay.between(
+      section.sites[pair.left].well,
+      section.sites[pair.right].well,
+      position,
+      ground,
+    ),
   )
 
-  spot = Spot.new(section, pair, position, ground)
-  parts.beneath(upper_depth, parts.lower_bands(section, pair), spot)
+  (first, last) = (section.sites[pair.left].well, section.sites[pair.right].well)
+  pair_way = PairWay.between(first, last, position, ground)
+  parts.beneath(upper_depth, parts.lower_bands(section, pair), pair_way)
 }

@@ -2,12 +2,11 @@
 // from one full well to the other, beneath the short ones.
 import ./cut { taper_of }
 import ./fill { Band }
-import ./length { Height, Position }
 import ./link { Link }
+import ./pair_way { PairWay }
 import ./section { Section }
 import ./site { Ends, is_pair }
 import ./stratum { Stratum, depth_after, is_stacked_from }
-import ./way { Way }
 import ./well { Well }
 
 // How many layers each of two wells has, down to the lowest of these links.
@@ -100,39 +99,17 @@ fn is_above_lowest_links(band: Band, linked: Reach) -> Bool {
   }
 }
 
-// A spot between a pair, with the ground's height at each of the two and at the spot itself.
-pub data Spot { way: Way, left: Height, right: Height, ground: Height }
-
-pub fn Spot.new(section: Section, pair: Ends, position: Position, ground: Height) -> Spot {
-  spec near = section.sites[pair.left].well
-  spec far = section.sites[pair.right].well
-  claim result.left == near.ground and result.right == far.ground and result.ground == ground
-  claim result.way.done == position - near.position
-  claim result.way.whole == far.position - near.position
-
-  (left, right) = (section.sites[pair.left].well, section.sites[pair.right].well)
-  Spot { way: Way.between(left, right, position), left: left.ground, right: right.ground, ground }
-}
-
-// The depth at which one of the pair's bands ends. The band keeps its height, whatever the short
-// wells do to the ground, so this is negative where it would be in the open air.
-pub fn Spot.bottom_of(self, band: Band) -> Int {
-  claim @way.is_on_line(@ground - result, @left - band.left.bottom, @right - band.right.bottom)
-
-  @ground - @way.nearest(@left - band.left.bottom, @right - band.right.bottom)
-}
-
 // The part of these bands that's below a depth. The first band reaches up to it, if need be.
-pub fn beneath(depth: Size, bands: [Band], spot: Spot) -> List<Stratum> {
+pub fn beneath(depth: Size, bands: [Band], pair_way: PairWay) -> List<Stratum> {
   claim is_stacked_from(result, depth)
-  claim every stratum in result { is_cut_from_next(stratum, bands, spot) }
+  claim every stratum in result { is_cut_from_next(stratum, bands, pair_way) }
   claim every band in bands {
-    spot.bottom_of(band) <= max(depth, depth_after(result, result.size))
+    pair_way.bottom_of(band) <= max(depth, depth_after(result, result.size))
   }
 
   var strata = List<Stratum>(), top = depth
   for band in bands {
-    bottom = spot.bottom_of(band)
+    bottom = pair_way.bottom_of(band)
     if bottom <= top { continue }
     strata.push(Stratum { material: band.material, top, bottom, taper: taper_of(band) })
     top = bottom
@@ -142,13 +119,13 @@ pub fn beneath(depth: Size, bands: [Band], spot: Spot) -> List<Stratum> {
 }
 
 // The stratum is what's left of the first band that goes below its top.
-spec fn is_cut_from_next(stratum: Stratum, bands: [Band], spot: Spot) -> Bool {
+spec fn is_cut_from_next(stratum: Stratum, bands: [Band], pair_way: PairWay) -> Bool {
   any at in 0..bands.size {
     stratum.material == bands[at].material
       and stratum.taper == taper_of(bands[at])
       and not stratum.is_below_hole
-      and stratum.bottom == spot.bottom_of(bands[at])
-      and every earlier in 0..at { spot.bottom_of(bands[earlier]) <= stratum.top }
+      and stratum.bottom == pair_way.bottom_of(bands[at])
+      and every earlier in 0..at { pair_way.bottom_of(bands[earlier]) <= stratum.top }
   }
 }
 

@@ -1,4 +1,4 @@
-import ./length { max_depth, max_position }
+import ./length { Position, max_depth, max_position }
 import ./test_helpers/samples { Sketch, build, crowded, found_at, spots_between, well_at }
 import ./site { pair_around }
 import ./stratum { Taper }

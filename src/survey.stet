@@ -2,7 +2,7 @@
 import json { Json }
 import ./forecast { Forecast }
 import ./length { Depth, Position }
-import ./parts { Spot }
+import ./pair_way { PairWay }
 import ./perched
 import ./pump { Pipework, Verdict }
 import ./section { Section }
@@ -109,11 +109,11 @@ pub proof fn perched_water_shortens_no_pipes(
     is_under_dry_water(ground - fitted.intake, left, right, trial.position)
   }
 
-  spec spot = Spot.new(survey.section, pair, trial.position, ground)
+  spec pair_way = PairWay.between(left, right, trial.position, ground)
   prove if outlook.found.water.dry is :at(level) {
     left.water.dry is some(from)
       and right.water.dry is some(to)
-      and perched.reaches_line(level, from, to, spot)
+      and perched.reaches_line(level, from, to, pair_way)
   }
 
   prove if outlook.found.water.dry is :at(level) {
@@ -154,22 +154,22 @@ pub proof fn no_blank_hides_a_flag(
 
   spec left = sites[pair.left].well
   spec right = sites[pair.right].well
-  spec spot = Spot.new(survey.section, pair, trial.position, outlook.found.ground)
-  claim if is_above_pair(fitted.intake, left.water.wet, right.water.wet, spot)
-      or is_above_pair(fitted.intake, left.least_dry_level(), right.least_dry_level(), spot) {
+  spec pair_way = PairWay.between(left, right, trial.position, outlook.found.ground)
+  claim if is_above_pair(fitted.intake, left.water.wet, right.water.wet, pair_way)
+      or is_above_pair(fitted.intake, left.least_dry_level(), right.least_dry_level(), pair_way) {
     fitted.verdict == :above_water
   }
 
   spec least = outlook.found.water.dry.least() else 0
-  prove perched.reaches_known_lines(least, way.water(near, far), left, right, spot)
+  prove perched.reaches_known_lines(least, way.water(near, far), left, right, pair_way)
   prove fitted.verdict == :above_water or least <= fitted.intake
   if least <= fitted.intake {
     mul_monotonic(least, fitted.intake, way.whole)
-    mul_monotonic(least, fitted.intake, spot.way.whole)
+    mul_monotonic(least, fitted.intake, pair_way.along.whole)
     prove not is_above_neighbors(least, near.water.wet, far.water.wet, way)
     prove not is_above_neighbors(least, near.least_dry_level(), far.least_dry_level(), way)
-    prove not is_above_pair(least, left.water.wet, right.water.wet, spot)
-    prove not is_above_pair(least, left.least_dry_level(), right.least_dry_level(), spot)
+    prove not is_above_pair(least, left.water.wet, right.water.wet, pair_way)
+    prove not is_above_pair(least, left.least_dry_level(), right.least_dry_level(), pair_way)
   }
 }
 
@@ -177,8 +177,8 @@ spec fn is_above_neighbors(intake: Int, left: Depth?, right: Depth?, way: Way) -
   left is some(from) and right is some(to) and intake * way.whole < way.line(from, to)
 }
 
-spec fn is_above_pair(intake: Int, left: Depth?, right: Depth?, spot: Spot) -> Bool {
-  left is some(from) and right is some(to) and not perched.reaches_line(intake, from, to, spot)
+spec fn is_above_pair(intake: Int, left: Depth?, right: Depth?, pair_way: PairWay) -> Bool {
+  left is some(from) and right is some(to) and not perched.reaches_line(intake, from, to, pair_way)
 }
 
 spec fn suggests_nothing(outlook: Outlook) -> Bool {
