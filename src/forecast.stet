@@ -95,16 +95,11 @@ pub fn at(section: Section, position: Position) -> Forecast? {
           == ((left.is_short or right.is_short) and pair_around(section.sites, gap) is none)
         and if pair_around(section.sites, gap) is some(pair) {
           (first, last) = (section.sites[pair.left].well, section.sites[pair.right].well)
-          near = way.water(left, right)
-          pair_way = PairWay.between(first, last, position, found.ground)
-          perched.is_deeper_water(found.water, near, first, last, pair_way)
-            and perched.reaches_known_lines(
-              found.water.dry.least() else 0,
-              near,
-              first,
-              last,
-              pair_way,
-            )
+          neighbors = way.water(left, right)
+          full_wells = PairWay.between(first, last, position, found.ground).water(first, last)
+          perched.is_deeper_water(found.water, neighbors, full_wells)
+            and perched.reaches_levels(found.water.dry.figure() else 0, neighbors)
+            and perched.reaches_levels(found.water.dry.figure() else 0, full_wells)
         } else {
           found.water == way.water(left, right)
         }
@@ -126,7 +121,7 @@ pub fn at(section: Section, position: Position) -> Forecast? {
 spec fn is_no_nearer_the_ground(water: Levels, left: Well, right: Well, way: Way) -> Bool {
   (if water.wet is some(depth) { way.reaches(depth, left.water.wet, right.water.wet) })
     and if water.dry is :at(depth) | :over(depth) {
-      (from, to) = (left.least_dry_level(), right.least_dry_level())
+      (from, to) = (left.dry_figure(), right.dry_figure())
       way.reaches(depth, from, to) or (water.dry is :over(_) and (from is none or to is none))
     }
 }
@@ -189,7 +184,8 @@ fn in_gap(section: Section, gap: Size, position: Position) -> Forecast {
   upper = cut_all(parts.upper_bands(section, gap), way)
   lower = lower_part(section, pair, position, ground, upper.last()?.bottom else 0)
   (first, last) = (section.sites[pair.left].well, section.sites[pair.right].well)
-  deeper = perched.deeper_water(water, first, last, PairWay.between(first, last, position, ground))
+  deeper =
+    perched.deeper_water(water, PairWay.between(first, last, position, ground).water(first, last))
   proof mul_monotonic(water.dry.least() else 0, deeper.dry.least() else 0, way.whole)
   Forecast { ground, strata: parts.joined(upper, lower), water: deeper }
 }

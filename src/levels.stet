@@ -23,6 +23,14 @@ pub fn DryLevel.least(self) -> Level? {
   if self is :at(depth) | :over(depth) { depth } else { none }
 }
 
+// What `least` means, for claims. It's kept apart so that one slip can't change both.
+pub spec fn DryLevel.figure(self) -> Level? {
+  match self {
+    :at(depth) | :over(depth) => depth
+    :unknown | :dries_up => none
+  }
+}
+
 pub fn Levels.is_in_order(self) -> Bool {
   if @wet is some(wet) and @dry is :at(dry) | :over(dry) { wet <= dry } else { true }
 }

@@ -1,134 +1,76 @@
-// The water between a pair. A short well may tap water that's perched far above what the full wells
-// reach, so each season's level is the deeper of the neighbors' and the full wells'.
-import ./length { Depth }
+// The water in a gap between a pair. A short well may tap water that's perched far above what the
+// full wells reach, so each season's level is the deeper of two: the one on the line between the
+// neighbors (way.stet), and the one on the line between the full wells (pair_way.stet).
 import ./levels { DryLevel, Level, Levels }
-import ./pair_way { PairWay }
-import ./well { Well }
 
-// The depth is at or below the straight line between the heights of the full wells' levels.
-pub spec fn reaches_line(depth: Int, left: Int, right: Int, pair_way: PairWay) -> Bool {
-  (pair_way.ground - depth) * pair_way.along.whole
-    <= pair_way.along.line(pair_way.first - left, pair_way.last - right)
+// It's unknown if either of the two is.
+spec fn is_deeper_level(level: Level?, neighbors: Level?, full_wells: Level?) -> Bool {
+  (some(one), some(other)) = (neighbors, full_wells) else return level is none
+  level is some(depth) and depth >= one and depth >= other and (depth == one or depth == other)
 }
 
-// The level is the first centimetre that reaches both `near` and that line. It's unknown if any of
-// the three levels is.
-spec fn is_deeper_level(
-  level: Level?,
-  near: Level?,
-  left: Depth?,
-  right: Depth?,
-  pair_way: PairWay,
-) -> Bool {
-  (some(least), some(from), some(to)) = (near, left, right) else return level is none
-  level is some(depth)
-    and depth >= least
-    and reaches_line(depth, from, to, pair_way)
-    and (depth == least or not reaches_line(depth - 1, from, to, pair_way))
+// The depth is at or below each season's level, if that's known.
+pub spec fn reaches_levels(depth: Int, water: Levels) -> Bool {
+  (if water.wet is some(wet) { depth >= wet })
+    and if water.dry.figure() is some(dry) { depth >= dry }
 }
 
-// A full well that dries up has its bottom stand in for its level, as a neighbor does.
-spec fn dry_figure(well: Well) -> Depth? {
-  if well.water.dries_up { well.layers.last()?.bottom } else { well.water.dry }
-}
-
-// The depth is at or below each of the four lines that can be worked out.
-pub spec fn reaches_known_lines(
-  depth: Int,
-  near: Levels,
-  left: Well,
-  right: Well,
-  pair_way: PairWay,
-) -> Bool {
-  (if near.wet is some(wet) { depth >= wet })
-    and (if near.dry is :at(dry) | :over(dry) { depth >= dry })
-    and (if left.water.wet is some(from) and right.water.wet is some(to) {
-      reaches_line(depth, from, to, pair_way)
-    })
-    and if dry_figure(left) is some(from) and dry_figure(right) is some(to) {
-      reaches_line(depth, from, to, pair_way)
-    }
-}
-
-// The water is over the first centimetre that reaches them all, or unknown if the ground does.
-spec fn is_known_bound(
-  dry: DryLevel,
-  near: Levels,
-  left: Well,
-  right: Well,
-  pair_way: PairWay,
-) -> Bool {
+// The water is over the first centimetre that reaches every known level, or unknown if the ground
+// does.
+spec fn is_known_bound(dry: DryLevel, neighbors: Levels, full_wells: Levels) -> Bool {
   match dry {
-    :unknown => reaches_known_lines(0, near, left, right, pair_way)
+    :unknown => reaches_levels(0, neighbors) and reaches_levels(0, full_wells)
     :over(depth) => depth > 0
-      and reaches_known_lines(depth, near, left, right, pair_way)
-      and not reaches_known_lines(depth - 1, near, left, right, pair_way)
+      and reaches_levels(depth, neighbors)
+      and reaches_levels(depth, full_wells)
+      and not (reaches_levels(depth - 1, neighbors) and reaches_levels(depth - 1, full_wells))
     :at(_) | :dries_up => false
   }
 }
 
-pub spec fn is_deeper_water(
-  water: Levels,
-  near: Levels,
-  left: Well,
-  right: Well,
-  pair_way: PairWay,
-) -> Bool {
-  (from, to) = (dry_figure(left), dry_figure(right))
-  least: Level? = if near.dry is :at(depth) | :over(depth) { depth } else { none }
-  is_blank = least is none or from is none or to is none
-  is_bound = near.dry is :over(_) or left.water.dries_up or right.water.dries_up
-  is_deeper_level(water.wet, near.wet, left.water.wet, right.water.wet, pair_way)
-    and match water.dry {
-      _ if is_blank => is_known_bound(water.dry, near, left, right, pair_way)
-      :at(depth) => is_deeper_level(depth, least, from, to, pair_way) and not is_bound
-      :over(depth) => is_deeper_level(depth, least, from, to, pair_way) and is_bound
-      :unknown | :dries_up => false
+pub spec fn is_deeper_water(water: Levels, neighbors: Levels, full_wells: Levels) -> Bool {
+  (one, other) = (neighbors.dry.figure(), full_wells.dry.figure())
+  is_deeper_level(water.wet, neighbors.wet, full_wells.wet)
+    and if one is none or other is none {
+      is_known_bound(water.dry, neighbors, full_wells)
+    } else {
+      is_deeper_level(water.dry.figure(), one, other)
+        and (water.dry is :over(_)) == (neighbors.dry is :over(_) or full_wells.dry is :over(_))
     }
 }
 
-// `near` is what the two neighbors give, and `left` and `right` are the full wells.
-pub fn deeper_water(near: Levels, left: Well, right: Well, pair_way: PairWay) -> Levels {
-  claim is_deeper_water(result, near, left, right, pair_way)
-  claim if near.is_in_order() { result.is_in_order() }
-  claim if near.is_in_order() {
-    reaches_known_lines(result.dry.least() else 0, near, left, right, pair_way)
+pub fn deeper_water(neighbors: Levels, full_wells: Levels) -> Levels {
+  claim is_deeper_water(result, neighbors, full_wells)
+
+  // Whatever is blank, the dry season water is put no higher than any level that's known.
+  claim if neighbors.is_in_order() and full_wells.is_in_order() {
+    least = result.dry.figure() else 0
+    result.is_in_order() and reaches_levels(least, neighbors) and reaches_levels(least, full_wells)
   }
 
   Levels {
-    wet: deeper_level(near.wet, left.water.wet, right.water.wet, pair_way),
-    dry: deeper_dry_level(near.dry, left, right, pair_way)
-      else known_bound(near, left, right, pair_way),
+    wet: deeper_level(neighbors.wet, full_wells.wet),
+    dry: deeper_dry_level(neighbors.dry, full_wells.dry) else known_bound(neighbors, full_wells),
   }
+}
+
+fn deeper_level(neighbors: Level?, full_wells: Level?) -> Level? {
+  max(try neighbors, try full_wells)
 }
 
 // If either figure is only a bound, the water could be below both, so the deeper is a bound too.
 // Returns none if one of the wells leaves its level blank.
-fn deeper_dry_level(near: DryLevel, left: Well, right: Well, pair_way: PairWay) -> DryLevel? {
-  depth = try deeper_level(near.least(), left.least_dry_level(), right.least_dry_level(), pair_way)
-  is_bound = near is :over(_) or left.water.dries_up or right.water.dries_up
-  if is_bound { :over(depth) } else { :at(depth) }
+fn deeper_dry_level(neighbors: DryLevel, full_wells: DryLevel) -> DryLevel? {
+  depth = try deeper_level(neighbors.least(), full_wells.least())
+  if neighbors is :over(_) or full_wells is :over(_) { :over(depth) } else { :at(depth) }
 }
 
-// No figure in place of a blank could put the dry season water above a line that's already known,
-// of either season. A line counts only below the ground, so one that's unknown is as good as 0.
-fn known_bound(near: Levels, left: Well, right: Well, pair_way: PairWay) -> DryLevel {
-  claim is_known_bound(result, near, left, right, pair_way)
-
-  wet = line_depth(left.water.wet, right.water.wet, pair_way)
-  dry = line_depth(left.least_dry_level(), right.least_dry_level(), pair_way)
-  depth = max(max(near.wet else 0, near.dry.least() else 0), max(wet else 0, dry else 0))
+// No figure in place of a blank could put the dry season water above a level that's already known,
+// of either season.
+fn known_bound(neighbors: Levels, full_wells: Levels) -> DryLevel {
+  depth = max(deepest_known(neighbors), deepest_known(full_wells))
   if depth > 0 { :over(depth) } else { :unknown }
 }
 
-fn deeper_level(near: Level?, left: Depth?, right: Depth?, pair_way: PairWay) -> Level? {
-  claim is_deeper_level(result, near, left, right, pair_way)
-
-  max(try near, try line_depth(left, right, pair_way))
-}
-
-// The full wells' water keeps its height, so in a valley its depth can be negative.
-fn line_depth(left: Depth?, right: Depth?, pair_way: PairWay) -> Int? {
-  pair_way.ground
-    - pair_way.along.rounded_down(pair_way.first - try left, pair_way.last - try right)
-}
+// A level counts only below the ground, so one that's unknown is as good as 0.
+fn deepest_known(water: Levels) -> Level { max(water.wet else 0, water.dry.least() else 0) }

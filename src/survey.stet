@@ -83,8 +83,9 @@ pub fn Survey.outlook(self, trial: Trial) -> Outlook? {
   Outlook { found, pipes_needed, pump: fitted }
 }
 
-// However high a short well's water is perched, the pipes needed in a gap between a pair end below
-// the full wells' dry season water, and so does any intake that's judged to be safe.
+// However high a short well's water is perched, the pipes needed in a gap between a pair end at
+// least a centimetre below the full wells' dry season water, and so does any intake that's judged
+// to be safe.
 pub proof fn perched_water_shortens_no_pipes(
   survey: Survey,
   trial: Trial,
@@ -98,34 +99,26 @@ pub proof fn perched_water_shortens_no_pipes(
   require sites[gap].well.position < trial.position < sites[gap + 1].well.position
   require pair_around(sites, gap) == pair, survey.outlook(trial) == outlook
 
-  spec left = sites[pair.left].well
-  spec right = sites[pair.right].well
-  spec ground = outlook.found.ground
+  spec first = sites[pair.left].well
+  spec last = sites[pair.right].well
+  spec pair_way = PairWay.between(first, last, trial.position, outlook.found.ground)
   claim if outlook.pipes_needed is some(needed) {
-    is_under_dry_water(ground - needed * survey.pipework.pipe_length, left, right, trial.position)
+    pair_way.reaches(needed * survey.pipework.pipe_length - 1, first.water.dry, last.water.dry)
   }
 
   claim if outlook.pump is some(fitted) and fitted.verdict == :safe {
-    is_under_dry_water(ground - fitted.intake, left, right, trial.position)
+    pair_way.reaches(fitted.intake - 1, first.water.dry, last.water.dry)
   }
 
-  spec pair_way = PairWay.between(left, right, trial.position, ground)
-  prove if outlook.found.water.dry is :at(level) {
-    left.water.dry is some(from)
-      and right.water.dry is some(to)
-      and perched.reaches_line(level, from, to, pair_way)
+  spec full_wells = pair_way.water(first, last)
+  if outlook.found.water.dry is :at(level) {
+    prove full_wells.dry is :at(line) and line <= level
+    spec on_line = full_wells.dry.figure() else 0
+    prove pair_way.reaches(on_line, first.water.dry, last.water.dry)
+    prove every depth: Int {
+      if depth >= on_line { pair_way.reaches(depth, first.water.dry, last.water.dry) }
+    }
   }
-
-  prove if outlook.found.water.dry is :at(level) {
-    is_under_dry_water(ground - level - 1, left, right, trial.position)
-  }
-}
-
-// Both wells have a dry season level, and this height is below the straight line between them.
-spec fn is_under_dry_water(height: Int, left: Well, right: Well, position: Position) -> Bool {
-  (some(from), some(to)) = (left.water.dry, right.water.dry) else return false
-  way = Way { done: position - left.position, whole: right.position - left.position }
-  height * way.whole < way.line(left.ground - from, right.ground - to)
 }
 
 // In a gap between a pair, an intake that's above the neighbors' water or the full wells', in
@@ -144,41 +137,42 @@ pub proof fn no_blank_hides_a_flag(
   require sites[gap].well.position < trial.position < sites[gap + 1].well.position
   require pair_around(sites, gap) == pair, survey.outlook(trial) == outlook, outlook.pump == fitted
 
-  spec near = sites[gap].well
-  spec far = sites[gap + 1].well
-  spec way = Way.between(near, far, trial.position)
-  claim if is_above_neighbors(fitted.intake, near.water.wet, far.water.wet, way)
-      or is_above_neighbors(fitted.intake, near.least_dry_level(), far.least_dry_level(), way) {
+  spec left = sites[gap].well
+  spec right = sites[gap + 1].well
+  spec way = Way.between(left, right, trial.position)
+  claim if is_above_neighbors(fitted.intake, left.water.wet, right.water.wet, way)
+      or is_above_neighbors(fitted.intake, left.dry_figure(), right.dry_figure(), way) {
     fitted.verdict == :above_water
   }
 
-  spec left = sites[pair.left].well
-  spec right = sites[pair.right].well
-  spec pair_way = PairWay.between(left, right, trial.position, outlook.found.ground)
-  claim if is_above_pair(fitted.intake, left.water.wet, right.water.wet, pair_way)
-      or is_above_pair(fitted.intake, left.least_dry_level(), right.least_dry_level(), pair_way) {
+  spec first = sites[pair.left].well
+  spec last = sites[pair.right].well
+  spec pair_way = PairWay.between(first, last, trial.position, outlook.found.ground)
+  claim if is_above_pair(fitted.intake, first.water.wet, last.water.wet, pair_way)
+      or is_above_pair(fitted.intake, first.dry_figure(), last.dry_figure(), pair_way) {
     fitted.verdict == :above_water
   }
 
-  spec least = outlook.found.water.dry.least() else 0
-  prove perched.reaches_known_lines(least, way.water(near, far), left, right, pair_way)
+  spec least = outlook.found.water.dry.figure() else 0
+  prove perched.reaches_levels(least, way.water(left, right))
+  prove perched.reaches_levels(least, pair_way.water(first, last))
   prove fitted.verdict == :above_water or least <= fitted.intake
   if least <= fitted.intake {
     mul_monotonic(least, fitted.intake, way.whole)
     mul_monotonic(least, fitted.intake, pair_way.along.whole)
-    prove not is_above_neighbors(least, near.water.wet, far.water.wet, way)
-    prove not is_above_neighbors(least, near.least_dry_level(), far.least_dry_level(), way)
-    prove not is_above_pair(least, left.water.wet, right.water.wet, pair_way)
-    prove not is_above_pair(least, left.least_dry_level(), right.least_dry_level(), pair_way)
+    prove not is_above_neighbors(least, left.water.wet, right.water.wet, way)
+    prove not is_above_neighbors(least, left.dry_figure(), right.dry_figure(), way)
+    prove not is_above_pair(least, first.water.wet, last.water.wet, pair_way)
+    prove not is_above_pair(least, first.dry_figure(), last.dry_figure(), pair_way)
   }
 }
 
 spec fn is_above_neighbors(intake: Int, left: Depth?, right: Depth?, way: Way) -> Bool {
-  left is some(from) and right is some(to) and intake * way.whole < way.line(from, to)
+  left is not none and right is not none and not way.reaches(intake, left, right)
 }
 
-spec fn is_above_pair(intake: Int, left: Depth?, right: Depth?, pair_way: PairWay) -> Bool {
-  left is some(from) and right is some(to) and not perched.reaches_line(intake, from, to, pair_way)
+spec fn is_above_pair(intake: Int, first: Depth?, last: Depth?, pair_way: PairWay) -> Bool {
+  first is not none and last is not none and not pair_way.reaches(intake, first, last)
 }
 
 spec fn suggests_nothing(outlook: Outlook) -> Bool {

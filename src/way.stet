@@ -29,19 +29,6 @@ pub spec fn Way.reaches(self, depth: Int, left: Depth?, right: Depth?) -> Bool {
   left is some(from) and right is some(to) and @line(from, to) <= depth * @whole
 }
 
-// Beside a well that dries up, its bottom stands in for its level, and the line is only a bound.
-pub spec fn Way.is_dry_level(self, level: DryLevel, left: Well, right: Well) -> Bool {
-  from = if left.water.dries_up { left.layers.last()?.bottom } else { left.water.dry }
-  to = if right.water.dries_up { right.layers.last()?.bottom } else { right.water.dry }
-  is_bound = left.water.dries_up or right.water.dries_up
-  match level {
-    :unknown => @is_level(none, from, to)
-    :at(depth) => @is_level(depth, from, to) and not is_bound
-    :over(depth) => @is_level(depth, from, to) and is_bound
-    :dries_up => false
-  }
-}
-
 fn Way.weighted_sum(self, from: Int, to: Int) -> Int { from * (@whole - @done) + to * @done }
 
 pub fn Way.nearest(self, from: Int, to: Int) -> Int {
@@ -65,13 +52,26 @@ fn Way.level(self, from: Depth?, to: Depth?) -> Depth? {
 
 pub fn Way.water(self, left: Well, right: Well) -> Levels {
   claim @is_level(result.wet, left.water.wet, right.water.wet)
-  claim @is_dry_level(result.dry, left, right)
+  claim @is_level(result.dry.figure(), left.dry_figure(), right.dry_figure())
+  claim is_bound_if_one_dries_up(result.dry, left, right)
   claim result.is_in_order()
 
-  Levels { wet: @level(left.water.wet, right.water.wet), dry: @dry_level(left, right) }
+  dry = @level(left.least_dry_level(), right.least_dry_level())
+  Levels { wet: @level(left.water.wet, right.water.wet), dry: dry_level(dry, left, right) }
 }
 
-fn Way.dry_level(self, left: Well, right: Well) -> DryLevel {
-  depth = @level(left.least_dry_level(), right.least_dry_level()) else return :unknown
+// A dry season figure is only a bound if one of its line's wells dries up, and is otherwise exact.
+pub spec fn is_bound_if_one_dries_up(level: DryLevel, left: Well, right: Well) -> Bool {
+  match level {
+    :unknown => true
+    :at(_) => not left.water.dries_up and not right.water.dries_up
+    :over(_) => left.water.dries_up or right.water.dries_up
+    :dries_up => false
+  }
+}
+
+// What a depth on the line between these wells' least dry levels says of the dry season water.
+pub fn dry_level(on_line: Level?, left: Well, right: Well) -> DryLevel {
+  depth = on_line else return :unknown
   if left.water.dries_up or right.water.dries_up { :over(depth) } else { :at(depth) }
 }

@@ -76,6 +76,12 @@ pub fn Well.least_dry_level(self) -> Depth? {
   if @water.dries_up { @depth() } else { @water.dry }
 }
 
+// What `least_dry_level` means, for claims: a well that dries up has its bottom stand in for its
+// level. It's kept apart so that one slip can't change both.
+pub spec fn Well.dry_figure(self) -> Depth? {
+  if @water.dries_up { @layers.last()?.bottom } else { @water.dry }
+}
+
 pub type LayersError =
   | empty
   | unknown_material(Text)
