@@ -14,6 +14,11 @@ pub fn Ends.of_gap(gap: Size) -> Ends { Ends { left: gap, right: gap + 1 } }
 
 pub fn Ends.are_neighbors(self) -> Bool { @right == @left + 1 }
 
+// The position is between this gap's two wells, and isn't at either.
+pub spec fn is_in_gap(sites: [Site], gap: Int, position: Int) -> Bool {
+  0 <= gap < sites.size - 1 and sites[gap].well.position < position < sites[gap + 1].well.position
+}
+
 // Two full wells, with one or more wells between them that are all short.
 pub spec fn is_pair(sites: [Site], left: Int, right: Int) -> Bool {
   0 <= left
