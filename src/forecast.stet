@@ -7,7 +7,7 @@ import ./pair_way { PairWay }
 import ./parts
 import ./perched
 import ./section { Section }
-import ./site { Ends, is_pair, pair_around }
+import ./site { Ends, is_in_gap, is_pair, pair_around }
 import ./stratum { Stratum, is_stacked_from }
 import ./way { Way }
 import ./well { Well, top_of }
@@ -26,6 +26,64 @@ pub fn Forecast.known_depth(self) -> Size { @strata.last()?.bottom else 0 }
 // A real well's hole ends with its record, and the trial well's goes through all that's known.
 pub fn Forecast.hole_depth(self) -> Size {
   @strata.last_where(stratum => not stratum.is_below_hole)?.bottom else 0
+}
+
+// Returns none beyond the outermost wells. These claims hold for every kind of spot, and say which
+// kind each is. What's promised of just one kind is claimed by its own function below.
+pub fn at(section: Section, position: Position) -> Forecast? {
+  // Every spot from the first well to the last gets a forecast, and no other does.
+  claim (result is not none)
+    == (section.sites.any(site => site.well.position <= position)
+      and section.sites.any(site => site.well.position >= position))
+
+  // The layers leave no hole and don't overlap, and the water isn't higher in the dry season.
+  claim if result is some(found) {
+    is_stacked_from(found.strata, 0) and found.water.is_in_order()
+  }
+
+  // A real well's spot goes by that well.
+  claim every place in 0..section.sites.size {
+    if section.sites[place].well.position == position { result == at_well(section, place) }
+  }
+
+  // Any other goes by the gap that it's in, and by the pair around that gap if there is one.
+  claim every gap in 0..section.sites.size - 1 {
+    if is_in_gap(section.sites, gap, position) {
+      result
+        == if pair_around(section.sites, gap) is some(pair) {
+          in_pair_gap(section, gap, pair, position)
+        } else {
+          in_plain_gap(section, gap, position)
+        }
+    }
+  }
+
+  next = try section.sites.find_where(site => site.well.position >= position)
+  if section.sites[next].well.position == position { return at_well(section, next) }
+  if next == 0 { return none }
+  gap = next - 1
+  pair = pair_around(section.sites, gap) else return in_plain_gap(section, gap, position)
+  in_pair_gap(section, gap, pair, position)
+}
+
+fn at_well(section: Section, place: Size) -> Forecast {
+  spec well = section.sites[place].well
+  claim matches_notes(result, well) and result.hole_depth() == well.depth()
+  claim result.strata[well.layers.size..] == parts.below_hole(section, place)
+
+  var found = recorded(section.sites[place].well)
+  found.strata += parts.below_hole(section, place)
+  found
+}
+
+fn recorded(well: Well) -> Forecast {
+  strata = List.filled_by(well.layers.size, index => Stratum {
+    material: well.layers[index].material,
+    top: top_of(well.layers, index),
+    bottom: well.layers[index].bottom,
+  })
+
+  Forecast { ground: well.ground, strata, water: well.water.levels() }
 }
 
 // The record comes first and is exact, and whatever follows it is marked as not being part of it.
@@ -47,73 +105,87 @@ spec fn matches_notes(found: Forecast, well: Well) -> Bool {
     }
 }
 
-// Returns none beyond the outermost wells.
-pub fn at(section: Section, position: Position) -> Forecast? {
-  claim (result is not none)
-    == (section.sites.any(site => site.well.position <= position)
-      and section.sites.any(site => site.well.position >= position))
-  claim every place in 0..section.sites.size {
-    well = section.sites[place].well
-    if well.position == position {
-      result is some(found)
-        and matches_notes(found, well)
-        and found.hole_depth() == well.depth()
-        and found.strata[well.layers.size..] == below_hole(section, place)
-    }
-  }
+// In a gap that isn't between a pair, everything runs straight from one neighbor to the other.
+fn in_plain_gap(section: Section, gap: Size, position: Position) -> Forecast {
+  proved require is_in_gap(section.sites, gap, position)
+  spec left_well = section.sites[gap].well
+  spec right_well = section.sites[gap + 1].well
+  spec gap_way = Way.between(left_well, right_well, position)
+  claim respects_neighbors(result, left_well, right_well, gap_way)
 
-  claim every gap in 0..section.sites.size - 1 {
-    left = section.sites[gap].well
-    right = section.sites[gap + 1].well
-    if left.position < position < right.position {
-      way = Way { done: position - left.position, whole: right.position - left.position }
-      result is some(found)
-        and way.is_on_line(found.ground, left.ground, right.ground)
-        and found.hole_depth() == found.known_depth()
-        and if pair_around(section.sites, gap) is some(pair) {
-          upper = cut_all(parts.upper_bands(section, gap), way)
-          found.strata == parts.joined(
-            upper,
-            lower_part(section, pair, position, found.ground, upper.last()?.bottom else 0),
-          )
-        } else {
-          bands = fill.bands(left.layers, right.layers, section.sites[gap].links)
-          follows_bands(found.strata, bands, way)
-            and way.is_on_line(found.known_depth(), left.depth(), right.depth())
-        }
-    }
-  }
+  // The layers are cut from the gap's bands, and end on the line between the wells' bottoms.
+  claim follows_bands(
+    result.strata,
+    fill.bands(left_well.layers, right_well.layers, section.sites[gap].links),
+    gap_way,
+  )
+  claim gap_way.is_on_line(result.known_depth(), left_well.depth(), right_well.depth())
 
-  claim every gap in 0..section.sites.size - 1 {
-    left = section.sites[gap].well
-    right = section.sites[gap + 1].well
-    if left.position < position < right.position {
-      way = Way { done: position - left.position, whole: right.position - left.position }
-      result is some(found)
-        and is_no_nearer_the_ground(found.water, left, right, way)
-        and found.may_be_perched
-          == ((left.is_short or right.is_short) and pair_around(section.sites, gap) is none)
-        and if pair_around(section.sites, gap) is some(pair) {
-          (first, last) = (section.sites[pair.left].well, section.sites[pair.right].well)
-          neighbors = way.water(left, right)
-          full_wells = PairWay.between(first, last, position, found.ground).water(first, last)
-          perched.is_deeper_water(found.water, neighbors, full_wells)
-            and perched.reaches_levels(found.water.dry.figure() else 0, neighbors)
-            and perched.reaches_levels(found.water.dry.figure() else 0, full_wells)
-        } else {
-          found.water == way.water(left, right)
-        }
-    }
-  }
+  // The water is the neighbors', and is in doubt if either of them is short.
+  claim result.water == gap_way.water(left_well, right_well)
+  claim result.may_be_perched == (left_well.is_short or right_well.is_short)
 
-  claim if result is some(found) {
-    is_stacked_from(found.strata, 0) and found.water.is_in_order()
+  (left, right) = (section.sites[gap].well, section.sites[gap + 1].well)
+  way = Way.between(left, right, position)
+  Forecast {
+    ground: way.nearest(left.ground, right.ground),
+    strata: cut_all(fill.bands(left.layers, right.layers, section.sites[gap].links), way),
+    water: way.water(left, right),
+    may_be_perched: left.is_short or right.is_short,
   }
+}
 
-  next = try section.sites.find_where(site => site.well.position >= position)
-  if section.sites[next].well.position == position { return at_well(section, next) }
-  if next == 0 { return none }
-  in_gap(section, next - 1, position)
+// Between a pair, the full wells have a say in the layers and the water, as the neighbors do.
+fn in_pair_gap(section: Section, gap: Size, pair: Ends, position: Position) -> Forecast {
+  proved require is_in_gap(section.sites, gap, position)
+  proved require is_pair(section.sites, pair.left, pair.right), pair.left <= gap < pair.right
+  spec left_well = section.sites[gap].well
+  spec right_well = section.sites[gap + 1].well
+  spec gap_way = Way.between(left_well, right_well, position)
+  spec first_well = section.sites[pair.left].well
+  spec last_well = section.sites[pair.right].well
+  claim respects_neighbors(result, left_well, right_well, gap_way)
+  claim is_stacked_from(result.strata, 0) and result.water.is_in_order()
+
+  // The layers are the upper part joined to the lower. This follows the body, since its job is to
+  // tie the answer to the claims in parts.stet, which say what each part holds.
+  spec deep_way = PairWay.between(first_well, last_well, position, result.ground)
+  spec upper_part = cut_all(parts.upper_bands(section, gap), gap_way)
+  claim result.strata == parts.joined(
+    upper_part,
+    parts.beneath(upper_part.last()?.bottom else 0, parts.lower_bands(section, pair), deep_way),
+  )
+
+  // The water is the deeper of the neighbors' and the full wells', so it isn't in doubt.
+  spec neighbors_water = gap_way.water(left_well, right_well)
+  spec full_wells_water = deep_way.water(first_well, last_well)
+  claim perched.is_deeper_water(result.water, neighbors_water, full_wells_water)
+  claim not result.may_be_perched
+
+  // Whatever is blank, the dry season water is put no higher than any level that's known.
+  claim perched.reaches_levels(result.water.dry.figure() else 0, neighbors_water)
+  claim perched.reaches_levels(result.water.dry.figure() else 0, full_wells_water)
+
+  (left, right) = (section.sites[gap].well, section.sites[gap + 1].well)
+  (first, last) = (section.sites[pair.left].well, section.sites[pair.right].well)
+  way = Way.between(left, right, position)
+  ground = way.nearest(left.ground, right.ground)
+  pair_way = PairWay.between(first, last, position, ground)
+
+  upper = cut_all(parts.upper_bands(section, gap), way)
+  lower = parts.beneath(upper.last()?.bottom else 0, parts.lower_bands(section, pair), pair_way)
+  neighbors = way.water(left, right)
+  water = perched.deeper_water(neighbors, pair_way.water(first, last))
+  proof mul_monotonic(neighbors.dry.least() else 0, water.dry.least() else 0, way.whole)
+  Forecast { ground, strata: parts.joined(upper, lower), water }
+}
+
+// What holds in any gap: the ground is on the neighbors' line, the water is no higher than theirs,
+// and the trial well's hole goes through all that's known.
+spec fn respects_neighbors(found: Forecast, left: Well, right: Well, way: Way) -> Bool {
+  way.is_on_line(found.ground, left.ground, right.ground)
+    and is_no_nearer_the_ground(found.water, left, right, way)
+    and found.hole_depth() == found.known_depth()
 }
 
 // Whatever other wells say, any level that's given is at least as deep as the neighbors' line. Only
@@ -124,92 +196,4 @@ spec fn is_no_nearer_the_ground(water: Levels, left: Well, right: Well, way: Way
       (from, to) = (left.dry_figure(), right.dry_figure())
       way.reaches(depth, from, to) or (water.dry is :over(_) and (from is none or to is none))
     }
-}
-
-fn recorded(well: Well) -> Forecast {
-  strata = List.filled_by(well.layers.size, index => Stratum {
-    material: well.layers[index].material,
-    top: top_of(well.layers, index),
-    bottom: well.layers[index].bottom,
-  })
-
-  Forecast { ground: well.ground, strata, water: well.water.levels() }
-}
-
-fn at_well(section: Section, place: Size) -> Forecast {
-  var found = recorded(section.sites[place].well)
-  found.strata += below_hole(section, place)
-  found
-}
-
-fn below_hole(section: Section, place: Size) -> List<Stratum> {
-  spec is_between_pair = any left in 0..place {
-    any right in place + 1..section.sites.size { is_pair(section.sites, left, right) }
-  }
-
-  claim is_between_pair or result.is_empty()
-  claim every pair: Ends {
-    if is_pair(section.sites, pair.left, pair.right) and pair.left < place < pair.right {
-      short = section.sites[place].well
-      lower = lower_part(section, pair, short.position, short.ground, short.depth())
-      result == lower.map(stratum => Stratum { ..stratum, is_below_hole: true })
-    }
-  }
-
-  well = section.sites[place].well
-  if not well.is_short { return [] }
-  pair = pair_around(section.sites, place) else return []
-  lower_part(section, pair, well.position, well.ground, well.depth())
-    .map(stratum => Stratum { ..stratum, is_below_hole: true })
-}
-
-fn in_gap(section: Section, gap: Size, position: Position) -> Forecast {
-  spec near = section.sites[gap].well
-  spec far = section.sites[gap + 1].well
-  claim Way.between(near, far, position).is_on_line(result.ground, near.ground, far.ground)
-  claim is_no_nearer_the_ground(result.water, near, far, Way.between(near, far, position))
-  claim result.water.is_in_order()
-  claim is_stacked_from(result.strata, 0)
-  claim every stratum in result.strata { not stratum.is_below_hole }
-
-  (left, right) = (section.sites[gap].well, section.sites[gap + 1].well)
-  way = Way.between(left, right, position)
-  ground = way.nearest(left.ground, right.ground)
-  water = way.water(left, right)
-  pair = pair_around(section.sites, gap) else {
-    strata = cut_all(fill.bands(left.layers, right.layers, section.sites[gap].links), way)
-    return Forecast { ground, strata, water, may_be_perched: left.is_short or right.is_short }
-  }
-
-  upper = cut_all(parts.upper_bands(section, gap), way)
-  lower = lower_part(section, pair, position, ground, upper.last()?.bottom else 0)
-  (first, last) = (section.sites[pair.left].well, section.sites[pair.right].well)
-  deeper =
-    perched.deeper_water(water, PairWay.between(first, last, position, ground).water(first, last))
-  proof mul_monotonic(water.dry.least() else 0, deeper.dry.least() else 0, way.whole)
-  Forecast { ground, strata: parts.joined(upper, lower), water: deeper }
-}
-
-fn lower_part(
-  section: Section,
-  pair: Ends,
-  position: Position,
-  ground: Height,
-  upper_depth: Size,
-) -> List<Stratum> {
-  proved require is_pair(section.sites, pair.left, pair.right)
-  claim result == parts.beneath(
-    upper_depth,
-    parts.lower_bands(section, pair),
-    PairWay.between(
-      section.sites[pair.left].well,
-      section.sites[pair.right].well,
-      position,
-      ground,
-    ),
-  )
-
-  (first, last) = (section.sites[pair.left].well, section.sites[pair.right].well)
-  pair_way = PairWay.between(first, last, position, ground)
-  parts.beneath(upper_depth, parts.lower_bands(section, pair), pair_way)
 }

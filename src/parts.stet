@@ -5,7 +5,7 @@ import ./fill { Band }
 import ./link { Link }
 import ./pair_way { PairWay }
 import ./section { Section }
-import ./site { Ends, is_pair }
+import ./site { Ends, is_pair, pair_around }
 import ./stratum { Stratum, depth_after, is_stacked_from }
 import ./well { Well }
 
@@ -127,6 +127,35 @@ spec fn is_cut_from_next(stratum: Stratum, bands: [Band], pair_way: PairWay) -> 
       and stratum.bottom == pair_way.bottom_of(bands[at])
       and every earlier in 0..at { pair_way.bottom_of(bands[earlier]) <= stratum.top }
   }
+}
+
+// What's expected beneath a well's hole, which is nothing unless it's a short well between a pair.
+pub fn below_hole(section: Section, place: Size) -> List<Stratum> {
+  spec is_between_pair = any left in 0..place {
+    any right in place + 1..section.sites.size { is_pair(section.sites, left, right) }
+  }
+
+  claim is_between_pair or result.is_empty()
+
+  // It's the lower part of whichever pair is around the well. `lower_bands` and `beneath` say what
+  // that holds, and this ties their claims to the answer.
+  claim every pair: Ends {
+    if is_pair(section.sites, pair.left, pair.right) and pair.left < place < pair.right {
+      short = section.sites[place].well
+      (first, last) = (section.sites[pair.left].well, section.sites[pair.right].well)
+      pair_way = PairWay.between(first, last, short.position, short.ground)
+      lower = beneath(short.depth(), lower_bands(section, pair), pair_way)
+      result == lower.map(stratum => Stratum { ..stratum, is_below_hole: true })
+    }
+  }
+
+  well = section.sites[place].well
+  if not well.is_short { return [] }
+  pair = pair_around(section.sites, place) else return []
+  (first, last) = (section.sites[pair.left].well, section.sites[pair.right].well)
+  pair_way = PairWay.between(first, last, well.position, well.ground)
+  beneath(well.depth(), lower_bands(section, pair), pair_way)
+    .map(stratum => Stratum { ..stratum, is_below_hole: true })
 }
 
 // Where the parts meet in one material and neither layer thins, that's one layer.

@@ -7,6 +7,9 @@ import ./well { Well }
 pub data Way { done: Size, whole: Size } where 0 < done < whole
 
 pub fn Way.between(left: Well, right: Well, position: Position) -> Way {
+  // Other claims call this too, so they couldn't catch a slip in it.
+  claim result.done == position - left.position and result.whole == right.position - left.position
+
   Way { done: position - left.position, whole: right.position - left.position }
 }
 
