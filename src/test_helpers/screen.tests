@@ -57,7 +57,7 @@ pub fn has_remarks(screen: Str, phrases: [Phrase]) -> Bool {
 }
 
 // What's between the panel's two sides, which are the last bars in each row.
-fn panel_rows(screen: Str) -> List<Text> {
+pub fn panel_rows(screen: Str) -> List<Text> {
   screen.lines().filter_map(row => {
     parts = row.split_text("│").list()
     parts.get(parts.size - 2).map(part => copy part.trim())
