@@ -1,5 +1,5 @@
-import ./test_helpers/samples { crowded, well_at }
 import ./section { Section }
+import ./test_helpers/samples { crowded, well_at }
 
 const pair = Ends { left: 0, right: 3 }
 

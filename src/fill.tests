@@ -1,5 +1,5 @@
-import ./test_helpers/samples { neighbors }
 import ./section { Section }
+import ./test_helpers/samples { neighbors }
 
 // Each band's material, and its bottom at the left and right wells in metres.
 fn outline(section: Section) -> List<(Material, Int, Int)> {

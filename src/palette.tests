@@ -1,10 +1,10 @@
 import colors { ColorSupport }
+import ./survey { Survey }
 import ./test_helpers/driver { Driver, try_pipes }
 import ./test_helpers/keys { down, edit_layers, erase, go_to, right }
 import ./test_helpers/samples { crowded }
 import ./test_helpers/screen { Shown, red_line }
 import ./test_helpers/villages { perched_garden }
-import ./survey { Survey }
 
 const other_backgrounds: List<Color> = [
   empty_bore,

@@ -1,7 +1,7 @@
 import ./length { Position, max_depth, max_position }
-import ./test_helpers/samples { Sketch, build, crowded, found_at, spots_between, well_at }
 import ./site { pair_around }
 import ./stratum { Taper }
+import ./test_helpers/samples { Sketch, build, crowded, found_at, spots_between, well_at }
 import ./well { Material, Well }
 
 // A layer of the slow model. The model follows "Short wells" in README.md and "Layers" in NOTES.md,

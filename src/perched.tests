@@ -1,8 +1,8 @@
 import random
 import ./length { Depth, Position, max_depth, max_position }
-import ./test_helpers/samples { Sketch, build, crowded, found_at, spots_between, well_at }
 import ./section { Section }
 import ./survey { Survey, Trial }
+import ./test_helpers/samples { Sketch, build, crowded, found_at, spots_between, well_at }
 import ./well { Water, Well }
 
 // The slow model follows "Short wells" in README.md. This is the first whole depth that isn't above

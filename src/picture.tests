@@ -1,11 +1,11 @@
 import ./length { Position }
 import ./levels { Levels }
+import ./site { all_ends }
+import ./survey { Survey, Trial }
 import ./test_helpers/samples {
   Sketch, build, crowded, example_survey, found_at, neighbors, pumps, well_at,
 }
 import ./test_helpers/screen { Shown, cells_of }
-import ./survey { Survey, Trial }
-import ./site { all_ends }
 import ./well { Material, Water }
 
 // `cells` leaves out the axis, and the rows of labels above and below the ground.

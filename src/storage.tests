@@ -4,8 +4,8 @@ import tasks
 import ./example
 import ./link { Link }
 import ./pump { Pipework }
-import ./test_helpers/samples { Sketch, build, neighbors, well_at }
 import ./site { Ends }
+import ./test_helpers/samples { Sketch, build, neighbors, well_at }
 
 with Fs, Disk, FileInfo, FileControl = FakeDisk.new(), Log = FakeLog.new()
 
