@@ -186,6 +186,7 @@ spec fn respects_neighbors(found: Forecast, left: Well, right: Well, way: Way) -
   way.is_on_line(found.ground, left.ground, right.ground)
     and is_no_nearer_the_ground(found.water, left, right, way)
     and found.hole_depth() == found.known_depth()
+    and every stratum in found.strata { not stratum.is_below_hole }
 }
 
 // Whatever other wells say, any level that's given is at least as deep as the neighbors' line. Only

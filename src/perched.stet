@@ -55,6 +55,8 @@ pub fn deeper_water(neighbors: Levels, full_wells: Levels) -> Levels {
 }
 
 fn deeper_level(neighbors: Level?, full_wells: Level?) -> Level? {
+  claim is_deeper_level(result, neighbors, full_wells)
+
   max(try neighbors, try full_wells)
 }
 
@@ -68,6 +70,8 @@ fn deeper_dry_level(neighbors: DryLevel, full_wells: DryLevel) -> DryLevel? {
 // No figure in place of a blank could put the dry season water above a level that's already known,
 // of either season.
 fn known_bound(neighbors: Levels, full_wells: Levels) -> DryLevel {
+  claim is_known_bound(result, neighbors, full_wells)
+
   depth = max(deepest_known(neighbors), deepest_known(full_wells))
   if depth > 0 { :over(depth) } else { :unknown }
 }
