@@ -35,14 +35,13 @@ pub proof fn perched_water_shortens_no_pipes(
   }
 
   spec full_wells = pair_way.water(first, last)
-  if outlook.found.water.dry is :at(level) {
-    prove full_wells.dry is :at(line) and line <= level
-    spec on_line = full_wells.dry.figure() else 0
-    prove pair_way.reaches(on_line, first.water.dry, last.water.dry)
-    prove every depth: Int {
-      if depth >= on_line { pair_way.reaches(depth, first.water.dry, last.water.dry) }
-    }
+  prove if outlook.found.water.dry is :at(level) { full_wells.dry is :at(line) and line <= level }
+  if outlook.pipes_needed is some(needed) {
+    prove perched.reaches_levels(needed * survey.pipework.pipe_length - 1, full_wells)
+    below_full_wells(needed * survey.pipework.pipe_length - 1, first, last, pair_way)
   }
+
+  if outlook.pump is some(fitted) { below_full_wells(fitted.intake - 1, first, last, pair_way) }
 }
 
 // In a gap between a pair, an intake that's above the neighbors' water or the full wells', in
@@ -80,13 +79,25 @@ pub proof fn no_blank_hides_a_flag(
   prove perched.reaches_levels(least, way.water(left, right))
   prove perched.reaches_levels(least, pair_way.water(first, last))
   prove fitted.verdict == :above_water or least <= fitted.intake
-  if least <= fitted.intake {
-    mul_monotonic(least, fitted.intake, way.whole)
-    mul_monotonic(least, fitted.intake, pair_way.along.whole)
-    prove not is_above_neighbors(least, left.water.wet, right.water.wet, way)
-    prove not is_above_neighbors(least, left.dry_figure(), right.dry_figure(), way)
-    prove not is_above_pair(least, first.water.wet, last.water.wet, pair_way)
-    prove not is_above_pair(least, first.dry_figure(), last.dry_figure(), pair_way)
+  below_neighbors(fitted.intake, left, right, way)
+  below_full_wells(fitted.intake, first, last, pair_way)
+}
+
+// A depth that reaches the levels that two neighbors give isn't above either of their lines.
+proof fn below_neighbors(depth: Int, left: Well, right: Well, way: Way) {
+  spec water = way.water(left, right)
+  claim if perched.reaches_levels(depth, water) {
+    not is_above_neighbors(depth, left.water.wet, right.water.wet, way)
+      and not is_above_neighbors(depth, left.dry_figure(), right.dry_figure(), way)
+  }
+}
+
+// The same goes for the full wells.
+proof fn below_full_wells(depth: Int, first: Well, last: Well, pair_way: PairWay) {
+  spec water = pair_way.water(first, last)
+  claim if perched.reaches_levels(depth, water) {
+    not is_above_pair(depth, first.water.wet, last.water.wet, pair_way)
+      and not is_above_pair(depth, first.dry_figure(), last.dry_figure(), pair_way)
   }
 }
 
